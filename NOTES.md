@@ -1,0 +1,16 @@
+# Notes
+
+## Open questions
+- **Should offers go on once every piece is held or promised?** The spec allows it, and says that each peer gets an offer and that spreading earns more. So they go on, rarest first. Holding them back would save copies, but leave some peers with no offer.
+- **What becomes of a peer that can't pass its piece on,** such as one behind a firewall? It looks just like one that won't. Both get one piece for each `--patience`, so that neither is stranded.
+- **How do peers find each other?** The spec only says that they can trade, so the server hands out no addresses.
+- **Who may call?** The spec has no accounts, so anyone may, and announcements are believed. A peer that reconnects is a newcomer, and gets an offer at once.
+
+## Rules that must always hold
+1. A piece that's already in the swarm is never offered while another is neither held nor promised.
+2. Each piece's availability count is exactly the number of connected peers that have announced it.
+3. A lone peer can get the whole file.
+4. A peer that passes its piece on gets another offer at once, and one that keeps it from others has to wait.
+5. A piece that leaves with its last holder, or is promised and not taken, is offered again.
+6. A peer is sent only the piece that it was offered, once for each offer, and with the file's own bytes.
+7. The report counts all of the file's bytes that were sent, and nothing else.
