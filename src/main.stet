@@ -1,0 +1,29 @@
+// A server that introduces one file to a swarm of peers. README.md describes the protocol.
+import cli
+import net
+import tasks
+import server/listener
+import ./release { PieceSize }
+import ./talk
+
+// Introduces a file to a swarm of peers, rarest pieces first.
+data Options is cli.Cli {
+  file: cli.File,                   // the file to seed
+  listen: net.Address,              // where peers connect
+  piece_size: PieceSize = 262_144,  // the bytes in each piece but the last
+}
+
+// The exit code is 2 for a bad option, and 1 for any other failure.
+fn main() {
+  Options { file, listen: address, piece_size } = cli.read<Options>("seeder")
+  seeded = release.open(file.path(), piece_size)
+  has_listened = listener.serve(
+    address.host,
+    address.port,
+    talk.options,
+    port => Console.line("listening on {address.line_with_port(port)}"),
+    connection => talk.handle_connection(edit connection, seeded),
+    talk.send_goodbye,
+  )
+  if not has_listened { tasks.quit(1) }
+}

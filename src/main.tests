@@ -1,0 +1,78 @@
+// These tests run the real main on a simulated network and clock, so a wait takes no time and a
+// race can be repeated.
+import server/scenarios { checkpoint, run_command, send_sigterm, wait, write_bytes }
+
+with scenarios
+
+// Runs `scenario` against a server whose file is cut into pieces of three bytes. By default, they
+// are "abc", "def", "ghi" and "j".
+fn with_server(scenario: fn(), contents: Str = "abcdefghij") {
+  scenarios.run(
+    main,
+    settings: ["--listen", "127.0.0.1:8090", "--file", "release", "--piece-size", "3"],
+    files: [("release", contents.bytes)],
+    scenario,
+  )
+}
+
+// Sends text on the named connection, which stays open, and returns what arrives within 200 ms.
+fn send(connection: Str, text: Str) -> Text {
+  write_bytes(connection, text, 200ms).bytes().utf8_lossy()
+}
+
+fn receive(connection: Str) -> Text { send(connection, "") }
+
+test "anyone can ask for the file's layout and a piece's hash" {
+  with_server(() => {
+    expect send("a", "info\n") == "info 10 3 4\n"
+    expect send("a", "hash 0\r\n")
+      == "hash 0 ba7816bf8f01cfea414140de5dae2223b00361a396177a9cb410ff61f20015ad\n"
+    expect send("a", "hash 3\n")
+      == "hash 3 189f40034be7a199f1fa9891668ee3ab6049f82d38c68be70f596eab2e1857b7\n"
+  })
+}
+
+test "a bad line closes the connection" {
+  with_server(() => {
+    reply = write_bytes("a", "hash 4\ninfo\n", 1s)
+    expect reply.bytes() == "error bad command\n" and reply.is_closed()
+    expect send("b", "hash {"0".repeat(100)}\n") == "error line too long\n"
+  })
+}
+
+test "a client is dropped after two silent minutes, and an empty line keeps it" {
+  with_server(() => {
+    for name in ["silent", "alive"] { _ = send(name, "info\n") }
+    wait(100s)
+    expect send("alive", "\n") == ""
+    wait(30s)
+    expect receive("silent") == "error silent too long\n"
+    expect send("alive", "info\n") == "info 10 3 4\n"
+  })
+}
+
+test "a file that can't be seeded stops the server from starting" {
+  large = List.filled(65_537, u8(0))
+  scenarios.run(main, autostart: false, files: [("empty", []), ("folder/large", large)], () => {
+    for (file, reason) in [
+      ("missing", "no such file"),
+      ("empty", "the file is empty"),
+      ("folder", "only a regular file"),
+      ("folder/large", "--piece-size has to be at least 2"),
+    ] {
+      ended = run_command("--listen 127.0.0.1:8090 --piece-size 1 --file {file}")
+      expect ended.exit_code == 1 and ended.stderr.contains(reason)
+    }
+  })
+}
+
+test "a shutdown doesn't wait for an idle client" {
+  with_server(() => {
+    _ = send("a", "info\n")
+    since = checkpoint()
+    send_sigterm()
+    expect since.exit_codes() == [0]
+    expect checkpoint().at - since.at < 1000
+    expect receive("a") == "error shutting down\n"
+  })
+}

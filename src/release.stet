@@ -1,0 +1,51 @@
+// The file that's being seeded, cut into numbered pieces.
+import io
+import sha256 { Sha256 }
+import system
+
+pub const max_pieces = 65_536
+
+pub type PieceSize = Int where 1 <= it <= 1 << 30
+pub type PieceCount = Int where 1 <= it <= max_pieces
+
+pub type Release {
+  file: io.File,
+  pub readonly size: Size,
+  pub readonly piece_size: PieceSize,
+  pub readonly piece_count: PieceCount,
+  pub readonly hashes: List<[u8; 32]>,
+}
+
+pub type ReleaseError = not_a_file | empty | too_many_pieces(smallest_piece_size: Int) | changed
+
+pub ReleaseError is Shown {
+  fn text(self) -> LogLine {
+    match self {
+      :not_a_file => "only a regular file can be seeded"
+      :empty => "the file is empty, so there's nothing to seed"
+      :too_many_pieces(size) => "too many pieces: --piece-size has to be at least {size}"
+      :changed => "the file has changed since the server started"
+    }
+  }
+}
+
+// Opens the file, and reads all of it to hash its pieces.
+pub fn open(path: Path, piece_size: PieceSize) -> Release {
+  file = io.open(path)
+  if file.stat().kind is not :file { fail ReleaseError.not_a_file }
+  size = file.size()
+  if size == 0 { fail ReleaseError.empty }
+  piece_count = PieceCount.of(size.ceil_div(piece_size))
+    else fail ReleaseError.too_many_pieces(size.ceil_div(max_pieces))
+
+  var hashes = List<[u8; 32]>()
+  for start in 0..size by piece_size {
+    var hash = Sha256.new()
+    length = min(piece_size, size - start)
+    file.read_with(start, length, chunk => hash.add(chunk))
+    if hash.size() != length { fail ReleaseError.changed }
+    hashes.push(hash.digest())
+  }
+
+  Release { file, size, piece_size, piece_count, hashes }
+}

@@ -1,0 +1,21 @@
+// Checks the built server on real sockets. It runs in an empty folder, with the program's path in
+// PROGRAM and a free port in PORT.
+import exec
+import io
+import net
+import settings
+
+fn main() {
+  program = Env.get("PROGRAM") else panic("PROGRAM isn't set")
+  port = settings.port("PORT") else panic("PORT isn't set")
+  io.save("release", "hello")
+  command = exec.any_program(program, ["--listen", "127.0.0.1:{port}", "--file", "release"])
+  :started(server) = exec.start(command, exec.Start { output: :pipe, error: :inherit })
+    else panic("the server didn't start")
+  if Exec.stream(server, :output)?.next() is none { panic("the server didn't start") }
+
+  client = net.connect("127.0.0.1", port)
+  client.add("info\n".bytes)
+  if (client.next() else []) != "info 5 262144 1\n" { panic("wrong info") }
+  if exec.stop(server, :term, 10s) is not :exited(0) { panic("the server didn't stop cleanly") }
+}
