@@ -1,7 +1,10 @@
 // The lines that a client may send.
 import ./release { PieceCount }
 
-pub type Command = keep_alive | info | hash(piece: Size)
+pub type Command = query(Query) | join(pieces: List<Size>) | have(pieces: List<Size>)
+
+// What anyone may ask, without joining the swarm.
+pub type Query = keep_alive | info | hash(piece: Size) | counts
 
 // A line has room for a command and the number of every piece.
 pub fn max_line_size(piece_count: PieceCount) -> Int { 64 + 6 * piece_count }
@@ -13,9 +16,12 @@ pub fn parse(line: [u8], piece_count: PieceCount) -> Command? {
   for word in (operands else []).words() { pieces.push(try parse_piece(word, piece_count)) }
 
   match (try verb.utf8(), pieces[..]) {
-    ("", []) => :keep_alive
-    ("info", []) => :info
-    ("hash", [piece]) => :hash(piece)
+    ("", []) => :query(:keep_alive)
+    ("info", []) => :query(:info)
+    ("hash", [piece]) => :query(:hash(piece))
+    ("counts", []) => :query(:counts)
+    ("join", _) => :join(pieces)
+    ("have", [_, ..]) => :have(pieces)
     else => none
   }
 }
@@ -25,6 +31,9 @@ fn parse_piece(word: [u8], piece_count: PieceCount) -> Size? {
   if piece < piece_count { piece } else { none }
 }
 
-expect parse("hash 2", 3) == :hash(2)
+expect parse("hash 2", 3) == :query(:hash(2))
+expect parse("join", 3) == :join([])
+expect parse("have 2  0 2 ", 3) == :have([2, 0, 2])
+expect parse(each("have", "have 0 3", "join 3"), 3) is none
 expect parse(each("hash 3", "hash -1", "hash", "hash 1 2", "hash x", "info 0", "HASH 1"), 3) is none
 expect parse("hash 99999999999999999999", 3) is none

@@ -3,6 +3,7 @@ import cli
 import net
 import tasks
 import server/listener
+import ./hub { Hub }
 import ./release { PieceSize }
 import ./talk
 
@@ -17,13 +18,15 @@ data Options is cli.Cli {
 fn main() {
   Options { file, listen: address, piece_size } = cli.read<Options>("seeder")
   seeded = release.open(file.path(), piece_size)
-  has_listened = listener.serve(
-    address.host,
-    address.port,
-    talk.options,
-    port => Console.line("listening on {address.line_with_port(port)}"),
-    connection => talk.handle_connection(edit connection, seeded),
-    talk.send_goodbye,
-  )
-  if not has_listened { tasks.quit(1) }
+  with Hub = hub.new(seeded.piece_count) {
+    has_listened = listener.serve(
+      address.host,
+      address.port,
+      talk.options,
+      port => Console.line("listening on {address.line_with_port(port)}"),
+      connection => talk.handle_connection(edit connection, seeded),
+      talk.send_goodbye,
+    )
+    if not has_listened { tasks.quit(1) }
+  }
 }

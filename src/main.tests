@@ -1,6 +1,7 @@
 // These tests run the real main on a simulated network and clock, so a wait takes no time and a
 // race can be repeated.
-import server/scenarios { checkpoint, run_command, send_sigterm, wait, write_bytes }
+import tasks
+import server/scenarios { checkpoint, close, run_command, send_sigterm, wait, write_bytes }
 
 with scenarios
 
@@ -74,5 +75,49 @@ test "a shutdown doesn't wait for an idle client" {
     expect since.exit_codes() == [0]
     expect checkpoint().at - since.at < 1000
     expect receive("a") == "error shutting down\n"
+  })
+}
+
+fn counts() -> Text { send("observer", "counts\n") }
+
+test "counts follow the peers' announcements, and a repeated one counts once" {
+  with_server(() => {
+    expect counts() == "counts 0 0 0 0\n"
+    _ = send("a", "join 0 1 1\n")
+    _ = send("b", "join\nhave 1 3\nhave 3\n")
+    expect counts() == "counts 1 2 0 1\n"
+
+    close("a")
+    expect counts() == "counts 0 1 0 1\n"
+  })
+}
+
+test "a peer's pieces leave with it, however its connection ends" {
+  with_server(() => {
+    _ = send("a", "join 0\n")
+    expect counts() == "counts 1 0 0 0\n"
+    _ = send("a", each("have 1 4\n", "join 1\n", "have 1{" ".repeat(100)}\n", "have 1", ""))
+    close("observer")
+    wait(121s)
+    expect counts() == "counts 0 0 0 0\n"
+  })
+}
+
+test "a client has to join before it announces, and can't join twice" {
+  with_server(() => {
+    expect send("a", "have 0\n") == "error join first\n"
+    expect send("b", "join 0 1 2 3\njoin\n") == "joined\nerror already joined\n"
+    expect counts() == "counts 0 0 0 0\n"
+  })
+}
+
+test "counts stay exact when peers join, announce and leave at once" {
+  with_server(() => {
+    _ = simulate(only: [], () => tasks.map_index(4, i => {
+      _ = send("peer-{i}", "join 0\nhave {i}\n")
+      if i == 2 { close("peer-2") }
+    }))
+
+    expect counts() == "counts 3 1 0 1\n"
   })
 }

@@ -2,8 +2,11 @@
 import codec
 import net
 import server/listener
-import ./command
+import ./command { Query }
+import ./hub { Hub, Member }
 import ./release { Release }
+
+const bad_command = "error bad command\n"
 
 pub const options: listener.Options = listener.Options {
   idle_timeout: 2m,
@@ -11,19 +14,44 @@ pub const options: listener.Options = listener.Options {
   files_per_connection: 0,
 }
 
+// Answers a client's queries until it joins the swarm. A line that's bad or out of place closes the
+// connection, since the client may be speaking some other protocol.
 pub fn handle_connection(edit connection: listener.Connection, release: Release) {
   loop {
     connection.mark_idle()  // A shutdown doesn't wait for a connection that is between requests.
     line = connection.read_line(command.max_line_size(release.piece_count))
-
-    // A bad line closes the connection, since the client may be speaking some other protocol.
-    request =
-      command.parse(line, release.piece_count) else return connection.send("error bad command\n")
-
+    request = command.parse(line, release.piece_count) else return connection.send(bad_command)
     match request {
-      :keep_alive => {}
-      :info => connection.send("info {release.size} {release.piece_size} {release.piece_count}\n")
-      :hash(piece) => connection.send("hash {piece} {codec.hex(release.hashes[piece])}\n")
+      :query(query) => connection.send(answer(query, release))
+      :join(pieces) => return serve_peer(edit connection, release, Hub.join(pieces))
+      :have(_) => return connection.send("error join first\n")
+    }
+  }
+}
+
+fn serve_peer(edit connection: listener.Connection, release: Release, take member: Member) {
+  connection.send("joined\n")
+  loop {
+    connection.mark_idle()
+    line = connection.read_line(command.max_line_size(release.piece_count))
+    request = command.parse(line, release.piece_count) else return connection.send(bad_command)
+    match request {
+      :query(query) => connection.send(answer(query, release))
+      :join(_) => return connection.send("error already joined\n")
+      :have(pieces) => Hub.announce(member.id, pieces)
+    }
+  }
+}
+
+fn answer(query: Query, release: Release) -> Text {
+  match query {
+    :keep_alive => ""
+    :info => "info {release.size} {release.piece_size} {release.piece_count}\n"
+    :hash(piece) => "hash {piece} {codec.hex(release.hashes[piece])}\n"
+    :counts => {
+      var line = "counts"
+      for count in Hub.availability() { line.add(" {count}") }
+      line + "\n"
     }
   }
 }
