@@ -1,7 +1,11 @@
 // The lines that a client may send.
 import ./release { PieceCount }
 
-pub type Command = query(Query) | join(pieces: List<Size>) | have(pieces: List<Size>)
+pub type Command =
+  | query(Query)
+  | join(pieces: List<Size>)
+  | have(pieces: List<Size>)
+  | get(piece: Size)
 
 // What anyone may ask, without joining the swarm.
 pub type Query = keep_alive | info | hash(piece: Size) | counts
@@ -22,6 +26,7 @@ pub fn parse(line: [u8], piece_count: PieceCount) -> Command? {
     ("counts", []) => :query(:counts)
     ("join", _) => :join(pieces)
     ("have", [_, ..]) => :have(pieces)
+    ("get", [piece]) => :get(piece)
     else => none
   }
 }
@@ -34,6 +39,6 @@ fn parse_piece(word: [u8], piece_count: PieceCount) -> Size? {
 expect parse("hash 2", 3) == :query(:hash(2))
 expect parse("join", 3) == :join([])
 expect parse("have 2  0 2 ", 3) == :have([2, 0, 2])
-expect parse(each("have", "have 0 3", "join 3"), 3) is none
+expect parse(each("have", "have 0 3", "join 3", "get", "get 3", "get 0 1"), 3) is none
 expect parse(each("hash 3", "hash -1", "hash", "hash 1 2", "hash x", "info 0", "HASH 1"), 3) is none
 expect parse("hash 99999999999999999999", 3) is none

@@ -3,7 +3,7 @@ import ./swarm { PeerId, Swarm }
 
 must only panic explicitly
 
-pub shared port Hub = State { join, announce, leave, availability }
+pub shared port Hub = State { join, announce, leave, offer, accept, availability }
 
 pub type State { swarm: Swarm }
 
@@ -23,5 +23,9 @@ pub fn State.announce(edit self, id: PeerId, pieces: [Size]) {
 }
 
 pub fn State.leave(edit self, id: PeerId) { @swarm.leave(id) }
+
+pub fn State.offer(edit self, id: PeerId) -> Size? { @swarm.offer(id) }
+
+pub fn State.accept(edit self, id: PeerId, piece: Size) -> Bool { @swarm.accept(id, piece) }
 
 pub fn State.availability(self) -> List<Int> { @swarm.availability }

@@ -121,3 +121,60 @@ test "counts stay exact when peers join, announce and leave at once" {
     expect counts() == "counts 3 1 0 1\n"
   })
 }
+
+test "each newcomer is offered a piece that's neither held nor promised, and then the rarest" {
+  with_server(() => {
+    expect send("a", "join 0\n") == "joined\noffer 1\n"
+    expect send("b", "join 0\n") == "joined\noffer 2\n"
+    expect send("c", "join\n") == "joined\noffer 3\n"
+    expect send("d", "join\n") == "joined\noffer 1\n"
+    expect send("e", "join 2\n") == "joined\noffer 3\n"
+  })
+}
+
+test "peers that join at once are offered different pieces" {
+  with_server(() => {
+    replies = simulate(only: [], () => tasks.map_index(4, i => send("peer-{i}", "join\n")))
+    expect replies.sorted() == List.filled_by(4, piece => "joined\noffer {piece}\n")
+  })
+}
+
+test "a peer is sent the piece that it was offered, once, and no other" {
+  with_server(() => {
+    expect send("a", "join 0 1 2\n") == "joined\noffer 3\n"
+    expect send("a", "get 0\nget 3\nget 3\n") == "refused 0\npiece 3 1\njrefused 3\n"
+    expect send("b", "get 3\n") == "error join first\n"
+
+    // The piece doesn't count until it's announced.
+    expect counts() == "counts 1 1 1 0\n"
+  })
+}
+
+test "a peer that gets its offered piece elsewhere is offered another" {
+  with_server(() => {
+    expect send("a", "join\n") == "joined\noffer 0\n"
+    expect send("a", "have 0 1\nget 0\n") == "offer 2\nrefused 0\n"
+    expect send("a", "have 2 3\n") == ""
+  })
+}
+
+test "a piece that leaves with a peer, held or promised, is offered again" {
+  with_server(() => {
+    expect send("a", "join 0\n") == "joined\noffer 1\n"
+    expect send("b", "join\n") == "joined\noffer 2\n"
+    close("a")
+    expect send("c", "join\n") == "joined\noffer 0\n"
+    expect send("d", "join\n") == "joined\noffer 1\n"
+  })
+}
+
+test "a piece that has changed on the disk isn't sent" {
+  with_server(() => {
+    expect send("a", "join\n") == "joined\noffer 0\n"
+    since = checkpoint()
+    scenarios.write_file("release", each("abXdefghij", "ab"))
+    reply = write_bytes("a", "get 0\n", 1s)
+    expect reply.is_closed() and not reply.bytes().contains("ab")
+    expect since.was_logged("the file has changed")
+  })
+}

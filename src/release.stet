@@ -4,6 +4,7 @@ import sha256 { Sha256 }
 import system
 
 pub const max_pieces = 65_536
+const chunk_size = 64 << 10
 
 pub type PieceSize = Int where 1 <= it <= 1 << 30
 pub type PieceCount = Int where 1 <= it <= max_pieces
@@ -48,4 +49,24 @@ pub fn open(path: Path, piece_size: PieceSize) -> Release {
   }
 
   Release { file, size, piece_size, piece_count, hashes }
+}
+
+pub fn Release.length_of(self, piece: Size) -> Int {
+  require piece < @piece_count
+
+  min(@piece_size, @size - piece * @piece_size)
+}
+
+// Passes a piece to `send` in chunks, so that a connection never holds all of a large one. If the
+// file has changed, this fails before the last chunk, so nobody gets a whole piece that's wrong.
+pub fn Release.read_piece<E>(self, piece: Size, send: fn([u8]) fails E) {
+  start = piece * @piece_size
+  end = start + @length_of(piece)
+  var hash = Sha256.new()
+  for at in start..end by chunk_size {
+    chunk = @file.read_exact(at, min(chunk_size, end - at)) else fail ReleaseError.changed
+    hash.add(chunk)
+    if at + chunk.size == end and hash.digest() != @hashes[piece] { fail ReleaseError.changed }
+    send(chunk)
+  }
 }

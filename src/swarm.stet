@@ -1,12 +1,19 @@
-// The connected peers and what they hold. These rules use no clock and no socket.
+// The connected peers, what they hold and what they're offered. These rules use no port.
 
 // One Swarm is edited in place for all connections, so a panic here would end the server.
 must only panic explicitly
 
 pub type PeerId = distinct Int
 
+// Where a peer stands with the seeder. It has at most one offer at a time.
+type Turn =
+  | due                   // It's owed an offer.
+  | offered(piece: Size)  // It may ask for the piece.
+  | sent(piece: Size)     // It has asked for the piece.
+
 data Peer {
   held: List<Bool>,  // for each piece, whether the peer has announced it
+  turn: Turn = :due,
 }
 
 pub type Swarm {
@@ -15,6 +22,7 @@ pub type Swarm {
   last_id: Int = 0,
 }
   claim every id, peer in @peers { Int(id) <= @last_id and peer.held.size == @availability.size }
+  claim every _, peer in @peers { peer.turn.fits(@availability.size) }
 
   // Each count is exactly the number of connected peers that have announced the piece.
   claim every piece in 0..@availability.size {
@@ -23,11 +31,43 @@ pub type Swarm {
 
 fn Peer.holds(self, piece: Int) -> Bool { @held.get(piece) == true }
 
+fn Turn.piece(self) -> Size? {
+  match self {
+    :offered(piece) | :sent(piece) => piece
+    :due => none
+  }
+}
+
+spec fn Turn.fits(self, piece_count: Int) -> Bool {
+  if @piece() is some(piece) { piece < piece_count }
+}
+
+// A piece is promised to a peer from its offer until the peer announces it.
+fn Peer.promise(self) -> Size? {
+  piece = try @turn.piece()
+  if @holds(piece) { none } else { piece }
+}
+
+spec fn Swarm.is_held(self, piece: Int) -> Bool {
+  any _, peer in @peers { peer.holds(piece) }
+}
+
+spec fn Swarm.is_promised(self, piece: Int) -> Bool {
+  any _, peer in @peers { peer.promise() == piece }
+}
+
+// How many peers hold the piece or have been promised it. The fewer, the rarer it is.
+spec fn Swarm.supply(self, piece: Int) -> Int {
+  @availability[piece] + @peers.values().count(peer => peer.promise() == piece)
+}
+
 pub fn Swarm.new(piece_count: Size) -> Swarm {
   claim result.availability.size == piece_count and result.peers.is_empty()
 
   Swarm { availability: List.filled(piece_count, 0) }
 }
+
+fn Swarm.peer(self, id: PeerId) -> read Peer { @peers.get(id) else not_connected() }
 
 fn not_connected() -> never { panic("a peer's id is only used while it's connected") }
 
@@ -70,4 +110,89 @@ pub fn Swarm.leave(edit self, id: PeerId) {
   for piece, is_held in peer.held {
     if is_held { @availability[piece] -= 1 }
   }
+}
+
+fn Swarm.set_turn(edit self, id: PeerId, turn: Turn) {
+  proved require turn.fits(@availability.size)
+
+  edit peer = @peers.get(id) else not_connected()
+  peer.turn = turn
+}
+
+// Returns whether the peer has earned another offer.
+fn Swarm.is_due(self, peer: Peer) -> Bool {
+  match peer.turn {
+    :due => true
+    :offered(piece) => peer.holds(piece)  // It got the piece elsewhere, which cost us nothing.
+    :sent(_) => false
+  }
+}
+
+// Promises are counted afresh for each offer, so that there's no second count to keep in step.
+fn Swarm.supplies(self) -> List<Int> {
+  claim result.size == @availability.size
+  claim every piece, count in result { count == @supply(piece) }
+
+  var supplies = copy @availability
+  for _, peer in @peers {
+    if peer.promise() is some(piece) { supplies[piece] += 1 }
+  }
+
+  supplies
+}
+
+// Returns the rarest piece that the peer lacks, and of equally rare ones the first.
+fn rarest_for(peer: Peer, supplies: [Int]) -> Size? {
+  claim is_rarest(result, peer, supplies)
+
+  var rarest: Size? = none
+  for piece, count in supplies {
+    invariant is_rarest(rarest, peer, supplies[..piece])
+
+    if peer.holds(piece) { continue }
+    if rarest is some(best) and supplies[best] <= count { continue }
+    rarest = piece
+  }
+
+  rarest
+}
+
+spec fn is_rarest(choice: Size?, peer: Peer, supplies: [Int]) -> Bool {
+  piece = choice else return every each in 0..supplies.size { peer.holds(each) }
+  piece < supplies.size
+    and not peer.holds(piece)
+    and every other, count in supplies { peer.holds(other) or supplies[piece] <= count }
+}
+
+// Makes the peer its next offer, if it has earned one and lacks a piece.
+pub fn Swarm.offer(edit self, id: PeerId) -> Size? {
+  // A piece that's in the swarm is never offered while another is neither held nor promised.
+  claim if result is some(piece) and ((old self).is_held(piece) or (old self).is_promised(piece)) {
+    every other in 0..@availability.size {
+      (old self).is_held(other) or (old self).is_promised(other)
+    }
+  }
+
+  claim if result is some(piece) { @peers[id].promise() == piece }
+  claim @availability == old @availability
+
+  if not @is_due(@peer(id)) { return none }
+  piece = try rarest_for(@peer(id), @supplies())
+  prove every each in 0..@availability.size {
+    (@supply(each) > 0) == (@is_held(each) or @is_promised(each))
+  }
+
+  @set_turn(id, :offered(piece))
+  piece
+}
+
+// Takes up the peer's offer. Returns false if that isn't the piece on offer.
+pub fn Swarm.accept(edit self, id: PeerId, piece: Size) -> Bool {
+  claim result == ((old @peers)[id].turn == :offered(piece))
+  claim @peers[id].turn != :offered(piece)
+  claim @availability == old @availability
+
+  if @peer(id).turn != :offered(piece) { return false }
+  @set_turn(id, :sent(piece))
+  true
 }

@@ -24,7 +24,7 @@ pub fn handle_connection(edit connection: listener.Connection, release: Release)
     match request {
       :query(query) => connection.send(answer(query, release))
       :join(pieces) => return serve_peer(edit connection, release, Hub.join(pieces))
-      :have(_) => return connection.send("error join first\n")
+      :have(_) | :get(_) => return connection.send("error join first\n")
     }
   }
 }
@@ -32,6 +32,8 @@ pub fn handle_connection(edit connection: listener.Connection, release: Release)
 fn serve_peer(edit connection: listener.Connection, release: Release, take member: Member) {
   connection.send("joined\n")
   loop {
+    if Hub.offer(member.id) is some(piece) { connection.send("offer {piece}\n") }
+
     connection.mark_idle()
     line = connection.read_line(command.max_line_size(release.piece_count))
     request = command.parse(line, release.piece_count) else return connection.send(bad_command)
@@ -39,7 +41,21 @@ fn serve_peer(edit connection: listener.Connection, release: Release, take membe
       :query(query) => connection.send(answer(query, release))
       :join(_) => return connection.send("error already joined\n")
       :have(pieces) => Hub.announce(member.id, pieces)
+      :get(piece) => send_piece(edit connection, release, member, piece)
     }
+  }
+}
+
+fn send_piece(edit connection: listener.Connection, release: Release, member: Member, piece: Size) {
+  if not Hub.accept(member.id, piece) { return connection.send("refused {piece}\n") }
+
+  connection.send("piece {piece} {release.length_of(piece)}\n")
+  release.read_piece(piece, chunk => connection.send(chunk)) catch e {
+    if e is listener.EndReason(reason) { fail reason }
+
+    // The peer is waiting for the piece's bytes, so it can only be told by a reset.
+    Log.line("can't send piece {piece}: {e}")
+    fail listener.EndReason.aborted
   }
 }
 
