@@ -178,3 +178,66 @@ test "a piece that has changed on the disk isn't sent" {
     expect since.was_logged("the file has changed")
   })
 }
+
+// Joins as a new peer, and fetches and announces the piece that it expects to be offered.
+fn join_and_fetch(peer: Str, piece: Int) {
+  expect send(peer, "join\n") == "joined\noffer {piece}\n"
+  expect send(peer, "get {piece}\n").starts_with("piece {piece} ")
+  expect send(peer, "have {piece}\n") == ""
+}
+
+test "a lone peer gets the whole file without waiting" {
+  with_server(() => {
+    expect send("a", "join\n") == "joined\noffer 0\n"
+    expect send("a", "get 0\n") == "piece 0 3\nabc"
+    expect send("a", "have 0\nget 1\n") == "offer 1\npiece 1 3\ndef"
+    expect send("a", "have 1\nget 2\n") == "offer 2\npiece 2 3\nghi"
+    expect send("a", "have 2\nget 3\n") == "offer 3\npiece 3 1\nj"
+    expect send("a", "have 3\ncounts\n") == "counts 1 1 1 1\n"
+  })
+}
+
+test "the peer whose piece turns up at another is rewarded, and the other isn't" {
+  with_server(() => {
+    expect send("c", "join\n") == "joined\noffer 0\n"
+    join_and_fetch("a", 1)
+    join_and_fetch("b", 2)
+    expect send("b", "have 1\n") == ""
+    expect receive("a") == "offer 3\n"
+    expect receive("b") == ""
+  })
+}
+
+test "a peer is rewarded even if its neighbor announces the piece first" {
+  with_server(() => {
+    _ = send("a", "join\nget 0\n")
+    _ = send("c", "join\n")
+    _ = send("b", "join\nhave 0\n")
+    expect receive("a") == ""
+    expect send("a", "have 0\n") == "offer 3\n"
+  })
+}
+
+test "a piece hasn't spread if another peer brought it along, or got it from the seeder" {
+  with_server(contents: "abcdef", () => {
+    _ = send("a", "join\nget 0\n")
+    expect send("lacks it", "join 1\n") == "joined\noffer 0\n"
+    expect send("a", "have 0\n") == ""
+    _ = send("brought it", "join 0 1\nhave 0\n")
+    _ = send("lacks it too", "join 1\n")
+    _ = send("lacks it", "get 0\nhave 0\n")
+    expect receive("a") == ""
+
+    _ = send("lacks it too", "have 0\n")
+    expect receive("a") == "offer 1\n"
+  })
+}
+
+test "a peer that's left alone stops waiting, and is offered what the others took away" {
+  with_server(() => {
+    _ = send("b", "join 0\n")
+    join_and_fetch("a", 2)
+    close("b")
+    expect receive("a") == "offer 0\n"
+  })
+}

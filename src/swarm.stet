@@ -7,22 +7,28 @@ pub type PeerId = distinct Int
 
 // Where a peer stands with the seeder. It has at most one offer at a time.
 type Turn =
-  | due                   // It's owed an offer.
-  | offered(piece: Size)  // It may ask for the piece.
-  | sent(piece: Size)     // It has asked for the piece.
+  | due                                    // It's owed an offer.
+  | offered(piece: Size)                   // It may ask for the piece.
+  | sent(piece: Size, trades_before: Int)  // It has asked for the piece, and should pass it on.
+  | finished                               // It holds the whole file.
 
 data Peer {
-  held: List<Bool>,  // for each piece, whether the peer has announced it
+  held: List<Bool>,      // for each piece, whether the peer has announced it
+  was_sent: List<Bool>,  // for each piece, whether the seeder has sent it to the peer
   turn: Turn = :due,
 }
 
+// Whether a peer had a piece when it joined, or has come by it since.
+pub type Origin = brought | gained
+
 pub type Swarm {
   pub readonly availability: List<Int>,  // for each piece, how many peers hold it
+  trades: List<Int>,  // for each piece, how often a peer has gained it from another
   peers: Map<PeerId, Peer> = Map(),
   last_id: Int = 0,
 }
-  claim every id, peer in @peers { Int(id) <= @last_id and peer.held.size == @availability.size }
-  claim every _, peer in @peers { peer.turn.fits(@availability.size) }
+  claim @trades.size == @availability.size
+  claim every id, peer in @peers { Int(id) <= @last_id and peer.fits(@availability.size) }
 
   // Each count is exactly the number of connected peers that have announced the piece.
   claim every piece in 0..@availability.size {
@@ -33,13 +39,17 @@ fn Peer.holds(self, piece: Int) -> Bool { @held.get(piece) == true }
 
 fn Turn.piece(self) -> Size? {
   match self {
-    :offered(piece) | :sent(piece) => piece
-    :due => none
+    :offered(piece) | :sent(piece, _) => piece
+    :due | :finished => none
   }
 }
 
 spec fn Turn.fits(self, piece_count: Int) -> Bool {
   if @piece() is some(piece) { piece < piece_count }
+}
+
+spec fn Peer.fits(self, piece_count: Int) -> Bool {
+  @held.size == piece_count and @was_sent.size == piece_count and @turn.fits(piece_count)
 }
 
 // A piece is promised to a peer from its offer until the peer announces it.
@@ -64,7 +74,7 @@ spec fn Swarm.supply(self, piece: Int) -> Int {
 pub fn Swarm.new(piece_count: Size) -> Swarm {
   claim result.availability.size == piece_count and result.peers.is_empty()
 
-  Swarm { availability: List.filled(piece_count, 0) }
+  Swarm { availability: List.filled(piece_count, 0), trades: List.filled(piece_count, 0) }
 }
 
 fn Swarm.peer(self, id: PeerId) -> read Peer { @peers.get(id) else not_connected() }
@@ -81,12 +91,13 @@ pub fn Swarm.join(edit self) -> PeerId {
 
   @last_id += 1
   id = PeerId(@last_id)
-  @peers[id] = Peer { held: List.filled(@availability.size, false) }
+  nothing = List.filled(@availability.size, false)
+  @peers[id] = Peer { held: nothing, was_sent: nothing }
   id
 }
 
 // Records that a peer holds a piece. Announcing it again changes nothing.
-pub fn Swarm.announce(edit self, id: PeerId, piece: Size) {
+pub fn Swarm.announce(edit self, id: PeerId, piece: Size, origin: Origin) {
   claim @peers.has(id) and (old @peers).has(id)
   claim every each: Int {
     @peers[id].holds(each) == (each == piece or (old @peers)[id].holds(each))
@@ -94,11 +105,17 @@ pub fn Swarm.announce(edit self, id: PeerId, piece: Size) {
 
   claim every other: PeerId { other == id or @peers.get(other) == (old @peers).get(other) }
 
+  // It's a trade only if the piece is new to the peer, and didn't come from the seeder.
+  spec before = (old @peers)[id]
+  spec is_trade = origin is :gained and not before.holds(piece) and not before.was_sent[piece]
+  claim @trades == (old @trades).with_item_at(piece, (old @trades)[piece] + Int(is_trade))
+
   if piece >= @availability.size { panic("a piece's number is checked as it's parsed") }
   edit peer = @peers.get(id) else not_connected()
   if peer.held[piece] { return }
   peer.held[piece] = true
   @availability[piece] += 1
+  if origin is :gained and not peer.was_sent[piece] { @trades[piece] += 1 }
 }
 
 // Removes a peer, and its pieces with it. It's safe to repeat, as a cleanup has to be.
@@ -121,11 +138,25 @@ fn Swarm.set_turn(edit self, id: PeerId, turn: Turn) {
 
 // Returns whether the peer has earned another offer.
 fn Swarm.is_due(self, peer: Peer) -> Bool {
+  proved require peer.fits(@availability.size)
+
   match peer.turn {
     :due => true
     :offered(piece) => peer.holds(piece)  // It got the piece elsewhere, which cost us nothing.
-    :sent(_) => false
+    :sent(piece, trades_before) => {
+      has_spread = @trades[piece] > trades_before
+      nobody_lacks_it = @availability[piece] == @peers.size  // This is what serves a lone peer.
+      peer.holds(piece) and (has_spread or nobody_lacks_it)
+    }
+    :finished => false
   }
+}
+
+// Returns whether there's something to tell the peer.
+pub fn Swarm.has_news(self, id: PeerId) -> Bool { @is_due(@peer(id)) }
+
+pub fn Swarm.peers_with_news(self) -> List<PeerId> {
+  @peers.filter_map((id, peer) => if @is_due(peer) { id } else { none })
 }
 
 // Promises are counted afresh for each offer, so that there's no second count to keep in step.
@@ -177,7 +208,11 @@ pub fn Swarm.offer(edit self, id: PeerId) -> Size? {
   claim @availability == old @availability
 
   if not @is_due(@peer(id)) { return none }
-  piece = try rarest_for(@peer(id), @supplies())
+  piece = rarest_for(@peer(id), @supplies()) else {
+    @set_turn(id, :finished)
+    return none
+  }
+
   prove every each in 0..@availability.size {
     (@supply(each) > 0) == (@is_held(each) or @is_promised(each))
   }
@@ -193,6 +228,8 @@ pub fn Swarm.accept(edit self, id: PeerId, piece: Size) -> Bool {
   claim @availability == old @availability
 
   if @peer(id).turn != :offered(piece) { return false }
-  @set_turn(id, :sent(piece))
+  @set_turn(id, :sent(piece, @trades[piece]))
+  edit peer = @peers.get(id) else not_connected()
+  peer.was_sent[piece] = true
   true
 }

@@ -35,7 +35,12 @@ fn serve_peer(edit connection: listener.Connection, release: Release, take membe
     if Hub.offer(member.id) is some(piece) { connection.send("offer {piece}\n") }
 
     connection.mark_idle()
-    line = connection.read_line(command.max_line_size(release.piece_count))
+    line = connection.read_line_or(
+      command.max_line_size(release.piece_count),
+      hub.news_for(member.id),
+      () => Hub.has_news(member.id),
+    ) else continue
+
     request = command.parse(line, release.piece_count) else return connection.send(bad_command)
     match request {
       :query(query) => connection.send(answer(query, release))
