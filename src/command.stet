@@ -6,6 +6,7 @@ pub type Command =
   | join(pieces: List<Size>)
   | have(pieces: List<Size>)
   | get(piece: Size)
+  | want
 
 // What anyone may ask, without joining the swarm.
 pub type Query = keep_alive | info | hash(piece: Size) | counts
@@ -27,6 +28,7 @@ pub fn parse(line: [u8], piece_count: PieceCount) -> Command? {
     ("join", _) => :join(pieces)
     ("have", [_, ..]) => :have(pieces)
     ("get", [piece]) => :get(piece)
+    ("want", []) => :want
     else => none
   }
 }

@@ -6,11 +6,30 @@ must only panic explicitly
 
 const news_arrived = tasks.Notify.new()
 
-pub shared port Hub = State { join, announce, leave, has_news, offer, accept, availability }
+pub shared port Hub = State {
+  join,
+  announce,
+  leave,
+  wake_peers,
+  has_news,
+  offer,
+  accept,
+  finish_sending,
+  withdraw,
+  resume,
+  availability,
+}
 
 pub type State { swarm: Swarm }
 
-pub fn new(piece_count: Size) -> State { State { swarm: Swarm.new(piece_count) } }
+pub fn new(piece_count: Size, patience: Duration) -> State {
+  State { swarm: Swarm.new(piece_count, patience) }
+}
+
+// Wakes the peers whose deadlines have passed, until the server stops.
+pub fn watch_deadlines() {
+  while tasks.sleep(1s) is :woke { Hub.wake_peers() }
+}
 
 // However a connection ends, even in a panic, its Member is dropped, and the peer leaves.
 pub unique type Member { pub readonly id: PeerId } cleanup Hub.leave(id)
@@ -34,14 +53,20 @@ pub fn State.leave(edit self, id: PeerId) {
   @wake_peers()
 }
 
-fn State.wake_peers(self) {
-  for id in @swarm.peers_with_news() { news_for(id).wake_all() }
+pub fn State.wake_peers(self) {
+  for id in @swarm.peers_with_news(Clock.monotonic()) { news_for(id).wake_all() }
 }
 
-pub fn State.has_news(self, id: PeerId) -> Bool { @swarm.has_news(id) }
+pub fn State.has_news(self, id: PeerId) -> Bool { @swarm.has_news(id, Clock.monotonic()) }
 
-pub fn State.offer(edit self, id: PeerId) -> Size? { @swarm.offer(id) }
+pub fn State.offer(edit self, id: PeerId) -> Size? { @swarm.offer(id, Clock.monotonic()) }
 
 pub fn State.accept(edit self, id: PeerId, piece: Size) -> Bool { @swarm.accept(id, piece) }
+
+pub fn State.finish_sending(edit self, id: PeerId) { @swarm.finish_sending(id, Clock.monotonic()) }
+
+pub fn State.withdraw(edit self, id: PeerId) -> Size? { @swarm.withdraw(id, Clock.monotonic()) }
+
+pub fn State.resume(edit self, id: PeerId) { @swarm.resume(id) }
 
 pub fn State.availability(self) -> List<Int> { @swarm.availability }

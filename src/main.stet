@@ -7,18 +7,21 @@ import ./hub { Hub }
 import ./release { PieceSize }
 import ./talk
 
+type Patience = Duration where it >= 1s, "has to be at least 1s"
+
 // Introduces a file to a swarm of peers, rarest pieces first.
 data Options is cli.Cli {
-  file: cli.File,                   // the file to seed
-  listen: net.Address,              // where peers connect
+  file: cli.File,  // the file to seed
+  listen: net.Address,  // where peers connect
   piece_size: PieceSize = 262_144,  // the bytes in each piece but the last
+  patience: Patience = 30s,  // how long a peer has to take an offer, and then to pass the piece on
 }
 
 // The exit code is 2 for a bad option, and 1 for any other failure.
 fn main() {
-  Options { file, listen: address, piece_size } = cli.read<Options>("seeder")
+  Options { file, listen: address, piece_size, patience } = cli.read<Options>("seeder")
   seeded = release.open(file.path(), piece_size)
-  with Hub = hub.new(seeded.piece_count) {
+  with Hub = hub.new(seeded.piece_count, patience) {
     has_listened = listener.serve(
       address.host,
       address.port,
@@ -26,6 +29,7 @@ fn main() {
       port => Console.line("listening on {address.line_with_port(port)}"),
       connection => talk.handle_connection(edit connection, seeded),
       talk.send_goodbye,
+      background: hub.watch_deadlines,
     )
     if not has_listened { tasks.quit(1) }
   }

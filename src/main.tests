@@ -241,3 +241,41 @@ test "a peer that's left alone stops waiting, and is offered what the others too
     expect receive("a") == "offer 0\n"
   })
 }
+
+test "a peer that keeps its piece to itself waits out the patience, however it asks" {
+  with_server(() => {
+    _ = send("b", "join\n")
+    wait(40s)
+    join_and_fetch("a", 1)
+    wait(28s)
+    expect send("a", "want\nhave 1\nget 0\n") == "refused 0\n"
+    wait(3s)
+    expect receive("a") == "offer 0\n"  // By now, b's offer of it has lapsed.
+  })
+}
+
+test "an offer that isn't taken, or a piece that isn't announced, goes to another peer" {
+  with_server(() => {
+    _ = send("slow", "join\n{each("", "get 0\n")}")
+    wait(20s)
+    expect send("b", "join\n") == "joined\noffer 1\n"
+    wait(12s)
+    expect send("slow", "get 0\n") == "withdrawn 0\nrefused 0\n"
+    expect send("c", "join\n") == "joined\noffer 0\n"
+
+    // It's offered no more until it asks.
+    wait(40s)
+    expect receive("slow") == ""
+    expect send("slow", "want\n") == "offer 0\n"
+  })
+}
+
+test "a lone peer's offer doesn't lapse" {
+  with_server(() => {
+    _ = send("a", "join\n")
+    wait(100s)
+    expect send("a", "get 0\n") == "piece 0 3\nabc"
+    wait(100s)
+    expect send("a", "have 0\n") == "offer 1\n"
+  })
+}

@@ -7,10 +7,18 @@ pub type PeerId = distinct Int
 
 // Where a peer stands with the seeder. It has at most one offer at a time.
 type Turn =
-  | due                                    // It's owed an offer.
-  | offered(piece: Size)                   // It may ask for the piece.
-  | sent(piece: Size, trades_before: Int)  // It has asked for the piece, and should pass it on.
-  | finished                               // It holds the whole file.
+  // It's owed an offer.
+  | due
+  // It may ask for the piece.
+  | offered(piece: Size, deadline: MonotonicTime)
+  // The piece is on its way. There's no deadline, since the delay may be the seeder's own.
+  | sending(piece: Size, trades_before: Int)
+  // It should announce the piece and pass it on.
+  | sent(piece: Size, trades_before: Int, deadline: MonotonicTime)
+  // It let an offer lapse. Another would tie up a piece again, so it has to ask for one.
+  | paused
+  // It holds the whole file.
+  | finished
 
 data Peer {
   held: List<Bool>,      // for each piece, whether the peer has announced it
@@ -26,6 +34,7 @@ pub type Swarm {
   trades: List<Int>,  // for each piece, how often a peer has gained it from another
   peers: Map<PeerId, Peer> = Map(),
   last_id: Int = 0,
+  patience: Duration,  // how long a peer has to take an offer, and then to pass the piece on
 }
   claim @trades.size == @availability.size
   claim every id, peer in @peers { Int(id) <= @last_id and peer.fits(@availability.size) }
@@ -39,8 +48,8 @@ fn Peer.holds(self, piece: Int) -> Bool { @held.get(piece) == true }
 
 fn Turn.piece(self) -> Size? {
   match self {
-    :offered(piece) | :sent(piece, _) => piece
-    :due | :finished => none
+    :offered(piece, _) | :sending(piece, _) | :sent(piece, _, _) => piece
+    :due | :paused | :finished => none
   }
 }
 
@@ -58,6 +67,10 @@ fn Peer.promise(self) -> Size? {
   if @holds(piece) { none } else { piece }
 }
 
+spec fn Peer.may_get(self, piece: Int) -> Bool {
+  @turn is :offered(offered, _) and offered == piece
+}
+
 spec fn Swarm.is_held(self, piece: Int) -> Bool {
   any _, peer in @peers { peer.holds(piece) }
 }
@@ -71,10 +84,11 @@ spec fn Swarm.supply(self, piece: Int) -> Int {
   @availability[piece] + @peers.values().count(peer => peer.promise() == piece)
 }
 
-pub fn Swarm.new(piece_count: Size) -> Swarm {
+pub fn Swarm.new(piece_count: Size, patience: Duration) -> Swarm {
   claim result.availability.size == piece_count and result.peers.is_empty()
 
-  Swarm { availability: List.filled(piece_count, 0), trades: List.filled(piece_count, 0) }
+  zeros = List.filled(piece_count, 0)
+  Swarm { availability: zeros, trades: zeros, patience }
 }
 
 fn Swarm.peer(self, id: PeerId) -> read Peer { @peers.get(id) else not_connected() }
@@ -137,26 +151,40 @@ fn Swarm.set_turn(edit self, id: PeerId, turn: Turn) {
 }
 
 // Returns whether the peer has earned another offer.
-fn Swarm.is_due(self, peer: Peer) -> Bool {
+fn Swarm.is_due(self, peer: Peer, now: MonotonicTime) -> Bool {
   proved require peer.fits(@availability.size)
 
   match peer.turn {
     :due => true
-    :offered(piece) => peer.holds(piece)  // It got the piece elsewhere, which cost us nothing.
-    :sent(piece, trades_before) => {
+    :offered(piece, _) => peer.holds(piece)  // It got the piece elsewhere, which cost us nothing.
+    :sent(piece, trades_before, deadline) => {
       has_spread = @trades[piece] > trades_before
       nobody_lacks_it = @availability[piece] == @peers.size  // This is what serves a lone peer.
-      peer.holds(piece) and (has_spread or nobody_lacks_it)
+      peer.holds(piece) and (has_spread or nobody_lacks_it or now >= deadline)
     }
-    :finished => false
+    :sending(_, _) | :paused | :finished => false
   }
 }
 
-// Returns whether there's something to tell the peer.
-pub fn Swarm.has_news(self, id: PeerId) -> Bool { @is_due(@peer(id)) }
+// Returns the piece that the peer has been too slow to take or to announce. A lone peer keeps
+// nobody waiting, so it can take its time.
+fn Swarm.overdue_piece(self, peer: Peer, now: MonotonicTime) -> Size? {
+  match peer.turn {
+    :offered(_, deadline) | :sent(_, _, deadline) => {
+      if now >= deadline and @peers.size > 1 { peer.promise() } else { none }
+    }
+    :due | :sending(_, _) | :paused | :finished => none
+  }
+}
 
-pub fn Swarm.peers_with_news(self) -> List<PeerId> {
-  @peers.filter_map((id, peer) => if @is_due(peer) { id } else { none })
+// Returns whether `offer` or `withdraw` has something to do for the peer.
+pub fn Swarm.has_news(self, id: PeerId, now: MonotonicTime) -> Bool {
+  peer = @peer(id)
+  @is_due(peer, now) or @overdue_piece(peer, now) is not none
+}
+
+pub fn Swarm.peers_with_news(self, now: MonotonicTime) -> List<PeerId> {
+  @peers.filter_map((id, _) => if @has_news(id, now) { id } else { none })
 }
 
 // Promises are counted afresh for each offer, so that there's no second count to keep in step.
@@ -196,7 +224,7 @@ spec fn is_rarest(choice: Size?, peer: Peer, supplies: [Int]) -> Bool {
 }
 
 // Makes the peer its next offer, if it has earned one and lacks a piece.
-pub fn Swarm.offer(edit self, id: PeerId) -> Size? {
+pub fn Swarm.offer(edit self, id: PeerId, now: MonotonicTime) -> Size? {
   // A piece that's in the swarm is never offered while another is neither held nor promised.
   claim if result is some(piece) and ((old self).is_held(piece) or (old self).is_promised(piece)) {
     every other in 0..@availability.size {
@@ -207,7 +235,7 @@ pub fn Swarm.offer(edit self, id: PeerId) -> Size? {
   claim if result is some(piece) { @peers[id].promise() == piece }
   claim @availability == old @availability
 
-  if not @is_due(@peer(id)) { return none }
+  if not @is_due(@peer(id), now) { return none }
   piece = rarest_for(@peer(id), @supplies()) else {
     @set_turn(id, :finished)
     return none
@@ -217,19 +245,44 @@ pub fn Swarm.offer(edit self, id: PeerId) -> Size? {
     (@supply(each) > 0) == (@is_held(each) or @is_promised(each))
   }
 
-  @set_turn(id, :offered(piece))
+  @set_turn(id, :offered(piece, now + @patience))
   piece
 }
 
 // Takes up the peer's offer. Returns false if that isn't the piece on offer.
 pub fn Swarm.accept(edit self, id: PeerId, piece: Size) -> Bool {
-  claim result == ((old @peers)[id].turn == :offered(piece))
-  claim @peers[id].turn != :offered(piece)
+  claim result == (old @peers)[id].may_get(piece)
+  claim not @peers[id].may_get(piece)
   claim @availability == old @availability
 
-  if @peer(id).turn != :offered(piece) { return false }
-  @set_turn(id, :sent(piece, @trades[piece]))
   edit peer = @peers.get(id) else not_connected()
+  :offered(on_offer, _) = peer.turn else return false
+  if piece != on_offer { return false }
+  peer.turn = :sending(piece, @trades[piece])
   peer.was_sent[piece] = true
   true
+}
+
+// Starts the time that the peer has to pass on the piece that it accepted.
+pub fn Swarm.finish_sending(edit self, id: PeerId, now: MonotonicTime) {
+  claim @availability == old @availability
+
+  :sending(piece, trades_before) = @peer(id).turn else panic("a piece is accepted before it's sent")
+  @set_turn(id, :sent(piece, trades_before, now + @patience))
+}
+
+// Takes back a promise that's overdue, so that the piece can go to another peer, and returns it.
+pub fn Swarm.withdraw(edit self, id: PeerId, now: MonotonicTime) -> Size? {
+  claim @availability == old @availability
+
+  piece = try @overdue_piece(@peer(id), now)
+  @set_turn(id, :paused)
+  piece
+}
+
+// Starts the offers again for a peer that let one lapse. Any other peer gains nothing by asking.
+pub fn Swarm.resume(edit self, id: PeerId) {
+  claim @availability == old @availability
+
+  if @peer(id).turn is :paused { @set_turn(id, :due) }
 }

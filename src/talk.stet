@@ -24,7 +24,7 @@ pub fn handle_connection(edit connection: listener.Connection, release: Release)
     match request {
       :query(query) => connection.send(answer(query, release))
       :join(pieces) => return serve_peer(edit connection, release, Hub.join(pieces))
-      :have(_) | :get(_) => return connection.send("error join first\n")
+      :have(_) | :get(_) | :want => return connection.send("error join first\n")
     }
   }
 }
@@ -32,6 +32,7 @@ pub fn handle_connection(edit connection: listener.Connection, release: Release)
 fn serve_peer(edit connection: listener.Connection, release: Release, take member: Member) {
   connection.send("joined\n")
   loop {
+    if Hub.withdraw(member.id) is some(piece) { connection.send("withdrawn {piece}\n") }
     if Hub.offer(member.id) is some(piece) { connection.send("offer {piece}\n") }
 
     connection.mark_idle()
@@ -47,6 +48,7 @@ fn serve_peer(edit connection: listener.Connection, release: Release, take membe
       :join(_) => return connection.send("error already joined\n")
       :have(pieces) => Hub.announce(member.id, pieces)
       :get(piece) => send_piece(edit connection, release, member, piece)
+      :want => Hub.resume(member.id)
     }
   }
 }
@@ -62,6 +64,9 @@ fn send_piece(edit connection: listener.Connection, release: Release, member: Me
     Log.line("can't send piece {piece}: {e}")
     fail listener.EndReason.aborted
   }
+
+  connection.flush()
+  Hub.finish_sending(member.id)
 }
 
 fn answer(query: Query, release: Release) -> Text {
