@@ -13,4 +13,7 @@
 4. A peer that passes its piece on gets another offer at once, and one that keeps it from others has to wait.
 5. A piece that leaves with its last holder, or is promised and not taken, is offered again.
 6. A peer is sent only the piece that it was offered, once for each offer, and with the file's own bytes.
-7. The report counts all of the file's bytes that were sent, and nothing else.
+7. The report never understates what was sent, and is exact while no transfer has been cut short.
+
+## Other rules
+- Bytes are counted 64 KiB at a time, as each chunk starts out. So a transfer that's cut short counts up to the end of its last chunk.

@@ -9,7 +9,7 @@ pub type Command =
   | want
 
 // What anyone may ask, without joining the swarm.
-pub type Query = keep_alive | info | hash(piece: Size) | counts
+pub type Query = keep_alive | info | hash(piece: Size) | counts | stats
 
 // A line has room for a command and the number of every piece.
 pub fn max_line_size(piece_count: PieceCount) -> Int { 64 + 6 * piece_count }
@@ -25,6 +25,7 @@ pub fn parse(line: [u8], piece_count: PieceCount) -> Command? {
     ("info", []) => :query(:info)
     ("hash", [piece]) => :query(:hash(piece))
     ("counts", []) => :query(:counts)
+    ("stats", []) => :query(:stats)
     ("join", _) => :join(pieces)
     ("have", [_, ..]) => :have(pieces)
     ("get", [piece]) => :get(piece)

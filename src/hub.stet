@@ -17,10 +17,15 @@ pub shared port Hub = State {
   finish_sending,
   withdraw,
   resume,
+  count_sent,
   availability,
+  stats,
 }
 
-pub type State { swarm: Swarm }
+pub type State { swarm: Swarm, bytes_sent: Size = 0 }
+
+// `missing` is the number of pieces that no connected peer holds.
+pub data Stats { peers: Size, missing: Int, bytes_sent: Size }
 
 pub fn new(piece_count: Size, patience: Duration) -> State {
   State { swarm: Swarm.new(piece_count, patience) }
@@ -69,4 +74,13 @@ pub fn State.withdraw(edit self, id: PeerId) -> Size? { @swarm.withdraw(id, Cloc
 
 pub fn State.resume(edit self, id: PeerId) { @swarm.resume(id) }
 
+pub fn State.count_sent(edit self, bytes: Size) {
+  @bytes_sent = Size.of(@bytes_sent + bytes) else panic("no run sends 64 petabytes")
+}
+
 pub fn State.availability(self) -> List<Int> { @swarm.availability }
+
+pub fn State.stats(self) -> Stats {
+  missing = @swarm.availability.count(holders => holders == 0)
+  Stats { peers: @swarm.peer_count(), missing, bytes_sent: @bytes_sent }
+}

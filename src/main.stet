@@ -32,5 +32,8 @@ fn main() {
       background: hub.watch_deadlines,
     )
     if not has_listened { tasks.quit(1) }
+
+    bytes_sent = Hub.stats().bytes_sent
+    Console.print("sent {seeded.copies_in(bytes_sent)} copies ({bytes_sent} bytes)")
   }
 }

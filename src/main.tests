@@ -279,3 +279,43 @@ test "a lone peer's offer doesn't lapse" {
     expect send("a", "have 0\n") == "offer 1\n"
   })
 }
+
+test "the report counts what was sent, including what had to be sent again" {
+  with_server(() => {
+    expect send("observer", "stats\n") == "stats peers=0 missing=4 bytes=0 copies=0.00\n"
+    _ = send("a", "join\nget 1\nget 0\nhave 0\n")
+    expect send("observer", "stats\n") == "stats peers=1 missing=3 bytes=3 copies=0.30\n"
+
+    close("a")
+    _ = send("b", "join\nget 0\nhave 0\nget 1\nhave 1\nget 2\nhave 2\nget 3\nhave 3\n")
+    expect send("observer", "stats\n") == "stats peers=1 missing=0 bytes=13 copies=1.30\n"
+
+    since = checkpoint()
+    send_sigterm()
+    expect since.output() == "sent 1.30 copies (13 bytes)\n"
+  })
+}
+
+// Runs `scenario` against a server whose file has two pieces, each too large for a socket's
+// buffers.
+fn with_large_pieces(scenario: fn()) {
+  scenarios.run(
+    main,
+    settings: ["--listen", "127.0.0.1:8090", "--file", "release", "--piece-size", "400000"],
+    files: [("release", List.filled(800_000, u8('x')))],
+    scenario,
+  )
+}
+
+test "a peer that stops reading holds nobody up, and its piece goes to another" {
+  with_large_pieces(() => {
+    _ = send("stuck", "join\n")
+    _ = write_bytes("stuck", "get 0\n", 0s)  // This returns without reading.
+    expect send("b", "join\n") == "joined\noffer 1\n"
+    wait(90s)
+    expect send("c", "join\n") == "joined\noffer 0\n"
+
+    // The chunk that it got stuck in is counted.
+    expect send("observer", "stats\n") == "stats peers=2 missing=2 bytes=65536 copies=0.08\n"
+  })
+}

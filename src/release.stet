@@ -57,6 +57,9 @@ pub fn Release.length_of(self, piece: Size) -> Int {
   min(@piece_size, @size - piece * @piece_size)
 }
 
+// Returns how many copies of the file this many bytes amount to, as in "1.05".
+pub fn Release.copies_in(self, bytes: Size) -> Text { (F64(bytes) / F64(@size)).to_fixed(2) }
+
 // Passes a piece to `send` in chunks, so that a connection never holds all of a large one. If the
 // file has changed, this fails before the last chunk, so nobody gets a whole piece that's wrong.
 pub fn Release.read_piece<E>(self, piece: Size, send: fn([u8]) fails E) {

@@ -91,6 +91,8 @@ pub fn Swarm.new(piece_count: Size, patience: Duration) -> Swarm {
   Swarm { availability: zeros, trades: zeros, patience }
 }
 
+pub fn Swarm.peer_count(self) -> Size { @peers.size }
+
 fn Swarm.peer(self, id: PeerId) -> read Peer { @peers.get(id) else not_connected() }
 
 fn not_connected() -> never { panic("a peer's id is only used while it's connected") }

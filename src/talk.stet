@@ -57,7 +57,10 @@ fn send_piece(edit connection: listener.Connection, release: Release, member: Me
   if not Hub.accept(member.id, piece) { return connection.send("refused {piece}\n") }
 
   connection.send("piece {piece} {release.length_of(piece)}\n")
-  release.read_piece(piece, chunk => connection.send(chunk)) catch e {
+  release.read_piece(piece, chunk => {
+    Hub.count_sent(chunk.size)  // This comes first, since a send that fails may have sent a part.
+    connection.send(chunk)
+  }) catch e {
     if e is listener.EndReason(reason) { fail reason }
 
     // The peer is waiting for the piece's bytes, so it can only be told by a reset.
@@ -78,6 +81,11 @@ fn answer(query: Query, release: Release) -> Text {
       var line = "counts"
       for count in Hub.availability() { line.add(" {count}") }
       line + "\n"
+    }
+    :stats => {
+      stats = Hub.stats()
+      "stats peers={stats.peers} missing={stats.missing} bytes={stats.bytes_sent} "
+        + "copies={release.copies_in(stats.bytes_sent)}\n"
     }
   }
 }
