@@ -58,7 +58,12 @@ spec fn Turn.fits(self, piece_count: Int) -> Bool {
 }
 
 spec fn Peer.fits(self, piece_count: Int) -> Bool {
-  @held.size == piece_count and @was_sent.size == piece_count and @turn.fits(piece_count)
+  @held.size == piece_count
+    and @was_sent.size == piece_count
+    and @turn.fits(piece_count)
+    and (if @turn is :finished {
+      every piece in 0..piece_count { @holds(piece) }
+    })
 }
 
 // A piece is promised to a peer from its offer until the peer announces it.
@@ -77,6 +82,12 @@ spec fn Swarm.is_held(self, piece: Int) -> Bool {
 
 spec fn Swarm.is_promised(self, piece: Int) -> Bool {
   any _, peer in @peers { peer.promise() == piece }
+}
+
+// Whether the same peers are connected as in `before`, and each holds the same pieces.
+spec fn Swarm.has_same_holdings(self, before: Swarm) -> Bool {
+  @availability == before.availability
+    and every id: PeerId { @peers.get(id)?.held == before.peers.get(id)?.held }
 }
 
 // How many peers hold the piece or have been promised it. The fewer, the rarer it is.
@@ -146,7 +157,7 @@ pub fn Swarm.leave(edit self, id: PeerId) {
 }
 
 fn Swarm.set_turn(edit self, id: PeerId, turn: Turn) {
-  proved require turn.fits(@availability.size)
+  proved require @peers.has(id) and Peer { ..@peers[id], turn }.fits(@availability.size)
 
   edit peer = @peers.get(id) else not_connected()
   peer.turn = turn
@@ -227,15 +238,41 @@ spec fn is_rarest(choice: Size?, peer: Peer, supplies: [Int]) -> Bool {
 
 // Makes the peer its next offer, if it has earned one and lacks a piece.
 pub fn Swarm.offer(edit self, id: PeerId, now: MonotonicTime) -> Size? {
+  spec before = old self
+  spec peer = before.peers[id]
+  spec lacks_a_piece = any piece in 0..before.availability.size { not peer.holds(piece) }
+
   // A piece that's in the swarm is never offered while another is neither held nor promised.
-  claim if result is some(piece) and ((old self).is_held(piece) or (old self).is_promised(piece)) {
-    every other in 0..@availability.size {
-      (old self).is_held(other) or (old self).is_promised(other)
+  claim if result is some(piece) and (before.is_held(piece) or before.is_promised(piece)) {
+    every other in 0..@availability.size { before.is_held(other) or before.is_promised(other) }
+  }
+
+  // The offer is the rarest piece that the peer lacks, and the peer may then ask for it.
+  claim if result is some(piece) {
+    not peer.holds(piece) and @peers[id].may_get(piece) and every other in 0..@availability.size {
+      peer.holds(other) or before.supply(piece) <= before.supply(other)
     }
   }
 
-  claim if result is some(piece) { @peers[id].promise() == piece }
-  claim @availability == old @availability
+  // A lone peer is never left waiting, unless it has yet to take or announce a piece, or to ask.
+  claim if before.peers.size == 1 and lacks_a_piece and result is none {
+    peer.promise() is not none or peer.turn is :sending(_, _) | :paused
+  }
+
+  // A newcomer gets an offer at once.
+  claim if peer.turn is :due and lacks_a_piece { result is not none }
+
+  // After a piece is sent, the next offer comes just when the peer has announced it, and it has
+  // been traded, or nobody lacks it, or the seeder's patience has run out.
+  claim if peer.turn is :sent(piece, trades_before, deadline) and lacks_a_piece {
+    (result is not none)
+      == (peer.holds(piece)
+        and (before.trades[piece] > trades_before
+          or (every _, other in before.peers { other.holds(piece) })
+          or now >= deadline))
+  }
+
+  claim @has_same_holdings(old self)
 
   if not @is_due(@peer(id), now) { return none }
   piece = rarest_for(@peer(id), @supplies()) else {
@@ -255,7 +292,7 @@ pub fn Swarm.offer(edit self, id: PeerId, now: MonotonicTime) -> Size? {
 pub fn Swarm.accept(edit self, id: PeerId, piece: Size) -> Bool {
   claim result == (old @peers)[id].may_get(piece)
   claim not @peers[id].may_get(piece)
-  claim @availability == old @availability
+  claim @has_same_holdings(old self)
 
   edit peer = @peers.get(id) else not_connected()
   :offered(on_offer, _) = peer.turn else return false
@@ -267,7 +304,7 @@ pub fn Swarm.accept(edit self, id: PeerId, piece: Size) -> Bool {
 
 // Starts the time that the peer has to pass on the piece that it accepted.
 pub fn Swarm.finish_sending(edit self, id: PeerId, now: MonotonicTime) {
-  claim @availability == old @availability
+  claim @has_same_holdings(old self)
 
   :sending(piece, trades_before) = @peer(id).turn else panic("a piece is accepted before it's sent")
   @set_turn(id, :sent(piece, trades_before, now + @patience))
@@ -275,7 +312,12 @@ pub fn Swarm.finish_sending(edit self, id: PeerId, now: MonotonicTime) {
 
 // Takes back a promise that's overdue, so that the piece can go to another peer, and returns it.
 pub fn Swarm.withdraw(edit self, id: PeerId, now: MonotonicTime) -> Size? {
-  claim @availability == old @availability
+  claim if result is some(piece) {
+    (old @peers)[id].promise() == piece and @peers[id].promise() is none
+  }
+
+  claim if (old @peers).size == 1 { result is none }
+  claim @has_same_holdings(old self)
 
   piece = try @overdue_piece(@peer(id), now)
   @set_turn(id, :paused)
@@ -284,7 +326,7 @@ pub fn Swarm.withdraw(edit self, id: PeerId, now: MonotonicTime) -> Size? {
 
 // Starts the offers again for a peer that let one lapse. Any other peer gains nothing by asking.
 pub fn Swarm.resume(edit self, id: PeerId) {
-  claim @availability == old @availability
+  claim @has_same_holdings(old self)
 
   if @peer(id).turn is :paused { @set_turn(id, :due) }
 }
