@@ -1,0 +1,175 @@
+// Compares Swarm with a plain model of README.md's rules, on generated histories.
+const piece_count = 4
+const patience_seconds = 30
+
+type Seat = Int where 0 <= it < 3
+type Piece = Int where 0 <= it < piece_count
+type Seconds = Int where 0 <= it <= 40
+
+type Step =
+  | join(Seat, Piece?)
+  | leave(Seat)
+  | have(Seat, Piece)
+  | get(Seat, Piece)
+  | fetch_and_announce(Seat)
+  | want(Seat)
+  | wait(Seconds)
+
+data ModelPeer {
+  id: PeerId,
+  pieces: Set<Int> = Set(),
+  from_seeder: Set<Int> = Set(),
+  last_offer: Int? = none,
+  since: Int = 0,  // when that was offered, or if it was fetched, when it was sent
+  was_fetched: Bool = false,
+  has_spread: Bool = false,
+  is_paused: Bool = false,
+}
+
+// The real swarm and the model, side by side.
+type World {
+  swarm: Swarm = Swarm.new(piece_count, Duration.from_seconds(patience_seconds)),
+  model: Map<Int, ModelPeer> = Map(),
+  start: MonotonicTime,
+  seconds: Int = 0,
+}
+
+fn World.now(self) -> MonotonicTime { @start + Duration.from_seconds(@seconds) }
+
+fn World.holders(self, piece: Int) -> Int { @model.count((_, peer) => peer.pieces.has(piece)) }
+
+fn World.copies(self, piece: Int) -> Int {
+  @model.count((_, peer) => peer.pieces.has(piece) or peer.last_offer == piece)
+}
+
+fn World.have(edit self, seat: Seat, piece: Piece) {
+  edit peer = @model.get(seat) else return
+  @swarm.announce(peer.id, piece, :gained)
+  if not peer.pieces.add(piece) or peer.from_seeder.has(piece) { return }
+  for other_seat in @model.keys() {
+    edit other = @model[other_seat]
+    if other.last_offer == piece and other.was_fetched { other.has_spread = true }
+  }
+}
+
+fn World.get(edit self, seat: Seat, piece: Piece) {
+  now = @now()
+  edit peer = @model.get(seat) else return
+  is_allowed = peer.last_offer == piece and not peer.was_fetched
+  expect @swarm.accept(peer.id, piece) == is_allowed
+  if not is_allowed { return }
+  @swarm.finish_sending(peer.id, now)
+  peer.from_seeder.add(piece)
+  peer.was_fetched = true
+  peer.since = @seconds
+}
+
+fn World.take_step(edit self, step: Step) {
+  match step {
+    :join(seat, brought) => {
+      if @model.has(seat) { return }
+      var peer = ModelPeer { id: @swarm.join() }
+      if brought is some(piece) {
+        @swarm.announce(peer.id, piece, :brought)
+        peer.pieces.add(piece)
+      }
+
+      @model[seat] = peer
+    }
+    :leave(seat) => if @model.swap_remove(seat) is some(peer) { @swarm.leave(peer.id) }
+    :have(seat, piece) => @have(seat, piece)
+    :get(seat, piece) => @get(seat, piece)
+    :fetch_and_announce(seat) => {
+      piece = Piece(@model.get(seat)?.last_offer else return)
+      @get(seat, piece)
+      @have(seat, piece)
+    }
+    :want(seat) => {
+      edit peer = @model.get(seat) else return
+      @swarm.resume(peer.id)
+      peer.is_paused = false
+    }
+    :wait(seconds) => @seconds += seconds
+  }
+}
+
+// Expects the peer to be told just what the model says, and to be woken if there's something.
+fn World.deliver_news(edit self, seat: Int) {
+  var peer = copy @model[seat], withdrawn: Int? = none, offer: Int? = none
+  if peer.last_offer is some(piece) {
+    is_late = @seconds - peer.since >= patience_seconds
+    if not peer.pieces.has(piece) {
+      if is_late and @model.size > 1 {
+        withdrawn = piece
+        peer.last_offer = none
+        peer.is_paused = true
+      }
+    } else if not peer.was_fetched or peer.has_spread or is_late or @holders(piece) == @model.size {
+      peer.last_offer = none
+    }
+  }
+
+  if peer.last_offer is none and not peer.is_paused {
+    lacking =
+      List.filled_by(piece_count, piece => piece).filter(piece => not peer.pieces.has(piece))
+    offer = lacking.min_by(piece => @copies(piece))
+    peer = ModelPeer {
+      ..peer,
+      last_offer: offer,
+      since: @seconds,
+      was_fetched: false,
+      has_spread: false,
+    }
+  }
+
+  @model[seat] = peer
+  now = @now()
+  if withdrawn is not none or offer is not none { expect @swarm.peers_with_news(now).has(peer.id) }
+  expect @swarm.withdraw(peer.id, now) == withdrawn
+  expect @swarm.offer(peer.id, now) == offer
+  expect not @swarm.has_news(peer.id, now)  // Otherwise its connection would spin.
+}
+
+fn World.run(edit self, steps: [Step]) {
+  for step in steps {
+    @take_step(step)
+    for seat in @model.keys() { @deliver_news(seat) }
+    expect @swarm.availability == List.filled_by(piece_count, piece => @holders(piece))
+  }
+}
+
+test "a swarm agrees with the model" (steps: List<Step>) {
+  var world = World { start: Clock.monotonic() }
+  world.run([:join(0, none), :join(1, none)])
+  world.run(steps)
+}
+
+test "whatever came before, a peer that's left alone gets the whole file at once" (
+  steps: List<Step>,
+) {
+  var world = World { start: Clock.monotonic() }
+  world.run([:join(0, none), :join(1, none)])
+  world.run(steps)
+  world.run([:join(0, none), :leave(1), :leave(2), :want(0)])
+  for _ in 0..piece_count { world.run([:fetch_and_announce(0)]) }
+  expect world.swarm.availability == [1, 1, 1, 1]
+}
+
+test "peers that can't trade all finish, with at least a piece for each patience" {
+  var world = World { start: Clock.monotonic() }
+  world.run([:join(0, none), :join(1, none), :join(2, none)])
+  while world.seconds <= (piece_count - 1) * patience_seconds {
+    world.run([:fetch_and_announce(0), :fetch_and_announce(1), :fetch_and_announce(2), :wait(1)])
+  }
+
+  expect world.swarm.availability == [3, 3, 3, 3]
+}
+
+test "peers that trade cost one copy of the file" {
+  var world = World { start: Clock.monotonic() }
+  world.run([:join(0, none), :join(1, none)])
+  world.run([:fetch_and_announce(0), :fetch_and_announce(1), :have(0, 1), :have(1, 0)])
+  world.run([:fetch_and_announce(0), :fetch_and_announce(1), :have(0, 2), :have(1, 3)])
+  expect world.swarm.availability == [2, 2, 2, 2]
+  expect world.model.values().sum(peer => peer.from_seeder.size) == piece_count
+}
