@@ -1,21 +1,152 @@
-// Checks the built server on real sockets. It runs in an empty folder, with the program's path in
-// PROGRAM and a free port in PORT.
+// Runs the built server on real sockets, with a swarm of hundreds and at its largest sizes. It
+// starts in an empty folder, with the program's path in PROGRAM and a free port in PORT.
 import exec
 import io
 import net
+import random
 import settings
+import tasks
+import server/listener { Connection }
 
-fn main() {
+const piece_appeared = tasks.Notify.new()
+
+data Release { contents: List<u8>, piece_size: Int }
+
+fn Release.piece_count(self) -> Int { @contents.size.ceil_div(@piece_size) }
+
+fn Release.piece(self, piece: Int) -> [u8] {
+  @contents[piece * @piece_size..].first_items(@piece_size)
+}
+
+// Stands in for the peers' links to each other: a piece that one has fetched, any can take.
+shared port Market = Fetched { add, pieces_after, size, bytes }
+
+type Fetched { pieces: List<Int> = [], total_bytes: Int = 0 }
+
+fn Fetched.add(edit self, piece: Int, bytes: Int) {
+  @pieces.push(piece)
+  @total_bytes += bytes
+  piece_appeared.wake_all()
+}
+
+fn Fetched.pieces_after(self, seen: Int) -> List<Int> { copy @pieces[seen..] }
+
+fn Fetched.size(self) -> Int { @pieces.size }
+
+fn Fetched.bytes(self) -> Int { @total_bytes }
+
+fn expect_text(found: Str, expected: Str) {
+  if found != expected {
+    panic("expected {expected.first_bytes(99)}, not {found.first_bytes(99)}")
+  }
+}
+
+fn read_line(edit connection: Connection) -> Text { connection.read_line(1 << 20).utf8_lossy() }
+
+fn ask(edit connection: Connection, line: Str) -> Text {
+  connection.send("{line}\n")
+  read_line(edit connection)
+}
+
+// Seeds a file of random bytes while `scenario` runs, and prints what the server reports.
+fn with_server<E>(size: Int, piece_size: Int, scenario: fn(net.Port, Release) fails E) {
+  var rng = random.new(1)
+  release = Release { contents: List.filled_by(size, _ => u8(rng.below(256))), piece_size }
+  io.save("release", release.contents, durable: false)
+
   program = Env.get("PROGRAM") else panic("PROGRAM isn't set")
   port = settings.port("PORT") else panic("PORT isn't set")
-  io.save("release", "hello")
-  command = exec.any_program(program, ["--listen", "127.0.0.1:{port}", "--file", "release"])
+  command = exec.any_program(program, [
+    "--listen",
+    "127.0.0.1:{port}",
+    "--file",
+    "release",
+    "--piece-size",
+    "{piece_size}",
+  ])
   :started(server) = exec.start(command, exec.Start { output: :pipe, error: :inherit })
     else panic("the server didn't start")
-  if Exec.stream(server, :output)?.next() is none { panic("the server didn't start") }
+  output = Exec.stream(server, :output) else panic("the server has no output")
+  if output.next() is none { panic("the server didn't start") }
 
-  client = net.connect("127.0.0.1", port)
-  client.add("info\n".bytes)
-  if (client.next() else []) != "info 5 262144 1\n" { panic("wrong info") }
+  scenario(port, release)
   if exec.stop(server, :term, 10s) is not :exited(0) { panic("the server didn't stop cleanly") }
+  Console.print((output.next() else panic("no report")).utf8_lossy().trim())
+}
+
+// Takes every offer, and every piece that another peer has, until it holds the whole file.
+fn download(edit connection: Connection, release: Release) {
+  var held = Set<Int>(), seen = 0, is_fetching = false
+  while held.size < release.piece_count() or is_fetching {
+    gained = Market.pieces_after(seen).filter(piece => held.add(piece))
+    seen = Market.size()
+    if not gained.is_empty() {
+      connection.send("have {gained.map(piece => "{piece}").join(" ")}\n")
+      continue
+    }
+
+    line = connection.read_line_or(99, piece_appeared, () => Market.size() > seen) else continue
+    match line.utf8_lossy().words().list() {
+      ["offer", number] => {
+        if held.has(number.to_int() else panic("a bad offer")) { continue }
+        connection.send("get {number}\n")
+        is_fetching = true
+      }
+      ["piece", number, length] => {
+        piece = number.to_int() else panic("a bad piece")
+        bytes = connection.read_exact(length.to_int() else panic("a bad length"))
+        if bytes != release.piece(piece) { panic("piece {piece} has the wrong bytes") }
+        Market.add(piece, bytes.size)
+        is_fetching = false
+      }
+      else => panic("the server said {line.utf8_lossy()}")
+    }
+  }
+}
+
+// Returns the counts, once the server has handled all that this peer has sent.
+fn counts(edit connection: Connection) -> Text {
+  var line = ask(edit connection, "counts")
+  while line.starts_with("offer ") { line = read_line(edit connection) }
+  line
+}
+
+// Has this many peers download the file together, and checks the server's figures against theirs.
+fn run_swarm(peer_count: Int, port: net.Port, release: Release) {
+  sockets = List.filled_by(peer_count, _ => net.connect("127.0.0.1", port))
+  var peers = sockets.map(socket => listener.wrap_outgoing(socket.id(), 60s))
+  for edit peer in peers { expect_text(ask(edit peer, "join"), "joined") }
+
+  with Market = Fetched {} {
+    tasks.each(edit peers, (_, peer) => {
+      download(edit peer, release)
+      _ = counts(edit peer)
+    })
+
+    expect_text(counts(edit peers[0]), "counts" + " {peer_count}".repeat(release.piece_count()))
+    (figures, _) = ask(edit peers[0], "stats").cut_text(" copies=")
+    expect_text(figures, "stats peers={peer_count} missing=0 bytes={Market.bytes()}")
+    if peer_count == 1 and Market.bytes() != release.contents.size { panic("not just one copy") }
+  }
+}
+
+// Has hundreds of peers join with the longest list of pieces that leaves one to offer.
+fn join_with_most_pieces(port: net.Port, release: Release) {
+  last = release.piece_count() - 1
+  line = "join " + List.filled_by(last, piece => "{piece}").join(" ")
+  sockets = List.filled_by(500, _ => net.connect("127.0.0.1", port))
+  var peers = sockets.map(socket => listener.wrap_outgoing(socket.id(), 60s))
+  tasks.each(edit peers, (_, peer) => {
+    expect_text(ask(edit peer, line), "joined")
+    expect_text(read_line(edit peer), "offer {last}")
+  })
+
+  expect_text(ask(edit peers[0], "counts"), "counts{" 500".repeat(last)} 0")
+}
+
+fn main() {
+  with_server(50_000_000, 16_384, (port, release) => run_swarm(300, port, release))
+  with_server(20_000_000, 1 << 30, (port, release) => run_swarm(1, port, release))
+  with_server(65_536, 1, (port, release) => run_swarm(1, port, release))
+  with_server(65_536, 1, join_with_most_pieces)
 }
