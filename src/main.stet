@@ -25,7 +25,7 @@ fn main() {
     has_listened = listener.serve(
       address.host,
       address.port,
-      talk.options,
+      talk.options(seeded.piece_count),
       port => Console.line("listening on {address.line_with_port(port)}"),
       connection => talk.handle_connection(edit connection, seeded),
       talk.send_goodbye,

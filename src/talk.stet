@@ -1,34 +1,51 @@
-// Handles one connection: it reads each line, parses it, and sends the reply.
+// Handles one connection: it answers each line, and tells a peer of its offers.
 import codec
 import net
 import server/listener
 import ./command { Query }
 import ./hub { Hub, Member }
-import ./release { Release }
+import ./release { PieceCount, Release }
 
 const bad_command = "error bad command\n"
 
-pub const options: listener.Options = listener.Options {
-  idle_timeout: 2m,
-  shutdown_timeout: 4s,
-  files_per_connection: 0,
+pub fn options(piece_count: PieceCount) -> listener.Options {
+  listener.Options {
+    idle_timeout: 2m,
+    shutdown_timeout: 4s,
+    files_per_connection: 0,
+    // This covers a chunk on its way out, the peer's record, and the longest line as it's parsed.
+    memory_per_connection: (192 << 10) + 48 * piece_count,
+  }
 }
 
-// Answers a client's queries until it joins the swarm. A line that's bad or out of place closes the
-// connection, since the client may be speaking some other protocol.
+// A line that's bad or out of place closes the connection, since the client may be speaking some
+// other protocol.
 pub fn handle_connection(edit connection: listener.Connection, release: Release) {
+  member = serve_until_joined(edit connection, release) else return
+  serve_peer(edit connection, release, member)
+}
+
+// Answers a client's queries until it joins the swarm. Returns none if it sends a bad line first.
+fn serve_until_joined(edit connection: listener.Connection, release: Release) -> Member? {
   loop {
     connection.mark_idle()  // A shutdown doesn't wait for a connection that is between requests.
     line = connection.read_line(command.max_line_size(release.piece_count))
-    request = command.parse(line, release.piece_count) else return connection.send(bad_command)
-    match request {
-      :query(query) => connection.send(answer(query, release))
-      :join(pieces) => return serve_peer(edit connection, release, Hub.join(pieces))
-      :have(_) | :get(_) | :want => return connection.send("error join first\n")
+    match command.parse(line, release.piece_count) {
+      some(:query(query)) => connection.send(answer(query, release))
+      some(:join(pieces)) => return Hub.join(pieces)
+      some(:have(_) | :get(_) | :want) => {
+        connection.send("error join first\n")
+        return none
+      }
+      none => {
+        connection.send(bad_command)
+        return none
+      }
     }
   }
 }
 
+// An offer is chosen just before it's sent, and not queued, so it's never out of date.
 fn serve_peer(edit connection: listener.Connection, release: Release, take member: Member) {
   connection.send("joined\n")
   loop {
