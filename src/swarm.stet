@@ -68,6 +68,12 @@ spec fn Peer.fits(self, piece_count: Int) -> Bool {
 
 // A piece is promised to a peer from its offer until the peer announces it.
 fn Peer.promise(self) -> Size? {
+  claim if @turn is :offered(piece, _) | :sending(piece, _) | :sent(piece, _, _) {
+    if @holds(piece) { result is none } else { result == piece }
+  } else {
+    result is none
+  }
+
   piece = try @turn.piece()
   if @holds(piece) { none } else { piece }
 }
@@ -316,7 +322,14 @@ pub fn Swarm.withdraw(edit self, id: PeerId, now: MonotonicTime) -> Size? {
     (old @peers)[id].promise() == piece and @peers[id].promise() is none
   }
 
-  claim if (old @peers).size == 1 { result is none }
+  // A promise lapses just when its deadline has passed and another peer is connected.
+  spec peer = (old @peers)[id]
+  claim if peer.turn is :offered(piece, deadline) | :sent(piece, _, deadline) {
+    (result is not none) == (not peer.holds(piece) and now >= deadline and (old @peers).size > 1)
+  } else {
+    result is none
+  }
+
   claim @has_same_holdings(old self)
 
   piece = try @overdue_piece(@peer(id), now)
