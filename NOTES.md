@@ -17,3 +17,10 @@
 
 ## Other rules
 - Bytes are counted 64 KiB at a time, as each chunk starts out. So a transfer that's cut short counts up to the end of its last chunk.
+- Of equally rare pieces, the lowest number is offered.
+- A piece that a peer lists in `join` earns nobody a reward, since it may have had it all along.
+- The server can't tell who passed a piece on, so one `have` rewards every peer that's waiting on that piece.
+- A peer's lines aren't read while a piece is being sent to it, so what it announces meanwhile counts once that's done.
+- A peer that reads nothing for a minute while it's being sent something is dropped.
+- Deadlines are looked at once a second, so the patience has to be at least that, and may run up to a second over.
+- A line may have 64 bytes, and 6 more for each piece of the file.
