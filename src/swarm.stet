@@ -225,6 +225,7 @@ fn rarest_for(peer: Peer, supplies: [Int]) -> Size? {
 
   var rarest: Size? = none
   for piece, count in supplies {
+    // `rarest` is the answer for the pieces so far.
     invariant is_rarest(rarest, peer, supplies[..piece])
 
     if peer.holds(piece) { continue }
