@@ -70,7 +70,7 @@ These hold for the rules in src/swarm.stet, in every state that the swarm can re
 - A piece that's held or promised is never offered while another is neither. Every offer is a rarest piece that the peer lacks.
 - Each availability count is exactly the number of connected peers that have announced the piece.
 - A lone peer that lacks a piece is due an offer, unless it has yet to fetch or announce its last one, or to send `want`.
-- After a piece is sent, the next offer is due exactly when the three conditions above say.
+- After a piece is sent, a peer that still lacks some is due its next offer exactly when the three conditions above say. That goes by the record of what was sent and traded, and keeping that record is only tested.
 - A promise is withdrawn exactly when its deadline has passed and another peer is connected.
 - Only the piece on offer is granted, and granting it ends the offer.
 
@@ -80,7 +80,7 @@ These hold for the rules in src/swarm.stet, in every state that the swarm can re
 - The figures in the report.
 - Size and load. test/run.stet runs the built server with 300 trading peers, and with 65,536 pieces.
 
-Each piece is checked against its hash every time that it's sent. If the file has changed, the server logs that and resets the connection before the piece is complete.
+Each piece is checked against its hash every time that it's sent. If it has changed on the disk, the server logs that and resets the connection before the piece is complete.
 
 ## The files
 src/swarm.stet has the rules, and src/hub.stet shares them among connections and gives them the time. src/talk.stet handles a connection, src/command.stet parses its lines, and src/release.stet reads the file. NOTES.md has the open questions.
