@@ -44,6 +44,10 @@ pub type Swarm {
     @availability[piece] == @peers.values().count(peer => peer.holds(piece))
   }
 
+  claim every pub method {
+    @patience == old @patience and @availability.size == (old @availability).size
+  }
+
 fn Peer.holds(self, piece: Int) -> Bool { @held.get(piece) == true }
 
 fn Turn.piece(self) -> Size? {
@@ -90,10 +94,24 @@ spec fn Swarm.is_promised(self, piece: Int) -> Bool {
   any _, peer in @peers { peer.promise() == piece }
 }
 
-// Whether the same peers are connected as in `before`, and each holds the same pieces.
+// Whether every peer but this one is just as it was in `before`, promise and deadline included.
+spec fn Swarm.has_same_others(self, before: Swarm, id: PeerId) -> Bool {
+  every other: PeerId { other == id or @peers.get(other) == before.peers.get(other) }
+}
+
+// Whether the same peers are connected as in `before`, and have announced and traded the same.
 spec fn Swarm.has_same_holdings(self, before: Swarm) -> Bool {
   @availability == before.availability
+    and @trades == before.trades
+    and @peers.size == before.peers.size
     and every id: PeerId { @peers.get(id)?.held == before.peers.get(id)?.held }
+}
+
+// Whether this peer's turn is all that may differ from `before`.
+spec fn Swarm.is_same_but_turn(self, before: Swarm, id: PeerId) -> Bool {
+  @has_same_holdings(before)
+    and @has_same_others(before, id)
+    and @peers.get(id)?.was_sent == before.peers.get(id)?.was_sent
 }
 
 // How many peers hold the piece or have been promised it. The fewer, the rarer it is.
@@ -103,6 +121,7 @@ spec fn Swarm.supply(self, piece: Int) -> Int {
 
 pub fn Swarm.new(piece_count: Size, patience: Duration) -> Swarm {
   claim result.availability.size == piece_count and result.peers.is_empty()
+  claim result.patience == patience
 
   zeros = List.filled(piece_count, 0)
   Swarm { availability: zeros, trades: zeros, patience }
@@ -118,9 +137,8 @@ fn not_connected() -> never { panic("a peer's id is only used while it's connect
 pub fn Swarm.join(edit self) -> PeerId {
   claim not (old @peers).has(result) and @peers.has(result)
   claim every piece: Int { not @peers[result].holds(piece) }
-  claim every other: PeerId {
-    other == result or @peers.get(other) == (old @peers).get(other)
-  }
+  claim @peers[result].turn is :due and not @peers[result].was_sent.has(true)
+  claim @has_same_others(old self, result) and @trades == old @trades
 
   @last_id += 1
   id = PeerId(@last_id)
@@ -136,10 +154,11 @@ pub fn Swarm.announce(edit self, id: PeerId, piece: Size, origin: Origin) {
     @peers[id].holds(each) == (each == piece or (old @peers)[id].holds(each))
   }
 
-  claim every other: PeerId { other == id or @peers.get(other) == (old @peers).get(other) }
+  spec before = (old @peers)[id]
+  claim @peers[id].turn == before.turn and @peers[id].was_sent == before.was_sent
+  claim @has_same_others(old self, id) and @peers.size == (old @peers).size
 
   // It's a trade only if the piece is new to the peer, and didn't come from the seeder.
-  spec before = (old @peers)[id]
   spec is_trade = origin is :gained and not before.holds(piece) and not before.was_sent[piece]
   claim @trades == (old @trades).with_item_at(piece, (old @trades)[piece] + Int(is_trade))
 
@@ -154,7 +173,7 @@ pub fn Swarm.announce(edit self, id: PeerId, piece: Size, origin: Origin) {
 // Removes a peer, and its pieces with it. It's safe to repeat, as a cleanup has to be.
 pub fn Swarm.leave(edit self, id: PeerId) {
   claim not @peers.has(id)
-  claim every other: PeerId { other == id or @peers.get(other) == (old @peers).get(other) }
+  claim @has_same_others(old self, id) and @trades == old @trades
 
   peer = @peers.swap_remove(id) else return
   for piece, is_held in peer.held {
@@ -238,9 +257,9 @@ fn rarest_for(peer: Peer, supplies: [Int]) -> Size? {
 
 spec fn is_rarest(choice: Size?, peer: Peer, supplies: [Int]) -> Bool {
   piece = choice else return every each in 0..supplies.size { peer.holds(each) }
-  piece < supplies.size
-    and not peer.holds(piece)
-    and every other, count in supplies { peer.holds(other) or supplies[piece] <= count }
+  piece < supplies.size and not peer.holds(piece) and every other, count in supplies {
+    peer.holds(other) or (supplies[piece], piece) <= (count, other)
+  }
 }
 
 // Makes the peer its next offer, if it has earned one and lacks a piece.
@@ -254,20 +273,33 @@ pub fn Swarm.offer(edit self, id: PeerId, now: MonotonicTime) -> Size? {
     every other in 0..@availability.size { before.is_held(other) or before.is_promised(other) }
   }
 
-  // The offer is the rarest piece that the peer lacks, and the peer may then ask for it.
+  // The offer is the rarest piece that the peer lacks, and of equally rare ones the first.
   claim if result is some(piece) {
-    not peer.holds(piece) and @peers[id].may_get(piece) and every other in 0..@availability.size {
-      peer.holds(other) or before.supply(piece) <= before.supply(other)
+    piece < @availability.size and not peer.holds(piece) and every other in 0..@availability.size {
+      peer.holds(other) or (before.supply(piece), piece) <= (before.supply(other), other)
     }
   }
+
+  // The peer has the whole patience to ask for it. With no offer, it stands as it did.
+  claim if result is some(piece) {
+    @peers[id].turn == :offered(piece, now + @patience)
+  } else {
+    @peers[id].turn == peer.turn or (@peers[id].turn is :finished and not lacks_a_piece)
+  }
+
+  // No peer ties up a second piece, and one that let an offer lapse gets none until it asks.
+  claim if peer.promise() is not none or peer.turn is :sending(_, _) | :paused { result is none }
 
   // A lone peer is never left waiting, unless it has yet to take or announce a piece, or to ask.
   claim if before.peers.size == 1 and lacks_a_piece and result is none {
     peer.promise() is not none or peer.turn is :sending(_, _) | :paused
   }
 
-  // A newcomer gets an offer at once.
+  // A newcomer gets an offer at once, and so does a peer that got its offered piece elsewhere.
   claim if peer.turn is :due and lacks_a_piece { result is not none }
+  claim if peer.turn is :offered(piece, _) and peer.holds(piece) and lacks_a_piece {
+    result is not none
+  }
 
   // After a piece is sent, the next offer comes just when the peer has announced it, and it has
   // been traded, or nobody lacks it, or the seeder's patience has run out.
@@ -279,7 +311,7 @@ pub fn Swarm.offer(edit self, id: PeerId, now: MonotonicTime) -> Size? {
           or now >= deadline))
   }
 
-  claim @has_same_holdings(old self)
+  claim @is_same_but_turn(old self, id)
 
   if not @is_due(@peer(id), now) { return none }
   piece = rarest_for(@peer(id), @supplies()) else {
@@ -297,9 +329,19 @@ pub fn Swarm.offer(edit self, id: PeerId, now: MonotonicTime) -> Size? {
 
 // Takes up the peer's offer. Returns false if that isn't the piece on offer.
 pub fn Swarm.accept(edit self, id: PeerId, piece: Size) -> Bool {
-  claim result == (old @peers)[id].may_get(piece)
+  spec before = (old @peers)[id]
+  claim result == before.may_get(piece)
   claim not @peers[id].may_get(piece)
-  claim @has_same_holdings(old self)
+
+  // The piece stays promised, and only trades from now on count as passing it on.
+  claim if result {
+    @peers[id].turn == :sending(piece, @trades[piece])
+      and @peers[id].was_sent == before.was_sent.with_item_at(piece, true)
+  } else {
+    @peers[id] == before
+  }
+
+  claim @has_same_holdings(old self) and @has_same_others(old self, id)
 
   edit peer = @peers.get(id) else not_connected()
   :offered(on_offer, _) = peer.turn else return false
@@ -311,7 +353,9 @@ pub fn Swarm.accept(edit self, id: PeerId, piece: Size) -> Bool {
 
 // Starts the time that the peer has to pass on the piece that it accepted.
 pub fn Swarm.finish_sending(edit self, id: PeerId, now: MonotonicTime) {
-  claim @has_same_holdings(old self)
+  claim (old @peers)[id].turn is :sending(piece, trades_before)
+    and @peers[id].turn == :sent(piece, trades_before, now + @patience)
+  claim @is_same_but_turn(old self, id)
 
   :sending(piece, trades_before) = @peer(id).turn else panic("a piece is accepted before it's sent")
   @set_turn(id, :sent(piece, trades_before, now + @patience))
@@ -331,7 +375,8 @@ pub fn Swarm.withdraw(edit self, id: PeerId, now: MonotonicTime) -> Size? {
     result is none
   }
 
-  claim @has_same_holdings(old self)
+  claim @peers[id].turn == if result is none { peer.turn } else { :paused }
+  claim @is_same_but_turn(old self, id)
 
   piece = try @overdue_piece(@peer(id), now)
   @set_turn(id, :paused)
@@ -340,7 +385,9 @@ pub fn Swarm.withdraw(edit self, id: PeerId, now: MonotonicTime) -> Size? {
 
 // Starts the offers again for a peer that let one lapse. Any other peer gains nothing by asking.
 pub fn Swarm.resume(edit self, id: PeerId) {
-  claim @has_same_holdings(old self)
+  spec turn = (old @peers)[id].turn
+  claim @peers[id].turn == if turn is :paused { :due } else { turn }
+  claim @is_same_but_turn(old self, id)
 
   if @peer(id).turn is :paused { @set_turn(id, :due) }
 }
