@@ -3,6 +3,8 @@
 // One Swarm is edited in place for all connections, so a panic here would end the server.
 must only panic explicitly
 
+part stories
+
 pub type PeerId = distinct Int
 
 // Where a peer stands with the seeder. It has at most one offer at a time.
@@ -65,6 +67,7 @@ spec fn Peer.fits(self, piece_count: Int) -> Bool {
   @held.size == piece_count
     and @was_sent.size == piece_count
     and @turn.fits(piece_count)
+    and (if @turn is :sending(piece, _) | :sent(piece, _, _) { @was_sent[piece] })
     and (if @turn is :finished {
       every piece in 0..piece_count { @holds(piece) }
     })

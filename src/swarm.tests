@@ -155,6 +155,20 @@ test "whatever came before, a peer that's left alone gets the whole file at once
   expect world.swarm.availability == [1, 1, 1, 1]
 }
 
+// The proof in stories.stet would be empty if no swarm met its conditions.
+test "a lone peer's story can start from any history" (steps: List<Step>, round: Round) {
+  var world = World { start: Clock.monotonic() }
+  world.run([:join(0, none), :join(1, none)])
+  world.run(steps)
+  world.run([:join(0, none), :leave(1), :leave(2)])
+
+  id = world.model[0].id
+  catch_up(edit world.swarm, id, round.woken_at)
+  lacking = world.swarm.availability.count(holders => holders == 0)
+  download_alone(edit world.swarm, id, List.filled(lacking, round))
+  expect world.swarm.availability == [1, 1, 1, 1]
+}
+
 test "peers that can't trade all finish, with at least a piece for each patience" {
   var world = World { start: Clock.monotonic() }
   world.run([:join(0, none), :join(1, none), :join(2, none)])

@@ -1,0 +1,72 @@
+// Rules that span several calls. Each public function here plays out a story on the real Swarm, and
+// its claims are proved from every state that the swarm can be in. The server never calls them.
+part of swarm
+
+// When a peer's connection looks for news, when the peer asks for a piece, and when that has gone
+// out. They may be any times at all, so no deadline can be relied on or avoided.
+pub data Round { woken_at: MonotonicTime, asked_at: MonotonicTime, sent_at: MonotonicTime }
+
+spec fn Peer.lacking(self) -> Int { @held.count(is_held => not is_held) }
+
+spec fn Swarm.has_only(self, id: PeerId) -> Bool { @peers.size == 1 and @peers.has(id) }
+
+// Whether the peer has announced all that it was offered, and has asked again if it had to.
+spec fn Peer.is_caught_up(self) -> Bool {
+  @promise() is none and @turn is not :sending(_, _) and @turn is not :paused
+}
+
+// The peer gets the piece that it was offered, and announces it.
+fn fetch(edit swarm: Swarm, id: PeerId, piece: Size, sent_at: MonotonicTime) {
+  proved require swarm.peers.has(id) and swarm.peers[id].may_get(piece)
+  claim never panics
+  claim swarm.peers.has(id) and swarm.peers.size == (old swarm).peers.size
+  claim swarm.peers[id].held == (old swarm).peers[id].held.with_item_at(piece, true)
+  claim swarm.peers[id].is_caught_up()
+
+  if not swarm.accept(id, piece) { panic("the piece was refused") }
+  swarm.finish_sending(id, sent_at)
+  swarm.announce(id, piece, :gained)
+}
+
+// Wherever a lone peer stands, it can catch up: it sees its piece through, and sends `want`.
+pub fn catch_up(edit swarm: Swarm, id: PeerId, now: MonotonicTime) {
+  proved require swarm.has_only(id)
+  claim never panics
+  claim terminates
+  claim swarm.has_only(id) and swarm.peers[id].is_caught_up()
+
+  match swarm.peer(id).turn {
+    :offered(piece, _) => fetch(edit swarm, id, piece, now)
+    :sending(piece, _) => {
+      swarm.finish_sending(id, now)
+      swarm.announce(id, piece, :gained)
+    }
+    :sent(piece, _, _) => swarm.announce(id, piece, :gained)
+    :paused => swarm.resume(id)
+    :due | :finished => {}
+  }
+}
+
+// From there it gets the whole file, in one round for each piece that it lacks.
+pub fn download_alone(edit swarm: Swarm, id: PeerId, rounds: [Round]) {
+  proved require swarm.has_only(id) and swarm.peers[id].is_caught_up()
+  proved require rounds.size == swarm.peers[id].lacking()
+  claim never panics
+  claim terminates
+  claim every piece in 0..swarm.availability.size { swarm.peers[id].holds(piece) }
+
+  for done, round in rounds {
+    invariant swarm.has_only(id) and swarm.peers[id].is_caught_up()
+    invariant swarm.peers[id].lacking() == rounds.size - done
+
+    _ = swarm.withdraw(id, round.woken_at)
+    prove swarm.peers[id].held.has(false)
+    prove any piece in 0..swarm.availability.size { not swarm.peers[id].holds(piece) }
+    prove swarm.has_only(id) and swarm.peers[id].is_caught_up()
+    offer = swarm.offer(id, round.woken_at)
+    prove offer is not none
+    piece = offer else panic("the peer was left waiting")
+    _ = swarm.withdraw(id, round.asked_at)
+    fetch(edit swarm, id, piece, round.sent_at)
+  }
+}
