@@ -70,3 +70,80 @@ pub fn download_alone(edit swarm: Swarm, id: PeerId, rounds: [Round]) {
     fetch(edit swarm, id, piece, round.sent_at)
   }
 }
+
+// A peer that was sent a piece gets its next offer as soon as another peer has that from a trade.
+pub fn pass_on(
+  edit swarm: Swarm,
+  giver: PeerId,
+  taker: PeerId,
+  piece: Size,
+  now: MonotonicTime,
+) -> Size? {
+  proved require swarm.peers.has(giver) and swarm.peers.has(taker) and giver != taker
+  proved require swarm.peers[giver].turn is :sent(sent, _, _) and sent == piece
+  proved require not swarm.peers[taker].holds(piece) and not swarm.peers[taker].was_sent[piece]
+  claim result is not none or swarm.peers[giver].turn is :finished
+
+  swarm.announce(taker, piece, :gained)
+  swarm.announce(giver, piece, :gained)
+  swarm.offer(giver, now)
+}
+
+// One that keeps its piece from a peer that lacks it gets nothing until the patience has run out,
+// even if it asks.
+pub fn keep_back(
+  edit swarm: Swarm,
+  id: PeerId,
+  piece: Size,
+  sent_at: MonotonicTime,
+  now: MonotonicTime,
+) -> Size? {
+  proved require swarm.peers.has(id) and swarm.peers[id].may_get(piece)
+  proved require any other, peer in swarm.peers { other != id and not peer.holds(piece) }
+  claim if now < sent_at + swarm.patience { result is none }
+
+  _ = swarm.accept(id, piece)
+  swarm.finish_sending(id, sent_at)
+  swarm.announce(id, piece, :gained)
+  swarm.resume(id)
+  prove swarm.has_same_others(old swarm, id)
+  prove any _, peer in swarm.peers { not peer.holds(piece) }
+  prove swarm.availability[piece] < swarm.peers.size
+  prove swarm.peers[id].turn == :sent(piece, swarm.trades[piece], sent_at + swarm.patience)
+  swarm.offer(id, now)
+}
+
+// When a piece leaves with the only peer that held it or was promised it, a newcomer is offered
+// that piece, or another that nobody holds or has been promised.
+pub fn lose_piece(edit swarm: Swarm, leaver: PeerId, lost: Size, now: MonotonicTime) -> Size? {
+  proved require lost < swarm.availability.size
+  proved require every id, peer in swarm.peers {
+    id == leaver or (not peer.holds(lost) and peer.promise() != lost)
+  }
+
+  claim result is some(piece) and every id, peer in (old swarm).peers {
+    id == leaver or (not peer.holds(piece) and peer.promise() != piece)
+  }
+
+  swarm.leave(leaver)
+  newcomer = swarm.join()
+  prove every id, peer in swarm.peers {
+    id == newcomer or (id != leaver and (old swarm).peers.get(id) == peer)
+  }
+
+  prove every id, peer in (old swarm).peers { id == leaver or swarm.peers.get(id) == peer }
+  prove not swarm.is_held(lost) and not swarm.is_promised(lost)
+  swarm.offer(newcomer, now)
+}
+
+// A connection sleeps until `has_news`. That's true whenever there's something to tell the peer, so
+// it never oversleeps, and false once that has been told, so it never spins.
+pub fn deliver_news(edit swarm: Swarm, id: PeerId, now: MonotonicTime) -> Bool {
+  proved require swarm.peers.has(id) and now < now + swarm.patience
+  claim if result { (old swarm).has_news(id, now) }
+  claim not swarm.has_news(id, now)
+
+  withdrawn = swarm.withdraw(id, now)
+  offer = swarm.offer(id, now)
+  withdrawn is not none or offer is not none
+}

@@ -46,6 +46,13 @@ pub type Swarm {
     @availability[piece] == @peers.values().count(peer => peer.holds(piece))
   }
 
+  // A peer that waits for its piece to spread has nothing to make up: one more trade will do.
+  claim every _, peer in @peers {
+    if peer.turn is :sending(piece, trades_before) | :sent(piece, trades_before, _) {
+      trades_before <= @trades[piece]
+    }
+  }
+
   claim every pub method {
     @patience == old @patience and @availability.size == (old @availability).size
   }
@@ -186,6 +193,9 @@ pub fn Swarm.leave(edit self, id: PeerId) {
 
 fn Swarm.set_turn(edit self, id: PeerId, turn: Turn) {
   proved require @peers.has(id) and Peer { ..@peers[id], turn }.fits(@availability.size)
+  proved require if turn is :sending(piece, trades_before) | :sent(piece, trades_before, _) {
+    trades_before <= @trades[piece]
+  }
 
   edit peer = @peers.get(id) else not_connected()
   peer.turn = turn
@@ -225,6 +235,8 @@ pub fn Swarm.has_news(self, id: PeerId, now: MonotonicTime) -> Bool {
 }
 
 pub fn Swarm.peers_with_news(self, now: MonotonicTime) -> List<PeerId> {
+  claim every id, _ in @peers { result.has(id) == @has_news(id, now) }
+
   @peers.filter_map((id, _) => if @has_news(id, now) { id } else { none })
 }
 
