@@ -23,6 +23,10 @@ pub shared port Hub = State {
 }
 
 pub type State { swarm: Swarm, bytes_sent: Size = 0 }
+  // Only a peer's own announcements, and its coming and going, change who holds what.
+  claim every pub method except [join, announce, leave] { @swarm.has_same_holdings(old @swarm) }
+
+  claim every pub method except [count_sent] { @bytes_sent == old @bytes_sent }
 
 // `missing` is the number of pieces that no connected peer holds.
 pub data Stats { peers: Size, missing: Int, bytes_sent: Size }
@@ -43,17 +47,49 @@ pub unique type Member { pub readonly id: PeerId } cleanup Hub.leave(id)
 pub fn news_for(id: PeerId) -> tasks.Notify { news_arrived.derive(Int(id)) }
 
 pub fn State.join(edit self, pieces: [Size]) -> Member {
+  // A new peer is recorded with just these pieces, and they earn nobody a reward.
+  claim @swarm.has_peer(result.id) and not (old @swarm).has_peer(result.id)
+  claim every piece: Size { @swarm.is_held_by(result.id, piece) == pieces.has(piece) }
+  claim @swarm.has_same_others(old @swarm, result.id)
+  claim before Swarm.announce(_, _, _, origin) { origin is :brought }
+
   id = @swarm.join()
-  for piece in pieces { @swarm.announce(id, piece, :brought) }
+  for done, piece in pieces {
+    invariant @swarm.has_peer(id) and @swarm.has_same_others(old @swarm, id)
+    invariant every each: Size { @swarm.is_held_by(id, each) == pieces[..done].has(each) }
+
+    @swarm.announce(id, piece, :brought)
+  }
+
   Member { id }
 }
 
 pub fn State.announce(edit self, id: PeerId, pieces: [Size]) {
-  for piece in pieces { @swarm.announce(id, piece, :gained) }
+  // Just these pieces are added to the peer's record, and each may be a trade.
+  claim every piece: Size {
+    @swarm.is_held_by(id, piece) == (pieces.has(piece) or (old @swarm).is_held_by(id, piece))
+  }
+
+  claim @swarm.has_same_others(old @swarm, id)
+  claim before Swarm.announce(_, _, _, origin) { origin is :gained }
+  claim last State.wake_peers(state) returned _ and identical(state.swarm, @swarm)
+
+  for done, piece in pieces {
+    invariant @swarm.has_same_others(old @swarm, id)
+    invariant every each: Size {
+      @swarm.is_held_by(id, each) == (pieces[..done].has(each) or (old @swarm).is_held_by(id, each))
+    }
+
+    @swarm.announce(id, piece, :gained)
+  }
+
   @wake_peers()
 }
 
 pub fn State.leave(edit self, id: PeerId) {
+  claim not @swarm.has_peer(id) and @swarm.has_same_others(old @swarm, id)
+  claim last State.wake_peers(state) returned _ and identical(state.swarm, @swarm)
+
   @swarm.leave(id)
   @wake_peers()
 }
@@ -75,6 +111,8 @@ pub fn State.withdraw(edit self, id: PeerId) -> Size? { @swarm.withdraw(id, Cloc
 pub fn State.resume(edit self, id: PeerId) { @swarm.resume(id) }
 
 pub fn State.count_sent(edit self, bytes: Size) {
+  claim @bytes_sent == old @bytes_sent + bytes
+
   @bytes_sent = Size.of(@bytes_sent + bytes) else panic("no run sends 64 petabytes")
 }
 

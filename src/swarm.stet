@@ -105,12 +105,12 @@ spec fn Swarm.is_promised(self, piece: Int) -> Bool {
 }
 
 // Whether every peer but this one is just as it was in `before`, promise and deadline included.
-spec fn Swarm.has_same_others(self, before: Swarm, id: PeerId) -> Bool {
+pub spec fn Swarm.has_same_others(self, before: Swarm, id: PeerId) -> Bool {
   every other: PeerId { other == id or @peers.get(other) == before.peers.get(other) }
 }
 
 // Whether the same peers are connected as in `before`, and have announced and traded the same.
-spec fn Swarm.has_same_holdings(self, before: Swarm) -> Bool {
+pub spec fn Swarm.has_same_holdings(self, before: Swarm) -> Bool {
   @availability == before.availability
     and @trades == before.trades
     and @peers.size == before.peers.size
@@ -128,6 +128,13 @@ spec fn Swarm.is_same_but_turn(self, before: Swarm, id: PeerId) -> Bool {
 spec fn Swarm.supply(self, piece: Int) -> Int {
   @availability[piece] + @peers.values().count(peer => peer.promise() == piece)
 }
+
+// Whether the peer is connected, and has announced the piece.
+pub spec fn Swarm.is_held_by(self, id: PeerId, piece: Int) -> Bool {
+  @peers.get(id) is some(peer) and peer.holds(piece)
+}
+
+pub spec fn Swarm.has_peer(self, id: PeerId) -> Bool { @peers.has(id) }
 
 pub fn Swarm.new(piece_count: Size, patience: Duration) -> Swarm {
   claim result.availability.size == piece_count and result.peers.is_empty()
