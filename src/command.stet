@@ -14,11 +14,44 @@ pub type Query = keep_alive | info | hash(piece: Size) | counts | stats
 // A line has room for a command and the number of every piece.
 pub fn max_line_size(piece_count: PieceCount) -> Int { 64 + 6 * piece_count }
 
+spec fn names_piece(word: [u8], piece_count: Int) -> Bool {
+  word.parse_digits(10) is some(number) and number < piece_count
+}
+
+// Whether `pieces` are the numbers that the words spell, with none added or left out.
+spec fn spells(words: [List<u8>], pieces: [Size]) -> Bool {
+  pieces.size == words.size and every at, piece in pieces { words[at].parse_digits(10) == piece }
+}
+
 // Returns none if the line isn't a command, or names a piece that the file doesn't have.
 pub fn parse(line: [u8], piece_count: PieceCount) -> Command? {
+  spec first_word = line.cut(' ').0
+  spec words = (line.cut(' ').1 else []).word_list()
+  spec are_pieces = every word in words { names_piece(word, piece_count) }
+
+  // Every well-formed announcement is taken as one, and no other line is.
+  claim (result is some(:join(_))) == (first_word == "join" and are_pieces)
+  claim (result is some(:have(_))) == (first_word == "have" and are_pieces and words.size > 0)
+  claim if result is some(:join(pieces) | :have(pieces)) { spells(words, pieces) }
+
+  // A piece that the file doesn't have would end the server if it reached the swarm.
+  claim if result is some(:join(pieces) | :have(pieces)) {
+    every piece in pieces { piece < piece_count }
+  }
+
+  claim if result is some(:get(piece) | :query(:hash(piece))) {
+    spells(words, [piece]) and piece < piece_count
+  }
+
   (verb, operands) = line.cut(' ')
   var pieces = List<Size>()
-  for word in (operands else []).words() { pieces.push(try parse_piece(word, piece_count)) }
+  for word in (operands else []).words() {
+    invariant pieces.size <= words.size and _rest.remaining() == words[pieces.size..]
+    invariant spells(words[..pieces.size], pieces)
+    invariant every piece in pieces { piece < piece_count }
+
+    pieces.push(try parse_piece(word, piece_count))
+  }
 
   match (try verb.utf8(), pieces[..]) {
     ("", []) => :query(:keep_alive)
