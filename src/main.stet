@@ -7,6 +7,10 @@ import ./hub { Hub }
 import ./release { PieceSize }
 import ./talk
 
+// Pieces are announced only by the functions that are proved to pass on what a peer sent.
+claim never uses Hub.join except [talk.serve_until_joined]
+claim never uses Hub.announce except [talk.serve_peer]
+
 type Patience = Duration where it >= 1s, "has to be at least 1s"
 
 // Introduces a file to a swarm of peers, rarest pieces first.

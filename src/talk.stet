@@ -27,6 +27,19 @@ pub fn handle_connection(edit connection: listener.Connection, release: Release)
 
 // Answers a client's queries until it joins the swarm. Returns none if it sends a bad line first.
 fn serve_until_joined(edit connection: listener.Connection, release: Release) -> Member? {
+  // A client joins with just the pieces that its `join` line lists.
+  claim before command.parse(line, piece_count) {
+    piece_count == release.piece_count
+      and last listener.Connection.read_line returned received
+      and received == line
+  }
+
+  claim before Hub.join(pieces) {
+    last command.parse returned some(:join(listed)) and listed == pieces
+  }
+
+  claim after command.parse returned some(:join(pieces)) { Hub.join(pieces) called }
+
   loop {
     connection.mark_idle()  // A shutdown doesn't wait for a connection that is between requests.
     line = connection.read_line(command.max_line_size(release.piece_count))
@@ -47,6 +60,30 @@ fn serve_until_joined(edit connection: listener.Connection, release: Release) ->
 
 // An offer is chosen just before it's sent, and not queued, so it's never out of date.
 fn serve_peer(edit connection: listener.Connection, release: Release, take member: Member) {
+  // Each line is parsed, and each `have` or `want` reaches the hub, before the next is read.
+  claim before listener.Connection.read_line_or {
+    after listener.Connection.read_line_or returned some(line) { command.parse(line) called }
+  }
+
+  claim before listener.Connection.read_line_or {
+    after command.parse returned some(:have(pieces)) { Hub.announce(member.id, pieces) called }
+  }
+
+  claim before listener.Connection.read_line_or {
+    after command.parse returned some(:want) { Hub.resume(member.id) called }
+  }
+
+  // Nothing is announced but what this peer sent.
+  claim before command.parse(line, piece_count) {
+    piece_count == release.piece_count
+      and last listener.Connection.read_line_or returned some(received)
+      and received == line
+  }
+
+  claim before Hub.announce(id, pieces) {
+    id == member.id and last command.parse returned some(:have(listed)) and listed == pieces
+  }
+
   connection.send("joined\n")
   loop {
     if Hub.withdraw(member.id) is some(piece) { connection.send("withdrawn {piece}\n") }
