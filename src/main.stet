@@ -11,6 +11,11 @@ import ./talk
 claim never uses Hub.join except [talk.serve_until_joined]
 claim never uses Hub.announce except [talk.serve_peer]
 
+// The file's bytes go out, and are counted, only where that's proved to follow the rules.
+claim never uses release.Release.read_piece except [talk.send_piece]
+claim never uses Hub.count_sent except [talk.send_piece]
+claim never uses files except [release.open, release.Release.read_piece]
+
 type Patience = Duration where it >= 1s, "has to be at least 1s"
 
 // Introduces a file to a swarm of peers, rarest pieces first.

@@ -307,6 +307,21 @@ fn with_large_pieces(scenario: fn()) {
   )
 }
 
+test "a large piece is never completed if any chunk of it has changed" {
+  with_large_pieces(() => {
+    expect send("a", "join\n") == "joined\noffer 0\n"
+    var changed = List.filled(800_000, u8('x'))
+    changed[each(0, 200_000, 399_999)] = 'y'
+    scenarios.write_file("release", changed)
+
+    reply = write_bytes("a", "get 0\n", 1s)
+    expect reply.is_closed() and reply.bytes().size < 400_000
+
+    // Six chunks went out, and the peer that was reset has left.
+    expect send("observer", "stats\n") == "stats peers=0 missing=2 bytes=393216 copies=0.49\n"
+  })
+}
+
 test "a peer that stops reading holds nobody up, and its piece goes to another" {
   with_large_pieces(() => {
     _ = send("stuck", "join\n")

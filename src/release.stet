@@ -16,6 +16,8 @@ pub type Release {
   pub readonly piece_count: PieceCount,
   pub readonly hashes: List<[u8; 32]>,
 }
+  claim (@piece_count - 1) * @piece_size < @size <= @piece_count * @piece_size
+  claim @hashes.size == @piece_count
 
 pub type ReleaseError = not_a_file | empty | too_many_pieces(smallest_piece_size: Int) | changed
 
@@ -41,6 +43,8 @@ pub fn open(path: Path, piece_size: PieceSize) -> Release {
 
   var hashes = List<[u8; 32]>()
   for start in 0..size by piece_size {
+    invariant start == hashes.size * piece_size and hashes.size < piece_count
+
     var hash = Sha256.new()
     length = min(piece_size, size - start)
     file.read_with(start, length, chunk => hash.add(chunk))
@@ -53,6 +57,11 @@ pub fn open(path: Path, piece_size: PieceSize) -> Release {
 
 pub fn Release.length_of(self, piece: Size) -> Int {
   require piece < @piece_count
+
+  // The pieces cover the file, with no gap, overlap or empty piece.
+  claim 1 <= result <= @piece_size
+  claim piece * @piece_size + result
+    == if piece == @piece_count - 1 { @size } else { (piece + 1) * @piece_size }
 
   min(@piece_size, @size - piece * @piece_size)
 }

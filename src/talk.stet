@@ -84,6 +84,17 @@ fn serve_peer(edit connection: listener.Connection, release: Release, take membe
     id == member.id and last command.parse returned some(:have(listed)) and listed == pieces
   }
 
+  // The peer hears of each offer and withdrawal before the connection waits again.
+  claim before listener.Connection.read_line_or {
+    after Hub.offer returned some(piece) { listener.Connection.send(_, "offer {piece}\n") called }
+  }
+
+  claim before listener.Connection.read_line_or {
+    after Hub.withdraw returned some(piece) {
+      listener.Connection.send(_, "withdrawn {piece}\n") called
+    }
+  }
+
   connection.send("joined\n")
   loop {
     if Hub.withdraw(member.id) is some(piece) { connection.send("withdrawn {piece}\n") }
@@ -108,11 +119,37 @@ fn serve_peer(edit connection: listener.Connection, release: Release, take membe
 }
 
 fn send_piece(edit connection: listener.Connection, release: Release, member: Member, piece: Size) {
+  // Only a piece that was granted to this peer goes out, and only once.
+  claim before Release.read_piece(_, sent, _) {
+    sent == piece and last Hub.accept(member.id, piece) returned true
+  }
+
+  claim Release.read_piece.calls.size <= 1
+
+  // Unless the connection ends, a granted piece is sent and flushed, and then the peer's turn moves
+  // on. Otherwise it would never be offered another.
+  claim if succeeds {
+    after Hub.accept returned true { Hub.finish_sending(member.id) called }
+  }
+
+  claim before Hub.finish_sending {
+    Release.read_piece returned _
+      and after Release.read_piece returned _ { listener.Connection.flush returned _ }
+  }
+
   if not Hub.accept(member.id, piece) { return connection.send("refused {piece}\n") }
 
   connection.send("piece {piece} {release.length_of(piece)}\n")
   release.read_piece(piece, chunk => {
-    Hub.count_sent(chunk.size)  // This comes first, since a send that fails may have sent a part.
+    // The count comes first, since a send that fails may have sent a part.
+    claim before listener.Connection.send(_, bytes) {
+      bytes == chunk and Hub.count_sent(chunk.size) returned _
+    }
+
+    claim Hub.count_sent.calls.size == 1
+    claim if succeeds { listener.Connection.send.calls.size == 1 }
+
+    Hub.count_sent(chunk.size)
     connection.send(chunk)
   }) catch e {
     if e is listener.EndReason(reason) { fail reason }
