@@ -5,15 +5,14 @@ import server/scenarios { checkpoint, close, run_command, send_sigterm, wait, wr
 
 with scenarios
 
+const pieces: List<Text> = ["abc", "def", "ghi", "j"]
+
 // Runs `scenario` against a server whose file is cut into pieces of three bytes. By default, they
-// are "abc", "def", "ghi" and "j".
-fn with_server(scenario: fn(), contents: Str = "abcdefghij") {
-  scenarios.run(
-    main,
-    settings: ["--listen", "127.0.0.1:8090", "--file", "release", "--piece-size", "3"],
-    files: [("release", contents.bytes)],
-    scenario,
-  )
+// are `pieces`.
+fn with_server(scenario: fn(), contents: Str = "abcdefghij", patience: Str? = none) {
+  var settings: List<Str> = ["--listen", "127.0.0.1:8090", "--file", "release", "--piece-size", "3"]
+  if patience is some(duration) { settings.extend(["--patience", duration]) }
+  scenarios.run(main, settings: settings, files: [("release", contents.bytes)], scenario)
 }
 
 // Sends text on the named connection, which stays open, and returns what arrives within 200 ms.
@@ -136,6 +135,16 @@ test "peers that join at once are offered different pieces" {
   with_server(() => {
     replies = simulate(only: [], () => tasks.map_index(4, i => send("peer-{i}", "join\n")))
     expect replies.sorted() == List.filled_by(4, piece => "joined\noffer {piece}\n")
+  })
+}
+
+test "peers that fetch at once each get their own piece, and the report adds them up" {
+  with_server(() => {
+    for i in 0..4 { _ = send("peer-{i}", "join\n") }
+    replies =
+      simulate(only: [], () => tasks.map_index(4, i => send("peer-{i}", "get {i}\nget {i}\n")))
+    expect replies == List.filled_by(4, i => "piece {i} {pieces[i].size}\n{pieces[i]}refused {i}\n")
+    expect send("observer", "stats\n") == "stats peers=4 missing=4 bytes=10 copies=1.00\n"
   })
 }
 
@@ -332,5 +341,150 @@ test "a peer that stops reading holds nobody up, and its piece goes to another" 
 
     // The chunk that it got stuck in is counted.
     expect send("observer", "stats\n") == "stats peers=2 missing=2 bytes=65536 copies=0.08\n"
+  })
+}
+
+type Seat = ann | bo | cy
+type Piece = Int where 0 <= it < 4
+type Pieces = List<Piece> where it.size <= 4
+
+type Action =
+  | join(Seat, Pieces)
+  | have(Seat, Piece, Pieces)
+  | get(Seat, Piece)
+  | fetch_and_announce(Seat)
+  | want(Seat)
+  | hang_up(Seat)
+  | send_bad_line(Seat)
+  | outwait_patience
+
+// An action takes a second or two, so with this few, a deadline only passes in `outwait_patience`.
+type Actions = List<Action> where it.size <= 14
+
+// What a peer knows from its own connection.
+data Seen { held: Set<Int> = Set(), last_offer: Int? = none, was_fetched: Bool = false }
+
+fn Seen.covers(self, piece: Int) -> Bool { @held.has(piece) or @last_offer == piece }
+
+// Holds the server to SPEC.md's rules, going only by what's on the wire.
+type Audit {
+  peers: Map<Seat, Seen> = Map(),
+  bytes: Int = 0,
+  // The pieces that have been offered and withdrawn since the last check.
+  offered: List<Int> = [],
+  withdrawn: List<Int> = [],
+}
+
+fn listed(numbers: [Piece]) -> Text { numbers.map(number => " {number}").join("") }
+
+fn Audit.hear(edit self, seat: Seat, news: Str) {
+  edit peer = @peers[seat]
+  for line in news.lines() {
+    (verb, number) = line.cut(' ')
+    piece = (number else "").to_int() else panic("the server said {line}")
+    if verb == "offer" {
+      expect not peer.held.has(piece)
+      if peer.last_offer is some(earlier) { expect peer.held.has(earlier) }
+      peer.last_offer = piece
+      peer.was_fetched = false
+      @offered.push(piece)
+    } else {
+      expect verb == "withdrawn" and peer.last_offer == piece and not peer.held.has(piece)
+      peer.last_offer = none
+      @withdrawn.push(piece)
+    }
+  }
+}
+
+fn Audit.have(edit self, seat: Seat, numbers: [Piece]) {
+  for number in numbers { @peers[seat].held.add(number) }
+  @hear(seat, send(seat.name, "have{listed(numbers)}\n"))
+}
+
+fn Audit.get(edit self, seat: Seat, piece: Piece) {
+  edit peer = @peers[seat]
+  reply = send(seat.name, "get {piece}\n")
+  if peer.last_offer != piece or peer.was_fetched or peer.held.has(piece) {
+    expect reply == "refused {piece}\n"
+    return
+  }
+
+  expect reply == "piece {piece} {pieces[piece].size}\n{pieces[piece]}"
+  peer.was_fetched = true
+  @bytes += pieces[piece].size
+}
+
+fn Audit.act(edit self, action: Action) {
+  match action {
+    :join(seat, brought) if not @peers.has(seat) => {
+      @peers[seat] = Seen { held: Set.of(brought.map(piece => Int(piece))) }
+      reply = send(seat.name, "join{listed(brought)}\n")
+      @hear(seat, reply.strip_prefix("joined\n") else panic("the server said {reply}"))
+
+      // A peer that was alone may be past its deadline, which the server looks at once a second.
+      wait(1s)
+    }
+    :have(seat, first, more) if @peers.has(seat) => @have(seat, [first] + more)
+    :get(seat, piece) if @peers.has(seat) => @get(seat, piece)
+    :fetch_and_announce(seat) => {
+      piece = Piece(@peers.get(seat)?.last_offer else return)
+      @get(seat, piece)
+      @have(seat, [piece])
+    }
+    :want(seat) if @peers.has(seat) => @hear(seat, send(seat.name, "want\n"))
+    :hang_up(seat) if @peers.has(seat) => {
+      close(seat.name)
+      @peers.swap_remove(seat)
+    }
+    :send_bad_line(seat) if @peers.has(seat) => {
+      expect send(seat.name, "have 0 4\n") == "error bad command\n"
+      close(seat.name)
+      @peers.swap_remove(seat)
+    }
+    :outwait_patience => {
+      for seat in @peers.keys() { expect send(seat.name, "\n") == "" }
+      wait(80s)
+    }
+    else => {}
+  }
+}
+
+fn Audit.check(edit self) {
+  for seat in @peers.keys() { @hear(seat, receive(seat.name)) }
+
+  // The order of news on different connections isn't known, so a piece that has just been withdrawn
+  // may still have been promised when an offer was made.
+  if @offered.any(piece => @peers.count((_, peer) => peer.covers(piece)) > 1) {
+    for piece in 0..pieces.size {
+      expect @withdrawn.has(piece) or @peers.any((_, peer) => peer.covers(piece))
+    }
+  }
+
+  @offered.clear()
+  @withdrawn.clear()
+
+  holders = List.filled_by(pieces.size, piece => @peers.count((_, peer) => peer.held.has(piece)))
+  expect send("observer", "counts\nstats\n")
+    == "counts {holders.map(count => "{count}").join(" ")}\n"
+      + "stats peers={@peers.size} missing={holders.count(count => count == 0)} "
+      + "bytes={@bytes} copies={@bytes / 10}.{@bytes % 10}0\n"
+}
+
+fn Audit.run(edit self, actions: [Action]) {
+  for action in actions {
+    @act(action)
+    @check()
+  }
+}
+
+test "whatever peers do, the three rules hold on the wire" (actions: Actions) {
+  with_server(patience: "60s", () => {
+    var audit = Audit {}
+    audit.run([:join(:ann, []), :join(:bo, [])])
+    audit.run(actions)
+
+    audit.run([:join(:ann, []), :hang_up(:bo), :hang_up(:cy), :want(:ann)])
+    for _ in pieces { audit.run([:fetch_and_announce(:ann)]) }
+    expect counts() == "counts 1 1 1 1\n"
   })
 }
