@@ -41,6 +41,13 @@ fn expect_text(found: Str, expected: Str) {
   }
 }
 
+fn expect_cost(bytes: Int, release: Release, max_copies: F64) {
+  copies = F64(bytes) / F64(release.contents.size)
+  if copies > max_copies {
+    panic("the swarm cost {copies} copies, and not at most {max_copies}")
+  }
+}
+
 fn read_line(edit connection: Connection) -> Text { connection.read_line(1 << 20).utf8_lossy() }
 
 fn ask(edit connection: Connection, line: Str) -> Text {
@@ -63,6 +70,8 @@ fn with_server<E>(size: Int, piece_size: Int, scenario: fn(net.Port, Release) fa
     "release",
     "--piece-size",
     "{piece_size}",
+    "--patience",
+    "1h",  // A deadline would make the cost depend on this machine's speed.
   ])
   :started(server) = exec.start(command, exec.Start { output: :pipe, error: :inherit })
     else panic("the server didn't start")
@@ -111,8 +120,9 @@ fn counts(edit connection: Connection) -> Text {
   line
 }
 
-// Has this many peers download the file together, and checks the server's figures against theirs.
-fn run_swarm(peer_count: Int, port: net.Port, release: Release) {
+// Has this many peers download the file together, with trades that take no time, and checks the
+// server's figures against theirs.
+fn run_swarm(peer_count: Int, max_copies: F64, port: net.Port, release: Release) {
   sockets = List.filled_by(peer_count, _ => net.connect("127.0.0.1", port))
   var peers = sockets.map(socket => listener.wrap_outgoing(socket.id(), 60s))
   for edit peer in peers { expect_text(ask(edit peer, "join"), "joined") }
@@ -127,7 +137,110 @@ fn run_swarm(peer_count: Int, port: net.Port, release: Release) {
     (figures, _) = ask(edit peers[0], "stats").cut_text(" copies=")
     expect_text(figures, "stats peers={peer_count} missing=0 bytes={Market.bytes()}")
     if peer_count == 1 and Market.bytes() != release.contents.size { panic("not just one copy") }
+    expect_cost(Market.bytes(), release, max_copies)
   }
+}
+
+// A swarm whose links take time. It moves in rounds, so that its cost doesn't depend on the
+// machine.
+type PacedSwarm {
+  connections: List<Connection>,
+  holders: List<List<Int>>,             // for each piece, the peers that have it
+  lackers: List<List<Int>>,             // for each piece, the other peers
+  offers: Deque<(Int, Int)> = Deque(),  // the peers and pieces that wait for the server's link
+  fetched: List<Int> = [],              // the pieces that the server has sent
+  rng: random.Rng = random.new(1),
+}
+
+fn PacedSwarm.join(sockets: [net.Conn], release: Release) -> PacedSwarm {
+  var swarm = PacedSwarm {
+    connections: sockets.map(socket => listener.wrap_outgoing(socket.id(), 60s)),
+    holders: List.filled(release.piece_count(), List<Int>()),
+    lackers: List.filled(release.piece_count(), List.filled_by(sockets.size, peer => peer)),
+  }
+
+  for peer in 0..sockets.size { expect_text(swarm.ask(peer, "join"), "joined") }
+  swarm
+}
+
+// Sends a line and returns its reply, and queues any offers that come before that.
+fn PacedSwarm.ask(edit self, peer: Int, line: Str) -> Text {
+  var reply = ask(edit @connections[peer], line)
+  while reply.strip_prefix("offer ") is some(number) {
+    @offers.push_back((peer, number.to_int() else panic("a bad offer")))
+    reply = read_line(edit @connections[peer])
+  }
+
+  reply
+}
+
+// Returns once the server has handled the announcement.
+fn PacedSwarm.gain(edit self, peer: Int, piece: Int) {
+  @lackers[piece].retain(other => other != peer)
+  @holders[piece].push(peer)
+  _ = @ask(peer, "have {piece}\ninfo")
+}
+
+// Each peer uploads its rarest piece to some peer that lacks it.
+fn PacedSwarm.trade(edit self) {
+  var had = List.filled(@connections.size, List<Int>())
+  for piece, holders in @holders {
+    for peer in holders { had[peer].push(piece) }
+  }
+
+  for pieces in had {
+    piece = pieces.min_by(piece => @holders[piece].size) else continue
+    taker = @rng.choice(@lackers[piece]) else continue
+    @gain(taker, piece)
+  }
+}
+
+// Fetches up to this many of the offered pieces, oldest offer first.
+fn PacedSwarm.fetch(edit self, limit: Int, release: Release) {
+  for peer in 0..@connections.size { _ = @ask(peer, "info") }
+
+  var left = limit
+  for _ in 0..@offers.size {
+    if left == 0 { return }
+    (peer, piece) = @offers.pop_front() else return
+    if not @lackers[piece].has(peer) { continue }
+    expected = release.piece(piece)
+    expect_text(@ask(peer, "get {piece}"), "piece {piece} {expected.size}")
+    if @connections[peer].read_exact(expected.size) != expected { panic("the wrong bytes") }
+    @fetched.push(piece)
+    @gain(peer, piece)
+    left -= 1
+  }
+}
+
+// Has 200 peers download the file. In a round, each uploads one piece, and the server's link
+// carries `server_pace` of them.
+fn run_paced_swarm(server_pace: Int, max_copies: F64, port: net.Port, release: Release) {
+  sockets = List.filled_by(200, _ => net.connect("127.0.0.1", port))
+  var swarm = PacedSwarm.join(sockets, release), rounds = 0
+  while swarm.lackers.any(peers => not peers.is_empty()) {
+    rounds += 1
+    if rounds > 2 * release.piece_count() { panic("the swarm has stalled") }
+    swarm.trade()
+    swarm.fetch(server_pace, release)
+  }
+
+  // However slow the trades are, the first copy puts the whole file in the swarm.
+  first_copy = swarm.fetched.first_items(release.piece_count())
+  if Set.of(first_copy).size != release.piece_count() { panic("the first copy repeated a piece") }
+
+  bytes = swarm.fetched.sum(piece => release.piece(piece).size)
+  (figures, _) = swarm.ask(0, "stats").cut_text(" copies=")
+  expect_text(figures, "stats peers={sockets.size} missing=0 bytes={bytes}")
+  expect_cost(bytes, release, max_copies)
+}
+
+// Peers that pass nothing on cost a piece each, however fast the server's link is.
+fn run_without_trades(port: net.Port, release: Release) {
+  sockets = List.filled_by(100, _ => net.connect("127.0.0.1", port))
+  var swarm = PacedSwarm.join(sockets, release)
+  for _ in 0..5 { swarm.fetch(sockets.size, release) }
+  if swarm.fetched.size != sockets.size { panic("{swarm.fetched.size} pieces were sent") }
 }
 
 // Has hundreds of peers join with the longest list of pieces that leaves one to offer.
@@ -145,8 +258,20 @@ fn join_with_most_pieces(port: net.Port, release: Release) {
 }
 
 fn main() {
-  with_server(50_000_000, 16_384, (port, release) => run_swarm(300, port, release))
-  with_server(20_000_000, 1 << 30, (port, release) => run_swarm(1, port, release))
-  with_server(65_536, 1, (port, release) => run_swarm(1, port, release))
+  // This costs from 1.03 to 1.11 copies, depending on how the last pieces race.
+  with_server(50_000_000, 16_384, (port, release) => run_swarm(300, 1.3, port, release))
+  with_server(200_000, 1000, run_without_trades)
+
+  // These cost 4.0 and 18.5 copies, since offers go on while the trades catch up. See NOTES.md.
+  for (server_pace, max_copies) in [(4, 4.4), (20, 19.5)] {
+    with_server(
+      200_000,
+      1000,
+      (port, release) => run_paced_swarm(server_pace, max_copies, port, release),
+    )
+  }
+
+  with_server(20_000_000, 1 << 30, (port, release) => run_swarm(1, 1.0, port, release))
+  with_server(65_536, 1, (port, release) => run_swarm(1, 1.0, port, release))
   with_server(65_536, 1, join_with_most_pieces)
 }
