@@ -40,6 +40,14 @@ test "a bad line closes the connection" {
   })
 }
 
+test "a line may have 64 bytes, and 6 more for each piece" {
+  with_server(() => {
+    expect send("a", "{"join 0 1 2".pad_end(88)}\n") == "joined\noffer 3\n"
+    expect send("a", "{"have 3".pad_end(88)}\ncounts\n") == "counts 1 1 1 1\n"
+    expect send("a", "{"have 3".pad_end(89)}\n") == "error line too long\n"
+  })
+}
+
 test "a client is dropped after two silent minutes, and an empty line keeps it" {
   with_server(() => {
     for name in ["silent", "alive"] { _ = send(name, "info\n") }
@@ -217,6 +225,20 @@ test "the peer whose piece turns up at another is rewarded, and the other isn't"
   })
 }
 
+test "one trade wakes every peer that's waiting on that piece" {
+  with_server(contents: "abcdef", () => {
+    expect send("a", "join\nget 0\n") == "joined\noffer 0\npiece 0 3\nabc"
+    expect send("taker", "join\n") == "joined\noffer 1\n"
+    join_and_fetch("b", 0)
+    expect send("a", "have 0\n") == ""
+
+    // The look at the deadlines, once a second, can't be what wakes them at both of these times.
+    wait(each(0ms, 500ms))
+    _ = write_bytes("taker", "have 0\n", 0s)
+    expect tasks.map(["a", "b"], giver => receive(giver)) == ["offer 1\n", "offer 1\n"]
+  })
+}
+
 test "a peer is rewarded even if its neighbor announces the piece first" {
   with_server(() => {
     _ = send("a", "join\nget 0\n")
@@ -276,6 +298,23 @@ test "an offer that isn't taken, or a piece that isn't announced, goes to anothe
     wait(40s)
     expect receive("slow") == ""
     expect send("slow", "want\n") == "offer 0\n"
+  })
+}
+
+test "--patience sets how long an offer stands" {
+  with_server(patience: "90s", () => {
+    for peer in ["a", "b"] { _ = send(peer, "join\n") }
+    wait(89s)
+    expect receive("a") == ""
+    wait(2s)
+    expect receive("a") == "withdrawn 0\n"
+  })
+}
+
+test "a patience that's shorter than the look at the deadlines is refused" {
+  scenarios.run(main, autostart: false, files: [("release", "abc".bytes)], () => {
+    ended = run_command("--listen 127.0.0.1:8090 --file release --patience 999ms")
+    expect ended.exit_code == 2 and ended.stderr.contains("has to be at least 1s")
   })
 }
 
