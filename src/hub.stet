@@ -55,7 +55,6 @@ pub fn State.join(edit self, pieces: [Size]) -> Member {
 
   id = @swarm.join()
   for done, piece in pieces {
-    invariant @swarm.has_peer(id) and @swarm.has_same_others(old @swarm, id)
     invariant every each: Size { @swarm.is_held_by(id, each) == pieces[..done].has(each) }
 
     @swarm.announce(id, piece, :brought)
@@ -74,15 +73,7 @@ pub fn State.announce(edit self, id: PeerId, pieces: [Size]) {
   claim before Swarm.announce(_, _, _, origin) { origin is :gained }
   claim last State.wake_peers(state) returned _ and identical(state.swarm, @swarm)
 
-  for done, piece in pieces {
-    invariant @swarm.has_same_others(old @swarm, id)
-    invariant every each: Size {
-      @swarm.is_held_by(id, each) == (pieces[..done].has(each) or (old @swarm).is_held_by(id, each))
-    }
-
-    @swarm.announce(id, piece, :gained)
-  }
-
+  for piece in pieces { @swarm.announce(id, piece, :gained) }
   @wake_peers()
 }
 

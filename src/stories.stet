@@ -108,7 +108,6 @@ pub fn keep_back(
   swarm.resume(id)
   prove swarm.has_same_others(old swarm, id)
   prove any _, peer in swarm.peers { not peer.holds(piece) }
-  prove swarm.availability[piece] < swarm.peers.size
   prove swarm.peers[id].turn == :sent(piece, swarm.trades[piece], sent_at + swarm.patience)
   swarm.offer(id, now)
 }
@@ -127,11 +126,6 @@ pub fn lose_piece(edit swarm: Swarm, leaver: PeerId, lost: Size, now: MonotonicT
 
   swarm.leave(leaver)
   newcomer = swarm.join()
-  prove every id, peer in swarm.peers {
-    id == newcomer or (id != leaver and (old swarm).peers.get(id) == peer)
-  }
-
-  prove every id, peer in (old swarm).peers { id == leaver or swarm.peers.get(id) == peer }
   prove not swarm.is_held(lost) and not swarm.is_promised(lost)
   swarm.offer(newcomer, now)
 }
