@@ -169,6 +169,17 @@ test "a lone peer's story can start from any history" (steps: List<Step>, round:
   expect world.swarm.availability == [1, 1, 1, 1]
 }
 
+test "a real swarm can play out each of the other stories" {
+  now = Clock.monotonic()
+  var swarm = Swarm.new(3, 30s)
+  giver = swarm.join()
+  taker = swarm.join()
+  expect deliver_news(edit swarm, giver, now)
+  expect keep_back(edit swarm, giver, 0, now, now + 29s) is none
+  expect pass_on(edit swarm, giver, taker, 0, now + 29s) == 1
+  expect lose_piece(edit swarm, giver, 1, now + 29s) == 1
+}
+
 test "peers that can't trade all finish, with at least a piece for each patience" {
   var world = World { start: Clock.monotonic() }
   world.run([:join(0, none), :join(1, none), :join(2, none)])
