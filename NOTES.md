@@ -1,7 +1,7 @@
 # Notes
 
 ## Open questions
-- **Should offers go on once every piece is held or promised?** The spec allows it, and says that each peer gets an offer and that spreading earns more. So they go on, rarest first. Holding them back would save copies, but leave some peers with no offer.
+- **Should offers go on once every piece is held or promised?** The spec allows it, and says that each peer gets an offer and that spreading earns more. So they go on, rarest first. Where trades take time, that keeps the server's link full, and a swarm costs from 4 to 18 copies in README.md's table, or about 98 if nothing limits that link. The first copy already puts the whole file in the swarm, so holding offers back could save most of the rest. But it would leave some peers with no offer, and the download could take longer.
 - **What becomes of a peer that can't pass its piece on,** such as one behind a firewall? It looks just like one that won't. Both get one piece for each `--patience`, so that neither is stranded.
 - **How do peers find each other?** The spec only says that they can trade, so the server hands out no addresses.
 - **Who may call?** The spec has no accounts, so anyone may, and announcements are believed. A peer that reconnects is a newcomer, and gets an offer at once.
@@ -17,10 +17,12 @@
 
 ## Other rules
 - Bytes are counted 64 KiB at a time, as each chunk starts out. So a transfer that's cut short counts up to the end of its last chunk.
+- The report's bytes are what rule 7 is about. Its copies are those bytes over the file's size, to the nearest hundredth.
 - Of equally rare pieces, the lowest number is offered.
 - A piece that a peer lists in `join` earns nobody a reward, since it may have had it all along.
 - The server can't tell who passed a piece on, so one `have` rewards every peer that's waiting on that piece.
 - A peer's lines aren't read while a piece is being sent to it, so what it announces meanwhile counts once that's done.
+- A lone peer's promise never lapses, so if it loses a piece before announcing it, it has to reconnect to get that again.
 - A peer that reads nothing for a minute while it's being sent something is dropped.
 - Deadlines are looked at once a second, so the patience has to be at least that, and may run up to a second over.
 - A line may have 64 bytes, and 6 more for each piece of the file.

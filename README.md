@@ -1,6 +1,18 @@
 # Frugal First Seeder
 
-A TCP server that gets one large file into a swarm of peers while sending as little of it as it can. It offers each peer the rarest piece, and offers that peer another once the piece turns up somewhere else. In the tests, 300 peers that trade freely get a file of 3,052 pieces for about 1.05 copies.
+A TCP server that gets one large file into a swarm of peers while sending as little of it as it can. It offers each peer the rarest piece, and offers that peer another once the piece turns up somewhere else.
+
+## What a swarm costs
+That depends on how fast the peers trade, since the server goes on offering while they catch up. These figures are from test/run.stet, where no peer leaves and any peer can reach any other.
+
+| Peers | Pieces | What it assumes | Copies | The test fails above |
+|-|-|-|-|-|
+| 1 | 65,536 | | 1 | 1 |
+| 300 | 3,052 | Trades take no time, so a piece that one peer has fetched is at once with them all | about 1.05 | 1.3 |
+| 200 | 200 | Each peer uploads 10 pieces a second, and the server's link carries 40 | 4.0 | 4.4 |
+| 200 | 200 | The same, but the server's link carries 200 | 18.5 | 19.5 |
+
+Real trades take time, so expect figures like the last two. There the first copy puts the whole file in the swarm, but the server's link stays full until the peers have finished, so a faster link costs more copies. Those two are played in rounds, in which each peer uploads its rarest piece. A separate measurement at the same rates gave 4.9 and 17.7 copies.
 
 ## Running it
 
@@ -66,21 +78,42 @@ A peer gets its first offer when it joins. Once it has fetched and announced tha
 A peer that gets its offered piece elsewhere is offered another at once.
 
 ## What's proved
-These hold for the rules in src/swarm.stet, in every state that the swarm can reach:
-- A piece that's held or promised is never offered while another is neither. Every offer is a rarest piece that the peer lacks.
-- Each availability count is exactly the number of connected peers that have announced the piece.
-- A lone peer that lacks a piece is due an offer, unless it has yet to fetch or announce its last one, or to send `want`.
-- After a piece is sent, a peer that still lacks some is due its next offer exactly when the three conditions above say. That goes by the record of what was sent and traded, and keeping that record is only tested.
-- A promise is withdrawn exactly when its deadline has passed and another peer is connected.
+**Offers,** in every state that the swarm can reach (src/swarm.stet):
+- A piece that's held or promised is never offered while another is neither. Every offer is the rarest piece that the peer lacks, and of equally rare ones the first.
+- A peer gets no offer while it has a promise or is being sent a piece, or after a withdrawal until it asks. A newcomer, a peer that has asked, and one that got its piece elsewhere are due one at once, if they lack a piece.
+- After a piece is sent, a peer that still lacks some is due its next offer exactly when the three conditions above say.
+- A deadline is the patience after the offer, and then after the end of the sending. A promise is withdrawn exactly when that has passed and another peer is connected.
+- Nothing that one peer does changes another's holdings, promise or deadline.
 - Only the piece on offer is granted, and granting it ends the offer.
 
-## What's only tested
-- That connections follow those rules: parsing lines, waking a peer whose offer is due, setting deadlines, and removing a peer however its connection ends. src/main.tests runs the server on a simulated network, and src/swarm.tests compares the rules with a plain model.
-- That a lone peer gets through the whole file, byte for byte.
-- The figures in the report.
-- Size and load. test/run.stet runs the built server with 300 trading peers, and with 65,536 pieces.
+**Counts,** from a line's bytes to the count (src/command.stet, src/talk.stet, src/hub.stet and src/swarm.stet):
+- Every well-formed `join` or `have` line is parsed into just the pieces that it lists, and a piece that the file doesn't have is refused.
+- A connection hands those pieces to the hub before it reads another line, and announces no others. The hub records them all, for that peer alone.
+- Each availability count is exactly the number of peers in that record that hold the piece.
 
+**Several steps in a row** (src/stories.stet). These run the swarm's real rules, with the connections left out and no other peer acting in between:
+- A lone peer gets the whole file, from wherever it stands and however slow it is. It has to see its current piece through, or send `want` if an offer lapsed before it was alone. Then it takes one offer for each piece that it lacks, and none is withdrawn or refused.
+- A peer whose piece another gets by a trade is due its next offer at once. One that keeps it from a peer that lacks it gets none until the patience has run out.
+- When a piece leaves with the only peer that held it or was promised it, a newcomer is offered that piece, or another that's neither held nor promised.
+
+**Sending** (src/talk.stet and src/release.stet):
+- A connection sends a piece only when it has been granted to that peer, and once for each grant. Unless the connection ends, it then starts the peer's time to pass the piece on.
+- Each chunk is counted once, before it's sent, and nothing else changes the count of bytes.
+- A connection sends each offer and withdrawal that it gets from the hub before it waits for another line.
+- The pieces' lengths cover the file exactly.
+
+The proofs don't say that the server never panics. In the shared state, a panic would end it, and that code can only panic if a count overflows or at four explicit checks of its callers.
+
+## What's only tested
+src/main.tests runs the server on a simulated network, with fixed cases, races and generated histories. src/swarm.tests compares the rules with a plain model.
+- That a peer is removed however its connection ends. The counts rest on this.
+- That a connection asks for its offers and passes each `get` on, that the hub passes those calls to the swarm with the right time, and that a peer with news is woken.
+- So, that a lone peer gets the whole file over a real connection, byte for byte.
+- The wording of the other replies, including `counts`, and the report's figures other than the count of bytes.
+- Cost, size and load. test/run.stet runs the built server with the swarms above, with peers that never trade, and with 500 peers and 65,536 pieces. No limit on copies is proved.
+
+## What's checked as it runs
 Each piece is checked against its hash every time that it's sent. If it has changed on the disk, the server logs that and resets the connection before the piece is complete.
 
 ## The files
-src/swarm.stet has the rules, and src/hub.stet shares them among connections and gives them the time. src/talk.stet handles a connection, src/command.stet parses its lines, and src/release.stet reads the file. NOTES.md has the open questions.
+src/swarm.stet has the rules, and src/stories.stet proves what several of them do together. src/hub.stet shares them among connections and gives them the time. src/talk.stet handles a connection, src/command.stet parses its lines, and src/release.stet reads the file. NOTES.md has the open questions.
