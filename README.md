@@ -102,7 +102,7 @@ A peer that gets its offered piece elsewhere is offered another at once.
 - A connection sends each offer and withdrawal that it gets from the hub before it waits for another line.
 - The pieces' lengths cover the file exactly.
 
-The proofs don't say that the server never panics. In the shared state, a panic would end it, and that code can only panic if a count overflows or at four explicit checks of its callers.
+The proofs don't say that the server never panics. In the shared state, a panic would end it, and that code can only panic if a count overflows or at three explicit checks of its callers.
 
 ## What's only tested
 src/main.tests runs the server on a simulated network, with fixed cases, races and generated histories. src/swarm.tests compares the rules with a plain model.
