@@ -344,13 +344,12 @@ test "the report counts what was sent, including what had to be sent again" {
   })
 }
 
-// Runs `scenario` against a server whose file has two pieces, each too large for a socket's
-// buffers.
-fn with_large_pieces(scenario: fn()) {
+// Runs `scenario` against a server whose pieces are each too large for a socket's buffers.
+fn with_large_pieces(scenario: fn(), piece_count: Size = 2) {
   scenarios.run(
     main,
     settings: ["--listen", "127.0.0.1:8090", "--file", "release", "--piece-size", "400000"],
-    files: [("release", List.filled(800_000, u8('x')))],
+    files: [("release", List.filled(400_000 * piece_count, u8('x')))],
     scenario,
   )
 }
@@ -380,6 +379,26 @@ test "a peer that stops reading holds nobody up, and its piece goes to another" 
 
     // The chunk that it got stuck in is counted.
     expect send("observer", "stats\n") == "stats peers=2 missing=2 bytes=65536 copies=0.08\n"
+  })
+}
+
+// Sends text like a peer on a slow link, and returns just the 64 KB or less that had arrived.
+fn send_slowly(connection: Str, text: Str) -> Text {
+  arrived = write_bytes(connection, text, 0s).bytes().utf8_lossy()
+  wait(200ms)
+  arrived
+}
+
+test "what a peer announces while it's being sent a piece counts at once" {
+  with_large_pieces(piece_count: 4, () => {
+    expect send("slow", "join\n") == "joined\noffer 0\n"
+    join_and_fetch("giver", 1)
+    _ = send_slowly("slow", "get 0\n")
+    _ = send_slowly("slow", "have 1 2\n")
+    expect counts() == "counts 0 2 1 0\n"
+
+    // The giver has earned an offer, and piece 2 is in the swarm.
+    expect receive("giver") == "offer 3\n"
   })
 }
 
