@@ -546,3 +546,40 @@ test "whatever peers do, the three rules hold on the wire" (actions: Actions) {
     expect counts() == "counts 1 1 1 1\n"
   })
 }
+
+// What a peer may say in the middle of a download, other than `get`.
+type Remark = have(Piece, Pieces) | keep_alive | want | ask_info | ask_for_hash(Piece)
+type Remarks = List<Remark> where it.size <= 5
+
+fn Remark.line(self) -> Text {
+  match self {
+    :have(first, more) => "have{listed([first] + more)}\n"
+    :keep_alive => "\n"
+    :want => "want\n"
+    :ask_info => "info\n"
+    :ask_for_hash(piece) => "hash {piece}\n"
+  }
+}
+
+test "whatever a peer says during a download, the counts keep up and the replies follow the piece" (
+  remarks: Remarks,
+) {
+  with_large_pieces(piece_count: 4, () => {
+    expect send("other", "join\n") == "joined\noffer 0\n"
+    expect send("slow", "join\n") == "joined\noffer 1\n"
+    var received = send_slowly("slow", "get 1\n"), held = Set<Int>(), replies = ""
+    for remark in remarks {
+      received.add(send_slowly("slow", remark.line()))
+      match remark {
+        :have(first, more) => for piece in [first] + more { held.add(piece) }
+        :ask_info | :ask_for_hash(_) => replies.add(send("observer", remark.line()))
+        :keep_alive | :want => {}
+      }
+
+      expect counts() == "counts{listed(List.filled_by(4, piece => Piece(Int(held.has(piece)))))}\n"
+    }
+
+    received.add(receive("slow"))
+    expect received.strip_prefix("piece 1 400000\n{"x".repeat(400_000)}") == replies
+  })
+}
