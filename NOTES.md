@@ -21,7 +21,8 @@
 - Of equally rare pieces, the lowest number is offered.
 - A piece that a peer lists in `join` earns nobody a reward, since it may have had it all along.
 - The server can't tell who passed a piece on, so one `have` rewards every peer that's waiting on that piece.
-- A peer's lines aren't read while a piece is being sent to it, so what it announces meanwhile counts once that's done.
+- While a piece is being sent to a peer, its announcements count at once, and its other lines are answered in order after the piece. So a reply may reflect a `have` that was sent after the query.
+- A peer's later lines wait unread if it sends another `get` or 1,024 queries during one piece, or leaves so many replies unread that its connection is full.
 - A lone peer's promise never lapses, so if it loses a piece before announcing it, it has to reconnect to get that again.
 - A peer that reads nothing for a minute while it's being sent something is dropped.
 - Deadlines are looked at once a second, so the patience has to be at least that, and may run up to a second over.

@@ -106,7 +106,7 @@ The proofs don't say that the server never panics. In the shared state, a panic 
 
 ## What's only tested
 src/main.tests runs the server on a simulated network, with fixed cases, races and generated histories. src/swarm.tests compares the rules with a plain model.
-- That a peer is removed however its connection ends. The counts rest on this.
+- That a peer's lines are read as they come, even while it's being sent a piece, and that it's removed however its connection ends. The counts rest on both.
 - That a connection asks for its offers and passes each `get` on, that the hub passes those calls to the swarm with the right time, and that a peer with news is woken.
 - So, that a lone peer gets the whole file over a real connection, byte for byte.
 - The wording of the other replies, including `counts`, and the report's figures other than the count of bytes.

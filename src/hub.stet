@@ -14,6 +14,7 @@ pub shared port Hub = State {
   has_news,
   offer,
   accept,
+  is_sending,
   finish_sending,
   withdraw,
   resume,
@@ -43,7 +44,7 @@ pub fn watch_deadlines() {
 // However a connection ends, even in a panic, its Member is dropped, and the peer leaves.
 pub unique type Member { pub readonly id: PeerId } cleanup Hub.leave(id)
 
-// The key on which a member's connection waits for `has_news`.
+// The key on which a member's connection waits for `has_news`, or for the end of `is_sending`.
 pub fn news_for(id: PeerId) -> tasks.Notify { news_arrived.derive(Int(id)) }
 
 pub fn State.join(edit self, pieces: [Size]) -> Member {
@@ -95,7 +96,12 @@ pub fn State.offer(edit self, id: PeerId) -> Size? { @swarm.offer(id, Clock.mono
 
 pub fn State.accept(edit self, id: PeerId, piece: Size) -> Bool { @swarm.accept(id, piece) }
 
-pub fn State.finish_sending(edit self, id: PeerId) { @swarm.finish_sending(id, Clock.monotonic()) }
+pub fn State.is_sending(self, id: PeerId) -> Bool { @swarm.is_sending(id) }
+
+pub fn State.finish_sending(edit self, id: PeerId) {
+  @swarm.finish_sending(id, Clock.monotonic())
+  news_for(id).wake_all()
+}
 
 pub fn State.withdraw(edit self, id: PeerId) -> Size? { @swarm.withdraw(id, Clock.monotonic()) }
 

@@ -9,11 +9,12 @@ import ./talk
 
 // Pieces are announced only by the functions that are proved to pass on what a peer sent.
 claim never uses Hub.join except [talk.serve_until_joined]
-claim never uses Hub.announce except [talk.serve_peer]
+claim never uses Hub.announce except [talk.next_request]
 
 // The file's bytes go out, and are counted, only where that's proved to follow the rules.
-claim never uses release.Release.read_piece except [talk.send_piece]
-claim never uses Hub.count_sent except [talk.send_piece]
+claim never uses talk.deliver except [talk.send_piece]
+claim never uses release.Release.read_piece except [talk.deliver]
+claim never uses Hub.count_sent except [talk.deliver]
 claim never uses files except [release.open, release.Release.read_piece]
 
 type Patience = Duration where it >= 1s, "has to be at least 1s"

@@ -402,6 +402,81 @@ test "what a peer announces while it's being sent a piece counts at once" {
   })
 }
 
+// Reads on slowly, with this long between reads, until `size` bytes have come.
+fn receive_slowly(connection: Str, size: Int, pause: Duration) {
+  var received = 0
+  while received < size {
+    wait(pause)
+    arrived = send_slowly(connection, "")
+    expect not arrived.is_empty()
+    received += arrived.size
+  }
+
+  expect received == size
+}
+
+test "a download that takes minutes doesn't count as silence" {
+  with_large_pieces(() => {
+    expect send("a", "join\n") == "joined\noffer 0\n"
+    _ = send_slowly("a", "get 0\n{each("", "\n", "have 1\n")}")
+    receive_slowly("a", "piece 0 400000\n".size + 400_000, 50s)
+    wait(60s)
+    expect receive("a") == ""
+    wait(70s)
+    expect receive("a") == "error silent too long\n"
+  })
+}
+
+test "a line that ends the connection during a download lets the piece finish first" {
+  with_large_pieces(() => {
+    (line, error) = each(
+      ("have 2", "bad command"),
+      ("join", "already joined"),
+      (" ".repeat(100), "line too long"),
+    )
+
+    expect send("a", "join\n") == "joined\noffer 0\n"
+    var received = send_slowly("a", "get 0\n")
+    received.add(send_slowly("a", "{line}\nhave 1\n"))
+    expect counts() == "counts 0 0\n"
+    received.add(receive("a"))
+    expect received.strip_prefix("piece 0 400000\n{"x".repeat(400_000)}") == "error {error}\n"
+  })
+}
+
+test "a peer that hangs up during a download leaves at once" {
+  with_large_pieces(() => {
+    expect send("a", "join 1\n") == "joined\noffer 0\n"
+    _ = send_slowly("a", "get 0\n{each("", "info\n", "get 1\n")}")
+    close("a")
+    wait(1s)
+    expect counts() == "counts 0 0\n"
+  })
+}
+
+test "a shutdown puts no message in the middle of a piece" {
+  with_large_pieces(() => {
+    expect send("a", "join\n") == "joined\noffer 0\n"
+    var received = send_slowly("a", "get 0\n{each("", "have 1\n", "have")}")
+    send_sigterm()
+    reply = write_bytes("a", "", 1s)
+    received.add(reply.bytes().utf8_lossy())
+    expect reply.is_closed() and not received.contains("error")
+  })
+}
+
+test "only so many queries wait for a piece, and then the peer's lines do too" {
+  with_large_pieces(() => {
+    expect send("a", "join\n") == "joined\noffer 0\n"
+    var received = send_slowly("a", "get 0\n{"info\n".repeat(1023)}have 1\ninfo\nhave 0\n")
+    expect counts() == "counts 0 1\n"
+    received.add(receive("a"))
+    expect received.strip_prefix("piece 0 400000\n{"x".repeat(400_000)}")
+      == "info 800000 400000 2\n".repeat(1024)
+    expect counts() == "counts 1 1\n"
+  })
+}
+
 type Seat = ann | bo | cy
 type Piece = Int where 0 <= it < 4
 type Pieces = List<Piece> where it.size <= 4

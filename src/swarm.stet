@@ -373,6 +373,8 @@ pub fn Swarm.accept(edit self, id: PeerId, piece: Size) -> Bool {
   true
 }
 
+pub fn Swarm.is_sending(self, id: PeerId) -> Bool { @peer(id).turn is :sending(_, _) }
+
 // Starts the time that the peer has to pass on the piece that it accepted.
 pub fn Swarm.finish_sending(edit self, id: PeerId, now: MonotonicTime) {
   claim (old @peers)[id].turn is :sending(piece, trades_before)

@@ -1,16 +1,21 @@
 // Handles one connection: it answers each line, and tells a peer of its offers.
 import codec
 import net
+import tasks
 import server/listener
 import ./command { Query }
 import ./hub { Hub, Member }
 import ./release { PieceCount, Release }
+import ./swarm { PeerId }
 
 const bad_command = "error bad command\n"
+const max_stall = 1m      // how long a peer may read nothing while it's being sent something
+const max_backlog = 1024  // how many requests may wait for a piece to be sent
 
 pub fn options(piece_count: PieceCount) -> listener.Options {
   listener.Options {
     idle_timeout: 2m,
+    write_timeout: max_stall,
     shutdown_timeout: 4s,
     files_per_connection: 0,
     // This covers a chunk on its way out, the peer's record, and the longest line as it's parsed.
@@ -58,20 +63,54 @@ fn serve_until_joined(edit connection: listener.Connection, release: Release) ->
   }
 }
 
+// A line that gets a reply. `error` ends the connection with that message.
+type Request = query(Query) | get(piece: Size) | error(message: Text)
+
 // An offer is chosen just before it's sent, and not queued, so it's never out of date.
 fn serve_peer(edit connection: listener.Connection, release: Release, take member: Member) {
-  // Each line is parsed, and each `have` or `want` reaches the hub, before the next is read.
-  claim before listener.Connection.read_line_or {
-    after listener.Connection.read_line_or returned some(line) { command.parse(line) called }
+  // The peer hears of each offer and withdrawal before the connection reads again.
+  claim before next_request {
+    after Hub.offer returned some(piece) { listener.Connection.send(_, "offer {piece}\n") called }
   }
 
-  claim before listener.Connection.read_line_or {
-    after command.parse returned some(:have(pieces)) { Hub.announce(member.id, pieces) called }
+  claim before next_request {
+    after Hub.withdraw returned some(piece) {
+      listener.Connection.send(_, "withdrawn {piece}\n") called
+    }
   }
 
-  claim before listener.Connection.read_line_or {
-    after command.parse returned some(:want) { Hub.resume(member.id) called }
+  connection.send("joined\n")
+  var backlog = Deque<Request>()
+  loop {
+    if Hub.withdraw(member.id) is some(piece) { connection.send("withdrawn {piece}\n") }
+    if Hub.offer(member.id) is some(piece) { connection.send("offer {piece}\n") }
+
+    request = backlog.pop_front() else {
+      connection.mark_idle()
+      next_request(edit connection, release, member, () => Hub.has_news(member.id)) else continue
+    }
+
+    match request {
+      :query(query) => connection.send(answer(query, release))
+      :get(piece) => backlog = send_piece(edit connection, release, member, piece)
+      :error(message) => return connection.send(message)
+    }
   }
+}
+
+// Reads a peer's next line, unless `should_stop` comes first. A line that gets no reply takes
+// effect here, and any other is returned.
+fn next_request(
+  edit connection: listener.Connection,
+  release: Release,
+  member: Member,
+  should_stop: concurrent nonblocking fn() -> Bool,
+) -> Request? {
+  // The line is parsed, and a `have` or a `want` reaches the hub.
+  claim listener.Connection.read_line_or.calls.size == 1
+  claim after listener.Connection.read_line_or returned some(line) { command.parse(line) called }
+  claim after command.parse returned some(:have(pieces)) { Hub.announce(member.id, pieces) called }
+  claim after command.parse returned some(:want) { Hub.resume(member.id) called }
 
   // Nothing is announced but what this peer sent.
   claim before command.parse(line, piece_count) {
@@ -84,83 +123,110 @@ fn serve_peer(edit connection: listener.Connection, release: Release, take membe
     id == member.id and last command.parse returned some(:have(listed)) and listed == pieces
   }
 
-  // The peer hears of each offer and withdrawal before the connection waits again.
-  claim before listener.Connection.read_line_or {
-    after Hub.offer returned some(piece) { listener.Connection.send(_, "offer {piece}\n") called }
+  line = try connection.read_line_or(
+    command.max_line_size(release.piece_count),
+    hub.news_for(member.id),
+    should_stop,
+  )
+
+  match command.parse(line, release.piece_count) else return :error(bad_command) {
+    :query(:keep_alive) => {}
+    :query(query) => return :query(query)
+    :join(_) => return :error("error already joined\n")
+    :have(pieces) => Hub.announce(member.id, pieces)
+    :get(piece) => return :get(piece)
+    :want => Hub.resume(member.id)
   }
 
-  claim before listener.Connection.read_line_or {
-    after Hub.withdraw returned some(piece) {
-      listener.Connection.send(_, "withdrawn {piece}\n") called
-    }
-  }
-
-  connection.send("joined\n")
-  loop {
-    if Hub.withdraw(member.id) is some(piece) { connection.send("withdrawn {piece}\n") }
-    if Hub.offer(member.id) is some(piece) { connection.send("offer {piece}\n") }
-
-    connection.mark_idle()
-    line = connection.read_line_or(
-      command.max_line_size(release.piece_count),
-      hub.news_for(member.id),
-      () => Hub.has_news(member.id),
-    ) else continue
-
-    request = command.parse(line, release.piece_count) else return connection.send(bad_command)
-    match request {
-      :query(query) => connection.send(answer(query, release))
-      :join(_) => return connection.send("error already joined\n")
-      :have(pieces) => Hub.announce(member.id, pieces)
-      :get(piece) => send_piece(edit connection, release, member, piece)
-      :want => Hub.resume(member.id)
-    }
-  }
+  none
 }
 
-fn send_piece(edit connection: listener.Connection, release: Release, member: Member, piece: Size) {
+// Sends the piece if it's on offer, and returns the requests that came in the meantime.
+fn send_piece(
+  edit connection: listener.Connection,
+  release: Release,
+  member: Member,
+  piece: Size,
+) -> Deque<Request> {
   // Only a piece that was granted to this peer goes out, and only once.
-  claim before Release.read_piece(_, sent, _) {
-    sent == piece and last Hub.accept(member.id, piece) returned true
+  claim before deliver(_, _, id, sent) {
+    id == member.id and sent == piece and last Hub.accept(member.id, piece) returned true
   }
 
-  claim Release.read_piece.calls.size <= 1
+  claim deliver.calls.size <= 1
 
-  // Unless the connection ends, a granted piece is sent and flushed, and then the peer's turn moves
-  // on. Otherwise it would never be offered another.
+  // Unless the connection ends, a granted piece is delivered. Otherwise the peer would never be
+  // offered another.
   claim if succeeds {
-    after Hub.accept returned true { Hub.finish_sending(member.id) called }
+    after Hub.accept returned true { deliver returned _ }
   }
 
-  claim before Hub.finish_sending {
-    Release.read_piece returned _
-      and after Release.read_piece returned _ { listener.Connection.flush returned _ }
+  if not Hub.accept(member.id, piece) {
+    connection.send("refused {piece}\n")
+    return Deque()
   }
-
-  if not Hub.accept(member.id, piece) { return connection.send("refused {piece}\n") }
 
   connection.send("piece {piece} {release.length_of(piece)}\n")
-  release.read_piece(piece, chunk => {
-    // The count comes first, since a send that fails may have sent a part.
-    claim before listener.Connection.send(_, bytes) {
-      bytes == chunk and Hub.count_sent(chunk.size) returned _
+  connection.flush()
+  socket = connection.socket
+  (backlog, _) = tasks.all(
+    () => listen_while_sending(edit connection, release, member),
+    () => deliver(socket, release, member.id, piece),
+  )
+
+  backlog
+}
+
+// Keeps up with a peer's announcements until its piece is sent, and returns the requests to answer
+// then. It reads nothing past a `get`, since a later `have` could change the answer.
+fn listen_while_sending(
+  edit connection: listener.Connection,
+  release: Release,
+  member: Member,
+) -> Deque<Request> {
+  var backlog = Deque<Request>()
+  while Hub.is_sending(member.id) and backlog.size < max_backlog {
+    request = next_request(
+      edit connection,
+      release,
+      member,
+      () => not Hub.is_sending(member.id),
+    ) catch reason {
+      // The peer may still be reading, and the next read will fail in the same way.
+      if reason is :closed | :too_long { break }
+      fail listener.EndReason.aborted
     }
 
+    backlog.push_back(request else continue)
+    if request is not some(:query(_)) { break }
+  }
+
+  backlog
+}
+
+// Writes a piece's bytes, and then starts the peer's time to pass it on.
+fn deliver(socket: net.ConnId, release: Release, id: PeerId, piece: Size) {
+  claim Release.read_piece.calls.size == 1
+  claim before Release.read_piece(_, sent, _) { sent == piece }
+  claim if succeeds { Hub.finish_sending(id) called }
+  claim before Hub.finish_sending { Release.read_piece returned _ }
+
+  release.read_piece(piece, chunk => {
+    // The count comes first, since a write that fails may have sent a part.
+    claim before Net.write(_, bytes) { bytes == chunk and Hub.count_sent(chunk.size) returned _ }
     claim Hub.count_sent.calls.size == 1
-    claim if succeeds { listener.Connection.send.calls.size == 1 }
+    claim if succeeds { Net.write.calls.size == 1 and Net.write returned :sent }
 
     Hub.count_sent(chunk.size)
-    connection.send(chunk)
+    written = tasks.idle_write_timeout(max_stall, () => Net.write(socket, chunk))
+    if written is not :sent { fail listener.EndReason.aborted }
   }) catch e {
-    if e is listener.EndReason(reason) { fail reason }
-
     // The peer is waiting for the piece's bytes, so it can only be told by a reset.
-    Log.line("can't send piece {piece}: {e}")
+    if e is not listener.EndReason(_) { Log.line("can't send piece {piece}: {e}") }
     fail listener.EndReason.aborted
   }
 
-  connection.flush()
-  Hub.finish_sending(member.id)
+  Hub.finish_sending(id)
 }
 
 fn answer(query: Query, release: Release) -> Text {
