@@ -55,8 +55,14 @@ fn ask(edit connection: Connection, line: Str) -> Text {
   read_line(edit connection)
 }
 
-// Seeds a file of random bytes while `scenario` runs, and prints what the server reports.
-fn with_server<E>(size: Int, piece_size: Int, scenario: fn(net.Port, Release) fails E) {
+// Seeds a file of random bytes while `scenario` runs, and prints what the server reports. By
+// default no deadline passes, since that would make the cost depend on this machine's speed.
+fn with_server<E>(
+  size: Int,
+  piece_size: Int,
+  scenario: fn(net.Port, Release) fails E,
+  patience: Duration = 1h,
+) {
   var rng = random.new(1)
   release = Release { contents: List.filled_by(size, _ => u8(rng.below(256))), piece_size }
   io.save("release", release.contents, durable: false)
@@ -71,7 +77,7 @@ fn with_server<E>(size: Int, piece_size: Int, scenario: fn(net.Port, Release) fa
     "--piece-size",
     "{piece_size}",
     "--patience",
-    "1h",  // A deadline would make the cost depend on this machine's speed.
+    "{patience}",
   ])
   :started(server) = exec.start(command, exec.Start { output: :pipe, error: :inherit })
     else panic("the server didn't start")
@@ -257,6 +263,38 @@ fn join_with_most_pieces(port: net.Port, release: Release) {
   expect_text(ask(edit peers[0], "counts"), "counts{" 500".repeat(last)} 0")
 }
 
+// Asks for a piece and reads none of it, so the server's system has it all and the peer's only
+// part.
+fn start_slow_download(edit slow: Connection, edit other: Connection, lines: Str) {
+  expect_text(ask(edit slow, "join"), "joined")
+  expect_text(read_line(edit slow), "offer 0")
+  slow.send(lines)
+  slow.flush()
+  while ask(edit other, "stats").contains("bytes=0") { _ = tasks.sleep(10ms) }
+}
+
+// A piece that takes longer than the patience to arrive stays promised, and the peer then has the
+// whole patience. The simulated network has no bytes in flight, so this needs real sockets.
+fn run_slow_link(port: net.Port, release: Release) {
+  sockets = List.filled_by(2, _ => net.connect("127.0.0.1", port))
+  var slow = listener.wrap_outgoing(sockets[0].id(), 60s)
+  var other = listener.wrap_outgoing(sockets[1].id(), 60s)
+  start_slow_download(edit slow, edit other, "get 0\n")
+
+  expect_text(ask(edit other, "join"), "joined")
+  for _ in 0..2 {
+    expect_text(read_line(edit other), "offer 1")
+    expect_text(read_line(edit other), "withdrawn 1")
+    other.send("want\n")
+  }
+
+  began_reading = Clock.monotonic()
+  expect_text(read_line(edit slow), "piece 0 {release.piece_size}")
+  if slow.read_exact(release.piece_size) != release.piece(0) { panic("the wrong bytes") }
+  expect_text(read_line(edit slow), "withdrawn 0")
+  if Clock.monotonic() - began_reading < 1s { panic("the slow peer had less than the patience") }
+}
+
 fn main() {
   // This costs from 1.03 to 1.11 copies, depending on how the last pieces race.
   with_server(50_000_000, 16_384, (port, release) => run_swarm(300, 1.3, port, release))
@@ -274,4 +312,5 @@ fn main() {
   with_server(20_000_000, 1 << 30, (port, release) => run_swarm(1, 1.0, port, release))
   with_server(65_536, 1, (port, release) => run_swarm(1, 1.0, port, release))
   with_server(65_536, 1, join_with_most_pieces)
+  with_server(2 << 18, 1 << 18, run_slow_link, patience: 1s)
 }
