@@ -11,10 +11,11 @@ import ./talk
 claim never uses Hub.join except [talk.serve_until_joined]
 claim never uses Hub.announce except [talk.next_request]
 
-// The file's bytes go out, and are counted, only where that's proved to follow the rules.
+// The file's bytes are sent, counted and taken as received only where that's proved to be right.
 claim never uses talk.deliver except [talk.send_piece]
 claim never uses release.Release.read_piece except [talk.deliver]
 claim never uses Hub.count_sent except [talk.deliver]
+claim never uses Hub.finish_sending except [talk.deliver]
 claim never uses files except [release.open, release.Release.read_piece]
 
 type Patience = Duration where it >= 1s, "has to be at least 1s"

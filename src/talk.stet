@@ -209,7 +209,12 @@ fn deliver(socket: net.ConnId, release: Release, id: PeerId, piece: Size) {
   claim Release.read_piece.calls.size == 1
   claim before Release.read_piece(_, sent, _) { sent == piece }
   claim if succeeds { Hub.finish_sending(id) called }
-  claim before Hub.finish_sending { Release.read_piece returned _ }
+
+  // The peer's time doesn't run while any of the piece is still on its way.
+  claim before Hub.finish_sending {
+    Release.read_piece returned _
+      and after Release.read_piece returned _ { Net.unacked_bytes(socket) returned 0 }
+  }
 
   release.read_piece(piece, chunk => {
     // The count comes first, since a write that fails may have sent a part.
