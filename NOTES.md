@@ -24,6 +24,7 @@
 - While a piece is being sent to a peer, its announcements count at once, and its other lines are answered in order after the piece. So a reply may reflect a `have` that was sent after the query.
 - A peer's later lines wait unread if it sends another `get` or 1,024 queries during one piece, or leaves so many replies unread that its connection is full.
 - A lone peer's promise never lapses, so if it loses a piece before announcing it, it has to reconnect to get that again.
+- A piece has arrived once the peer's system has acknowledged all of it. Where the server's system can't tell, as on Windows, it counts as arrived once it's written.
 - A peer that reads nothing for a minute while it's being sent something is dropped.
 - Deadlines are looked at once a second, so the patience has to be at least that, and may run up to a second over.
 - A line may have 64 bytes, and 6 more for each piece of the file.

@@ -65,7 +65,7 @@ Each message is a line, and pieces are numbered from 0. Peers find each other an
 | Between replies, the server may send | Meaning |
 |-|-|
 | `offer N` | The peer may `get` this piece, once. This replaces any earlier offer |
-| `withdrawn N` | The peer didn't `get` the piece within the patience, or then didn't announce it within another. It gets no more offers until it sends `want`. This never happens to a lone peer |
+| `withdrawn N` | The peer didn't `get` the piece within the patience, or didn't announce it within another once it had arrived. It gets no more offers until it sends `want`. This never happens to a lone peer |
 | `error REASON` | The connection is closing, as it does after any bad line |
 
 A piece is *promised* from its offer until the peer announces it, leaves or has it withdrawn. An offer is always the piece that the fewest peers hold or have been promised, of those that the peer lacks. So a piece that was lost goes out again with the next offers.
@@ -97,7 +97,7 @@ A peer that gets its offered piece elsewhere is offered another at once.
 - When a piece leaves with the only peer that held it or was promised it, a newcomer is offered that piece, or another that's neither held nor promised.
 
 **Sending** (src/talk.stet and src/release.stet):
-- A connection sends a piece only when it has been granted to that peer, and once for each grant. Unless the connection ends, it then starts the peer's time to pass the piece on.
+- A connection sends a piece only when it has been granted to that peer, and once for each grant. Unless the connection ends, it then starts the peer's time to pass the piece on, but not before the system has reported that every byte was acknowledged.
 - Each chunk is counted once, before it's sent, and nothing else changes the count of bytes.
 - A connection sends each offer and withdrawal that it gets from the hub before it waits for another line.
 - The pieces' lengths cover the file exactly.
@@ -105,12 +105,12 @@ A peer that gets its offered piece elsewhere is offered another at once.
 The proofs don't say that the server never panics. In the shared state, a panic would end it, and that code can only panic if a count overflows or at three explicit checks of its callers.
 
 ## What's only tested
-src/main.tests runs the server on a simulated network, with fixed cases, races and generated histories. src/swarm.tests compares the rules with a plain model.
+src/main.tests runs the server on a simulated network, with fixed cases, races and generated histories. src/swarm.tests compares the rules with a plain model, and src/talk.tests tries the wait for a piece to arrive.
 - That a peer's lines are read as they come, even while it's being sent a piece, and that it's removed however its connection ends. The counts rest on both.
 - That a connection asks for its offers and passes each `get` on, that the hub passes those calls to the swarm with the right time, and that a peer with news is woken.
 - So, that a lone peer gets the whole file over a real connection, byte for byte.
 - The wording of the other replies, including `counts`, and the report's figures other than the count of bytes.
-- Cost, size and load. test/run.stet runs the built server with the swarms above, with peers that never trade, and with 500 peers and 65,536 pieces. No limit on copies is proved.
+- Cost, size and load. test/run.stet runs the built server with the swarms above, with peers that never trade, with one on a slow link, and with 500 peers and 65,536 pieces. No limit on copies is proved.
 
 ## What's checked as it runs
 Each piece is checked against its hash every time that it's sent. If it has changed on the disk, the server logs that and resets the connection before the piece is complete.

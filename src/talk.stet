@@ -11,6 +11,7 @@ import ./swarm { PeerId }
 const bad_command = "error bad command\n"
 const max_stall = 1m      // how long a peer may read nothing while it's being sent something
 const max_backlog = 1024  // how many requests may wait for a piece to be sent
+const line_arrived = tasks.Notify.new()
 
 pub fn options(piece_count: PieceCount) -> listener.Options {
   listener.Options {
@@ -197,6 +198,7 @@ fn listen_while_sending(
       fail listener.EndReason.aborted
     }
 
+    line_from(member.id).wake_all()
     backlog.push_back(request else continue)
     if request is not some(:query(_)) { break }
   }
@@ -204,7 +206,7 @@ fn listen_while_sending(
   backlog
 }
 
-// Writes a piece's bytes, and then starts the peer's time to pass it on.
+// Writes a piece's bytes, and once they've arrived, starts the peer's time to pass it on.
 fn deliver(socket: net.ConnId, release: Release, id: PeerId, piece: Size) {
   claim Release.read_piece.calls.size == 1
   claim before Release.read_piece(_, sent, _) { sent == piece }
@@ -231,8 +233,32 @@ fn deliver(socket: net.ConnId, release: Release, id: PeerId, piece: Size) {
     fail listener.EndReason.aborted
   }
 
+  wait_for_arrival(socket, id)
   Hub.finish_sending(id)
 }
+
+// A write ends when this machine has taken the bytes, which on a slow link is long before the peer
+// has. This waits for the peer, and fails if its connection breaks or it stops reading.
+fn wait_for_arrival(socket: net.ConnId, id: PeerId) {
+  claim if succeeds { Net.unacked_bytes(socket) returned 0 }
+
+  var in_flight = Net.unacked_bytes(socket), give_up_at = Clock.monotonic() + max_stall, pause = 1ms
+  while in_flight > 0 {
+    if Net.peek(socket) is :broken or Clock.monotonic() >= give_up_at {
+      fail listener.EndReason.aborted
+    }
+
+    // Nothing signals the arrival, but a line from the peer often comes with it.
+    if line_from(id).wait(pause) is :canceled { fail listener.EndReason.aborted }
+    pause = min(pause * 2, 250ms)
+
+    left = Net.unacked_bytes(socket)
+    if left < in_flight { give_up_at = Clock.monotonic() + max_stall }
+    in_flight = left
+  }
+}
+
+fn line_from(id: PeerId) -> tasks.Notify { line_arrived.derive(Int(id)) }
 
 fn answer(query: Query, release: Release) -> Text {
   match query {

@@ -295,6 +295,21 @@ fn run_slow_link(port: net.Port, release: Release) {
   if Clock.monotonic() - began_reading < 1s { panic("the slow peer had less than the patience") }
 }
 
+// The second `get` stops the server from reading, so only its wait for the piece can see the reset.
+fn hang_up_in_mid_flight(port: net.Port, _release: Release) {
+  sockets = List.filled_by(2, _ => net.connect("127.0.0.1", port))
+  var slow = listener.wrap_outgoing(sockets[0].id(), 60s)
+  var other = listener.wrap_outgoing(sockets[1].id(), 60s)
+  start_slow_download(edit slow, edit other, "get 0\nget 1\n")
+
+  Net.close(sockets[0])
+  give_up_at = Clock.monotonic() + 20s
+  while ask(edit other, "stats").contains("peers=1") {
+    if Clock.monotonic() >= give_up_at { panic("a peer that hung up is still counted") }
+    _ = tasks.sleep(10ms)
+  }
+}
+
 fn main() {
   // This costs from 1.03 to 1.11 copies, depending on how the last pieces race.
   with_server(50_000_000, 16_384, (port, release) => run_swarm(300, 1.3, port, release))
@@ -313,4 +328,5 @@ fn main() {
   with_server(65_536, 1, (port, release) => run_swarm(1, 1.0, port, release))
   with_server(65_536, 1, join_with_most_pieces)
   with_server(2 << 18, 1 << 18, run_slow_link, patience: 1s)
+  with_server(2 << 18, 1 << 18, hang_up_in_mid_flight)
 }
