@@ -1,5 +1,6 @@
 // These tests run the real main on a simulated network and clock, so a wait takes no time and a
 // race can be repeated.
+import net
 import tasks
 import server/scenarios { checkpoint, close, run_command, send_sigterm, wait, write_bytes }
 
@@ -402,28 +403,23 @@ test "what a peer announces while it's being sent a piece counts at once" {
   })
 }
 
-// Reads on slowly, with this long between reads, until `size` bytes have come.
-fn receive_slowly(connection: Str, size: Int, pause: Duration) {
-  var received = 0
-  while received < size {
-    wait(pause)
-    arrived = send_slowly(connection, "")
-    expect not arrived.is_empty()
-    received += arrived.size
-  }
-
-  expect received == size
-}
-
 test "a download that takes minutes doesn't count as silence" {
   with_large_pieces(() => {
-    expect send("a", "join\n") == "joined\noffer 0\n"
-    _ = send_slowly("a", "get 0\n{each("", "\n", "have 1\n")}")
-    receive_slowly("a", "piece 0 400000\n".size + 400_000, 50s)
+    // A named connection may read all that there is, so this one is a plain socket.
+    socket = net.connect("127.0.0.1", 8090)
+    socket.add("join\nget 0\n{each("", "\n", "have 1\n")}")
+    expected = "joined\noffer 0\npiece 0 400000\n{"x".repeat(400_000)}"
+    var received = List<u8>()
+    while received.size < expected.size {
+      wait(50s)
+      expect Net.read(socket, edit received, 64 << 10) is :ok(_)
+    }
+
+    expect received == expected.bytes
     wait(60s)
-    expect receive("a") == ""
+    expect send("observer", "stats\n").starts_with("stats peers=1 ")
     wait(70s)
-    expect receive("a") == "error silent too long\n"
+    expect send("observer", "stats\n").starts_with("stats peers=0 ")
   })
 }
 
