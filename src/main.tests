@@ -383,19 +383,38 @@ test "a peer that stops reading holds nobody up, and its piece goes to another" 
   })
 }
 
-// Sends text like a peer on a slow link, and returns just the 64 KB or less that had arrived.
-fn send_slowly(connection: Str, text: Str) -> Text {
-  arrived = write_bytes(connection, text, 0s).bytes().utf8_lossy()
+// A peer on a slow link. It has a plain socket, since a named connection reads all that it can.
+type SlowPeer { socket: net.Conn, received: List<u8> = [] }
+
+// Joins as the first peer and asks for piece 0, but reads nothing.
+fn SlowPeer.start_download() -> SlowPeer {
+  peer = SlowPeer { socket: net.connect("127.0.0.1", 8090) }
+  peer.say("join\nget 0\n")
+  peer
+}
+
+fn SlowPeer.say(self, text: Str) {
+  @socket.add(text)
   wait(200ms)
-  arrived
+}
+
+// Reads up to 64 KB, and returns whether there was anything to read.
+fn SlowPeer.read_more(edit self) -> Bool {
+  tasks.limit_waits(200ms, () => Net.read(@socket, edit @received, 64 << 10)) is :ok(_)
+}
+
+// Expects the whole piece, and returns what has come after it.
+fn SlowPeer.finish_download(edit self) -> Text {
+  while @read_more() {}
+  rest = @received.strip_prefix("joined\noffer 0\npiece 0 400000\n{"x".repeat(400_000)}")
+  (rest else panic("the piece was cut short or damaged")).utf8_lossy()
 }
 
 test "what a peer announces while it's being sent a piece counts at once" {
   with_large_pieces(piece_count: 4, () => {
-    expect send("slow", "join\n") == "joined\noffer 0\n"
+    slow = SlowPeer.start_download()
     join_and_fetch("giver", 1)
-    _ = send_slowly("slow", "get 0\n")
-    _ = send_slowly("slow", "have 1 2\n")
+    slow.say("have 1 2\n")
     expect counts() == "counts 0 2 1 0\n"
 
     // The giver has earned an offer, and piece 2 is in the swarm.
@@ -405,21 +424,18 @@ test "what a peer announces while it's being sent a piece counts at once" {
 
 test "a download that takes minutes doesn't count as silence" {
   with_large_pieces(() => {
-    // A named connection may read all that there is, so this one is a plain socket.
-    socket = net.connect("127.0.0.1", 8090)
-    socket.add("join\nget 0\n{each("", "\n", "have 1\n")}")
-    expected = "joined\noffer 0\npiece 0 400000\n{"x".repeat(400_000)}"
-    var received = List<u8>()
-    while received.size < expected.size {
+    var slow = SlowPeer.start_download()
+    slow.say(each("", "\n", "have 1\n"))
+    for _ in 0..5 {
       wait(50s)
-      expect Net.read(socket, edit received, 64 << 10) is :ok(_)
+      expect slow.read_more()
     }
 
-    expect received == expected.bytes
-    wait(60s)
-    expect send("observer", "stats\n").starts_with("stats peers=1 ")
-    wait(70s)
-    expect send("observer", "stats\n").starts_with("stats peers=0 ")
+    expect slow.finish_download() == ""
+    wait(118s)
+    expect slow.finish_download() == ""
+    wait(3s)
+    expect slow.finish_download() == "error silent too long\n"
   })
 }
 
@@ -431,20 +447,29 @@ test "a line that ends the connection during a download lets the piece finish fi
       (" ".repeat(100), "line too long"),
     )
 
-    expect send("a", "join\n") == "joined\noffer 0\n"
-    var received = send_slowly("a", "get 0\n")
-    received.add(send_slowly("a", "{line}\nhave 1\n"))
+    var slow = SlowPeer.start_download()
+    slow.say("{line}\nhave 1\n")
     expect counts() == "counts 0 0\n"
-    received.add(receive("a"))
-    expect received.strip_prefix("piece 0 400000\n{"x".repeat(400_000)}") == "error {error}\n"
+    expect slow.finish_download() == "error {error}\n"
+  })
+}
+
+test "a peer that has finished talking still gets its piece and its replies" {
+  with_large_pieces(() => {
+    var slow = SlowPeer.start_download()
+    slow.say("info\n")
+    Net.shutdown(slow.socket)
+    wait(1s)
+    expect slow.finish_download() == "info 800000 400000 2\n"
   })
 }
 
 test "a peer that hangs up during a download leaves at once" {
   with_large_pieces(() => {
-    expect send("a", "join 1\n") == "joined\noffer 0\n"
-    _ = send_slowly("a", "get 0\n{each("", "info\n", "get 1\n")}")
-    close("a")
+    slow = SlowPeer.start_download()
+    slow.say("have 1\n{each("", "info\n", "get 1\n")}")
+    expect counts() == "counts 0 1\n"
+    Net.close(slow.socket)
     wait(1s)
     expect counts() == "counts 0 0\n"
   })
@@ -452,23 +477,25 @@ test "a peer that hangs up during a download leaves at once" {
 
 test "a shutdown puts no message in the middle of a piece" {
   with_large_pieces(() => {
-    expect send("a", "join\n") == "joined\noffer 0\n"
-    var received = send_slowly("a", "get 0\n{each("", "have 1\n", "have")}")
-    send_sigterm()
-    reply = write_bytes("a", "", 1s)
-    received.add(reply.bytes().utf8_lossy())
-    expect reply.is_closed() and not received.contains("error")
+    var slow = SlowPeer.start_download()
+    slow.say(each("", "have 1\n", "have"))
+    _ = tasks.all(
+      () => {
+        while slow.read_more() { wait(1s) }
+      },
+      () => send_sigterm(),
+    )
+
+    expect 100_000 < slow.received.size < 400_000 and not slow.received.contains("error")
   })
 }
 
 test "only so many queries wait for a piece, and then the peer's lines do too" {
   with_large_pieces(() => {
-    expect send("a", "join\n") == "joined\noffer 0\n"
-    var received = send_slowly("a", "get 0\n{"info\n".repeat(1023)}have 1\ninfo\nhave 0\n")
+    var slow = SlowPeer.start_download()
+    slow.say("{"info\n".repeat(1023)}have 1\ninfo\nhave 0\n")
     expect counts() == "counts 0 1\n"
-    received.add(receive("a"))
-    expect received.strip_prefix("piece 0 400000\n{"x".repeat(400_000)}")
-      == "info 800000 400000 2\n".repeat(1024)
+    expect slow.finish_download() == "info 800000 400000 2\n".repeat(1024)
     expect counts() == "counts 1 1\n"
   })
 }
@@ -620,7 +647,6 @@ test "whatever peers do, the three rules hold on the wire" (actions: Actions) {
 
 // What a peer may say in the middle of a download, other than `get`.
 type Remark = have(Piece, Pieces) | keep_alive | want | ask_info | ask_for_hash(Piece)
-type Remarks = List<Remark> where it.size <= 5
 
 fn Remark.line(self) -> Text {
   match self {
@@ -632,25 +658,38 @@ fn Remark.line(self) -> Text {
   }
 }
 
-test "whatever a peer says during a download, the counts keep up and the replies follow the piece" (
-  remarks: Remarks,
+// At each step a peer says something or nothing, and then takes a while over the next 64 KB.
+data SlowStep { remark: Remark?, seconds: Seconds }
+type Seconds = Int where 0 <= it <= 55
+type SlowSteps = List<SlowStep> where it.size <= 5
+
+test "whatever a peer says during a download, and however long that takes, the server keeps up" (
+  steps: SlowSteps,
 ) {
   with_large_pieces(piece_count: 4, () => {
-    expect send("other", "join\n") == "joined\noffer 0\n"
-    expect send("slow", "join\n") == "joined\noffer 1\n"
-    var received = send_slowly("slow", "get 1\n"), held = Set<Int>(), replies = ""
-    for remark in remarks {
-      received.add(send_slowly("slow", remark.line()))
-      match remark {
-        :have(first, more) => for piece in [first] + more { held.add(piece) }
-        :ask_info | :ask_for_hash(_) => replies.add(send("observer", remark.line()))
-        :keep_alive | :want => {}
+    var slow = SlowPeer.start_download(), held = Set<Int>(), replies = ""
+    for step in steps {
+      if step.remark is some(remark) {
+        slow.say(remark.line())
+        match remark {
+          :have(first, more) => for piece in [first] + more { held.add(piece) }
+          :ask_info | :ask_for_hash(_) => replies.add(send("observer", remark.line()))
+          :keep_alive | :want => {}
+        }
       }
 
       expect counts() == "counts{listed(List.filled_by(4, piece => Piece(Int(held.has(piece)))))}\n"
+      wait(Duration.from_seconds(step.seconds))
+      expect slow.read_more()
     }
 
-    received.add(receive("slow"))
-    expect received.strip_prefix("piece 1 400000\n{"x".repeat(400_000)}") == replies
+    // A lone peer that has announced its piece is due the first one that it lacks.
+    lacking = List.filled_by(4, piece => piece).filter(piece => not held.has(piece))
+    offer = if held.has(0) and lacking is [next, ..] { "offer {next}\n" } else { "" }
+    expect slow.finish_download() == offer + replies
+
+    // It has two minutes from here to speak again.
+    wait(118s)
+    expect slow.finish_download() == offer + replies
   })
 }
