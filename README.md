@@ -53,7 +53,7 @@ Each message is a line, and pieces are numbered from 0. Peers find each other an
 | `hash N` | `hash N SHA256_IN_HEX`, for checking a piece that came from another peer |
 | `counts` | `counts` and, for each piece, how many connected peers hold it |
 | `stats` | `stats peers=… missing=… bytes=… copies=…`: the connected peers, the pieces that none of them holds, and how much of the file has been sent |
-| an empty line | None. A client that sends nothing for two minutes is dropped |
+| an empty line | None. A client that sends nothing for two minutes is dropped, but the time that a piece takes to arrive doesn't count |
 | `join N…` | `joined`. The client is now a peer that holds those pieces, of which there may be none |
 
 | A peer may also send | The reply |

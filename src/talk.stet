@@ -187,12 +187,17 @@ fn listen_while_sending(
 ) -> Deque<Request> {
   var backlog = Deque<Request>()
   while Hub.is_sending(member.id) and backlog.size < max_backlog {
-    request = next_request(
-      edit connection,
-      release,
-      member,
-      () => not Hub.is_sending(member.id),
-    ) catch reason {
+    request = {
+      // A peer may be silent while it's receiving, and this wait doesn't count towards
+      // `idle_timeout`.
+      waited = connection.wait_for_input_or(
+        hub.news_for(member.id),
+        forever,
+        () => not Hub.is_sending(member.id),
+      )
+      if waited is not :input { break }
+      next_request(edit connection, release, member, () => not Hub.is_sending(member.id))
+    } catch reason {
       // The peer may still be reading, and the next read will fail in the same way.
       if reason is :closed | :too_long { break }
       fail listener.EndReason.aborted
