@@ -62,6 +62,7 @@ fn with_server<E>(
   piece_size: Int,
   scenario: fn(net.Port, Release) fails E,
   patience: Duration = 1h,
+  variables: List<exec.EnvVar> = [],
 ) {
   var rng = random.new(1)
   release = Release { contents: List.filled_by(size, _ => u8(rng.below(256))), piece_size }
@@ -79,8 +80,12 @@ fn with_server<E>(
     "--patience",
     "{patience}",
   ])
-  :started(server) = exec.start(command, exec.Start { output: :pipe, error: :inherit })
-    else panic("the server didn't start")
+  :started(server) = exec.start(command, exec.Start {
+    output: :pipe,
+    error: :inherit,
+    settings: variables,
+  }) else panic("the server didn't start")
+
   output = Exec.stream(server, :output) else panic("the server has no output")
   if output.next() is none { panic("the server didn't start") }
 
@@ -263,6 +268,20 @@ fn join_with_most_pieces(port: net.Port, release: Release) {
   expect_text(ask(edit peers[0], "counts"), "counts{" 500".repeat(last)} 0")
 }
 
+// Has 200 peers all send the longest line at the same time, and ask for the longest reply.
+fn fill_a_small_server(port: net.Port, release: Release) {
+  line = "counts".pad_end(64 + 6 * release.piece_count())
+  everything = List.filled_by(release.piece_count(), piece => "{piece}").join(" ")
+  sockets = List.filled_by(200, _ => net.connect("127.0.0.1", port))
+  var peers = sockets.map(socket => listener.wrap_outgoing(socket.id(), 60s))
+  for edit peer in peers { expect_text(ask(edit peer, "join {everything}"), "joined") }
+  for edit peer in peers { peer.send(line) }
+  for edit peer in peers { peer.send("\n") }
+
+  expected = "counts" + " 200".repeat(release.piece_count())
+  for edit peer in peers { expect_text(read_line(edit peer), expected) }
+}
+
 // Asks for a piece and reads none of it, so the server's system has it all and the peer's only
 // part.
 fn start_slow_download(edit slow: Connection, edit other: Connection, lines: Str) {
@@ -327,6 +346,8 @@ fn main() {
   with_server(20_000_000, 1 << 30, (port, release) => run_swarm(1, 1.0, port, release))
   with_server(65_536, 1, (port, release) => run_swarm(1, 1.0, port, release))
   with_server(65_536, 1, join_with_most_pieces)
+  small = exec.EnvVar { name: "STET_MEMORY", value: "512M" }
+  with_server(65_536, 1, fill_a_small_server, variables: [small])
   with_server(2 << 18, 1 << 18, run_slow_link, patience: 1s)
   with_server(2 << 18, 1 << 18, hang_up_in_mid_flight)
 }
