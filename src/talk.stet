@@ -14,6 +14,9 @@ const max_backlog = 1024  // how many requests may wait for a piece to be sent
 const line_arrived = tasks.Notify.new()
 
 pub fn options(piece_count: PieceCount) -> listener.Options {
+  // The listener gives its connections half of the memory. So 200 fit in 512 MB, whatever the file.
+  claim 200 * result.memory_per_connection <= 256 << 20
+
   listener.Options {
     idle_timeout: 2m,
     write_timeout: max_stall,
