@@ -37,6 +37,8 @@ A piece's bytes have no newline after them, so that prints:
 
 SIGTERM stops the server, which then prints `sent 1.00 copies (12 bytes)`. It saves nothing.
 
+It takes as many connections as would fit in half of its memory at their worst. In 512 MB that's about 200 for a file of 65,536 pieces, and about 1,000 for one of 4,096, so a larger `--piece-size` lets more peers in.
+
 | Option | Default | Meaning |
 |-|-|-|
 | `--file` | | The file to seed. It can't be empty, or have more than 65,536 pieces |
@@ -110,7 +112,7 @@ src/main.tests runs the server on a simulated network, with fixed cases, races a
 - That a connection asks for its offers and passes each `get` on, that the hub passes those calls to the swarm with the right time, and that a peer with news is woken.
 - So, that a lone peer gets the whole file over a real connection, byte for byte.
 - The wording of the other replies, including `counts`, and the report's figures other than the count of bytes.
-- Cost, size and load. test/run.stet runs the built server with the swarms above, with peers that never trade, with one on a slow link, and with 500 peers and 65,536 pieces. No limit on copies is proved.
+- Cost, size and load. test/run.stet runs the built server with the swarms above, with peers that never trade, with one on a slow link, and with 65,536 pieces for 500 peers, and for 200 in 512 MB. No limit on copies is proved.
 
 ## What's checked as it runs
 Each piece is checked against its hash every time that it's sent. If it has changed on the disk, the server logs that and resets the connection before the piece is complete.

@@ -22,8 +22,10 @@ pub fn options(piece_count: PieceCount) -> listener.Options {
     write_timeout: max_stall,
     shutdown_timeout: 4s,
     files_per_connection: 0,
-    // This covers a chunk on its way out, the peer's record, and the longest line as it's parsed.
-    memory_per_connection: (192 << 10) + 48 * piece_count,
+    // This covers a chunk on its way out, the peer's record, and the longest line and reply. A
+    // parsed line is larger, but it's never kept across a wait, so only one connection has one at a
+    // time.
+    memory_per_connection: (192 << 10) + 16 * piece_count,
   }
 }
 
