@@ -7,14 +7,22 @@ import ./hub { Hub }
 import ./release { PieceSize }
 import ./talk
 
-// Pieces are announced only by the functions that are proved to pass on what a peer sent.
+// Lines are read, and pieces announced, only where that's proved to pass on what a peer sent.
+claim never uses listener.Connection.read_line except [
+  talk.serve_until_joined,
+  listener.Connection.read_line_or,
+]
+
+claim never uses listener.Connection.read_line_or except [talk.next_request]
 claim never uses Hub.join except [talk.serve_until_joined]
 claim never uses Hub.announce except [talk.next_request]
 
 // The file's bytes are sent, counted and taken as received only where that's proved to be right.
+claim never uses Hub.accept except [talk.send_piece]
 claim never uses talk.deliver except [talk.send_piece]
 claim never uses release.Release.read_piece except [talk.deliver]
-claim never uses Hub.count_sent except [talk.deliver]
+claim never uses talk.send_chunk except [talk.deliver]
+claim never uses Hub.count_sent except [talk.send_chunk]
 claim never uses Hub.finish_sending except [talk.deliver]
 claim never uses files except [release.open, release.Release.read_piece]
 

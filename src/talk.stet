@@ -228,16 +228,7 @@ fn deliver(socket: net.ConnId, release: Release, id: PeerId, piece: Size) {
       and after Release.read_piece returned _ { Net.unacked_bytes(socket) returned 0 }
   }
 
-  release.read_piece(piece, chunk => {
-    // The count comes first, since a write that fails may have sent a part.
-    claim before Net.write(_, bytes) { bytes == chunk and Hub.count_sent(chunk.size) returned _ }
-    claim Hub.count_sent.calls.size == 1
-    claim if succeeds { Net.write.calls.size == 1 and Net.write returned :sent }
-
-    Hub.count_sent(chunk.size)
-    written = tasks.idle_write_timeout(max_stall, () => Net.write(socket, chunk))
-    if written is not :sent { fail listener.EndReason.aborted }
-  }) catch e {
+  release.read_piece(piece, chunk => send_chunk(socket, chunk)) catch e {
     // The peer is waiting for the piece's bytes, so it can only be told by a reset.
     if e is not listener.EndReason(_) { Log.line("can't send piece {piece}: {e}") }
     fail listener.EndReason.aborted
@@ -245,6 +236,17 @@ fn deliver(socket: net.ConnId, release: Release, id: PeerId, piece: Size) {
 
   wait_for_arrival(socket, id)
   Hub.finish_sending(id)
+}
+
+fn send_chunk(socket: net.ConnId, chunk: [u8]) {
+  // The count comes first, since a write that fails may have sent a part.
+  claim before Net.write(_, bytes) { bytes == chunk and Hub.count_sent(chunk.size) returned _ }
+  claim Hub.count_sent.calls.size == 1
+  claim if succeeds { Net.write.calls.size == 1 and Net.write returned :sent }
+
+  Hub.count_sent(chunk.size)
+  written = tasks.idle_write_timeout(max_stall, () => Net.write(socket, chunk))
+  if written is not :sent { fail listener.EndReason.aborted }
 }
 
 // A write ends when this machine has taken the bytes, which on a slow link is long before the peer
