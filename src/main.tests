@@ -329,6 +329,16 @@ test "a lone peer's offer doesn't lapse" {
   })
 }
 
+test "a lone peer that loses a piece before announcing it gets it again by reconnecting" {
+  with_server(() => {
+    expect send("a", "join 0\nget 1\n") == "joined\noffer 1\npiece 1 3\ndef"
+    wait(100s)
+    expect send("a", "want\nget 1\n") == "refused 1\n"
+    close("a")
+    expect send("a", "join 0\nget 1\n") == "joined\noffer 1\npiece 1 3\ndef"
+  })
+}
+
 test "the report counts what was sent, including what had to be sent again" {
   with_server(() => {
     expect send("observer", "stats\n") == "stats peers=0 missing=4 bytes=0 copies=0.00\n"
@@ -490,10 +500,26 @@ test "a shutdown puts no message in the middle of a piece" {
   })
 }
 
+test "a peer that's dropped in the middle of a piece is reset, and sent no message" {
+  with_large_pieces(() => {
+    var slow = SlowPeer.start_download()
+    slow.say("have")
+    for _ in 0..2 {
+      wait(55s)
+      expect slow.read_more()
+    }
+
+    wait(11s)
+    while slow.read_more() {}
+    expect slow.received.size < 400_000 and not slow.received.contains("error")
+    expect Net.peek(slow.socket) is :broken
+  })
+}
+
 test "only so many queries wait for a piece, and then the peer's lines do too" {
   with_large_pieces(() => {
     var slow = SlowPeer.start_download()
-    slow.say("{"info\n".repeat(1023)}have 1\ninfo\nhave 0\n")
+    slow.say("{"info\n\n".repeat(1023)}have 1\ninfo\nhave 0\n")
     expect counts() == "counts 0 1\n"
     expect slow.finish_download() == "info 800000 400000 2\n".repeat(1024)
     expect counts() == "counts 1 1\n"
