@@ -4,7 +4,10 @@
 - **Should offers go on once every piece is held or promised?** The spec allows it, and says that each peer gets an offer and that spreading earns more. So they go on, rarest first. Where trades take time, that keeps the server's link full, and a swarm costs from 4 to 18 copies in README.md's table, or about 98 if nothing limits that link. The first copy already puts the whole file in the swarm, so holding offers back could save most of the rest. But it would leave some peers with no offer, and the download could take longer.
 - **What becomes of a peer that can't pass its piece on,** such as one behind a firewall? It looks just like one that won't. Both get one piece for each `--patience`, so that neither is stranded.
 - **How do peers find each other?** The spec only says that they can trade, so the server hands out no addresses.
-- **Who may call?** The spec has no accounts, so anyone may, and announcements are believed. A peer that reconnects is a newcomer, and gets an offer at once.
+- **Who may call?** The spec has no accounts, so anyone may, and announcements are believed. A peer that reconnects is a newcomer, and gets an offer at once. So one that reconnects after each piece gets the whole file at full speed without passing any on. Making newcomers from one address wait would stop that, but would also slow honest peers that share an address.
+- **Should a lone peer be able to ask for a piece again?** Its promise never lapses, so if it loses a piece before announcing it, `want` does nothing and it has to reconnect. `want` could give up the promise instead, but a peer that sent it out of habit would then be offered a piece twice.
+- **Should a download have a time limit?** There's none, since the delay may be the server's own. So a peer that reads a little each minute keeps its piece promised, and others are offered that piece only once every piece is held or promised. A limit would cut off honest peers on slow links.
+- **Should the server stop if its file changes?** It goes on, and resets each peer that asks for a changed piece. If no peer holds that piece, it stays the rarest, so peer after peer is offered it and reset. Stopping would be plainer, but would drop the whole swarm's counts over what may be a passing fault.
 
 ## Rules that must always hold
 1. A piece that's already in the swarm is never offered while another is neither held nor promised.
@@ -22,8 +25,7 @@
 - A piece that a peer lists in `join` earns nobody a reward, since it may have had it all along.
 - The server can't tell who passed a piece on, so one `have` rewards every peer that's waiting on that piece.
 - While a piece is being sent to a peer, its announcements count at once, and its other lines are answered in order after the piece. So a reply may reflect a `have` that was sent after the query.
-- A peer's later lines wait unread if it sends another `get` or 1,024 queries during one piece, or leaves so many replies unread that its connection is full.
-- A lone peer's promise never lapses, so if it loses a piece before announcing it, it has to reconnect to get that again.
+- A peer's later lines wait unread if it sends another `get` or 1,024 queries during one piece, or leaves so many replies unread that its connection is full. In the last case, its offers and withdrawals wait too.
 - A piece has arrived once the peer's system has acknowledged all of it. Where the server's system can't tell, as on Windows, it counts as arrived once it's written.
 - A peer that reads nothing for a minute while it's being sent something is dropped.
 - A peer that stops in the middle of a line for two minutes is dropped, even during a download.

@@ -1,6 +1,6 @@
 # Frugal First Seeder
 
-A TCP server that gets one large file into a swarm of peers while sending as little of it as it can. It offers each peer the rarest piece, and offers that peer another once the piece turns up somewhere else.
+A TCP server that gets one large file into a swarm of peers, who trade its pieces among themselves. It offers each peer the rarest piece, and offers that peer another once the piece turns up somewhere else.
 
 ## What a swarm costs
 That depends on how fast the peers trade, since the server goes on offering while they catch up. These figures are from test/run.stet, where no peer leaves and any peer can reach any other.
@@ -84,7 +84,7 @@ A peer that gets its offered piece elsewhere is offered another at once.
 - A piece that's held or promised is never offered while another is neither. Every offer is the rarest piece that the peer lacks, and of equally rare ones the first.
 - A peer gets no offer while it has a promise or is being sent a piece, or after a withdrawal until it asks. A newcomer, a peer that has asked, and one that got its piece elsewhere are due one at once, if they lack a piece.
 - After a piece is sent, a peer that still lacks some is due its next offer exactly when the three conditions above say.
-- A deadline is the patience after the offer, and then after the end of the sending. A promise is withdrawn exactly when that has passed and another peer is connected.
+- A deadline is the patience after the offer, and then after the end of the sending. When its connection checks, a promise is withdrawn exactly if that has passed and another peer is connected.
 - Nothing that one peer does changes another's holdings, promise or deadline.
 - Only the piece on offer is granted, and granting it ends the offer.
 
@@ -101,7 +101,7 @@ A peer that gets its offered piece elsewhere is offered another at once.
 **Sending** (src/talk.stet and src/release.stet):
 - A connection sends a piece only when it has been granted to that peer, and once for each grant. Unless the connection ends, it then starts the peer's time to pass the piece on, but not before the system has reported that every byte was acknowledged.
 - Each chunk is counted once, before it's sent, and nothing else changes the count of bytes.
-- A connection sends each offer and withdrawal that it gets from the hub before it waits for another line.
+- A connection sends each offer and withdrawal that it gets from the hub before it reads another line.
 - The pieces' lengths cover the file exactly.
 
 The proofs don't say that the server never panics. In the shared state, a panic would end it, and that code can only panic if a count overflows or at three explicit checks of its callers.
@@ -109,7 +109,7 @@ The proofs don't say that the server never panics. In the shared state, a panic 
 ## What's only tested
 src/main.tests runs the server on a simulated network, with fixed cases, races and generated histories. src/swarm.tests compares the rules with a plain model, and src/talk.tests tries the wait for a piece to arrive.
 - That a peer's lines are read as they come, even while it's being sent a piece, and that it's removed however its connection ends. The counts rest on both.
-- That a connection asks for its offers and passes each `get` on, that the hub passes those calls to the swarm with the right time, and that a peer with news is woken.
+- That a connection asks for its offers and withdrawals and passes each `get` on, that the hub passes those calls to the swarm with the right time, and that a peer with news is woken.
 - So, that a lone peer gets the whole file over a real connection, byte for byte.
 - The wording of the other replies, including `counts`, and the report's figures other than the count of bytes.
 - Cost, size and load. test/run.stet runs the built server with the swarms above, with peers that never trade, with one on a slow link, and with 65,536 pieces for 500 peers, and for 200 in 512 MB. No limit on copies is proved.
