@@ -1,28 +1,34 @@
 # Notes
 
 ## Open questions
-- **Should offers go on once every piece is held or promised?** The spec allows it, and says that each peer gets an offer and that spreading earns more. So they go on, rarest first. Where trades take time, that keeps the server's link full, and a swarm costs from 4 to 18 copies in README.md's table, or about 98 if nothing limits that link. The first copy already puts the whole file in the swarm, so holding offers back could save most of the rest. But it would leave some peers with no offer, and the download could take longer.
-- **What becomes of a peer that can't pass its piece on,** such as one behind a firewall? It looks just like one that won't. Both get one piece for each `--patience`, so that neither is stranded.
 - **How do peers find each other?** The spec only says that they can trade, so the server hands out no addresses.
-- **Who may call?** The spec has no accounts, so anyone may, and announcements are believed. A peer that reconnects is a newcomer, and gets an offer at once. So one that reconnects after each piece gets the whole file at full speed without passing any on. Making newcomers from one address wait would stop that, but would also slow honest peers that share an address.
-- **Should a lone peer be able to ask for a piece again?** Its promise never lapses, so if it loses a piece before announcing it, `want` does nothing and it has to reconnect. `want` could give up the promise instead, but a peer that sent it out of habit would then be offered a piece twice.
-- **Should a download have a time limit?** There's none, since the delay may be the server's own. So a peer that reads a little each minute keeps its piece promised, and others are offered that piece only once every piece is held or promised. A limit would cut off honest peers on slow links.
 - **Should the server stop if its file changes?** It goes on, and resets each peer that asks for a changed piece. If no peer holds that piece, it stays the rarest, so peer after peer is offered it and reset. Stopping would be plainer, but would drop the whole swarm's counts over what may be a passing fault.
 
+The owner has settled these:
+- A download has no time limit, since stuck peers can get that piece anyway.
+- There are no accounts, so announcements are believed, and a peer that reconnects is a newcomer.
+- A lone peer that loses a piece before announcing it has to reconnect.
+- A stuck peer that can't pass its pieces on gets one for each patience.
+
 ## Rules that must always hold
+README.md says what *spare*, *stuck* and *trade* mean.
+
 1. A piece that's already in the swarm is never offered while another is neither held nor promised.
 2. Each piece's availability count is exactly the number of connected peers that have announced it.
-3. A lone peer can get the whole file.
-4. A peer that passes its piece on gets another offer at once, and one that keeps it from others has to wait.
+3. A peer that stays connected, and takes and announces its offers, gets the whole file even if nobody trades with it. A lone peer never waits.
+4. A peer that passes its piece on is due another offer at once, and one that keeps it from others has to wait. If the piece that it would get is spare and it isn't stuck, it's sent nothing and stays due.
 5. A piece that leaves with its last holder, or is promised and not taken, is offered again.
 6. A peer is sent only the piece that it was offered, once for each offer, and with the file's own bytes.
 7. The report never understates what was sent, and is exact while no transfer has been cut short.
+8. A piece that's held or promised is never offered to a peer that isn't stuck.
 
 ## Other rules
 - Bytes are counted 64 KiB at a time, as each chunk starts out. So a transfer that's cut short counts up to the end of its last chunk.
 - The report's bytes are what rule 7 is about. Its copies are those bytes over the file's size, to the nearest hundredth.
 - Of equally rare pieces, the lowest number is offered.
 - A piece that a peer lists in `join` earns nobody a reward, since it may have had it all along.
+- A trade is timed from when the server reads its `have`.
+- A peer that's standing by is dropped like any other if it sends nothing for two minutes.
 - The server can't tell who passed a piece on, so one `have` rewards every peer that's waiting on that piece.
 - While a piece is being sent to a peer, its announcements count at once, and its other lines are answered in order after the piece. So a reply may reflect a `have` that was sent after the query.
 - A peer's later lines wait unread if it sends another `get` or 1,024 queries during one piece, or leaves so many replies unread that its connection is full. In the last case, its offers and withdrawals wait too.
