@@ -52,13 +52,14 @@ pub fn State.join(edit self, pieces: [Size]) -> Member {
   claim @swarm.has_peer(result.id) and not (old @swarm).has_peer(result.id)
   claim every piece: Size { @swarm.is_held_by(result.id, piece) == pieces.has(piece) }
   claim @swarm.has_same_others(old @swarm, result.id)
-  claim before Swarm.announce(_, _, _, origin) { origin is :brought }
+  claim before Swarm.announce(_, _, _, origin, _) { origin is :brought }
 
-  id = @swarm.join()
+  now = Clock.monotonic()
+  id = @swarm.join(now)
   for done, piece in pieces {
     invariant every each: Size { @swarm.is_held_by(id, each) == pieces[..done].has(each) }
 
-    @swarm.announce(id, piece, :brought)
+    @swarm.announce(id, piece, :brought, now)
   }
 
   Member { id }
@@ -71,10 +72,11 @@ pub fn State.announce(edit self, id: PeerId, pieces: [Size]) {
   }
 
   claim @swarm.has_same_others(old @swarm, id)
-  claim before Swarm.announce(_, _, _, origin) { origin is :gained }
+  claim before Swarm.announce(_, _, _, origin, _) { origin is :gained }
   claim last State.wake_peers(state) returned _ and identical(state.swarm, @swarm)
 
-  for piece in pieces { @swarm.announce(id, piece, :gained) }
+  now = Clock.monotonic()
+  for piece in pieces { @swarm.announce(id, piece, :gained, now) }
   @wake_peers()
 }
 

@@ -25,7 +25,7 @@ fn fetch(edit swarm: Swarm, id: PeerId, piece: Size, sent_at: MonotonicTime) {
 
   if not swarm.accept(id, piece) { panic("the piece was refused") }
   swarm.finish_sending(id, sent_at)
-  swarm.announce(id, piece, :gained)
+  swarm.announce(id, piece, :gained, sent_at)
 }
 
 // Wherever a lone peer stands, it can catch up: it sees its piece through, and sends `want`.
@@ -39,9 +39,9 @@ pub fn catch_up(edit swarm: Swarm, id: PeerId, now: MonotonicTime) {
     :offered(piece, _) => fetch(edit swarm, id, piece, now)
     :sending(piece, _) => {
       swarm.finish_sending(id, now)
-      swarm.announce(id, piece, :gained)
+      swarm.announce(id, piece, :gained, now)
     }
-    :sent(piece, _, _) => swarm.announce(id, piece, :gained)
+    :sent(piece, _, _) => swarm.announce(id, piece, :gained, now)
     :paused => swarm.resume(id)
     :due | :finished => {}
   }
@@ -84,8 +84,8 @@ pub fn pass_on(
   proved require not swarm.peers[taker].holds(piece) and not swarm.peers[taker].was_sent[piece]
   claim result is not none or swarm.peers[giver].turn is :finished
 
-  swarm.announce(taker, piece, :gained)
-  swarm.announce(giver, piece, :gained)
+  swarm.announce(taker, piece, :gained, now)
+  swarm.announce(giver, piece, :gained, now)
   swarm.offer(giver, now)
 }
 
@@ -104,7 +104,7 @@ pub fn keep_back(
 
   _ = swarm.accept(id, piece)
   swarm.finish_sending(id, sent_at)
-  swarm.announce(id, piece, :gained)
+  swarm.announce(id, piece, :gained, sent_at)
   swarm.resume(id)
   prove swarm.has_same_others(old swarm, id)
   prove any _, peer in swarm.peers { not peer.holds(piece) }
@@ -125,7 +125,7 @@ pub fn lose_piece(edit swarm: Swarm, leaver: PeerId, lost: Size, now: MonotonicT
   }
 
   swarm.leave(leaver)
-  newcomer = swarm.join()
+  newcomer = swarm.join(now)
   prove not swarm.is_held(lost) and not swarm.is_promised(lost)
   swarm.offer(newcomer, now)
 }

@@ -23,8 +23,9 @@ type Turn =
   | finished
 
 data Peer {
-  held: List<Bool>,      // for each piece, whether the peer has announced it
-  was_sent: List<Bool>,  // for each piece, whether the seeder has sent it to the peer
+  held: List<Bool>,         // for each piece, whether the peer has announced it
+  was_sent: List<Bool>,     // for each piece, whether the seeder has sent it to the peer
+  stuck_at: MonotonicTime,  // a whole patience after it joined, or after its last trade
   turn: Turn = :due,
 }
 
@@ -58,6 +59,8 @@ pub type Swarm {
   }
 
 fn Peer.holds(self, piece: Int) -> Bool { @held.get(piece) == true }
+
+fn Peer.is_stuck(self, now: MonotonicTime) -> Bool { now >= @stuck_at }
 
 fn Turn.piece(self) -> Size? {
   match self {
@@ -122,6 +125,7 @@ spec fn Swarm.is_same_but_turn(self, before: Swarm, id: PeerId) -> Bool {
   @has_same_holdings(before)
     and @has_same_others(before, id)
     and @peers.get(id)?.was_sent == before.peers.get(id)?.was_sent
+    and @peers.get(id)?.stuck_at == before.peers.get(id)?.stuck_at
 }
 
 // How many peers hold the piece or have been promised it. The fewer, the rarer it is.
@@ -151,21 +155,22 @@ fn Swarm.peer(self, id: PeerId) -> read Peer { @peers.get(id) else not_connected
 fn not_connected() -> never { panic("a peer's id is only used while it's connected") }
 
 // Adds a peer that holds nothing yet.
-pub fn Swarm.join(edit self) -> PeerId {
+pub fn Swarm.join(edit self, now: MonotonicTime) -> PeerId {
   claim not (old @peers).has(result) and @peers.has(result)
   claim every piece: Int { not @peers[result].holds(piece) }
   claim @peers[result].turn is :due and not @peers[result].was_sent.has(true)
+  claim @peers[result].stuck_at == now + @patience
   claim @has_same_others(old self, result) and @trades == old @trades
 
   @last_id += 1
   id = PeerId(@last_id)
   nothing = List.filled(@availability.size, false)
-  @peers[id] = Peer { held: nothing, was_sent: nothing }
+  @peers[id] = Peer { held: nothing, was_sent: nothing, stuck_at: now + @patience }
   id
 }
 
 // Records that a peer holds a piece. Announcing it again changes nothing.
-pub fn Swarm.announce(edit self, id: PeerId, piece: Size, origin: Origin) {
+pub fn Swarm.announce(edit self, id: PeerId, piece: Size, origin: Origin, now: MonotonicTime) {
   claim @peers.has(id) and (old @peers).has(id)
   claim every each: Int {
     @peers[id].holds(each) == (each == piece or (old @peers)[id].holds(each))
@@ -178,13 +183,17 @@ pub fn Swarm.announce(edit self, id: PeerId, piece: Size, origin: Origin) {
   // It's a trade only if the piece is new to the peer, and didn't come from the seeder.
   spec is_trade = origin is :gained and not before.holds(piece) and not before.was_sent[piece]
   claim @trades == (old @trades).with_item_at(piece, (old @trades)[piece] + Int(is_trade))
+  claim @peers[id].stuck_at == if is_trade { now + @patience } else { before.stuck_at }
 
   if piece >= @availability.size { panic("a piece's number is checked as it's parsed") }
   edit peer = @peers.get(id) else not_connected()
   if peer.held[piece] { return }
   peer.held[piece] = true
   @availability[piece] += 1
-  if origin is :gained and not peer.was_sent[piece] { @trades[piece] += 1 }
+  if origin is :gained and not peer.was_sent[piece] {
+    @trades[piece] += 1
+    peer.stuck_at = now + @patience
+  }
 }
 
 // Removes a peer, and its pieces with it. It's safe to repeat, as a cleanup has to be.
@@ -359,6 +368,7 @@ pub fn Swarm.accept(edit self, id: PeerId, piece: Size) -> Bool {
   claim if result {
     @peers[id].turn == :sending(piece, @trades[piece])
       and @peers[id].was_sent == before.was_sent.with_item_at(piece, true)
+      and @peers[id].stuck_at == before.stuck_at
   } else {
     @peers[id] == before
   }

@@ -20,7 +20,8 @@ data ModelPeer {
   pieces: Set<Int> = Set(),
   from_seeder: Set<Int> = Set(),
   last_offer: Int? = none,
-  since: Int = 0,  // when that was offered, or if it was fetched, when it was sent
+  since: Int = 0,   // when that was offered, or if it was fetched, when it was sent
+  idle_since: Int,  // when it joined, or last traded
   was_fetched: Bool = false,
   has_spread: Bool = false,
   is_paused: Bool = false,
@@ -42,10 +43,14 @@ fn World.copies(self, piece: Int) -> Int {
   @model.count((_, peer) => peer.pieces.has(piece) or peer.last_offer == piece)
 }
 
+fn World.is_stuck(self, peer: ModelPeer) -> Bool { @seconds - peer.idle_since >= patience_seconds }
+
 fn World.have(edit self, seat: Seat, piece: Piece) {
+  now = @now()
   edit peer = @model.get(seat) else return
-  @swarm.announce(peer.id, piece, :gained)
+  @swarm.announce(peer.id, piece, :gained, now)
   if not peer.pieces.add(piece) or peer.from_seeder.has(piece) { return }
+  peer.idle_since = @seconds
   for other_seat in @model.keys() {
     edit other = @model[other_seat]
     if other.last_offer == piece and other.was_fetched { other.has_spread = true }
@@ -68,9 +73,9 @@ fn World.take_step(edit self, step: Step) {
   match step {
     :join(seat, brought) => {
       if @model.has(seat) { return }
-      var peer = ModelPeer { id: @swarm.join() }
+      var peer = ModelPeer { id: @swarm.join(@now()), idle_since: @seconds }
       if brought is some(piece) {
-        @swarm.announce(peer.id, piece, :brought)
+        @swarm.announce(peer.id, piece, :brought, @now())
         peer.pieces.add(piece)
       }
 
@@ -125,6 +130,7 @@ fn World.deliver_news(edit self, seat: Int) {
   @model[seat] = peer
   now = @now()
   if withdrawn is not none or offer is not none { expect @swarm.peers_with_news(now).has(peer.id) }
+  expect @swarm.peer(peer.id).is_stuck(now) == @is_stuck(peer)
   expect @swarm.withdraw(peer.id, now) == withdrawn
   expect @swarm.offer(peer.id, now) == offer
   expect not @swarm.has_news(peer.id, now)  // Otherwise its connection would spin.
@@ -172,8 +178,8 @@ test "a lone peer's story can start from any history" (steps: List<Step>, round:
 test "a real swarm can play out each of the other stories" {
   now = Clock.monotonic()
   var swarm = Swarm.new(3, 30s)
-  giver = swarm.join()
-  taker = swarm.join()
+  giver = swarm.join(now)
+  taker = swarm.join(now)
   expect deliver_news(edit swarm, giver, now)
   expect keep_back(edit swarm, giver, 0, now, now + 29s) is none
   expect pass_on(edit swarm, giver, taker, 0, now + 29s) == 1
