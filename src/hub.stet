@@ -105,7 +105,11 @@ pub fn State.finish_sending(edit self, id: PeerId) {
   news_for(id).wake_all()
 }
 
-pub fn State.withdraw(edit self, id: PeerId) -> Size? { @swarm.withdraw(id, Clock.monotonic()) }
+pub fn State.withdraw(edit self, id: PeerId) -> Size? {
+  piece = try @swarm.withdraw(id, Clock.monotonic())
+  @wake_peers()  // The piece may no longer be spare.
+  piece
+}
 
 pub fn State.resume(edit self, id: PeerId) { @swarm.resume(id) }
 

@@ -130,13 +130,21 @@ test "counts stay exact when peers join, announce and leave at once" {
   })
 }
 
-test "each newcomer is offered a piece that's neither held nor promised, and then the rarest" {
+test "each newcomer is offered a piece that's neither held nor promised, or once stuck, the rarest" {
   with_server(() => {
     expect send("a", "join 0\n") == "joined\noffer 1\n"
     expect send("b", "join 0\n") == "joined\noffer 2\n"
     expect send("c", "join\n") == "joined\noffer 3\n"
-    expect send("d", "join\n") == "joined\noffer 1\n"
-    expect send("e", "join 2\n") == "joined\noffer 3\n"
+    expect send("d", "join\n") == "joined\n"
+    wait(2s)
+    expect send("e", "join 2\n") == "joined\n"
+
+    // The first three keep their promises until the last two are stuck.
+    wait(20s)
+    for at, peer in ["a", "b", "c"] { _ = send(peer, "get {at + 1}\n") }
+    wait(11s)
+    expect receive("d") == "offer 1\n"
+    expect receive("e") == "offer 3\n"
   })
 }
 
@@ -216,7 +224,7 @@ test "a lone peer gets the whole file without waiting" {
 }
 
 test "the peer whose piece turns up at another is rewarded, and the other isn't" {
-  with_server(() => {
+  with_server(contents: "abcdefghijklm", () => {
     expect send("c", "join\n") == "joined\noffer 0\n"
     join_and_fetch("a", 1)
     join_and_fetch("b", 2)
@@ -228,9 +236,16 @@ test "the peer whose piece turns up at another is rewarded, and the other isn't"
 
 test "one trade wakes every peer that's waiting on that piece" {
   with_server(contents: "abcdef", () => {
-    expect send("a", "join\nget 0\n") == "joined\noffer 0\npiece 0 3\nabc"
+    expect send("a", "join\n") == "joined\noffer 0\n"
     expect send("taker", "join\n") == "joined\noffer 1\n"
-    join_and_fetch("b", 0)
+    expect send("b", "join\n") == "joined\n"
+
+    // Only a stuck peer is sent a piece that another has.
+    wait(20s)
+    expect send("a", "get 0\n") == "piece 0 3\nabc"
+    _ = send("taker", "get 1\n")
+    wait(11s)
+    expect send("b", "get 0\nhave 0\n") == "offer 0\npiece 0 3\nabc"
     expect send("a", "have 0\n") == ""
 
     // The look at the deadlines, once a second, can't be what wakes them at both of these times.
@@ -252,8 +267,14 @@ test "a peer is rewarded even if its neighbor announces the piece first" {
 
 test "a piece hasn't spread if another peer brought it along, or got it from the seeder" {
   with_server(contents: "abcdef", () => {
-    _ = send("a", "join\nget 0\n")
-    expect send("lacks it", "join 1\n") == "joined\noffer 0\n"
+    _ = send("a", "join\n")
+    _ = send("lacks it", "join 1\n")
+
+    // Both become stuck, so neither is kept from an offer because its piece is spare.
+    wait(20s)
+    _ = send("a", "get 0\n")
+    wait(11s)
+    expect receive("lacks it") == "offer 0\n"
     expect send("a", "have 0\n") == ""
     _ = send("brought it", "join 0 1\nhave 0\n")
     _ = send("lacks it too", "join 1\n")
@@ -336,6 +357,135 @@ test "a lone peer that loses a piece before announcing it gets it again by recon
     expect send("a", "want\nget 1\n") == "refused 1\n"
     close("a")
     expect send("a", "join 0\nget 1\n") == "joined\noffer 1\npiece 1 3\ndef"
+  })
+}
+
+// Sleeps until this long after `start`.
+fn wait_until(start: MonotonicTime, time: Duration) { wait(start + time - Clock.monotonic()) }
+
+// Expects the peer's next news to be `news`, and to come in the second after `due`.
+fn expect_news(peer: Str, news: Str, due: MonotonicTime) {
+  reply = scenarios.write_bytes_until(peer, "", 1m, reply => reply.bytes().ends_with("\n"))
+  expect reply.bytes() == news
+  arrived_at = Clock.monotonic() - 100ms  // The read ends after that much silence.
+  expect due <= arrived_at <= due + 1s
+}
+
+test "a peer that keeps trading is never offered a spare piece, however it asks" {
+  with_server(patience: "5s", () => {
+    start = Clock.monotonic()
+    expect send("a", "join 0 1 2 3\n") == "joined\n"
+    expect send("b", "join\n") == "joined\n"
+    expect send("b", "want\n") == ""
+    expect send("b", "get 0\n") == "refused 0\n"
+    for piece in 0..4 {
+      wait_until(start, 3s * (piece + 1))
+      expect send("b", "have {piece}\n") == ""
+    }
+
+    expect send("b", "stats\n") == "stats peers=2 missing=0 bytes=0 copies=0.00\n"
+    wait(10s)
+    expect receive("b") == ""
+  })
+}
+
+test "a reward waits while its piece is promised, and comes at once when that peer leaves" {
+  with_server(patience: "5s", () => {
+    expect send("a", "join 1 2\n") == "joined\noffer 0\n"
+    expect send("b", "join\n") == "joined\noffer 3\n"
+    expect send("a", "get 0\nhave 0\n") == "piece 0 3\nabc"
+    expect send("b", "have 0\n") == ""
+    expect receive("a") == ""
+
+    wait(each(0ms, 500ms))  // The look at the deadlines can't be what wakes it both times.
+    close("b")
+    expect receive("a") == "offer 3\n"
+  })
+}
+
+test "a peer stays due while it stands by, even if a newcomer lacks its last piece" {
+  with_server(patience: "5s", () => {
+    expect send("a", "join\n") == "joined\noffer 0\n"
+    expect send("holder", "join 0 1 2 3\n") == "joined\n"
+    expect send("a", "get 0\nhave 0\n") == "piece 0 3\nabc"
+    expect send("newcomer", "join 3\n") == "joined\n"
+
+    // Two pieces leave, and each of the two gets one.
+    close("holder")
+    expect [receive("a"), receive("newcomer")].sorted() == ["offer 1\n", "offer 2\n"]
+  })
+}
+
+test "a withdrawn piece goes at once to just one of the peers that stand by" {
+  with_server(patience: "5s", () => {
+    start = Clock.monotonic()
+    expect send("a", "join 0 1 2\n") == "joined\noffer 3\n"
+    wait_until(start, 3s)
+    expect tasks.map(["b", "c"], peer => send(peer, "join\n")) == ["joined\n", "joined\n"]
+
+    expect_news("a", "withdrawn 3\n", start + 5s)
+    news = tasks.map(["b", "c"], peer => receive(peer))
+    expect news.sorted() == ["", "offer 3\n"]
+    expect_news(if news[0].is_empty() { "b" } else { "c" }, "offer 0\n", start + 8s)
+  })
+}
+
+test "a stuck peer is served at the usual pace until its next trade" {
+  with_server(patience: "5s", () => {
+    _ = send("a", "join 0 1 2 3\n")
+    joined_at = Clock.monotonic()
+    expect send("b", "join\n") == "joined\n"
+    expect_news("b", "offer 0\n", joined_at + 5s)
+    expect send("b", "get 0\nhave 0\n") == "piece 0 3\nabcoffer 1\n"
+
+    traded_at = Clock.monotonic()
+    expect send("b", "have 1\n") == ""
+    expect send("b", "get 1\n") == "refused 1\n"
+    expect_news("b", "offer 2\n", traded_at + 5s)
+
+    // An offer outlasts a trade for another piece.
+    expect send("b", "have 3\nget 2\n") == "piece 2 3\nghi"
+  })
+}
+
+test "announcing a piece again isn't a trade" {
+  with_server(patience: "5s", () => {
+    _ = send("a", "join 0 1 2 3\n")
+    joined_at = Clock.monotonic()
+    expect send("b", "join 0\n") == "joined\n"
+    for second in 1..=4 {
+      wait_until(joined_at, 1s * second)
+      expect send("b", "have 0\n") == ""
+    }
+
+    expect_news("b", "offer 1\n", joined_at + 5s)
+  })
+}
+
+test "a peer that asks again after a withdrawal stands by, if it has traded since" {
+  with_server(patience: "5s", () => {
+    start = Clock.monotonic()
+    expect send("a", "join\n") == "joined\noffer 0\n"
+    _ = send("b", "join 0 1 2 3\n")
+    expect_news("a", "withdrawn 0\n", start + 5s)
+
+    traded_at = Clock.monotonic()
+    expect send("a", "have 3\nwant\n") == ""
+    expect_news("a", "offer 0\n", traded_at + 5s)
+  })
+}
+
+test "peers that stand by share out the pieces that leave, one each" {
+  with_server(() => {
+    _ = send("holder", "join 0 1 2 3\n")
+    _ = send("other holder", "join 2 3\n")
+    for i in 0..3 { expect send("peer-{i}", "join\n") == "joined\n" }
+    news = simulate(only: [], () => {
+      close("holder")
+      tasks.map(["other holder", "peer-0", "peer-1", "peer-2"], peer => send(peer, "want\n"))
+    })
+
+    expect news.sorted() == ["", "", "offer 0\n", "offer 1\n"]
   })
 }
 

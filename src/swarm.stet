@@ -5,11 +5,13 @@ must only panic explicitly
 
 part stories
 
+import ./tally { Tally }
+
 pub type PeerId = distinct Int
 
 // Where a peer stands with the seeder. It has at most one offer at a time.
 type Turn =
-  // It's owed an offer.
+  // It's owed an offer, though it may have to stand by for one.
   | due
   // It may ask for the piece.
   | offered(piece: Size, deadline: MonotonicTime)
@@ -34,18 +36,21 @@ pub type Origin = brought | gained
 
 pub type Swarm {
   pub readonly availability: List<Int>,  // for each piece, how many peers hold it
+  supplies: Tally,  // for each piece, how many peers hold it or have been promised it
   trades: List<Int>,  // for each piece, how often a peer has gained it from another
   peers: Map<PeerId, Peer> = Map(),
   last_id: Int = 0,
   patience: Duration,  // how long a peer has to take an offer, and then to pass the piece on
 }
-  claim @trades.size == @availability.size
+  claim @trades.size == @availability.size and @supplies.counts.size == @availability.size
   claim every id, peer in @peers { Int(id) <= @last_id and peer.fits(@availability.size) }
 
   // Each count is exactly the number of connected peers that have announced the piece.
   claim every piece in 0..@availability.size {
     @availability[piece] == @peers.values().count(peer => peer.holds(piece))
   }
+
+  claim every piece in 0..@availability.size { @supplies.counts[piece] == @supply(piece) }
 
   // A peer that waits for its piece to spread has nothing to make up: one more trade will do.
   claim every _, peer in @peers {
@@ -145,7 +150,7 @@ pub fn Swarm.new(piece_count: Size, patience: Duration) -> Swarm {
   claim result.patience == patience
 
   zeros = List.filled(piece_count, 0)
-  Swarm { availability: zeros, trades: zeros, patience }
+  Swarm { availability: zeros, supplies: Tally.new(piece_count), trades: zeros, patience }
 }
 
 pub fn Swarm.peer_count(self) -> Size { @peers.size }
@@ -188,6 +193,7 @@ pub fn Swarm.announce(edit self, id: PeerId, piece: Size, origin: Origin, now: M
   if piece >= @availability.size { panic("a piece's number is checked as it's parsed") }
   edit peer = @peers.get(id) else not_connected()
   if peer.held[piece] { return }
+  if peer.promise() != piece { @supplies.increment(piece) }
   peer.held[piece] = true
   @availability[piece] += 1
   if origin is :gained and not peer.was_sent[piece] {
@@ -202,8 +208,11 @@ pub fn Swarm.leave(edit self, id: PeerId) {
   claim @has_same_others(old self, id) and @trades == old @trades
 
   peer = @peers.swap_remove(id) else return
+  if peer.promise() is some(piece) { @supplies.decrement(piece) }
   for piece, is_held in peer.held {
-    if is_held { @availability[piece] -= 1 }
+    if not is_held { continue }
+    @availability[piece] -= 1
+    @supplies.decrement(piece)
   }
 }
 
@@ -214,7 +223,9 @@ fn Swarm.set_turn(edit self, id: PeerId, turn: Turn) {
   }
 
   edit peer = @peers.get(id) else not_connected()
+  if peer.promise() is some(piece) { @supplies.decrement(piece) }
   peer.turn = turn
+  if peer.promise() is some(piece) { @supplies.increment(piece) }
 }
 
 // Returns whether the peer has earned another offer.
@@ -233,6 +244,13 @@ fn Swarm.is_due(self, peer: Peer, now: MonotonicTime) -> Bool {
   }
 }
 
+// Returns whether a peer that's due an offer has to wait, because it would get a spare piece. Any
+// piece that isn't spare is one that it lacks, and would come first. This is asked for each line
+// that a peer sends, so it mustn't search the pieces.
+fn Swarm.must_stand_by(self, peer: Peer, now: MonotonicTime) -> Bool {
+  not @supplies.has_zero() and not peer.is_stuck(now)
+}
+
 // Returns the piece that the peer has been too slow to take or to announce. A lone peer keeps
 // nobody waiting, so it can take its time.
 fn Swarm.overdue_piece(self, peer: Peer, now: MonotonicTime) -> Size? {
@@ -247,6 +265,7 @@ fn Swarm.overdue_piece(self, peer: Peer, now: MonotonicTime) -> Size? {
 // Returns whether `offer` or `withdraw` has something to do for the peer.
 pub fn Swarm.has_news(self, id: PeerId, now: MonotonicTime) -> Bool {
   peer = @peer(id)
+  if peer.turn is :due { return not @must_stand_by(peer, now) }
   @is_due(peer, now) or @overdue_piece(peer, now) is not none
 }
 
@@ -254,19 +273,6 @@ pub fn Swarm.peers_with_news(self, now: MonotonicTime) -> List<PeerId> {
   claim every id, _ in @peers { result.has(id) == @has_news(id, now) }
 
   @peers.filter_map((id, _) => if @has_news(id, now) { id } else { none })
-}
-
-// Promises are counted afresh for each offer, so that there's no second count to keep in step.
-fn Swarm.supplies(self) -> List<Int> {
-  claim result.size == @availability.size
-  claim every piece, count in result { count == @supply(piece) }
-
-  var supplies = copy @availability
-  for _, peer in @peers {
-    if peer.promise() is some(piece) { supplies[piece] += 1 }
-  }
-
-  supplies
 }
 
 // Returns the rarest piece that the peer lacks, and of equally rare ones the first.
@@ -293,7 +299,7 @@ spec fn is_rarest(choice: Size?, peer: Peer, supplies: [Int]) -> Bool {
   }
 }
 
-// Makes the peer its next offer, if it has earned one and lacks a piece.
+// Makes the peer its next offer, if it has earned one, lacks a piece and needn't stand by.
 pub fn Swarm.offer(edit self, id: PeerId, now: MonotonicTime) -> Size? {
   spec before = old self
   spec peer = before.peers[id]
@@ -345,7 +351,13 @@ pub fn Swarm.offer(edit self, id: PeerId, now: MonotonicTime) -> Size? {
   claim @is_same_but_turn(old self, id)
 
   if not @is_due(@peer(id), now) { return none }
-  piece = rarest_for(@peer(id), @supplies()) else {
+  if @must_stand_by(@peer(id), now) {
+    // It keeps what it has earned, and loses any offer of a piece that it got elsewhere.
+    @set_turn(id, :due)
+    return none
+  }
+
+  piece = rarest_for(@peer(id), @supplies.counts) else {
     @set_turn(id, :finished)
     return none
   }

@@ -118,6 +118,7 @@ fn World.deliver_news(edit self, seat: Int) {
     lacking =
       List.filled_by(piece_count, piece => piece).filter(piece => not peer.pieces.has(piece))
     offer = lacking.min_by(piece => @copies(piece))
+    if offer is some(piece) and @copies(piece) > 0 and not @is_stuck(peer) { offer = none }
     peer = ModelPeer {
       ..peer,
       last_offer: offer,

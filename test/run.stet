@@ -41,10 +41,10 @@ fn expect_text(found: Str, expected: Str) {
   }
 }
 
-fn expect_cost(bytes: Int, release: Release, max_copies: F64) {
-  copies = F64(bytes) / F64(release.contents.size)
-  if copies > max_copies {
-    panic("the swarm cost {copies} copies, and not at most {max_copies}")
+fn expect_one_copy(bytes: Int, release: Release) {
+  size = release.contents.size
+  if bytes != size {
+    panic("the swarm cost {bytes} bytes, and the file has {size}")
   }
 }
 
@@ -133,7 +133,7 @@ fn counts(edit connection: Connection) -> Text {
 
 // Has this many peers download the file together, with trades that take no time, and checks the
 // server's figures against theirs.
-fn run_swarm(peer_count: Int, max_copies: F64, port: net.Port, release: Release) {
+fn run_swarm(peer_count: Int, port: net.Port, release: Release) {
   sockets = List.filled_by(peer_count, _ => net.connect("127.0.0.1", port))
   var peers = sockets.map(socket => listener.wrap_outgoing(socket.id(), 60s))
   for edit peer in peers { expect_text(ask(edit peer, "join"), "joined") }
@@ -147,8 +147,7 @@ fn run_swarm(peer_count: Int, max_copies: F64, port: net.Port, release: Release)
     expect_text(counts(edit peers[0]), "counts" + " {peer_count}".repeat(release.piece_count()))
     (figures, _) = ask(edit peers[0], "stats").cut_text(" copies=")
     expect_text(figures, "stats peers={peer_count} missing=0 bytes={Market.bytes()}")
-    if peer_count == 1 and Market.bytes() != release.contents.size { panic("not just one copy") }
-    expect_cost(Market.bytes(), release, max_copies)
+    expect_one_copy(Market.bytes(), release)
   }
 }
 
@@ -226,7 +225,7 @@ fn PacedSwarm.fetch(edit self, limit: Int, release: Release) {
 
 // Has 200 peers download the file. In a round, each uploads one piece, and the server's link
 // carries `server_pace` of them.
-fn run_paced_swarm(server_pace: Int, max_copies: F64, port: net.Port, release: Release) {
+fn run_paced_swarm(server_pace: Int, port: net.Port, release: Release) {
   sockets = List.filled_by(200, _ => net.connect("127.0.0.1", port))
   var swarm = PacedSwarm.join(sockets, release), rounds = 0
   while swarm.lackers.any(peers => not peers.is_empty()) {
@@ -243,7 +242,8 @@ fn run_paced_swarm(server_pace: Int, max_copies: F64, port: net.Port, release: R
   bytes = swarm.fetched.sum(piece => release.piece(piece).size)
   (figures, _) = swarm.ask(0, "stats").cut_text(" copies=")
   expect_text(figures, "stats peers={sockets.size} missing=0 bytes={bytes}")
-  expect_cost(bytes, release, max_copies)
+  expect_one_copy(bytes, release)
+  Console.print("the swarm took {rounds} rounds")
 }
 
 // Peers that pass nothing on cost a piece each, however fast the server's link is.
@@ -254,17 +254,24 @@ fn run_without_trades(port: net.Port, release: Release) {
   if swarm.fetched.size != sockets.size { panic("{swarm.fetched.size} pieces were sent") }
 }
 
-// Has hundreds of peers join with the longest list of pieces that leaves one to offer.
+// Has hundreds of peers join with the longest list of pieces that leaves one to offer. Just one of
+// them gets it.
 fn join_with_most_pieces(port: net.Port, release: Release) {
   last = release.piece_count() - 1
   line = "join " + List.filled_by(last, piece => "{piece}").join(" ")
   sockets = List.filled_by(500, _ => net.connect("127.0.0.1", port))
   var peers = sockets.map(socket => listener.wrap_outgoing(socket.id(), 60s))
-  tasks.each(edit peers, (_, peer) => {
-    expect_text(ask(edit peer, line), "joined")
-    expect_text(read_line(edit peer), "offer {last}")
-  })
+  tasks.each(edit peers, (_, peer) => expect_text(ask(edit peer, line), "joined"))
 
+  var offers = ""
+  for edit peer in peers {
+    first = ask(edit peer, "info")
+    if first.starts_with("info ") { continue }
+    offers.add(first)
+    _ = read_line(edit peer)
+  }
+
+  expect_text(offers, "offer {last}")
   expect_text(ask(edit peers[0], "counts"), "counts{" 500".repeat(last)} 0")
 }
 
@@ -330,21 +337,14 @@ fn hang_up_in_mid_flight(port: net.Port, _release: Release) {
 }
 
 fn main() {
-  // This costs from 1.03 to 1.11 copies, depending on how the last pieces race.
-  with_server(50_000_000, 16_384, (port, release) => run_swarm(300, 1.3, port, release))
+  with_server(50_000_000, 16_384, (port, release) => run_swarm(300, port, release))
   with_server(200_000, 1000, run_without_trades)
-
-  // These cost 4.0 and 18.5 copies, since offers go on while the trades catch up. See NOTES.md.
-  for (server_pace, max_copies) in [(4, 4.4), (20, 19.5)] {
-    with_server(
-      200_000,
-      1000,
-      (port, release) => run_paced_swarm(server_pace, max_copies, port, release),
-    )
+  for server_pace in [4, 20] {
+    with_server(200_000, 1000, (port, release) => run_paced_swarm(server_pace, port, release))
   }
 
-  with_server(20_000_000, 1 << 30, (port, release) => run_swarm(1, 1.0, port, release))
-  with_server(65_536, 1, (port, release) => run_swarm(1, 1.0, port, release))
+  with_server(20_000_000, 1 << 30, (port, release) => run_swarm(1, port, release))
+  with_server(65_536, 1, (port, release) => run_swarm(1, port, release))
   with_server(65_536, 1, join_with_most_pieces)
   small = exec.EnvVar { name: "STET_MEMORY", value: "512M" }
   with_server(65_536, 1, fill_a_small_server, variables: [small])
