@@ -694,16 +694,24 @@ type Action =
 type Actions = List<Action> where it.size <= 14
 
 // What a peer knows from its own connection.
-data Seen { held: Set<Int> = Set(), last_offer: Int? = none, was_fetched: Bool = false }
+data Seen {
+  held: Set<Int> = Set(),
+  fetched: Set<Int> = Set(),
+  last_offer: Int? = none,
+  was_fetched: Bool = false,
+  is_stuck: Bool = false,
+  is_paused: Bool = false,
+  is_owed: Bool = true,  // it has joined, asked or got its piece elsewhere, and had no offer since
+}
 
 fn Seen.covers(self, piece: Int) -> Bool { @held.has(piece) or @last_offer == piece }
 
-// Holds the server to SPEC.md's rules, going only by what's on the wire.
+// Holds the server to NOTES.md's rules on offers and counts, going only by what's on the wire.
 type Audit {
   peers: Map<Seat, Seen> = Map(),
   bytes: Int = 0,
   // The pieces that have been offered and withdrawn since the last check.
-  offered: List<Int> = [],
+  offered: List<(Seat, Int)> = [],
   withdrawn: List<Int> = [],
 }
 
@@ -719,17 +727,25 @@ fn Audit.hear(edit self, seat: Seat, news: Str) {
       if peer.last_offer is some(earlier) { expect peer.held.has(earlier) }
       peer.last_offer = piece
       peer.was_fetched = false
-      @offered.push(piece)
+      peer.is_owed = false
+      @offered.push((seat, piece))
     } else {
       expect verb == "withdrawn" and peer.last_offer == piece and not peer.held.has(piece)
       peer.last_offer = none
+      peer.is_paused = true
       @withdrawn.push(piece)
     }
   }
 }
 
 fn Audit.have(edit self, seat: Seat, numbers: [Piece]) {
-  for number in numbers { @peers[seat].held.add(number) }
+  edit peer = @peers[seat]
+  for number in numbers {
+    if not peer.held.add(number) { continue }
+    if not peer.fetched.has(number) { peer.is_stuck = false }
+    if peer.last_offer == number and not peer.was_fetched { peer.is_owed = true }
+  }
+
   @hear(seat, send(seat.name, "have{listed(numbers)}\n"))
 }
 
@@ -743,6 +759,7 @@ fn Audit.get(edit self, seat: Seat, piece: Piece) {
 
   expect reply == "piece {piece} {pieces[piece].size}\n{pieces[piece]}"
   peer.was_fetched = true
+  peer.fetched.add(piece)
   @bytes += pieces[piece].size
 }
 
@@ -763,7 +780,10 @@ fn Audit.act(edit self, action: Action) {
       @get(seat, piece)
       @have(seat, [piece])
     }
-    :want(seat) if @peers.has(seat) => @hear(seat, send(seat.name, "want\n"))
+    :want(seat) if @peers.has(seat) => {
+      if replace(edit @peers[seat].is_paused, false) { @peers[seat].is_owed = true }
+      @hear(seat, send(seat.name, "want\n"))
+    }
     :hang_up(seat) if @peers.has(seat) => {
       close(seat.name)
       @peers.swap_remove(seat)
@@ -776,6 +796,7 @@ fn Audit.act(edit self, action: Action) {
     :outwait_patience => {
       for seat in @peers.keys() { expect send(seat.name, "\n") == "" }
       wait(80s)
+      for seat in @peers.keys() { @peers[seat].is_stuck = true }
     }
     else => {}
   }
@@ -786,10 +807,26 @@ fn Audit.check(edit self) {
 
   // The order of news on different connections isn't known, so a piece that has just been withdrawn
   // may still have been promised when an offer was made.
-  if @offered.any(piece => @peers.count((_, peer) => peer.covers(piece)) > 1) {
+  if @offered.any(((_, piece)) => @peers.count((_, peer) => peer.covers(piece)) > 1) {
     for piece in 0..pieces.size {
       expect @withdrawn.has(piece) or @peers.any((_, peer) => peer.covers(piece))
     }
+  }
+
+  // A peer that isn't stuck shares its piece only with stuck ones that were offered it afterwards.
+  for (seat, piece) in @offered {
+    if @peers[seat].is_stuck { continue }
+    for other, peer in @peers {
+      if other == seat or not peer.covers(piece) { continue }
+      expect peer.is_stuck and @offered.has((other, piece))
+    }
+  }
+
+  // No peer is left waiting if it's stuck, or while a piece is neither held nor promised.
+  for _, waiting in @peers {
+    if not waiting.is_owed or waiting.held.size == pieces.size { continue }
+    expect not waiting.is_stuck
+    for piece in 0..pieces.size { expect @peers.any((_, peer) => peer.covers(piece)) }
   }
 
   @offered.clear()
@@ -809,7 +846,7 @@ fn Audit.run(edit self, actions: [Action]) {
   }
 }
 
-test "whatever peers do, the three rules hold on the wire" (actions: Actions) {
+test "whatever peers do, the rules hold on the wire" (actions: Actions) {
   with_server(patience: "60s", () => {
     var audit = Audit {}
     audit.run([:join(:ann, []), :join(:bo, [])])

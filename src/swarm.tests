@@ -142,6 +142,7 @@ fn World.run(edit self, steps: [Step]) {
     @take_step(step)
     for seat in @model.keys() { @deliver_news(seat) }
     expect @swarm.availability == List.filled_by(piece_count, piece => @holders(piece))
+    expect @swarm.supplies.counts == List.filled_by(piece_count, piece => @copies(piece))
   }
 }
 
@@ -195,6 +196,22 @@ test "peers that can't trade all finish, with at least a piece for each patience
   }
 
   expect world.swarm.availability == [3, 3, 3, 3]
+}
+
+test "whatever came before, a peer that nobody trades with gets the whole file" (
+  steps: List<Step>,
+) {
+  var world = World { start: Clock.monotonic() }
+  world.run([:join(0, none), :join(1, none)])
+  world.run(steps)
+  world.run([:join(0, none), :join(1, none), :fetch_and_announce(0), :want(0)])
+  for _ in 0..piece_count {
+    has_offer = world.model[0].last_offer is not none and not world.model[0].was_fetched
+    if not has_offer { world.run([:wait(patience_seconds)]) }
+    world.run([:fetch_and_announce(0)])
+  }
+
+  expect world.model[0].pieces.size == piece_count
 }
 
 test "peers that trade cost one copy of the file" {
