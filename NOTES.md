@@ -35,5 +35,5 @@ README.md says what *spare*, *stuck* and *trade* mean.
 - A piece has arrived once the peer's system has acknowledged all of it. Where the server's system can't tell, as on Windows, it counts as arrived once it's written.
 - A peer that reads nothing for a minute while it's being sent something is dropped.
 - A peer that stops in the middle of a line for two minutes is dropped, even during a download.
-- Deadlines are looked at once a second, so the patience has to be at least that, and may run up to a second over.
+- Deadlines are looked at a little more than once a second, so the patience has to be at least a second, and may run up to a second over.
 - A line may have 64 bytes, and 6 more for each piece of the file.

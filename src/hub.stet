@@ -36,9 +36,10 @@ pub fn new(piece_count: Size, patience: Duration) -> State {
   State { swarm: Swarm.new(piece_count, patience) }
 }
 
-// Wakes the peers whose deadlines have passed, until the server stops.
+// Wakes the peers whose deadlines have passed, until the server stops. None may be over a second
+// late, so this leaves room for a sleep that runs long.
 pub fn watch_deadlines() {
-  while tasks.sleep(1s) is :woke { Hub.wake_peers() }
+  while tasks.sleep(900ms) is :woke { Hub.wake_peers() }
 }
 
 // However a connection ends, even in a panic, its Member is dropped, and the peer leaves.

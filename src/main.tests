@@ -448,9 +448,12 @@ test "a stuck peer is served at the usual pace until its next trade" {
   })
 }
 
-test "announcing a piece again isn't a trade" {
+type Milliseconds = Int where 0 <= it < 1000
+
+test "announcing a piece again isn't a trade, whenever the peer joined" (delay: Milliseconds) {
   with_server(patience: "5s", () => {
     _ = send("a", "join 0 1 2 3\n")
+    wait(Duration.from_ms(delay))
     joined_at = Clock.monotonic()
     expect send("b", "join 0\n") == "joined\n"
     for second in 1..=4 {
