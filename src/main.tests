@@ -205,6 +205,23 @@ test "a piece that has changed on the disk isn't sent" {
   })
 }
 
+test "a changed piece stops the server, which says why and what it sent" {
+  with_server(patience: "5s", () => {
+    expect send("a", "join\nget 0\nhave 0\n") == "joined\noffer 0\npiece 0 3\nabcoffer 1\n"
+    expect send("b", "") == ""
+    since = checkpoint()
+    scenarios.write_file("release", "abcXefghij")
+
+    reply = write_bytes("a", "get 1\n", 1s)
+    expect reply.is_closed() and "piece 1 3\n".starts_with(reply.bytes())
+    expect receive("b") == "error shutting down\n"
+    wait(4s)
+    expect since.was_logged("piece 1 has changed")
+    expect since.output() == "sent 0.30 copies (3 bytes)\n"
+    expect since.exit_codes() == [1]
+  })
+}
+
 // Joins as a new peer, and fetches and announces the piece that it expects to be offered.
 fn join_and_fetch(peer: Str, piece: Int) {
   expect send(peer, "join\n") == "joined\noffer {piece}\n"
