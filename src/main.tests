@@ -222,6 +222,60 @@ test "a changed piece stops the server, which says why and what it sent" {
   })
 }
 
+type Offset = Int where 0 <= it < 10
+type Mishap = overwrite(Offset) | truncate(Offset) | append | delete | replace | read_error
+
+// Returns what the server can then read of the file that it opened.
+fn Mishap.strike(self) -> List<u8> {
+  var contents = copy "abcdefghij".bytes
+  match self {
+    :overwrite(at) => contents[at] = 'X'
+    :truncate(size) => contents.truncate(size)
+    :append => contents.push('k')
+    :delete | :replace => {
+      scenarios.remove_file("release")
+      if self is :replace { scenarios.write_file("release", "XXXXXXXXXX") }
+      return contents
+    }
+    :read_error => {
+      Disk.read_at.answer_next(:failed(:other))
+      return []
+    }
+  }
+
+  scenarios.write_file("release", contents)
+  contents
+}
+
+test "whatever becomes of the file, a peer gets all of it or the server stops at the bad piece" (
+  mishap: Mishap,
+  strikes_at: Piece,
+) {
+  with_server(() => {
+    since = checkpoint()
+    var readable = copy "abcdefghij".bytes
+    expect send("a", "join\n") == "joined\noffer 0\n"
+    for piece, expected in pieces {
+      if piece == strikes_at { readable = mishap.strike() }
+      header = "piece {piece} {expected.size}\n"
+      reply = write_bytes("a", "get {piece}\n", 1s)
+      if readable.slice(3 * piece, 3 * piece + expected.size) != expected.bytes {
+        expect reply.is_closed() and header.starts_with(reply.bytes())
+        wait(4s)
+        expect since.exit_codes() == [1] and since.was_logged("piece {piece} ")
+        expect since.output() == "sent 0.{3 * piece}0 copies ({3 * piece} bytes)\n"
+        return
+      }
+
+      expect reply.bytes() == header + expected
+      _ = send("a", "have {piece}\n")
+    }
+
+    send_sigterm()
+    expect since.exit_codes() == [0]
+  })
+}
+
 // Joins as a new peer, and fetches and announces the piece that it expects to be offered.
 fn join_and_fetch(peer: Str, piece: Int) {
   expect send(peer, "join\n") == "joined\noffer {piece}\n"
@@ -683,6 +737,35 @@ test "a peer that's dropped in the middle of a piece is reset, and sent no messa
     while slow.read_more() {}
     expect slow.received.size < 400_000 and not slow.received.contains("error")
     expect Net.peek(slow.socket) is :broken
+  })
+}
+
+type Ending = hang_up | stop_talking | stop_reading | stop_in_a_line | bad_line | long_line
+type Chunks = Int where 0 <= it <= 7
+
+test "however a peer ends its download, and whenever, the server goes on" (
+  chunks_read: Chunks,
+  asks_again: Bool,
+  ending: Ending,
+) {
+  with_large_pieces(() => {
+    since = checkpoint()
+    var slow = SlowPeer.start_download()
+    if asks_again { slow.say("get 1\n") }
+    for _ in 0..chunks_read { _ = slow.read_more() }
+    match ending {
+      :hang_up => Net.close(slow.socket)
+      :stop_talking => Net.shutdown(slow.socket)
+      :stop_reading => {}
+      :stop_in_a_line => slow.say("have")
+      :bad_line => slow.say("have 2\n")
+      :long_line => slow.say(" ".repeat(100))
+    }
+
+    wait(4m)
+    expect send("next", "join\n") == "joined\noffer 0\n"
+    send_sigterm()
+    expect since.exit_codes() == [0]
   })
 }
 
