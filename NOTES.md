@@ -2,7 +2,6 @@
 
 ## Open questions
 - **How do peers find each other?** The spec only says that they can trade, so the server hands out no addresses.
-- **Should the server stop if its file changes?** It goes on, and resets each peer that asks for a changed piece. If no peer holds that piece, it stays the rarest, so peer after peer is offered it and reset. Stopping would be plainer, but would drop the whole swarm's counts over what may be a passing fault.
 
 The owner has settled these:
 - A download has no time limit, since stuck peers can get that piece anyway.
@@ -21,6 +20,7 @@ README.md says what *spare*, *stuck* and *trade* mean.
 6. A peer is sent only the piece that it was offered, once for each offer, and with the file's own bytes.
 7. The report never understates what was sent, and is exact while no transfer has been cut short.
 8. A piece that's held or promised is never offered to a peer that isn't stuck.
+9. The server stops once it finds that a piece has changed or can't be read. Nothing that a peer does to its own connection stops it.
 
 ## Other rules
 - Bytes are counted 64 KiB at a time, as each chunk starts out. So a transfer that's cut short counts up to the end of its last chunk.
@@ -37,3 +37,5 @@ README.md says what *spare*, *stuck* and *trade* mean.
 - A peer that stops in the middle of a line for two minutes is dropped, even during a download.
 - Deadlines are looked at a little more than once a second, so the patience has to be at least a second, and may run up to a second over.
 - A line may have 64 bytes, and 6 more for each piece of the file.
+- A change to the file is only found when that piece is next sent, and bytes that are added to its end are ignored.
+- If it's found during a shutdown, the exit code is still 1.

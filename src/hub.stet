@@ -5,6 +5,7 @@ import ./swarm { PeerId, Swarm }
 must only panic explicitly
 
 const news_arrived = tasks.Notify.new()
+const bad_file_found = tasks.Notify.new()
 
 pub shared port Hub = State {
   join,
@@ -19,15 +20,18 @@ pub shared port Hub = State {
   withdraw,
   resume,
   count_sent,
+  report_bad_file,
+  is_file_bad,
   availability,
   stats,
 }
 
-pub type State { swarm: Swarm, bytes_sent: Size = 0 }
+pub type State { swarm: Swarm, bytes_sent: Size = 0, has_bad_file: Bool = false }
   // Only a peer's own announcements, and its coming and going, change who holds what.
   claim every pub method except [join, announce, leave] { @swarm.has_same_holdings(old @swarm) }
 
   claim every pub method except [count_sent] { @bytes_sent == old @bytes_sent }
+  claim every pub method except [report_bad_file] { @has_bad_file == old @has_bad_file }
 
 // `missing` is the number of pieces that no connected peer holds.
 pub data Stats { peers: Size, missing: Int, bytes_sent: Size }
@@ -41,6 +45,9 @@ pub fn new(piece_count: Size, patience: Duration) -> State {
 pub fn watch_deadlines() {
   while tasks.sleep(900ms) is :woke { Hub.wake_peers() }
 }
+
+// Returns true once a piece has changed or couldn't be read, or false if the task is canceled.
+pub fn wait_for_bad_file() -> Bool { bad_file_found.wait_until(forever, () => Hub.is_file_bad()) }
 
 // However a connection ends, even in a panic, its Member is dropped, and the peer leaves.
 pub unique type Member { pub readonly id: PeerId } cleanup Hub.leave(id)
@@ -119,6 +126,15 @@ pub fn State.count_sent(edit self, bytes: Size) {
 
   @bytes_sent = Size.of(@bytes_sent + bytes) else panic("no run sends 64 petabytes")
 }
+
+pub fn State.report_bad_file(edit self) {
+  claim @has_bad_file
+
+  @has_bad_file = true
+  bad_file_found.wake_all()
+}
+
+pub fn State.is_file_bad(self) -> Bool { @has_bad_file }
 
 pub fn State.availability(self) -> List<Int> { @swarm.availability }
 

@@ -1,6 +1,6 @@
 // A server that introduces one file to a swarm of peers. README.md describes the protocol.
 import cli
-import net
+import net { Signal }
 import tasks
 import server/listener
 import ./hub { Hub }
@@ -24,6 +24,7 @@ claim never uses release.Release.read_piece except [talk.deliver]
 claim never uses talk.send_chunk except [talk.deliver]
 claim never uses Hub.count_sent except [talk.send_chunk]
 claim never uses Hub.finish_sending except [talk.deliver]
+claim never uses Hub.report_bad_file except [talk.deliver]
 claim never uses files except [release.open, release.Release.read_piece]
 
 type Patience = Duration where it >= 1s, "has to be at least 1s"
@@ -36,11 +37,21 @@ data Options is cli.Cli {
   patience: Patience = 30s,  // how long a peer has to take an offer, and then to pass the piece on
 }
 
+// The listener shuts down when it hears of SIGTERM. This has it do the same if the file goes bad.
+type TermOrBadFile {}
+
+TermOrBadFile is Signal {
+  fn wait_for_term(self) -> Signal.wait_for_term {
+    (signal, is_file_bad) = tasks.race(() => Signal.wait_for_term(), hub.wait_for_bad_file)
+    if is_file_bad { :stop } else { signal }
+  }
+}
+
 // The exit code is 2 for a bad option, and 1 for any other failure.
 fn main() {
   Options { file, listen: address, piece_size, patience } = cli.read<Options>("seeder")
   seeded = release.open(file.path(), piece_size)
-  with Hub = hub.new(seeded.piece_count, patience) {
+  with Hub = hub.new(seeded.piece_count, patience), Signal = TermOrBadFile {} {
     has_listened = listener.serve(
       address.host,
       address.port,
@@ -54,5 +65,6 @@ fn main() {
 
     bytes_sent = Hub.stats().bytes_sent
     Console.print("sent {seeded.copies_in(bytes_sent)} copies ({bytes_sent} bytes)")
+    if Hub.is_file_bad() { tasks.quit(1) }
   }
 }

@@ -1,5 +1,6 @@
 // These tests run the real main on a simulated network and clock, so a wait takes no time and a
 // race can be repeated.
+import io
 import net
 import tasks
 import server/scenarios { checkpoint, close, run_command, send_sigterm, wait, write_bytes }
@@ -201,7 +202,7 @@ test "a piece that has changed on the disk isn't sent" {
     scenarios.write_file("release", each("abXdefghij", "ab"))
     reply = write_bytes("a", "get 0\n", 1s)
     expect reply.is_closed() and not reply.bytes().contains("ab")
-    expect since.was_logged("the file has changed")
+    expect since.was_logged("piece 0 has changed") and since.exit_codes() == [1]
   })
 }
 
@@ -232,9 +233,13 @@ fn Mishap.strike(self) -> List<u8> {
     :overwrite(at) => contents[at] = 'X'
     :truncate(size) => contents.truncate(size)
     :append => contents.push('k')
-    :delete | :replace => {
-      scenarios.remove_file("release")
-      if self is :replace { scenarios.write_file("release", "XXXXXXXXXX") }
+    :delete => {
+      io.remove("release")
+      return contents
+    }
+    :replace => {
+      scenarios.write_file("other", "XXXXXXXXXX")
+      io.rename("other", "release")
       return contents
     }
     :read_error => {
@@ -596,11 +601,13 @@ test "a large piece is never completed if any chunk of it has changed" {
     changed[each(0, 200_000, 399_999)] = 'y'
     scenarios.write_file("release", changed)
 
+    since = checkpoint()
     reply = write_bytes("a", "get 0\n", 1s)
     expect reply.is_closed() and reply.bytes().size < 400_000
 
-    // Six chunks went out, and the peer that was reset has left.
-    expect send("observer", "stats\n") == "stats peers=0 missing=2 bytes=393216 copies=0.49\n"
+    // Six chunks went out.
+    wait(4s)
+    expect since.output() == "sent 0.49 copies (393216 bytes)\n" and since.exit_codes() == [1]
   })
 }
 
@@ -721,6 +728,24 @@ test "a shutdown puts no message in the middle of a piece" {
     )
 
     expect 100_000 < slow.received.size < 400_000 and not slow.received.contains("error")
+  })
+}
+
+test "a changed piece gives other downloads the time to finish that SIGTERM does, and no more" {
+  with_large_pieces(() => {
+    var slow = SlowPeer.start_download()
+    expect send("b", "join\n") == "joined\noffer 1\n"
+    since = checkpoint()
+    scenarios.write_file("release", "x".repeat(799_999))
+    expect write_bytes("b", "get 1\n", 1s).is_closed()
+
+    if each(true, false) {
+      wait(1s)
+      expect slow.finish_download() == "error shutting down\n"
+    }
+
+    wait(4s)
+    expect since.exit_codes() == [1] and since.output().starts_with("sent ")
   })
 }
 

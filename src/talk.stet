@@ -5,7 +5,7 @@ import tasks
 import server/listener
 import ./command { Query }
 import ./hub { Hub, Member }
-import ./release { PieceCount, Release }
+import ./release { PieceCount, Release, ReleaseError }
 import ./swarm { PeerId }
 
 const bad_command = "error bad command\n"
@@ -228,9 +228,22 @@ fn deliver(socket: net.ConnId, release: Release, id: PeerId, piece: Size) {
       and after Release.read_piece returned _ { Net.unacked_bytes(socket) returned 0 }
   }
 
+  // The server stops if the file has failed, and never because the peer's connection has.
+  claim Release.read_piece returned _ or send_chunk failed _ or Hub.report_bad_file called
+  claim before Hub.report_bad_file { Release.read_piece failed _ and send_chunk never failed _ }
+
   release.read_piece(piece, chunk => send_chunk(socket, chunk)) catch e {
+    if e is not listener.EndReason(_) {
+      if e is ReleaseError(:changed) {
+        Log.line("piece {piece} has changed since the server started")
+      } else {
+        Log.line("piece {piece} can't be read: {e}")
+      }
+
+      Hub.report_bad_file()
+    }
+
     // The peer is waiting for the piece's bytes, so it can only be told by a reset.
-    if e is not listener.EndReason(_) { Log.line("can't send piece {piece}: {e}") }
     fail listener.EndReason.aborted
   }
 

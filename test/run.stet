@@ -5,6 +5,7 @@ import io
 import net
 import random
 import settings
+import system { Fs }
 import tasks
 import server/listener { Connection }
 
@@ -63,6 +64,7 @@ fn with_server<E>(
   scenario: fn(net.Port, Release) fails E,
   patience: Duration = 1h,
   variables: List<exec.EnvVar> = [],
+  stops_itself: Bool = false,
 ) {
   var rng = random.new(1)
   release = Release { contents: List.filled_by(size, _ => u8(rng.below(256))), piece_size }
@@ -90,7 +92,14 @@ fn with_server<E>(
   if output.next() is none { panic("the server didn't start") }
 
   scenario(port, release)
-  if exec.stop(server, :term, 10s) is not :exited(0) { panic("the server didn't stop cleanly") }
+  if stops_itself {
+    if tasks.limit_waits(10s, () => Exec.wait(server)) is not :exited(1) {
+      panic("the server didn't exit with 1")
+    }
+  } else if exec.stop(server, :term, 10s) is not :exited(0) {
+    panic("the server didn't stop cleanly")
+  }
+
   Console.print((output.next() else panic("no report")).utf8_lossy().trim())
 }
 
@@ -336,6 +345,36 @@ fn hang_up_in_mid_flight(port: net.Port, _release: Release) {
   }
 }
 
+// A peer that asks for a changed piece gets none of it, and a bystander is told of the shutdown.
+fn change_the_file(port: net.Port, release: Release) {
+  sockets = List.filled_by(2, _ => net.connect("127.0.0.1", port))
+  var peer = listener.wrap_outgoing(sockets[0].id(), 60s)
+  var bystander = listener.wrap_outgoing(sockets[1].id(), 60s)
+  _ = ask(edit bystander, "info")
+  expect_text(ask(edit peer, "join"), "joined")
+  expect_text(read_line(edit peer), "offer 0")
+
+  changed = release.contents.map(byte => ~byte)
+  if Fs.write("release", changed) is not :done { panic("the file wasn't overwritten") }
+  rest = {
+    expect_text(ask(edit peer, "get 0"), "piece 0 {release.piece_size}")
+    peer.read_some(1)
+  } catch :aborted {
+    []
+  }
+
+  if not rest.is_empty() { panic("a changed piece was sent") }
+  expect_text(read_line(edit bystander), "error shutting down")
+}
+
+// The server goes on reading the file that it opened, whatever becomes of its name.
+fn replace_the_file(port: net.Port, release: Release) {
+  io.save("other", "another file", durable: false)
+  io.rename("other", "release")
+  io.remove("release")
+  run_swarm(1, port, release)
+}
+
 fn main() {
   with_server(50_000_000, 16_384, (port, release) => run_swarm(300, port, release))
   with_server(200_000, 1000, run_without_trades)
@@ -350,4 +389,6 @@ fn main() {
   with_server(65_536, 1, fill_a_small_server, variables: [small])
   with_server(2 << 18, 1 << 18, run_slow_link, patience: 1s)
   with_server(2 << 18, 1 << 18, hang_up_in_mid_flight)
+  with_server(10, 3, change_the_file, stops_itself: true)
+  with_server(10, 3, replace_the_file)
 }
