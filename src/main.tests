@@ -804,6 +804,24 @@ test "only so many queries wait for a piece, and then the peer's lines do too" {
   })
 }
 
+test "lines that are sent ahead of a download are answered in order, each after its piece" {
+  (first, second) = ("x".repeat(1 << 20), "y".repeat(1 << 20))
+  scenarios.run(
+    main,
+    settings: ["--listen", "127.0.0.1:8090", "--file", "release", "--piece-size", "1048576"],
+    files: [("release", (first + second).bytes)],
+    () => {
+      var slow = SlowPeer { socket: net.connect("127.0.0.1", 8090) }
+      slow.socket.add("join\nget 0\nhave 0\nget 1\nhave 1\nstats\n")
+      wait(500ms)
+      while slow.read_more() {}
+      expect slow.received.replace(first, "X").replace(second, "Y").utf8_lossy()
+        == "joined\noffer 0\npiece 0 1048576\nXoffer 1\npiece 1 1048576\nY"
+          + "stats peers=1 missing=0 bytes=2097152 copies=1.00\n"
+    },
+  )
+}
+
 type Seat = ann | bo | cy
 type Piece = Int where 0 <= it < 4
 type Pieces = List<Piece> where it.size <= 4
