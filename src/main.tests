@@ -1052,3 +1052,49 @@ test "whatever a peer says during a download, and however long that takes, the s
     expect slow.finish_download() == offer + replies
   })
 }
+
+// What a lone peer may send without waiting for any reply.
+type Errand = fetch_next | get(Piece) | remark(Remark) | bad_line
+type Errands = List<Errand> where it.size <= 8
+
+test "whatever a peer sends ahead of a download, it gets the replies that it would line by line" (
+  errands: Errands,
+) {
+  with_large_pieces(piece_count: 4, () => {
+    var lines = "", replies = "joined\npiece 0 400000\nX", held = Set<Int>(), fetched = Set.of([0])
+    for errand in errands {
+      on_offer = List.filled_by(4, piece => piece).first_where(piece => not held.has(piece))
+      match errand {
+        :fetch_next | :get(_) => {
+          piece = if errand is :get(asked) { Int(asked) } else { on_offer else continue }
+          lines.add("get {piece}\n")
+          is_granted = piece == on_offer and fetched.add(piece)
+          replies.add(if is_granted { "piece {piece} 400000\nX" } else { "refused {piece}\n" })
+          if errand is :fetch_next and held.add(piece) { lines.add("have {piece}\n") }
+        }
+        :remark(remark) => {
+          lines.add(remark.line())
+          match remark {
+            :have(first, more) => for piece in [first] + more { held.add(piece) }
+            :ask_info | :ask_for_hash(_) => replies.add(send("observer", remark.line()))
+            :keep_alive | :want => {}
+          }
+        }
+        :bad_line => {
+          lines.add("have 4\ninfo\n")
+          replies.add("error bad command\n")
+          break
+        }
+      }
+    }
+
+    var slow = SlowPeer.start_download()
+    slow.say(lines)
+    while slow.read_more() {}
+
+    // An offer may come between any two replies.
+    var received = slow.received.replace("x".repeat(400_000), "X")
+    for piece in 0..4 { received = received.replace("offer {piece}\n", "") }
+    expect received == replies
+  })
+}

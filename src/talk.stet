@@ -190,8 +190,20 @@ fn listen_while_sending(
   release: Release,
   member: Member,
 ) -> Deque<Request> {
+  // Once a line has asked for a piece or ended the connection, no other is read.
+  claim before next_request {
+    every next_request returned request { request is none | some(:query(_)) }
+  }
+
+  // Every request that was read is returned, in order.
+  claim if succeeds {
+    result.items() == next_request.calls.filter_map(call => call.result else none)
+  }
+
   var backlog = Deque<Request>()
   while Hub.is_sending(member.id) and backlog.size < max_backlog {
+    invariant backlog.items() == next_request.calls.filter_map(call => call.result else none)
+
     request = {
       // A peer may be silent while it's receiving, and this wait doesn't count towards
       // `idle_timeout`.
