@@ -114,8 +114,13 @@ pub fn State.finish_sending(edit self, id: PeerId) {
 }
 
 pub fn State.withdraw(edit self, id: PeerId) -> Size? {
+  // The piece may no longer be spare, so the peers that stand by hear of it at once.
+  claim if result is not none {
+    last State.wake_peers(state) returned _ and identical(state.swarm, @swarm)
+  }
+
   piece = try @swarm.withdraw(id, Clock.monotonic())
-  @wake_peers()  // The piece may no longer be spare.
+  @wake_peers()
   piece
 }
 

@@ -21,7 +21,11 @@ fn fetch(edit swarm: Swarm, id: PeerId, piece: Size, sent_at: MonotonicTime) {
   claim never panics
   claim swarm.peers.has(id) and swarm.peers.size == (old swarm).peers.size
   claim swarm.peers[id].held == (old swarm).peers[id].held.with_item_at(piece, true)
+  claim swarm.peers[id].turn is :sent(sent, _, deadline)
+    and sent == piece
+    and deadline == sent_at + swarm.patience
   claim swarm.peers[id].is_caught_up()
+    and swarm.peers[id].stuck_at == (old swarm).peers[id].stuck_at
 
   if not swarm.accept(id, piece) { panic("the piece was refused") }
   swarm.finish_sending(id, sent_at)
@@ -71,7 +75,26 @@ pub fn download_alone(edit swarm: Swarm, id: PeerId, rounds: [Round]) {
   }
 }
 
-// A peer that was sent a piece gets its next offer as soon as another peer has that from a trade.
+// A peer that nobody trades with gains a piece once it's stuck, whatever the others hold or have
+// been promised. It's then still stuck, so it can do the same a patience later, until it lacks
+// none.
+pub fn outwait(edit swarm: Swarm, id: PeerId, now: MonotonicTime, sent_at: MonotonicTime) {
+  proved require swarm.peers.has(id) and swarm.peers[id].is_caught_up()
+  proved require swarm.peers[id].lacking() > 0 and now >= swarm.peers[id].stuck_at
+  proved require if swarm.peers[id].turn is :sent(_, _, deadline) { now >= deadline }
+  claim never panics
+  claim swarm.peers[id].lacking() == (old swarm).peers[id].lacking() - 1
+  claim swarm.peers[id].is_caught_up()
+    and swarm.peers[id].stuck_at == (old swarm).peers[id].stuck_at
+  claim swarm.peers[id].turn is :sent(_, _, deadline) and deadline == sent_at + swarm.patience
+
+  prove swarm.peers[id].held.has(false)
+  prove any piece in 0..swarm.availability.size { not swarm.peers[id].holds(piece) }
+  piece = swarm.offer(id, now) else panic("the peer was left waiting")
+  fetch(edit swarm, id, piece, sent_at)
+}
+
+// A peer that was sent a piece is due its next offer as soon as another peer has that from a trade.
 pub fn pass_on(
   edit swarm: Swarm,
   giver: PeerId,
@@ -82,7 +105,11 @@ pub fn pass_on(
   proved require swarm.peers.has(giver) and swarm.peers.has(taker) and giver != taker
   proved require swarm.peers[giver].turn is :sent(sent, _, _) and sent == piece
   proved require not swarm.peers[taker].holds(piece) and not swarm.peers[taker].was_sent[piece]
-  claim result is not none or swarm.peers[giver].turn is :finished
+  claim result is not none
+    or swarm.peers[giver].turn is :finished
+    or (swarm.peers[giver].turn is :due
+      and swarm.is_all_spare()
+      and now < swarm.peers[giver].stuck_at)
 
   swarm.announce(taker, piece, :gained, now)
   swarm.announce(giver, piece, :gained, now)

@@ -112,6 +112,12 @@ spec fn Swarm.is_promised(self, piece: Int) -> Bool {
   any _, peer in @peers { peer.promise() == piece }
 }
 
+spec fn Swarm.is_spare(self, piece: Int) -> Bool { @is_held(piece) or @is_promised(piece) }
+
+spec fn Swarm.is_all_spare(self) -> Bool {
+  every piece in 0..@availability.size { @is_spare(piece) }
+}
+
 // Whether every peer but this one is just as it was in `before`, promise and deadline included.
 pub spec fn Swarm.has_same_others(self, before: Swarm, id: PeerId) -> Bool {
   every other: PeerId { other == id or @peers.get(other) == before.peers.get(other) }
@@ -306,9 +312,10 @@ pub fn Swarm.offer(edit self, id: PeerId, now: MonotonicTime) -> Size? {
   spec lacks_a_piece = any piece in 0..before.availability.size { not peer.holds(piece) }
 
   // A piece that's in the swarm is never offered while another is neither held nor promised.
-  claim if result is some(piece) and (before.is_held(piece) or before.is_promised(piece)) {
-    every other in 0..@availability.size { before.is_held(other) or before.is_promised(other) }
-  }
+  claim if result is some(piece) and before.is_spare(piece) { before.is_all_spare() }
+
+  // Nor is it ever offered to a peer that isn't stuck.
+  claim if result is some(piece) and before.is_spare(piece) { now >= peer.stuck_at }
 
   // The offer is the rarest piece that the peer lacks, and of equally rare ones the first.
   claim if result is some(piece) {
@@ -317,12 +324,8 @@ pub fn Swarm.offer(edit self, id: PeerId, now: MonotonicTime) -> Size? {
     }
   }
 
-  // The peer has the whole patience to ask for it. With no offer, it stands as it did.
-  claim if result is some(piece) {
-    @peers[id].turn == :offered(piece, now + @patience)
-  } else {
-    @peers[id].turn == peer.turn or (@peers[id].turn is :finished and not lacks_a_piece)
-  }
+  // The peer has the whole patience to ask for it.
+  claim if result is some(piece) { @peers[id].turn == :offered(piece, now + @patience) }
 
   // No peer ties up a second piece, and one that let an offer lapse gets none until it asks.
   claim if peer.promise() is not none or peer.turn is :sending(_, _) | :paused { result is none }
@@ -332,24 +335,29 @@ pub fn Swarm.offer(edit self, id: PeerId, now: MonotonicTime) -> Size? {
     peer.promise() is not none or peer.turn is :sending(_, _) | :paused
   }
 
-  // A newcomer gets an offer at once, and so does a peer that got its offered piece elsewhere.
-  claim if peer.turn is :due and lacks_a_piece { result is not none }
-  claim if peer.turn is :offered(piece, _) and peer.holds(piece) and lacks_a_piece {
-    result is not none
-  }
+  // A newcomer is due an offer at once, and so is a peer that got its offered piece elsewhere.
+  // After a piece is sent, the next is due just when the peer has announced it, and it has been
+  // traded, or nobody lacks it, or the seeder's patience has run out.
+  spec is_due = peer.turn is :due
+    or (peer.turn is :offered(piece, _) and peer.holds(piece))
+    or (peer.turn is :sent(piece, trades_before, deadline)
+      and peer.holds(piece)
+      and (before.trades[piece] > trades_before
+        or (every _, other in before.peers { other.holds(piece) })
+        or now >= deadline))
 
-  // After a piece is sent, the next offer comes just when the peer has announced it, and it has
-  // been traded, or nobody lacks it, or the seeder's patience has run out.
-  claim if peer.turn is :sent(piece, trades_before, deadline) and lacks_a_piece {
-    (result is not none)
-      == (peer.holds(piece)
-        and (before.trades[piece] > trades_before
-          or (every _, other in before.peers { other.holds(piece) })
-          or now >= deadline))
-  }
+  // It gets the offer that it's due, unless there are only spare pieces and it isn't stuck.
+  spec stands_by = before.is_all_spare() and now < peer.stuck_at
+  claim (result is not none) == (is_due and lacks_a_piece and not stands_by)
+
+  // A peer that stands by stays due, and one that wasn't due stands as it did.
+  claim if is_due and stands_by { @peers[id].turn is :due }
+  claim if is_due and not stands_by and not lacks_a_piece { @peers[id].turn is :finished }
+  claim if not is_due { @peers[id].turn == peer.turn }
 
   claim @is_same_but_turn(old self, id)
 
+  prove every each in 0..@availability.size { (@supply(each) > 0) == @is_spare(each) }
   if not @is_due(@peer(id), now) { return none }
   if @must_stand_by(@peer(id), now) {
     // It keeps what it has earned, and loses any offer of a piece that it got elsewhere.
@@ -360,10 +368,6 @@ pub fn Swarm.offer(edit self, id: PeerId, now: MonotonicTime) -> Size? {
   piece = rarest_for(@peer(id), @supplies.counts) else {
     @set_turn(id, :finished)
     return none
-  }
-
-  prove every each in 0..@availability.size {
-    (@supply(each) > 0) == (@is_held(each) or @is_promised(each))
   }
 
   @set_turn(id, :offered(piece, now + @patience))

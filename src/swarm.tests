@@ -186,6 +186,8 @@ test "a real swarm can play out each of the other stories" {
   expect keep_back(edit swarm, giver, 0, now, now + 29s) is none
   expect pass_on(edit swarm, giver, taker, 0, now + 29s) == 1
   expect lose_piece(edit swarm, giver, 1, now + 29s) == 1
+  outwait(edit swarm, taker, now + 59s, now + 59s)
+  expect swarm.availability == [1, 0, 1]
 }
 
 test "peers that can't trade all finish, with at least a piece for each patience" {

@@ -2,6 +2,7 @@
 must only panic explicitly
 
 pub type Tally { pub readonly counts: List<Int>, zeros: Int }
+  claim every count in @counts { count >= 0 }
   claim @zeros == @counts.count(count => count == 0)
 
 pub fn Tally.new(piece_count: Size) -> Tally {
@@ -20,20 +21,14 @@ pub fn Tally.increment(edit self, piece: Size) {
   proved require piece < @counts.size
   claim @counts == (old @counts).with_item_at(piece, (old @counts)[piece] + 1)
 
-  @set(piece, @counts[piece] + 1)
+  if @counts[piece] == 0 { @zeros -= 1 }
+  @counts[piece] += 1
 }
 
 pub fn Tally.decrement(edit self, piece: Size) {
-  proved require piece < @counts.size
+  proved require piece < @counts.size and @counts[piece] > 0
   claim @counts == (old @counts).with_item_at(piece, (old @counts)[piece] - 1)
 
-  @set(piece, @counts[piece] - 1)
-}
-
-fn Tally.set(edit self, piece: Size, count: Int) {
-  proved require piece < @counts.size
-
-  if @counts[piece] == 0 { @zeros -= 1 }
-  @counts[piece] = count
-  if count == 0 { @zeros += 1 }
+  @counts[piece] -= 1
+  if @counts[piece] == 0 { @zeros += 1 }
 }
