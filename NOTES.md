@@ -7,10 +7,10 @@ The owner has settled these:
 - A download has no time limit, since stuck peers can get that piece anyway.
 - There are no accounts, so announcements are believed, and a peer that reconnects is a newcomer.
 - A lone peer that loses a piece before announcing it has to reconnect.
-- A stuck peer that can't pass its pieces on gets one for each patience.
+- A stuck peer that can't pass its pieces on gets one for each patience, unless no other peer lacks them.
 
 ## Rules that must always hold
-README.md says what *spare*, *stuck* and *trade* mean.
+README.md says what *spare*, *stuck*, *trade* and *standing by* mean.
 
 1. A piece that's already in the swarm is never offered while another is neither held nor promised.
 2. Each piece's availability count is exactly the number of connected peers that have announced it.

@@ -1,18 +1,20 @@
 # Frugal First Seeder
 
-A TCP server that gets one large file into a swarm of peers, who trade its pieces among themselves. It offers each peer the rarest piece, and offers that peer another once the piece turns up somewhere else.
+A TCP server that gets one large file into a swarm of peers, who trade its pieces among themselves. It offers each peer the rarest piece, and offers that peer another once the piece turns up somewhere else. Once the swarm has every piece, it stands by, and serves only the peers that are stuck.
 
 ## What a swarm costs
-That depends on how fast the peers trade, since the server goes on offering while they catch up. These figures are from test/run.stet, where no peer leaves and any peer can reach any other.
+One copy, however fast the server's link is, so long as no piece is lost and no peer goes a whole `--patience` without a trade. These figures are from test/run.stet, where no peer leaves, any peer can reach any other, and nobody reaches the patience. The test fails if a swarm costs a byte more.
 
-| Peers | Pieces | What it assumes | Copies | The test fails above |
-|-|-|-|-|-|
-| 1 | 65,536 | | 1 | 1 |
-| 300 | 3,052 | Trades take no time, so a piece that one peer has fetched is at once with them all | about 1.05 | 1.3 |
-| 200 | 200 | Each peer uploads 10 pieces a second, and the server's link carries 40 | 4.0 | 4.4 |
-| 200 | 200 | The same, but the server's link carries 200 | 18.5 | 19.5 |
+| Peers | Pieces | What it assumes | Copies |
+|-|-|-|-|
+| 1 | 65,536 | | 1.00 |
+| 300 | 3,052 | Trades take no time, so a piece that one peer has fetched is at once with them all | 1.00 |
+| 200 | 200 | Each peer uploads 10 pieces a second, and the server's link carries 40 | 1.00 |
+| 200 | 200 | The same, but the server's link carries 200 | 1.00 |
 
-Real trades take time, so expect figures like the last two. There the first copy puts the whole file in the swarm, but the server's link stays full until the peers have finished, so a faster link costs more copies. Those two are played in rounds, in which each peer uploads its rarest piece. A separate measurement at the same rates gave 4.9 and 17.7 copies.
+The last two are played in rounds, in which each peer uploads its rarest piece. Both take a little over 200 rounds, so the peers' own links set the pace.
+
+The server pays again for a piece that's lost or withdrawn after it was sent, and for each spare piece that a stuck peer takes. So a peer that can't trade at all costs a whole copy.
 
 ## Running it
 
@@ -37,6 +39,8 @@ A piece's bytes have no newline after them, so that prints:
 
 SIGTERM stops the server, which then prints `sent 1.00 copies (12 bytes)`. It saves nothing.
 
+If a piece turns out to have changed, or can't be read, the peer that asked for it is reset. The server logs which piece it was, shuts down as on SIGTERM, and exits with code 1. Deleting the file, or renaming another over it, does no harm.
+
 It takes as many connections as would fit in half of its memory at their worst. In 512 MB that's about 200 for a file of 65,536 pieces, and about 1,000 for one of 4,096, so a larger `--piece-size` lets more peers in.
 
 | Option | Default | Meaning |
@@ -44,7 +48,7 @@ It takes as many connections as would fit in half of its memory at their worst. 
 | `--file` | | The file to seed. It can't be empty, or have more than 65,536 pieces |
 | `--listen` | | The HOST:PORT where peers connect |
 | `--piece-size` | 262144 | The bytes in each piece but the last, up to 1 GiB |
-| `--patience` | 30s | How long a peer has to take an offer, and then to pass the piece on |
+| `--patience` | 30s | How long a peer has to take an offer, and then to pass the piece on. It's also how long a peer goes without a trade before it's stuck |
 
 ## The protocol
 Each message is a line, and pieces are numbered from 0. Peers find each other and trade by some other means.
@@ -72,18 +76,24 @@ Each message is a line, and pieces are numbered from 0. Peers find each other an
 
 A piece is *promised* from its offer until the peer announces it, leaves or has it withdrawn. An offer is always the piece that the fewest peers hold or have been promised, of those that the peer lacks. So a piece that was lost goes out again with the next offers.
 
-A peer gets its first offer when it joins. Once it has fetched and announced that piece, it gets the next as soon as:
+A peer is due its first offer when it joins. Once it has fetched and announced that piece, it's due the next as soon as:
 - another peer sends `have` for the piece, and didn't get it from the server, or
 - no connected peer lacks the piece, as when the peer is alone, or
 - the patience has run out.
 
-A peer that gets its offered piece elsewhere is offered another at once.
+A peer that gets its offered piece elsewhere loses that offer, and is due another at once.
+
+A piece is *spare* if a connected peer holds it or has been promised it. A *trade* is a `have` of a piece that's new to the peer and that the server hasn't sent it. A peer is *stuck* once a whole patience has passed since it joined, or since its last trade if that's later.
+
+A peer gets the offer that it's due at once, unless the piece is spare and the peer isn't stuck. Then it *stands by*: it's sent nothing, and stays due. It gets its offer within a second of becoming stuck, or at once if a piece stops being spare, though only one of the waiting peers gets that piece. A stuck peer is served as above until its next trade, and an offer that it has by then stands, unless the trade was for that piece.
 
 ## What's proved
 **Offers,** in every state that the swarm can reach (src/swarm.stet):
 - A piece that's held or promised is never offered while another is neither. Every offer is the rarest piece that the peer lacks, and of equally rare ones the first.
+- A piece that's held or promised is never offered to a peer that isn't stuck. Only joining and trading set the time when a peer becomes stuck, each to a patience later.
 - A peer gets no offer while it has a promise or is being sent a piece, or after a withdrawal until it asks. A newcomer, a peer that has asked, and one that got its piece elsewhere are due one at once, if they lack a piece.
 - After a piece is sent, a peer that still lacks some is due its next offer exactly when the three conditions above say.
+- A peer that's due an offer and lacks a piece gets one, unless every piece is spare and it isn't stuck. Then it stays due. A lone peer never stands by.
 - A deadline is the patience after the offer, and then after the end of the sending. When its connection checks, a promise is withdrawn exactly if that has passed and another peer is connected.
 - Nothing that one peer does changes another's holdings, promise or deadline.
 - Only the piece on offer is granted, and granting it ends the offer.
@@ -95,6 +105,7 @@ A peer that gets its offered piece elsewhere is offered another at once.
 
 **Several steps in a row** (src/stories.stet). These run the swarm's real rules, with the connections left out and no other peer acting in between:
 - A lone peer gets the whole file, from wherever it stands and however slow it is. It has to see its current piece through, or send `want` if an offer lapsed before it was alone. Then it takes one offer for each piece that it lacks, and none is withdrawn or refused.
+- A stuck peer that nobody trades with gains a piece, whatever the others hold, and is still stuck, so it can gain another a patience later.
 - A peer whose piece another gets by a trade is due its next offer at once. One that keeps it from a peer that lacks it gets none until the patience has run out.
 - When a piece leaves with the only peer that held it or was promised it, a newcomer is offered that piece, or another that's neither held nor promised.
 
@@ -102,20 +113,24 @@ A peer that gets its offered piece elsewhere is offered another at once.
 - A connection sends a piece only when it has been granted to that peer, and once for each grant. Unless the connection ends, it then starts the peer's time to pass the piece on, but not before the system has reported that every byte was acknowledged.
 - Each chunk is counted once, before it's sent, and nothing else changes the count of bytes.
 - A connection sends each offer and withdrawal that it gets from the hub before it reads another line.
+- While a piece is being sent, no line is read past a further `get` or a bad line, and the requests that were read are all kept, in order.
+- A connection reports a bad file exactly when reading its piece fails and no write to the peer did.
 - The pieces' lengths cover the file exactly.
 
 The proofs don't say that the server never panics. In the shared state, a panic would end it, and that code can only panic if a count overflows or at three explicit checks of its callers.
 
 ## What's only tested
-src/main.tests runs the server on a simulated network, with fixed cases, races and generated histories. src/swarm.tests compares the rules with a plain model, and src/talk.tests tries the wait for a piece to arrive.
+src/main.tests runs the server on a simulated network, with fixed cases, races and generated histories. src/swarm.tests compares the rules with a plain model, src/talk.tests tries the wait for a piece to arrive, and src/release.tests a read in a canceled task.
 - That a peer's lines are read as they come, even while it's being sent a piece, and that it's removed however its connection ends. The counts rest on both.
 - That a connection asks for its offers and withdrawals and passes each `get` on, that the hub passes those calls to the swarm with the right time, and that a peer with news is woken.
-- So, that a lone peer gets the whole file over a real connection, byte for byte.
+- So, that a lone peer gets the whole file over a real connection, byte for byte, and that a peer that stands by gets its offer on time.
+- That the requests that were kept during a piece are then answered in order.
+- That a bad file shuts the server down with code 1, and that no peer can make a read of the file fail.
 - The wording of the other replies, including `counts`, and the report's figures other than the count of bytes.
-- Cost, size and load. test/run.stet runs the built server with the swarms above, with peers that never trade, with one on a slow link, and with 65,536 pieces for 500 peers, and for 200 in 512 MB. No limit on copies is proved.
+- Cost, size and load. test/run.stet runs the built server with the swarms above, with peers that never trade, with one on a slow link, with a file that's changed or replaced, and with 65,536 pieces for 500 peers, and for 200 in 512 MB. No limit on copies is proved.
 
 ## What's checked as it runs
-Each piece is checked against its hash every time that it's sent. If it has changed on the disk, the server logs that and resets the connection before the piece is complete.
+Each piece is checked against its hash every time that it's sent. If it has changed on the disk, the server resets the connection before the piece is complete, and stops.
 
 ## The files
-src/swarm.stet has the rules, and src/stories.stet proves what several of them do together. src/hub.stet shares them among connections and gives them the time. src/talk.stet handles a connection, src/command.stet parses its lines, and src/release.stet reads the file. NOTES.md has the open questions.
+src/swarm.stet has the rules, and src/stories.stet proves what several of them do together. src/tally.stet keeps the counts that say whether every piece is spare. src/hub.stet shares the rules among connections and gives them the time. src/talk.stet handles a connection, src/command.stet parses its lines, and src/release.stet reads the file. NOTES.md has the open questions.

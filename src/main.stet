@@ -34,7 +34,7 @@ data Options is cli.Cli {
   file: cli.File,  // the file to seed
   listen: net.Address,  // where peers connect
   piece_size: PieceSize = 262_144,  // the bytes in each piece but the last
-  patience: Patience = 30s,  // how long a peer has to take an offer, and then to pass the piece on
+  patience: Patience = 30s,  // how long a peer has to take an offer, pass a piece on, or trade
 }
 
 // The listener shuts down when it hears of SIGTERM. This has it do the same if the file goes bad.
