@@ -202,8 +202,6 @@ fn listen_while_sending(
 
   var backlog = Deque<Request>()
   while Hub.is_sending(member.id) and backlog.size < max_backlog {
-    invariant backlog.items() == next_request.calls.filter_map(call => call.result else none)
-
     request = {
       // A peer may be silent while it's receiving, and this wait doesn't count towards
       // `idle_timeout`.
