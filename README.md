@@ -3,7 +3,7 @@
 A TCP server that gets one large file into a swarm of peers, who trade its pieces among themselves. It offers each peer the rarest piece, and offers that peer another once the piece turns up somewhere else. Once the swarm has every piece, it stands by, and serves only the peers that are stuck.
 
 ## What a swarm costs
-One copy, however fast the server's link is, so long as no piece is lost and no peer goes a whole `--patience` without a trade. These figures are from test/run.stet, where no peer leaves, any peer can reach any other, and nobody reaches the patience. The test fails if a swarm costs a byte more.
+One copy, however fast the server's link is, so long as no piece is lost or withdrawn, and no peer goes a whole `--patience` without a trade. These figures are from test/run.stet, where no peer leaves, any peer can reach any other, and nobody reaches the patience. The test fails if a swarm costs a byte more.
 
 | Peers | Pieces | What it assumes | Copies |
 |-|-|-|-|
@@ -14,7 +14,7 @@ One copy, however fast the server's link is, so long as no piece is lost and no 
 
 The last two are played in rounds, in which each peer uploads its rarest piece. Both take a little over 200 rounds, so the peers' own links set the pace.
 
-The server pays again for a piece that's lost or withdrawn after it was sent, and for each spare piece that a stuck peer takes. So a peer that can't trade at all costs a whole copy.
+The server pays again for a piece that's lost or withdrawn after it was sent, and for each spare piece that a stuck peer takes. So a peer that can't trade at all costs up to a copy of its own.
 
 ## Running it
 

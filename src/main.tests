@@ -131,7 +131,7 @@ test "counts stay exact when peers join, announce and leave at once" {
   })
 }
 
-test "each newcomer is offered a piece that's neither held nor promised, or once stuck, the rarest" {
+test "a newcomer gets a piece that's neither held nor promised, or once it's stuck, the rarest" {
   with_server(() => {
     expect send("a", "join 0\n") == "joined\noffer 1\n"
     expect send("b", "join 0\n") == "joined\noffer 2\n"
