@@ -1,26 +1,30 @@
 # Notes
 
 ## Open questions
-- **How do peers find each other?** The spec only says that they can trade, so the server hands out no addresses.
+None.
 
 The owner has settled these:
+- The server introduces peers to each other, and never connects to one. How they move the bytes is their affair.
 - A download has no time limit, since stuck peers can get that piece anyway.
 - There are no accounts, so announcements are believed, and a peer that reconnects is a newcomer.
 - A lone peer that loses a piece before announcing it has to reconnect.
 - A stuck peer that can't pass its pieces on gets one for each patience, unless no other peer lacks them.
 
 ## Rules that must always hold
-README.md says what *spare*, *stuck*, *trade* and *standing by* mean.
+README.md says what *spare*, *stuck*, *trade*, *standing by*, *sharer* and *introduction* mean.
 
 1. A piece that's already in the swarm is never offered while another is neither held nor promised.
 2. Each piece's availability count is exactly the number of connected peers that have announced it.
 3. A peer that stays connected, and takes and announces its offers, gets the whole file even if nobody trades with it. A lone peer never waits.
-4. A peer that passes its piece on is due another offer at once, and one that keeps it from others has to wait. If the piece that it would get is spare and it isn't stuck, it's sent nothing and stays due.
+4. A peer that passes its piece on is due another offer at once, and one that keeps it from others has to wait. A trade that closes an introduction is taken to come from the sharer that was named, and rewards no other peer. If the piece that it would get is spare and it isn't stuck, it's sent nothing and stays due.
 5. A piece that leaves with its last holder, or is promised and not taken, is offered again.
 6. A peer is sent only the piece that it was offered, once for each offer, and with the file's own bytes.
 7. The report never understates what was sent, and is exact while no transfer has been cut short.
 8. A piece that's held or promised is never offered to a peer that isn't stuck.
 9. The server stops once it finds that a piece has changed or can't be read. Nothing that a peer does to its own connection stops it.
+10. An introduction always names another connected peer that has sent `share` and announced that piece, at that peer's own IP address.
+11. No peer ever has more than four introductions open as the asker, or more than four as the sharer.
+12. An introduction isn't a promise or a trade. It doesn't change the counts, the bytes sent, which piece is offered, or when a peer becomes stuck.
 
 ## Other rules
 - Bytes are counted 64 KiB at a time, as each chunk starts out. So a transfer that's cut short counts up to the end of its last chunk.
@@ -29,8 +33,8 @@ README.md says what *spare*, *stuck*, *trade* and *standing by* mean.
 - A piece that a peer lists in `join` earns nobody a reward, since it may have had it all along.
 - A trade is timed from when the server reads its `have`.
 - A peer that's standing by is dropped like any other if it sends nothing for two minutes.
-- The server can't tell who passed a piece on, so one `have` rewards every peer that's waiting on that piece.
-- While a piece is being sent to a peer, its announcements count at once, and its other lines are answered in order after the piece. So a reply may reflect a `have` that was sent after the query.
+- Without an open introduction, the server can't tell who passed a piece on, so that `have` rewards every peer that's waiting on the piece. That includes a `have` that comes after its introduction has lapsed or failed.
+- While a piece is being sent to a peer, its announcements count at once, and its other lines are answered in order after the piece. So a reply may reflect a `have` that was sent after the query. `share`, `find` and `failed` count as queries here, and take effect when they're answered.
 - A peer's later lines wait unread if it sends another `get` or 1,024 queries during one piece, or leaves so many replies unread that its connection is full. In the last case, its offers and withdrawals wait too.
 - A piece has arrived once the peer's system has acknowledged all of it. Where the server's system can't tell, as on Windows, it counts as arrived once it's written.
 - A peer that reads nothing for a minute while it's being sent something is dropped.
