@@ -6,7 +6,10 @@ part of swarm
 // out. They may be any times at all, so no deadline can be relied on or avoided.
 pub data Round { woken_at: MonotonicTime, asked_at: MonotonicTime, sent_at: MonotonicTime }
 
-spec fn Peer.lacking(self) -> Int { @held.count(is_held => not is_held) }
+// For each piece, whether the peer has announced it.
+spec fn Peer.holdings(self) -> [Bool] { range_list(0, @was_sent.size).map(piece => @holds(piece)) }
+
+spec fn Peer.lacking(self) -> Int { @holdings().count(is_held => not is_held) }
 
 spec fn Swarm.has_only(self, id: PeerId) -> Bool { @peers.size == 1 and @peers.has(id) }
 
@@ -20,7 +23,7 @@ fn fetch(edit swarm: Swarm, id: PeerId, piece: Size, sent_at: MonotonicTime) {
   proved require swarm.peers.has(id) and swarm.peers[id].may_get(piece)
   claim never panics
   claim swarm.peers.has(id) and swarm.peers.size == (old swarm).peers.size
-  claim swarm.peers[id].held == (old swarm).peers[id].held.with_item_at(piece, true)
+  claim swarm.peers[id].holdings() == (old swarm).peers[id].holdings().with_item_at(piece, true)
   claim swarm.peers[id].turn is :sent(sent, _, deadline)
     and sent == piece
     and deadline == sent_at + swarm.patience
@@ -64,7 +67,7 @@ pub fn download_alone(edit swarm: Swarm, id: PeerId, rounds: [Round]) {
     invariant swarm.peers[id].lacking() == rounds.size - done
 
     _ = swarm.withdraw(id, round.woken_at)
-    prove swarm.peers[id].held.has(false)
+    prove swarm.peers[id].holdings().has(false)
     prove any piece in 0..swarm.availability.size { not swarm.peers[id].holds(piece) }
     prove swarm.has_only(id) and swarm.peers[id].is_caught_up()
     offer = swarm.offer(id, round.woken_at)
@@ -88,7 +91,7 @@ pub fn outwait(edit swarm: Swarm, id: PeerId, now: MonotonicTime, sent_at: Monot
     and swarm.peers[id].stuck_at == (old swarm).peers[id].stuck_at
   claim swarm.peers[id].turn is :sent(_, _, deadline) and deadline == sent_at + swarm.patience
 
-  prove swarm.peers[id].held.has(false)
+  prove swarm.peers[id].holdings().has(false)
   prove any piece in 0..swarm.availability.size { not swarm.peers[id].holds(piece) }
   piece = swarm.offer(id, now) else panic("the peer was left waiting")
   fetch(edit swarm, id, piece, sent_at)

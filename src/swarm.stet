@@ -5,6 +5,7 @@ must only panic explicitly
 
 part stories
 
+import bitset { BitSet }
 import ./tally { Tally }
 
 pub type PeerId = distinct Int
@@ -25,7 +26,7 @@ type Turn =
   | finished
 
 data Peer {
-  held: List<Bool>,         // for each piece, whether the peer has announced it
+  held: BitSet,             // the pieces that the peer has announced
   was_sent: List<Bool>,     // for each piece, whether the seeder has sent it to the peer
   stuck_at: MonotonicTime,  // a whole patience after it joined, or after its last trade
   turn: Turn = :due,
@@ -63,7 +64,7 @@ pub type Swarm {
     @patience == old @patience and @availability.size == (old @availability).size
   }
 
-fn Peer.holds(self, piece: Int) -> Bool { @held.get(piece) == true }
+fn Peer.holds(self, piece: Int) -> Bool { @held.has(piece) }
 
 fn Peer.is_stuck(self, now: MonotonicTime) -> Bool { now >= @stuck_at }
 
@@ -79,8 +80,7 @@ spec fn Turn.fits(self, piece_count: Int) -> Bool {
 }
 
 spec fn Peer.fits(self, piece_count: Int) -> Bool {
-  @held.size == piece_count
-    and @was_sent.size == piece_count
+  @was_sent.size == piece_count
     and @turn.fits(piece_count)
     and (if @turn is :sending(piece, _) | :sent(piece, _, _) { @was_sent[piece] })
     and (if @turn is :finished {
@@ -175,8 +175,8 @@ pub fn Swarm.join(edit self, now: MonotonicTime) -> PeerId {
 
   @last_id += 1
   id = PeerId(@last_id)
-  nothing = List.filled(@availability.size, false)
-  @peers[id] = Peer { held: nothing, was_sent: nothing, stuck_at: now + @patience }
+  was_sent = List.filled(@availability.size, false)
+  @peers[id] = Peer { held: BitSet.new(), was_sent, stuck_at: now + @patience }
   id
 }
 
@@ -198,9 +198,9 @@ pub fn Swarm.announce(edit self, id: PeerId, piece: Size, origin: Origin, now: M
 
   if piece >= @availability.size { panic("a piece's number is checked as it's parsed") }
   edit peer = @peers.get(id) else not_connected()
-  if peer.held[piece] { return }
+  if peer.holds(piece) { return }
   if peer.promise() != piece { @supplies.increment(piece) }
-  peer.held[piece] = true
+  peer.held.add(piece)
   @availability[piece] += 1
   if origin is :gained and not peer.was_sent[piece] {
     @trades[piece] += 1
@@ -215,8 +215,8 @@ pub fn Swarm.leave(edit self, id: PeerId) {
 
   peer = @peers.swap_remove(id) else return
   if peer.promise() is some(piece) { @supplies.decrement(piece) }
-  for piece, is_held in peer.held {
-    if not is_held { continue }
+  for piece in 0..@availability.size {
+    if not peer.holds(piece) { continue }
     @availability[piece] -= 1
     @supplies.decrement(piece)
   }
@@ -283,6 +283,7 @@ pub fn Swarm.peers_with_news(self, now: MonotonicTime) -> List<PeerId> {
 
 // Returns the rarest piece that the peer lacks, and of equally rare ones the first.
 fn rarest_for(peer: Peer, supplies: [Int]) -> Size? {
+  proved require every count in supplies { count >= 0 }
   claim is_rarest(result, peer, supplies)
 
   var rarest: Size? = none
@@ -290,8 +291,9 @@ fn rarest_for(peer: Peer, supplies: [Int]) -> Size? {
     // `rarest` is the answer for the pieces so far.
     invariant is_rarest(rarest, peer, supplies[..piece])
 
-    if peer.holds(piece) { continue }
     if rarest is some(best) and supplies[best] <= count { continue }
+    if peer.holds(piece) { continue }
+    if count == 0 { return piece }  // None can be rarer.
     rarest = piece
   }
 
