@@ -3,6 +3,7 @@ import ./release { PieceCount }
 
 pub type Command =
   | query(Query)
+  | peer_query(PeerQuery)
   | join(pieces: List<Size>)
   | have(pieces: List<Size>)
   | get(piece: Size)
@@ -10,6 +11,9 @@ pub type Command =
 
 // What anyone may ask, without joining the swarm.
 pub type Query = keep_alive | info | hash(piece: Size) | counts | stats
+
+// What a peer may ask in order to trade with others.
+pub type PeerQuery = share(port: u16)
 
 // A line has room for a command and the number of every piece.
 pub fn max_line_size(piece_count: PieceCount) -> Int { 64 + 6 * piece_count }
@@ -44,6 +48,11 @@ pub fn parse(line: [u8], piece_count: PieceCount) -> Command? {
   }
 
   (verb, operands) = line.cut(' ')
+  if verb == "share" {
+    [word] = (operands else []).words().list() else return none
+    return :peer_query(:share(try parse_port(word)))
+  }
+
   var pieces = List<Size>()
   for word in (operands else []).words() {
     invariant pieces.size <= words.size and _rest.remaining() == words[pieces.size..]
@@ -72,9 +81,19 @@ fn parse_piece(word: [u8], piece_count: PieceCount) -> Size? {
   if piece < piece_count { piece } else { none }
 }
 
+fn parse_port(word: [u8]) -> u16? {
+  port = try u16.of(try word.parse_digits(10))
+  if port > 0 { port } else { none }
+}
+
 expect parse("hash 2", 3) == :query(:hash(2))
 expect parse("join", 3) == :join([])
 expect parse("have 2  0 2 ", 3) == :have([2, 0, 2])
 expect parse(each("have", "have 0 3", "join 3", "get", "get 3", "get 0 1"), 3) is none
 expect parse(each("hash 3", "hash -1", "hash", "hash 1 2", "hash x", "info 0", "HASH 1"), 3) is none
 expect parse("hash 99999999999999999999", 3) is none
+expect parse("share 1", 3) == :peer_query(:share(1))
+expect parse("share  65535 ", 3) == :peer_query(:share(65_535))
+
+expect parse(each("share", "share 0", "share 65536", "share +1", "share 1 2", "share :1"), 3)
+  is none

@@ -1,5 +1,7 @@
 // The swarm that all connections share. A change wakes the connections that it gives news to.
+import addr { Endpoint }
 import tasks
+import ./broker { Broker }
 import ./swarm { PeerId, Swarm }
 
 must only panic explicitly
@@ -19,6 +21,7 @@ pub shared port Hub = State {
   finish_sending,
   withdraw,
   resume,
+  share,
   count_sent,
   report_bad_file,
   is_file_bad,
@@ -26,7 +29,12 @@ pub shared port Hub = State {
   stats,
 }
 
-pub type State { swarm: Swarm, bytes_sent: Size = 0, has_bad_file: Bool = false }
+pub type State {
+  swarm: Swarm,
+  broker: Broker = Broker.new(),
+  bytes_sent: Size = 0,
+  has_bad_file: Bool = false,
+}
   // Only a peer's own announcements, and its coming and going, change who holds what.
   claim every pub method except [join, announce, leave] { @swarm.has_same_holdings(old @swarm) }
 
@@ -93,6 +101,7 @@ pub fn State.leave(edit self, id: PeerId) {
   claim last State.wake_peers(state) returned _ and identical(state.swarm, @swarm)
 
   @swarm.leave(id)
+  @broker.leave(id)
   @wake_peers()
 }
 
@@ -125,6 +134,8 @@ pub fn State.withdraw(edit self, id: PeerId) -> Size? {
 }
 
 pub fn State.resume(edit self, id: PeerId) { @swarm.resume(id) }
+
+pub fn State.share(edit self, id: PeerId, address: Endpoint) { @broker.share(id, address) }
 
 pub fn State.count_sent(edit self, bytes: Size) {
   claim @bytes_sent == old @bytes_sent + bytes

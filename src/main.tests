@@ -584,6 +584,36 @@ test "the report counts what was sent, including what had to be sent again" {
   })
 }
 
+// Sends a line, and expects just this line in reply.
+fn expect_reply(peer: Str, line: Str, reply: Str) { expect send(peer, "{line}\n") == "{reply}\n" }
+
+fn share(peer: Str, port: Int) {
+  expect_reply(peer, "share {port}", "sharing 127.0.0.1:{port}")
+}
+
+test "a peer may share at any port, and again at another" {
+  with_server(() => {
+    expect_reply("a", "join 0 1 2 3", "joined")
+    for port in [7001, 1, 65_535] { share("a", port) }
+  })
+}
+
+test "a line about trades needs a join first" {
+  with_server(() => {
+    reply = write_bytes("a", "share 7001\ninfo\n", 1s)
+    expect reply.bytes() == "error join first\n" and reply.is_closed()
+  })
+}
+
+test "a malformed line about trades is a bad command, before a join or after" {
+  with_server(() => {
+    if each(true, false) { expect_reply("a", "join 0 1 2 3", "joined") }
+    line = each("share", "share 0", "share 65536", "share 10.0.0.1:7001")
+    reply = write_bytes("a", "{line}\ninfo\n", 1s)
+    expect reply.bytes() == "error bad command\n" and reply.is_closed()
+  })
+}
+
 // Runs `scenario` against a server whose pieces are each too large for a socket's buffers.
 fn with_large_pieces(scenario: fn(), piece_count: Size = 2) {
   scenarios.run(
@@ -698,10 +728,10 @@ test "a line that ends the connection during a download lets the piece finish fi
 test "a peer that has finished talking still gets its piece and its replies" {
   with_large_pieces(() => {
     var slow = SlowPeer.start_download()
-    slow.say("info\n")
+    slow.say("info\nshare 7001\n")
     Net.shutdown(slow.socket)
     wait(1s)
-    expect slow.finish_download() == "info 800000 400000 2\n"
+    expect slow.finish_download() == "info 800000 400000 2\nsharing 127.0.0.1:7001\n"
   })
 }
 

@@ -1,9 +1,10 @@
 // Handles one connection: it answers each line, and tells a peer of its offers.
+import addr { Endpoint }
 import codec
 import net
 import tasks
 import server/listener
-import ./command { Query }
+import ./command { PeerQuery, Query }
 import ./hub { Hub, Member }
 import ./release { PieceCount, Release, ReleaseError }
 import ./swarm { PeerId }
@@ -57,7 +58,7 @@ fn serve_until_joined(edit connection: listener.Connection, release: Release) ->
     match command.parse(line, release.piece_count) {
       some(:query(query)) => connection.send(answer(query, release))
       some(:join(pieces)) => return Hub.join(pieces)
-      some(:have(_) | :get(_) | :want) => {
+      some(:peer_query(_) | :have(_) | :get(_) | :want) => {
         connection.send("error join first\n")
         return none
       }
@@ -70,7 +71,7 @@ fn serve_until_joined(edit connection: listener.Connection, release: Release) ->
 }
 
 // A line that gets a reply. `error` ends the connection with that message.
-type Request = query(Query) | get(piece: Size) | error(message: Text)
+type Request = query(Query) | peer_query(PeerQuery) | get(piece: Size) | error(message: Text)
 
 // An offer is chosen just before it's sent, and not queued, so it's never out of date.
 fn serve_peer(edit connection: listener.Connection, release: Release, take member: Member) {
@@ -98,6 +99,7 @@ fn serve_peer(edit connection: listener.Connection, release: Release, take membe
 
     match request {
       :query(query) => connection.send(answer(query, release))
+      :peer_query(query) => answer_peer(edit connection, member, query)
       :get(piece) => backlog = send_piece(edit connection, release, member, piece)
       :error(message) => return connection.send(message)
     }
@@ -138,6 +140,7 @@ fn next_request(
   match command.parse(line, release.piece_count) else return :error(bad_command) {
     :query(:keep_alive) => {}
     :query(query) => return :query(query)
+    :peer_query(query) => return :peer_query(query)
     :join(_) => return :error("error already joined\n")
     :have(pieces) => Hub.announce(member.id, pieces)
     :get(piece) => return :get(piece)
@@ -192,7 +195,7 @@ fn listen_while_sending(
 ) -> Deque<Request> {
   // Once a line has asked for a piece or ended the connection, no other is read.
   claim before next_request {
-    every next_request returned request { request is none | some(:query(_)) }
+    every next_request returned request { request is none | some(:query(_) | :peer_query(_)) }
   }
 
   // Every request that was read is returned, in order.
@@ -220,7 +223,7 @@ fn listen_while_sending(
 
     line_from(member.id).wake_all()
     backlog.push_back(request else continue)
-    if request is not some(:query(_)) { break }
+    if request is not some(:query(_) | :peer_query(_)) { break }
   }
 
   backlog
@@ -309,6 +312,19 @@ fn answer(query: Query, release: Release) -> Text {
       stats = Hub.stats()
       "stats peers={stats.peers} missing={stats.missing} bytes={stats.bytes_sent} "
         + "copies={release.copies_in(stats.bytes_sent)}\n"
+    }
+  }
+}
+
+// A peer's query takes effect here, as it's answered, and not when it's read.
+fn answer_peer(edit connection: listener.Connection, member: Member, query: PeerQuery) {
+  match query {
+    :share(port) => {
+      // A TCP connection has an address until it's closed.
+      own_address = connection.address() else fail listener.EndReason.closed
+      address = Endpoint { address: own_address, port }
+      Hub.share(member.id, address)
+      connection.send("sharing {address}\n")
     }
   }
 }
