@@ -13,7 +13,7 @@ pub type Command =
 pub type Query = keep_alive | info | hash(piece: Size) | counts | stats
 
 // What a peer may ask in order to trade with others.
-pub type PeerQuery = share(port: u16)
+pub type PeerQuery = share(port: u16) | find
 
 // A line has room for a command and the number of every piece.
 pub fn max_line_size(piece_count: PieceCount) -> Int { 64 + 6 * piece_count }
@@ -72,6 +72,7 @@ pub fn parse(line: [u8], piece_count: PieceCount) -> Command? {
     ("have", [_, ..]) => :have(pieces)
     ("get", [piece]) => :get(piece)
     ("want", []) => :want
+    ("find", []) => :peer_query(:find)
     else => none
   }
 }

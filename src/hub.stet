@@ -1,7 +1,7 @@
 // The swarm that all connections share. A change wakes the connections that it gives news to.
 import addr { Endpoint }
 import tasks
-import ./broker { Broker }
+import ./broker { Broker, Source }
 import ./swarm { PeerId, Swarm }
 
 must only panic explicitly
@@ -22,6 +22,7 @@ pub shared port Hub = State {
   withdraw,
   resume,
   share,
+  find,
   count_sent,
   report_bad_file,
   is_file_bad,
@@ -92,7 +93,11 @@ pub fn State.announce(edit self, id: PeerId, pieces: [Size]) {
   claim last State.wake_peers(state) returned _ and identical(state.swarm, @swarm)
 
   now = Clock.monotonic()
-  for piece in pieces { @swarm.announce(id, piece, :gained, now) }
+  for piece in pieces {
+    @broker.close(id, piece)
+    @swarm.announce(id, piece, :gained, now)
+  }
+
   @wake_peers()
 }
 
@@ -136,6 +141,8 @@ pub fn State.withdraw(edit self, id: PeerId) -> Size? {
 pub fn State.resume(edit self, id: PeerId) { @swarm.resume(id) }
 
 pub fn State.share(edit self, id: PeerId, address: Endpoint) { @broker.share(id, address) }
+
+pub fn State.find(edit self, id: PeerId) -> Source? { @broker.find(@swarm, id) }
 
 pub fn State.count_sent(edit self, bytes: Size) {
   claim @bytes_sent == old @bytes_sent + bytes

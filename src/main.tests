@@ -600,7 +600,7 @@ test "a peer may share at any port, and again at another" {
 
 test "a line about trades needs a join first" {
   with_server(() => {
-    reply = write_bytes("a", "share 7001\ninfo\n", 1s)
+    reply = write_bytes("a", "{each("share 7001", "find")}\ninfo\n", 1s)
     expect reply.bytes() == "error join first\n" and reply.is_closed()
   })
 }
@@ -608,9 +608,84 @@ test "a line about trades needs a join first" {
 test "a malformed line about trades is a bad command, before a join or after" {
   with_server(() => {
     if each(true, false) { expect_reply("a", "join 0 1 2 3", "joined") }
-    line = each("share", "share 0", "share 65536", "share 10.0.0.1:7001")
+    line = each("share", "share 0", "share 65536", "share 10.0.0.1:7001", "find 0")
     reply = write_bytes("a", "{line}\ninfo\n", 1s)
     expect reply.bytes() == "error bad command\n" and reply.is_closed()
+  })
+}
+
+fn expect_source(peer: Str, piece: Int, port: Int) {
+  expect_reply(peer, "find", "source {piece} 127.0.0.1:{port}")
+}
+
+fn expect_no_source(peer: Str) { expect_reply(peer, "find", "source none") }
+
+// Joins a swarm in which the peer is offered nothing.
+fn join(peer: Str, brought: [Piece]) { expect_reply(peer, "join{listed(brought)}", "joined") }
+
+test "a peer is introduced to a sharer for each piece, which costs the server nothing" {
+  with_server(patience: "5s", () => {
+    join("a", [0, 1, 2, 3])
+    join("b", [])
+    expect_no_source("b")
+    share("a", 7001)
+    for piece in 0..4 { expect_source("b", piece, 7001) }
+    expect_no_source("b")
+    expect_reply("b", "counts", "counts 1 1 1 1")
+    expect_reply("b", "have 0 1 2 3\nstats", "stats peers=2 missing=0 bytes=0 copies=0.00")
+  })
+}
+
+test "introductions spread over the rarest pieces and the least busy sharers" {
+  with_server(patience: "5s", () => {
+    join("a", [0, 1, 2, 3])
+    share("a", 7001)
+    join("b", [0, 1])
+    share("b", 7002)
+    for peer in ["c", "d"] { join(peer, []) }
+    expect_source("c", 2, 7001)
+    expect_source("d", 3, 7001)
+    expect_source("c", 0, 7002)
+    expect_source("d", 1, 7002)
+    expect_source("c", 3, 7001)
+    expect_source("d", 2, 7001)
+
+    // The only sharer of the last two pieces isn't free until an introduction closes.
+    expect_no_source("b")
+    expect send("c", "have 2\n") == ""
+    expect_source("b", 2, 7001)
+  })
+}
+
+test "an asker has at most four introductions open, and gets room when a sharer leaves" {
+  with_server(contents: "abcdefghijklm", () => {
+    for at, peer in ["a", "b"] {
+      expect_reply(peer, "join 0 1 2 3 4", "joined")
+      share(peer, 7001 + at)
+    }
+
+    join("c", [])
+    for piece in 0..4 { expect_source("c", piece, 7001 + piece % 2) }
+    expect_no_source("c")
+    close("a")
+    expect_source("c", 0, 7002)
+    expect_source("c", 2, 7002)
+    expect_no_source("c")
+  })
+}
+
+test "peers that ask at once get just four introductions to a sharer, and those leave with them" {
+  with_server(() => {
+    join("a", [0, 1, 2, 3])
+    share("a", 7001)
+    replies = simulate(only: [], () => tasks.map_index(6, i => send("peer-{i}", "join\nfind\n")))
+    sources = List.filled_by(4, piece => "joined\nsource {piece} 127.0.0.1:7001\n")
+    expect replies.sorted() == sources + List.filled(2, Text("joined\nsource none\n"))
+
+    close("peer-{replies.find(sources[2]) else panic("nobody got piece 2")}")
+    join("late", [])
+    expect_source("late", 2, 7001)
+    expect_no_source("late")
   })
 }
 
@@ -850,6 +925,43 @@ test "lines that are sent ahead of a download are answered in order, each after 
           + "stats peers=1 missing=0 bytes=2097152 copies=1.00\n"
     },
   )
+}
+
+test "a `find` during a download waits its turn, and a later `have` doesn't wait for it" {
+  (first, second) = ("x".repeat(1 << 20), "y".repeat(1 << 20))
+  scenarios.run(
+    main,
+    settings: [
+      "--listen", "127.0.0.1:8090", "--file", "release", "--piece-size", "1048576",
+      "--patience", "5s",
+    ],
+    files: [("release", (first + second).bytes)],
+    () => {
+      var slow = SlowPeer { socket: net.connect("127.0.0.1", 8090) }
+      slow.say("join\n")
+      join("b", [1])
+      share("b", 7002)
+      slow.socket.add("get 0\nfind\nhave 0\n")
+      wait(500ms)
+      expect_reply("b", "counts", "counts 1 1")
+      while slow.read_more() {}
+      expect slow.received.replace(first, "X").utf8_lossy()
+        == "joined\noffer 0\npiece 0 1048576\nXsource 1 127.0.0.1:7002\n"
+    },
+  )
+}
+
+test "`share` and `find` take effect after a download, when they're answered" {
+  with_large_pieces(() => {
+    var slow = SlowPeer.start_download()
+    slow.say("share 7001\nfind\nhave 0\n")
+    expect_reply("b", "join", "joined\noffer 1")
+    expect send("b", "have 1\n") == ""
+    expect_no_source("b")
+    share("b", 7002)
+    expect slow.finish_download() == "sharing 127.0.0.1:7001\nsource 1 127.0.0.1:7002\n"
+    expect_source("b", 0, 7001)
+  })
 }
 
 type Seat = ann | bo | cy

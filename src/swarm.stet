@@ -163,6 +163,10 @@ pub fn Swarm.peer_count(self) -> Size { @peers.size }
 
 fn Swarm.peer(self, id: PeerId) -> read Peer { @peers.get(id) else not_connected() }
 
+pub fn Swarm.pieces_of(self, id: PeerId) -> read BitSet { @peer(id).held }
+
+pub fn Swarm.promise_to(self, id: PeerId) -> Size? { @peer(id).promise() }
+
 fn not_connected() -> never { panic("a peer's id is only used while it's connected") }
 
 // Adds a peer that holds nothing yet.

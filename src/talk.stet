@@ -326,6 +326,10 @@ fn answer_peer(edit connection: listener.Connection, member: Member, query: Peer
       Hub.share(member.id, address)
       connection.send("sharing {address}\n")
     }
+    :find => match Hub.find(member.id) {
+      some(source) => connection.send("source {source.piece} {source.address}\n")
+      none => connection.send("source none\n")
+    }
   }
 }
 
