@@ -11,7 +11,7 @@ import ./swarm { PeerId, Swarm }
 // How many introductions a peer may have open as the asker, and how many as the sharer.
 const max_open = 4
 
-data Sharer { address: Endpoint }
+data Sharer { address: Endpoint, ruled_out_by: Set<PeerId> = Set() }
 
 data Introduction { asker: PeerId, piece: Size, sharer: PeerId }
 
@@ -25,15 +25,15 @@ pub type Broker {
 
 pub fn Broker.new() -> Broker { Broker {} }
 
-// Makes the peer a sharer at this address.
+// Makes the peer a sharer at this address, which no asker has ruled out.
 pub fn Broker.share(edit self, id: PeerId, address: Endpoint) { @sharers[id] = Sharer { address } }
 
-// Returns the free sharers, with how many introductions are open to each.
-fn Broker.free_sharers(self) -> Map<PeerId, Int> {
+// Returns the sharers that are free for this asker, with how many introductions are open to each.
+fn Broker.free_sharers(self, asker: PeerId) -> Map<PeerId, Int> {
   var loads = Map<PeerId, Int>()
   for id, _ in @sharers { loads[id] = 0 }
   for _, introduction in @open { loads.increment(introduction.sharer) }
-  loads.filter((_, load) => load < max_open)
+  loads.filter((id, load) => load < max_open and not @sharers[id].ruled_out_by.has(asker))
 }
 
 // Returns the piece that the asker should fetch next from one of the free sharers. Peers ask this
@@ -56,7 +56,7 @@ fn Broker.next_piece(self, swarm: Swarm, asker: PeerId, free: Map<PeerId, Int>) 
 // Opens an introduction for the asker, if it has room for one and a piece qualifies.
 pub fn Broker.find(edit self, swarm: Swarm, asker: PeerId) -> Source? {
   if @open.count((_, introduction) => introduction.asker == asker) >= max_open { return none }
-  free = @free_sharers()
+  free = @free_sharers(asker)
   piece = try @next_piece(swarm, asker, free)
 
   // Ids rise in the order that peers join.
@@ -69,8 +69,15 @@ pub fn Broker.find(edit self, swarm: Swarm, asker: PeerId) -> Source? {
 // Closes the asker's introduction for this piece, if one is open.
 pub fn Broker.close(edit self, asker: PeerId, piece: Size) { @open.swap_remove((asker, piece)) }
 
+// Closes the asker's introduction for this piece, if one is open, and rules out its sharer.
+pub fn Broker.report_failure(edit self, asker: PeerId, piece: Size) {
+  introduction = @open.swap_remove((asker, piece)) else return
+  @sharers[introduction.sharer].ruled_out_by.add(asker)
+}
+
 // Forgets a peer, and closes its introductions. It's safe to repeat, as a cleanup has to be.
 pub fn Broker.leave(edit self, id: PeerId) {
   @sharers.swap_remove(id)
+  for _, edit sharer in @sharers { sharer.ruled_out_by.swap_remove(id) }
   @open.retain((_, introduction) => introduction.asker != id and introduction.sharer != id)
 }

@@ -13,7 +13,7 @@ pub type Command =
 pub type Query = keep_alive | info | hash(piece: Size) | counts | stats
 
 // What a peer may ask in order to trade with others.
-pub type PeerQuery = share(port: u16) | find
+pub type PeerQuery = share(port: u16) | find | failed(piece: Size)
 
 // A line has room for a command and the number of every piece.
 pub fn max_line_size(piece_count: PieceCount) -> Int { 64 + 6 * piece_count }
@@ -43,7 +43,7 @@ pub fn parse(line: [u8], piece_count: PieceCount) -> Command? {
     every piece in pieces { piece < piece_count }
   }
 
-  claim if result is some(:get(piece) | :query(:hash(piece))) {
+  claim if result is some(:get(piece) | :query(:hash(piece)) | :peer_query(:failed(piece))) {
     spells(words, [piece]) and piece < piece_count
   }
 
@@ -73,6 +73,7 @@ pub fn parse(line: [u8], piece_count: PieceCount) -> Command? {
     ("get", [piece]) => :get(piece)
     ("want", []) => :want
     ("find", []) => :peer_query(:find)
+    ("failed", [piece]) => :peer_query(:failed(piece))
     else => none
   }
 }

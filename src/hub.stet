@@ -23,6 +23,7 @@ pub shared port Hub = State {
   resume,
   share,
   find,
+  report_failure,
   count_sent,
   report_bad_file,
   is_file_bad,
@@ -143,6 +144,10 @@ pub fn State.resume(edit self, id: PeerId) { @swarm.resume(id) }
 pub fn State.share(edit self, id: PeerId, address: Endpoint) { @broker.share(id, address) }
 
 pub fn State.find(edit self, id: PeerId) -> Source? { @broker.find(@swarm, id) }
+
+pub fn State.report_failure(edit self, id: PeerId, piece: Size) {
+  @broker.report_failure(id, piece)
+}
 
 pub fn State.count_sent(edit self, bytes: Size) {
   claim @bytes_sent == old @bytes_sent + bytes

@@ -600,7 +600,7 @@ test "a peer may share at any port, and again at another" {
 
 test "a line about trades needs a join first" {
   with_server(() => {
-    reply = write_bytes("a", "{each("share 7001", "find")}\ninfo\n", 1s)
+    reply = write_bytes("a", "{each("share 7001", "find", "failed 0")}\ninfo\n", 1s)
     expect reply.bytes() == "error join first\n" and reply.is_closed()
   })
 }
@@ -608,7 +608,8 @@ test "a line about trades needs a join first" {
 test "a malformed line about trades is a bad command, before a join or after" {
   with_server(() => {
     if each(true, false) { expect_reply("a", "join 0 1 2 3", "joined") }
-    line = each("share", "share 0", "share 65536", "share 10.0.0.1:7001", "find 0")
+    line =
+      each("share", "share 0", "share 65536", "share 10.0.0.1:7001", "find 0", "failed", "failed 4")
     reply = write_bytes("a", "{line}\ninfo\n", 1s)
     expect reply.bytes() == "error bad command\n" and reply.is_closed()
   })
@@ -686,6 +687,42 @@ test "peers that ask at once get just four introductions to a sharer, and those 
     join("late", [])
     expect_source("late", 2, 7001)
     expect_no_source("late")
+  })
+}
+
+test "a sharer that fails an asker is ruled out until it shares again" {
+  with_server(patience: "5s", () => {
+    for peer in ["a", "b"] { join(peer, [0, 1, 2, 3]) }
+    share("b", 7002)
+    share("a", 7001)
+    join("c", [])
+    expect_source("c", 0, 7001)
+    expect_reply("c", "failed 0", "noted 0")
+    expect_source("c", 0, 7002)
+    expect_reply("c", "failed 3", "noted 3")
+    expect_source("c", 1, 7002)
+    expect_reply("c", "failed 0", "noted 0")
+    expect_no_source("c")
+    share("a", 7003)
+    expect_source("c", 0, 7003)
+  })
+}
+
+test "a failure leaves the asker's other introductions open, and other askers alone" {
+  with_server(() => {
+    join("a", [0, 1, 2, 3])
+    share("a", 7001)
+    for peer in ["b", "c"] { join(peer, []) }
+    for piece in 0..3 { expect_source("b", piece, 7001) }
+    expect_reply("c", "failed 1", "noted 1")
+    expect_reply("b", "failed 0", "noted 0")
+    expect_no_source("b")
+    expect_source("c", 0, 7001)
+    expect_source("c", 3, 7001)
+
+    // Sharing again closes nothing, so the sharer still isn't free.
+    share("a", 7001)
+    for peer in ["b", "c"] { expect_no_source(peer) }
   })
 }
 
@@ -951,15 +988,16 @@ test "a `find` during a download waits its turn, and a later `have` doesn't wait
   )
 }
 
-test "`share` and `find` take effect after a download, when they're answered" {
+test "`share`, `find` and `failed` take effect after a download, when they're answered" {
   with_large_pieces(() => {
     var slow = SlowPeer.start_download()
-    slow.say("share 7001\nfind\nhave 0\n")
+    slow.say("share 7001\nfind\nfailed 1\nfind\nhave 0\n")
     expect_reply("b", "join", "joined\noffer 1")
     expect send("b", "have 1\n") == ""
     expect_no_source("b")
     share("b", 7002)
-    expect slow.finish_download() == "sharing 127.0.0.1:7001\nsource 1 127.0.0.1:7002\n"
+    expect slow.finish_download()
+      == "sharing 127.0.0.1:7001\nsource 1 127.0.0.1:7002\nnoted 1\nsource none\n"
     expect_source("b", 0, 7001)
   })
 }

@@ -330,6 +330,10 @@ fn answer_peer(edit connection: listener.Connection, member: Member, query: Peer
       some(source) => connection.send("source {source.piece} {source.address}\n")
       none => connection.send("source none\n")
     }
+    :failed(piece) => {
+      Hub.report_failure(member.id, piece)
+      connection.send("noted {piece}\n")
+    }
   }
 }
 
