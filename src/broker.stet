@@ -13,7 +13,7 @@ const max_open = 4
 
 data Sharer { address: Endpoint, ruled_out_by: Set<PeerId> = Set() }
 
-data Introduction { asker: PeerId, piece: Size, sharer: PeerId }
+data Introduction { asker: PeerId, piece: Size, sharer: PeerId, deadline: MonotonicTime }
 
 // What the asker is told of an introduction.
 pub data Source { piece: Size, address: Endpoint }
@@ -54,7 +54,7 @@ fn Broker.next_piece(self, swarm: Swarm, asker: PeerId, free: Map<PeerId, Int>) 
 }
 
 // Opens an introduction for the asker, if it has room for one and a piece qualifies.
-pub fn Broker.find(edit self, swarm: Swarm, asker: PeerId) -> Source? {
+pub fn Broker.find(edit self, swarm: Swarm, asker: PeerId, now: MonotonicTime) -> Source? {
   if @open.count((_, introduction) => introduction.asker == asker) >= max_open { return none }
   free = @free_sharers(asker)
   piece = try @next_piece(swarm, asker, free)
@@ -62,7 +62,7 @@ pub fn Broker.find(edit self, swarm: Swarm, asker: PeerId) -> Source? {
   // Ids rise in the order that peers join.
   holders = free.keys().filter(id => swarm.pieces_of(id).has(piece))
   sharer = holders.min_by(id => (free[id], Int(id))) else panic("a free sharer holds the piece")
-  @open[(asker, piece)] = Introduction { asker, piece, sharer }
+  @open[(asker, piece)] = Introduction { asker, piece, sharer, deadline: now + swarm.patience }
   Source { piece, address: @sharers[sharer].address }
 }
 
@@ -73,6 +73,10 @@ pub fn Broker.close(edit self, asker: PeerId, piece: Size) { @open.swap_remove((
 pub fn Broker.report_failure(edit self, asker: PeerId, piece: Size) {
   introduction = @open.swap_remove((asker, piece)) else return
   @sharers[introduction.sharer].ruled_out_by.add(asker)
+}
+
+pub fn Broker.close_overdue(edit self, now: MonotonicTime) {
+  @open.retain((_, introduction) => now < introduction.deadline)
 }
 
 // Forgets a peer, and closes its introductions. It's safe to repeat, as a cleanup has to be.

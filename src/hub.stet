@@ -24,6 +24,7 @@ pub shared port Hub = State {
   share,
   find,
   report_failure,
+  close_overdue,
   count_sent,
   report_bad_file,
   is_file_bad,
@@ -50,10 +51,13 @@ pub fn new(piece_count: Size, patience: Duration) -> State {
   State { swarm: Swarm.new(piece_count, patience) }
 }
 
-// Wakes the peers whose deadlines have passed, until the server stops. None may be over a second
-// late, so this leaves room for a sleep that runs long.
+// Closes the introductions and wakes the peers whose deadlines have passed, until the server stops.
+// None may be over a second late, so this leaves room for a sleep that runs long.
 pub fn watch_deadlines() {
-  while tasks.sleep(900ms) is :woke { Hub.wake_peers() }
+  while tasks.sleep(900ms) is :woke {
+    Hub.close_overdue()
+    Hub.wake_peers()
+  }
 }
 
 // Returns true once a piece has changed or couldn't be read, or false if the task is canceled.
@@ -143,11 +147,13 @@ pub fn State.resume(edit self, id: PeerId) { @swarm.resume(id) }
 
 pub fn State.share(edit self, id: PeerId, address: Endpoint) { @broker.share(id, address) }
 
-pub fn State.find(edit self, id: PeerId) -> Source? { @broker.find(@swarm, id) }
+pub fn State.find(edit self, id: PeerId) -> Source? { @broker.find(@swarm, id, Clock.monotonic()) }
 
 pub fn State.report_failure(edit self, id: PeerId, piece: Size) {
   @broker.report_failure(id, piece)
 }
+
+pub fn State.close_overdue(edit self) { @broker.close_overdue(Clock.monotonic()) }
 
 pub fn State.count_sent(edit self, bytes: Size) {
   claim @bytes_sent == old @bytes_sent + bytes

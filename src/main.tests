@@ -726,6 +726,61 @@ test "a failure leaves the asker's other introductions open, and other askers al
   })
 }
 
+test "an introduction lapses after the patience, and a piece that leaves is offered as before" {
+  with_server(patience: "5s", () => {
+    join("a", [0, 1, 2, 3])
+    share("a", 7001)
+    start = Clock.monotonic()
+    join("b", [0, 1])
+    expect_source("b", 2, 7001)
+    wait_until(start, 3s)
+    expect send("b", "have 3\n") == ""
+    wait_until(start, 4s)
+    expect_no_source("b")
+    wait_until(start, 6.5s)
+    expect_source("b", 2, 7001)
+
+    close("a")
+    expect receive("b") == "offer 2\n"
+    expect_no_source("b")
+  })
+}
+
+test "an introduction doesn't hold back an offer, and none is made for a promised piece" {
+  with_server(patience: "5s", () => {
+    join("a", [0, 1, 2, 3])
+    share("a", 7001)
+    start = Clock.monotonic()
+    join("b", [])
+    wait_until(start, 3s)
+    expect_source("b", 0, 7001)
+    expect_news("b", "offer 0\n", start + 5s)
+    wait_until(start, 9.5s)
+    expect_source("b", 1, 7001)
+  })
+}
+
+test "an introduction lapses neither early nor over a second late" (delay: Milliseconds) {
+  with_server(patience: "5s", () => {
+    join("a", [0, 1, 2, 3])
+    share("a", 7001)
+    join("b", [0, 1])
+    wait(Duration.from_ms(delay))
+    opened_at = Clock.monotonic()
+    expect_source("b", 2, 7001)
+
+    // This trade keeps the peer from becoming stuck, and being promised the piece.
+    wait_until(opened_at, 3s)
+    expect send("b", "have 3\n") == ""
+    wait_until(opened_at, 4.99s)
+    expect_no_source("b")
+
+    // There's no longer an introduction to fail, so the sharer isn't ruled out.
+    wait_until(opened_at, 6s)
+    expect_reply("b", "failed 2\nfind", "noted 2\nsource 2 127.0.0.1:7001")
+  })
+}
+
 // Runs `scenario` against a server whose pieces are each too large for a socket's buffers.
 fn with_large_pieces(scenario: fn(), piece_count: Size = 2) {
   scenarios.run(

@@ -41,7 +41,8 @@ pub type Swarm {
   trades: List<Int>,  // for each piece, how often a peer has gained it from another
   peers: Map<PeerId, Peer> = Map(),
   last_id: Int = 0,
-  patience: Duration,  // how long a peer has to take an offer, pass a piece on, or trade
+  // how long a peer has to take an offer, pass a piece on, or trade
+  pub readonly patience: Duration,
 }
   claim @trades.size == @availability.size and @supplies.counts.size == @availability.size
   claim every id, peer in @peers { Int(id) <= @last_id and peer.fits(@availability.size) }
