@@ -66,13 +66,15 @@ pub fn Broker.find(edit self, swarm: Swarm, asker: PeerId, now: MonotonicTime) -
   Source { piece, address: @sharers[sharer].address }
 }
 
-// Closes the asker's introduction for this piece, if one is open.
-pub fn Broker.close(edit self, asker: PeerId, piece: Size) { @open.swap_remove((asker, piece)) }
+// Closes the asker's introduction for this piece, if one is open, and returns its sharer.
+pub fn Broker.close(edit self, asker: PeerId, piece: Size) -> PeerId? {
+  @open.swap_remove((asker, piece))?.sharer
+}
 
 // Closes the asker's introduction for this piece, if one is open, and rules out its sharer.
 pub fn Broker.report_failure(edit self, asker: PeerId, piece: Size) {
-  introduction = @open.swap_remove((asker, piece)) else return
-  @sharers[introduction.sharer].ruled_out_by.add(asker)
+  sharer = @close(asker, piece) else return
+  @sharers[sharer].ruled_out_by.add(asker)
 }
 
 pub fn Broker.close_overdue(edit self, now: MonotonicTime) {

@@ -2,7 +2,7 @@
 import addr { Endpoint }
 import tasks
 import ./broker { Broker, Source }
-import ./swarm { PeerId, Swarm }
+import ./swarm { Origin, PeerId, Swarm }
 
 must only panic explicitly
 
@@ -94,13 +94,23 @@ pub fn State.announce(edit self, id: PeerId, pieces: [Size]) {
   }
 
   claim @swarm.has_same_others(old @swarm, id)
-  claim before Swarm.announce(_, _, _, origin, _) { origin is :gained }
   claim last State.wake_peers(state) returned _ and identical(state.swarm, @swarm)
+
+  // A piece's origin names a sharer just if it closes an introduction to that one.
+  claim before Swarm.announce(_, _, piece, origin, _) {
+    last Broker.close(_, id, piece) returned closed
+      and if closed is some(sharer) { origin == :introduced(sharer) } else { origin is :gained }
+  }
 
   now = Clock.monotonic()
   for piece in pieces {
-    @broker.close(id, piece)
-    @swarm.announce(id, piece, :gained, now)
+    origin: Origin = if @broker.close(id, piece) is some(sharer) {
+      :introduced(sharer)
+    } else {
+      :gained
+    }
+
+    @swarm.announce(id, piece, origin, now)
   }
 
   @wake_peers()

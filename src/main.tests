@@ -781,6 +781,47 @@ test "an introduction lapses neither early nor over a second late" (delay: Milli
   })
 }
 
+test "a trade that closes an introduction rewards just its sharer, and any other rewards all" {
+  with_server(patience: "5s", () => {
+    join("s", [0, 1, 2, 3])
+    start = Clock.monotonic()
+    for at, peer in ["a", "b"] {
+      join(peer, [1, 2])
+      share(peer, 7001 + at)
+    }
+
+    wait_until(start, 3s)
+    for peer in ["c", "d", "e"] { join(peer, [3]) }
+    expect_news("a", "offer 0\n", start + 5s)
+    wait_until(start, 6s)
+    expect receive("b") == "offer 0\n"
+    for peer in ["a", "b"] { expect send(peer, "get 0\nhave 0\n") == "piece 0 3\nabc" }
+
+    expect_source("c", 0, 7001)
+    expect send("c", "have 0\n") == ""
+    expect receive("a") == "offer 3\n"
+    expect receive("b") == ""
+    expect send("d", "have 0\n") == ""
+    expect receive("b") == "offer 3\n"
+  })
+}
+
+test "a sharer earns one offer by passing on its last piece, and none by passing on another" {
+  with_server(contents: "abcdefghijklm", () => {
+    expect_reply("a", "join 4", "joined\noffer 0")
+    expect_reply("b", "join", "joined\noffer 1")
+    share("a", 7001)
+    expect send("a", "get 0\nhave 0\n") == "piece 0 3\nabc"
+    for piece in [0, 4] { expect_source("b", piece, 7001) }
+
+    expect send("b", "have 4\n") == "" and receive("a") == ""
+    expect_reply("c", "join", "joined\noffer 2")
+    expect send("b", "have 0\n") == "" and receive("a") == "offer 3\n"
+    close("c")
+    expect send("a", "get 3\nhave 3\n") == "piece 3 3\njkl"
+  })
+}
+
 // Runs `scenario` against a server whose pieces are each too large for a socket's buffers.
 fn with_large_pieces(scenario: fn(), piece_count: Size = 2) {
   scenarios.run(
@@ -1054,6 +1095,19 @@ test "`share`, `find` and `failed` take effect after a download, when they're an
     expect slow.finish_download()
       == "sharing 127.0.0.1:7001\nsource 1 127.0.0.1:7002\nnoted 1\nsource none\n"
     expect_source("b", 0, 7001)
+  })
+}
+
+test "a sharer that passes its piece on before the sending has ended is rewarded after it" {
+  with_large_pieces(piece_count: 4, () => {
+    var slow = SlowPeer { socket: net.connect("127.0.0.1", 8090) }
+    slow.say("join\nshare 7001\nget 0\nhave 0\n")
+    expect_reply("b", "join", "joined\noffer 1")
+    expect_reply("c", "join", "joined\noffer 2")
+    expect_source("b", 0, 7001)
+    expect send("b", "have 0\n") == ""
+    while slow.read_more() {}
+    expect slow.received.ends_with("xoffer 3\n")
   })
 }
 

@@ -32,13 +32,15 @@ data Peer {
   turn: Turn = :due,
 }
 
-// Whether a peer had a piece when it joined, or has come by it since.
-pub type Origin = brought | gained
+// Whether a peer had a piece when it joined, or has come by it since, with or without an open
+// introduction to a sharer.
+pub type Origin = brought | gained | introduced(sharer: PeerId)
 
 pub type Swarm {
   pub readonly availability: List<Int>,  // for each piece, how many peers hold it
   supplies: Tally,  // for each piece, how many peers hold it or have been promised it
-  trades: List<Int>,  // for each piece, how often a peer has gained it from another
+  trades: List<Int>,  // for each piece, how often a peer has traded for it with no introduction
+  credited: Set<PeerId> = Set(),  // the sharers that were named for a trade of their last piece
   peers: Map<PeerId, Peer> = Map(),
   last_id: Int = 0,
   // how long a peer has to take an offer, pass a piece on, or trade
@@ -65,9 +67,16 @@ pub type Swarm {
     @patience == old @patience and @availability.size == (old @availability).size
   }
 
+  claim every pub method except [announce, accept, leave] { identical(@credited, old @credited) }
+
 fn Peer.holds(self, piece: Int) -> Bool { @held.has(piece) }
 
 fn Peer.is_stuck(self, now: MonotonicTime) -> Bool { now >= @stuck_at }
+
+// Whether the peer's next offer waits for this piece to spread.
+fn Peer.is_waiting_on(self, piece: Size) -> Bool {
+  @turn is :sending(sent, _) | :sent(sent, _, _) and sent == piece
+}
 
 fn Turn.piece(self) -> Size? {
   match self {
@@ -197,9 +206,22 @@ pub fn Swarm.announce(edit self, id: PeerId, piece: Size, origin: Origin, now: M
   claim @has_same_others(old self, id) and @peers.size == (old @peers).size
 
   // It's a trade only if the piece is new to the peer, and didn't come from the seeder.
-  spec is_trade = origin is :gained and not before.holds(piece) and not before.was_sent[piece]
-  claim @trades == (old @trades).with_item_at(piece, (old @trades)[piece] + Int(is_trade))
+  spec is_trade = origin is not :brought and not before.holds(piece) and not before.was_sent[piece]
   claim @peers[id].stuck_at == if is_trade { now + @patience } else { before.stuck_at }
+
+  // A trade rewards every peer that's waiting on the piece, or if a sharer was named, just that
+  // one.
+  spec rewards_all = is_trade and origin is :gained
+  claim @trades == (old @trades).with_item_at(piece, (old @trades)[piece] + Int(rewards_all))
+  claim every other: PeerId {
+    @credited.has(other)
+      == ((old @credited).has(other)
+        or (is_trade
+          and origin == :introduced(other)
+          and (old @peers).get(other) is some(sharer)
+          and sharer.turn is :sending(sent, _) | :sent(sent, _, _)
+          and sent == piece))
+  }
 
   if piece >= @availability.size { panic("a piece's number is checked as it's parsed") }
   edit peer = @peers.get(id) else not_connected()
@@ -207,9 +229,12 @@ pub fn Swarm.announce(edit self, id: PeerId, piece: Size, origin: Origin, now: M
   if peer.promise() != piece { @supplies.increment(piece) }
   peer.held.add(piece)
   @availability[piece] += 1
-  if origin is :gained and not peer.was_sent[piece] {
+  if origin is :brought or peer.was_sent[piece] { return }
+  peer.stuck_at = now + @patience
+  if origin is :introduced(sharer) {
+    if @peer(sharer).is_waiting_on(piece) { @credited.add(sharer) }
+  } else {
     @trades[piece] += 1
-    peer.stuck_at = now + @patience
   }
 }
 
@@ -217,8 +242,12 @@ pub fn Swarm.announce(edit self, id: PeerId, piece: Size, origin: Origin, now: M
 pub fn Swarm.leave(edit self, id: PeerId) {
   claim not @peers.has(id)
   claim @has_same_others(old self, id) and @trades == old @trades
+  claim every other: PeerId {
+    other == id or @credited.has(other) == (old @credited).has(other)
+  }
 
   peer = @peers.swap_remove(id) else return
+  @credited.swap_remove(id)
   if peer.promise() is some(piece) { @supplies.decrement(piece) }
   for piece in 0..@availability.size {
     if not peer.holds(piece) { continue }
@@ -240,14 +269,14 @@ fn Swarm.set_turn(edit self, id: PeerId, turn: Turn) {
 }
 
 // Returns whether the peer has earned another offer.
-fn Swarm.is_due(self, peer: Peer, now: MonotonicTime) -> Bool {
+fn Swarm.is_due(self, id: PeerId, peer: Peer, now: MonotonicTime) -> Bool {
   proved require peer.fits(@availability.size)
 
   match peer.turn {
     :due => true
     :offered(piece, _) => peer.holds(piece)  // It got the piece elsewhere, which cost us nothing.
     :sent(piece, trades_before, deadline) => {
-      has_spread = @trades[piece] > trades_before
+      has_spread = @trades[piece] > trades_before or @credited.has(id)
       nobody_lacks_it = @availability[piece] == @peers.size  // This is what serves a lone peer.
       peer.holds(piece) and (has_spread or nobody_lacks_it or now >= deadline)
     }
@@ -277,7 +306,7 @@ fn Swarm.overdue_piece(self, peer: Peer, now: MonotonicTime) -> Size? {
 pub fn Swarm.has_news(self, id: PeerId, now: MonotonicTime) -> Bool {
   peer = @peer(id)
   if peer.turn is :due { return not @must_stand_by(peer, now) }
-  @is_due(peer, now) or @overdue_piece(peer, now) is not none
+  @is_due(id, peer, now) or @overdue_piece(peer, now) is not none
 }
 
 pub fn Swarm.peers_with_news(self, now: MonotonicTime) -> List<PeerId> {
@@ -344,12 +373,14 @@ pub fn Swarm.offer(edit self, id: PeerId, now: MonotonicTime) -> Size? {
 
   // A newcomer is due an offer at once, and so is a peer that got its offered piece elsewhere.
   // After a piece is sent, the next is due just when the peer has announced it, and it has been
-  // traded, or nobody lacks it, or the seeder's patience has run out.
+  // traded with no introduction or one to this peer, or nobody lacks it, or the seeder's patience
+  // has run out.
   spec is_due = peer.turn is :due
     or (peer.turn is :offered(piece, _) and peer.holds(piece))
     or (peer.turn is :sent(piece, trades_before, deadline)
       and peer.holds(piece)
       and (before.trades[piece] > trades_before
+        or before.credited.has(id)
         or (every _, other in before.peers { other.holds(piece) })
         or now >= deadline))
 
@@ -365,7 +396,7 @@ pub fn Swarm.offer(edit self, id: PeerId, now: MonotonicTime) -> Size? {
   claim @is_same_but_turn(old self, id)
 
   prove every each in 0..@availability.size { (@supply(each) > 0) == @is_spare(each) }
-  if not @is_due(@peer(id), now) { return none }
+  if not @is_due(id, @peer(id), now) { return none }
   if @must_stand_by(@peer(id), now) {
     // It keeps what it has earned, and loses any offer of a piece that it got elsewhere.
     @set_turn(id, :due)
@@ -396,6 +427,10 @@ pub fn Swarm.accept(edit self, id: PeerId, piece: Size) -> Bool {
     @peers[id] == before
   }
 
+  claim every other: PeerId {
+    @credited.has(other) == ((old @credited).has(other) and not (result and other == id))
+  }
+
   claim @has_same_holdings(old self) and @has_same_others(old self, id)
 
   edit peer = @peers.get(id) else not_connected()
@@ -403,6 +438,7 @@ pub fn Swarm.accept(edit self, id: PeerId, piece: Size) -> Bool {
   if piece != on_offer { return false }
   peer.turn = :sending(piece, @trades[piece])
   peer.was_sent[piece] = true
+  @credited.swap_remove(id)
   true
 }
 

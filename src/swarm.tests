@@ -10,6 +10,7 @@ type Step =
   | join(Seat, Piece?)
   | leave(Seat)
   | have(Seat, Piece)
+  | have_as_introduced(Seat, Piece, sharer: Seat)
   | get(Seat, Piece)
   | fetch_and_announce(Seat)
   | want(Seat)
@@ -45,14 +46,15 @@ fn World.copies(self, piece: Int) -> Int {
 
 fn World.is_stuck(self, peer: ModelPeer) -> Bool { @seconds - peer.idle_since >= patience_seconds }
 
-fn World.have(edit self, seat: Seat, piece: Piece) {
+fn World.have(edit self, seat: Seat, piece: Piece, sharer: PeerId? = none) {
   now = @now()
   edit peer = @model.get(seat) else return
-  @swarm.announce(peer.id, piece, :gained, now)
+  @swarm.announce(peer.id, piece, if sharer is some(id) { :introduced(id) } else { :gained }, now)
   if not peer.pieces.add(piece) or peer.from_seeder.has(piece) { return }
   peer.idle_since = @seconds
   for other_seat in @model.keys() {
     edit other = @model[other_seat]
+    if sharer is some(id) and id != other.id { continue }
     if other.last_offer == piece and other.was_fetched { other.has_spread = true }
   }
 }
@@ -83,6 +85,7 @@ fn World.take_step(edit self, step: Step) {
     }
     :leave(seat) => if @model.swap_remove(seat) is some(peer) { @swarm.leave(peer.id) }
     :have(seat, piece) => @have(seat, piece)
+    :have_as_introduced(seat, piece, sharer) => @have(seat, piece, @model.get(sharer)?.id)
     :get(seat, piece) => @get(seat, piece)
     :fetch_and_announce(seat) => {
       piece = Piece(@model.get(seat)?.last_offer else return)
@@ -149,6 +152,16 @@ fn World.run(edit self, steps: [Step]) {
 test "a swarm agrees with the model" (steps: List<Step>) {
   var world = World { start: Clock.monotonic() }
   world.run([:join(0, none), :join(1, none)])
+  world.run(steps)
+}
+
+// Few histories get this far by themselves.
+test "a swarm agrees with the model once two peers wait on one piece" (steps: List<Step>) {
+  var world = World { start: Clock.monotonic() }
+  world.run([:join(2, none), :have(2, 1), :have(2, 2), :have(2, 3), :wait(30)])
+  world.run([:join(0, 1), :have(0, 2), :have(0, 3), :join(1, 1), :have(1, 2), :wait(30)])
+  world.run([:want(0), :fetch_and_announce(0), :want(1), :fetch_and_announce(1)])
+  expect [0, 1].all(seat => world.model[seat].last_offer == 0 and world.model[seat].was_fetched)
   world.run(steps)
 }
 
