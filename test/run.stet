@@ -65,6 +65,7 @@ fn with_server<E>(
   patience: Duration = 1h,
   variables: List<exec.EnvVar> = [],
   stops_itself: Bool = false,
+  host: Str = "127.0.0.1",
 ) {
   var rng = random.new(1)
   release = Release { contents: List.filled_by(size, _ => u8(rng.below(256))), piece_size }
@@ -74,7 +75,7 @@ fn with_server<E>(
   port = settings.port("PORT") else panic("PORT isn't set")
   command = exec.any_program(program, [
     "--listen",
-    "127.0.0.1:{port}",
+    "{host}:{port}",
     "--file",
     "release",
     "--piece-size",
@@ -255,6 +256,73 @@ fn run_paced_swarm(server_pace: Int, port: net.Port, release: Release) {
   Console.print("the swarm took {rounds} rounds")
 }
 
+// A peer's port says which it is. Nothing listens there, since the server never connects.
+const first_port = 7000
+
+// Returns the piece and the peer that a `find` names.
+fn PacedSwarm.find(edit self, peer: Int) -> (Int, Int)? {
+  reply = @ask(peer, "find")
+  if reply == "source none" { return none }
+  ["source", piece, address] = reply.words().list() else panic("the server said {reply}")
+  port = address.strip_prefix("127.0.0.1:")?.to_int() else panic("a bad address")
+  (piece.to_int() else panic("a bad piece"), port - first_port)
+}
+
+// Each peer opens all the introductions that it can, and then they all make those trades.
+fn PacedSwarm.trade_as_introduced(edit self) {
+  var trades = List<(Int, Int)>(), uploads = List.filled(@connections.size, 0)
+  for peer in 0..@connections.size {
+    var downloads = 0
+    while @find(peer) is some((piece, sharer)) {
+      if not @holders[piece].has(sharer) or not @lackers[piece].has(peer) {
+        panic("peer {peer} was sent to peer {sharer} for piece {piece}")
+      }
+
+      trades.push((peer, piece))
+      uploads[sharer] += 1
+      downloads += 1
+      if uploads[sharer] > 4 or downloads > 4 { panic("a peer has more than four introductions") }
+    }
+  }
+
+  for (peer, piece) in trades { @gain(peer, piece) }
+}
+
+// Has 200 peers download the file, knowing of each other only what `find` tells them.
+fn run_introduced_swarm(port: net.Port, release: Release) {
+  sockets = List.filled_by(200, _ => net.connect("127.0.0.1", port))
+  var swarm = PacedSwarm.join(sockets, release), rounds = 0
+  for peer in 0..sockets.size {
+    own_port = first_port + peer
+    expect_text(swarm.ask(peer, "share {own_port}"), "sharing 127.0.0.1:{own_port}")
+  }
+
+  while swarm.lackers.any(peers => not peers.is_empty()) {
+    rounds += 1
+    if rounds > release.piece_count() { panic("the swarm has stalled") }
+    swarm.fetch(sockets.size, release)
+    swarm.trade_as_introduced()
+  }
+
+  expect_text(
+    swarm.ask(0, "stats"),
+    "stats peers=200 missing=0 bytes={release.contents.size} copies=1.00",
+  )
+
+  Console.print("the introduced swarm took {rounds} rounds")
+}
+
+// The simulated network gives every client the same address, so this needs real sockets.
+fn share_over_ipv6(port: net.Port, _release: Release) {
+  sockets = List.filled_by(2, _ => net.connect("::1", port))
+  var sharer = listener.wrap_outgoing(sockets[0].id(), 60s)
+  var asker = listener.wrap_outgoing(sockets[1].id(), 60s)
+  expect_text(ask(edit sharer, "join 0"), "joined")
+  expect_text(ask(edit sharer, "share 7001"), "sharing [::1]:7001")
+  expect_text(ask(edit asker, "join"), "joined")
+  expect_text(ask(edit asker, "find"), "source 0 [::1]:7001")
+}
+
 // Peers that pass nothing on cost a piece each, however fast the server's link is.
 fn run_without_trades(port: net.Port, release: Release) {
   sockets = List.filled_by(100, _ => net.connect("127.0.0.1", port))
@@ -282,6 +350,32 @@ fn join_with_most_pieces(port: net.Port, release: Release) {
 
   expect_text(offers, "offer {last}")
   expect_text(ask(edit peers[0], "counts"), "counts{" 500".repeat(last)} 0")
+}
+
+// Times `find` among 500 peers. The sharers hold just the last half of the file, so that each of
+// the rarer pieces has to be passed over.
+fn find_among_most_pieces(port: net.Port, release: Release) {
+  half = release.piece_count() / 2
+  sockets = List.filled_by(500, _ => net.connect("127.0.0.1", port))
+  var peers = sockets.map(socket => listener.wrap_outgoing(socket.id(), 60s))
+  everything = List.filled_by(2 * half, piece => " {piece}")
+  expect_text(ask(edit peers[0], "join{everything.join("")}"), "joined")
+  for at in 1..400 {
+    expect_text(ask(edit peers[at], "join{everything[half..].join("")}"), "joined")
+    _ = ask(edit peers[at], "share {first_port + at}")
+  }
+
+  for at in 400..500 { expect_text(ask(edit peers[at], "join"), "joined") }
+
+  start = Clock.monotonic()
+  for opened in 0..400 {
+    expected = "source {half + opened} 127.0.0.1:{first_port + 1 + opened % 399}"
+    expect_text(ask(edit peers[400 + opened % 100], "find"), expected)
+  }
+
+  each = (Clock.monotonic() - start) / 400
+  Console.print("a find took {each}")
+  if each > 10ms { panic("that's too slow") }
 }
 
 // Has 200 peers all send the longest line at the same time, and ask for the longest reply.
@@ -382,9 +476,12 @@ fn main() {
     with_server(200_000, 1000, (port, release) => run_paced_swarm(server_pace, port, release))
   }
 
+  with_server(200_000, 1000, run_introduced_swarm)
+  with_server(3, 3, share_over_ipv6, host: "[::1]")
   with_server(20_000_000, 1 << 30, (port, release) => run_swarm(1, port, release))
   with_server(65_536, 1, (port, release) => run_swarm(1, port, release))
   with_server(65_536, 1, join_with_most_pieces)
+  with_server(65_536, 1, find_among_most_pieces)
   small = exec.EnvVar { name: "STET_MEMORY", value: "512M" }
   with_server(65_536, 1, fill_a_small_server, variables: [small])
   with_server(2 << 18, 1 << 18, run_slow_link, patience: 1s)
