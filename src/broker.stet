@@ -22,68 +22,280 @@ pub type Broker {
   sharers: Map<PeerId, Sharer> = Map(),
   open: Map<(PeerId, Size), Introduction> = Map(),  // by asker and piece
 }
+  claim every key, each in @open {
+    key == (each.asker, each.piece) and @sharers.has(each.sharer)
+  }
+
+  // No peer has more than four introductions open as the asker, or more than four as the sharer.
+  claim every id: PeerId { @asked(id) <= 4 and @load(id) <= 4 }
+
+  claim every pub method except [share, report_failure, leave] { identical(@sharers, old @sharers) }
+
+spec fn Broker.asked(self, id: PeerId) -> Int { @open.values().count(each => each.asker == id) }
+
+spec fn Broker.load(self, id: PeerId) -> Int { @open.values().count(each => each.sharer == id) }
+
+spec fn Broker.is_free(self, id: PeerId, asker: PeerId) -> Bool {
+  @sharers.get(id) is some(sharer) and @load(id) < 4 and not sharer.ruled_out_by.has(asker)
+}
+
+spec fn Broker.qualifies(self, swarm: Swarm, asker: PeerId, piece: Size) -> Bool {
+  (any id, _ in @sharers { @is_free(id, asker) and swarm.is_held_by(id, piece) })
+    and not swarm.is_held_by(asker, piece)
+    and not swarm.is_promised_to(asker, piece)
+    and not @open.has((asker, piece))
+}
+
+// The piece's availability count, plus everyone's open introductions for it.
+spec fn Broker.expected_holders(self, swarm: Swarm, piece: Int) -> Int {
+  swarm.availability[piece] + @open.values().count(each => each.piece == piece)
+}
+
+// Whether every sharer is connected, and every introduction is of a connected peer that lacks the
+// piece to one that has announced it.
+pub spec fn Broker.agrees_with(self, swarm: Swarm) -> Bool {
+  (every id, _ in @sharers { swarm.has_peer(id) }) and every _, each in @open {
+    each.piece < swarm.availability.size
+      and swarm.has_peer(each.asker)
+      and not swarm.is_held_by(each.asker, each.piece)
+      and swarm.is_held_by(each.sharer, each.piece)
+  }
+}
+
+// A piece can be announced once the peer's introduction for it has been closed.
+pub proof fn still_agrees(broker: Broker, before: Swarm, after: Swarm, id: PeerId, piece: Size) {
+  require broker.agrees_with(before) and not broker.is_open(id, piece)
+  require after.has_same_others(before, id) and after.has_peer(id)
+  require after.availability.size == before.availability.size
+  require every other: Int {
+    after.is_held_by(id, other) == (other == piece or before.is_held_by(id, other))
+  }
+
+  claim broker.agrees_with(after)
+}
+
+pub spec fn Broker.is_open(self, asker: PeerId, piece: Size) -> Bool { @open.has((asker, piece)) }
 
 pub fn Broker.new() -> Broker { Broker {} }
 
 // Makes the peer a sharer at this address, which no asker has ruled out.
-pub fn Broker.share(edit self, id: PeerId, address: Endpoint) { @sharers[id] = Sharer { address } }
+pub fn Broker.share(edit self, swarm: Swarm, id: PeerId, address: Endpoint) {
+  claim @sharers[id].address == address and @sharers[id].ruled_out_by.is_empty()
+  claim every other: PeerId {
+    other == id or identical(@sharers.get(other), (old @sharers).get(other))
+  }
+
+  claim identical(@open, old @open)
+
+  if not swarm.has_peer(id) { panic("only a connected peer can share") }
+  @sharers[id] = Sharer { address }
+}
 
 // Returns the sharers that are free for this asker, with how many introductions are open to each.
 fn Broker.free_sharers(self, asker: PeerId) -> Map<PeerId, Int> {
+  claim every id: PeerId { result.has(id) == @is_free(id, asker) }
+  claim every id, load in result { load == @load(id) }
+
   var loads = Map<PeerId, Int>()
-  for id, _ in @sharers { loads[id] = 0 }
-  for _, introduction in @open { loads.increment(introduction.sharer) }
-  loads.filter((id, load) => load < max_open and not @sharers[id].ruled_out_by.has(asker))
-}
-
-// Returns the piece that the asker should fetch next from one of the free sharers. Peers ask this
-// for every piece, so it mustn't look at each sharer for each piece.
-fn Broker.next_piece(self, swarm: Swarm, asker: PeerId, free: Map<PeerId, Int>) -> Size? {
-  var qualified = BitSet.new()
-  for id, _ in free { qualified.add_all(swarm.pieces_of(id)) }
-  qualified.remove_all(swarm.pieces_of(asker))
-  if swarm.promise_to(asker) is some(piece) { qualified.remove(piece) }
-
-  var counts = copy swarm.availability
-  for _, introduction in @open {
-    counts[introduction.piece] += 1
-    if introduction.asker == asker { qualified.remove(introduction.piece) }
+  for id, sharer in @sharers {
+    if not sharer.ruled_out_by.has(asker) { loads[id] = 0 }
   }
 
-  qualified.list().min_by(piece => counts[piece])
+  introductions = @open.values()
+  for done, each in introductions {
+    invariant every id: PeerId {
+      loads.has(id) == (@sharers.get(id) is some(sharer) and not sharer.ruled_out_by.has(asker))
+    }
+
+    invariant every id, load in loads {
+      load == introductions[..done].count(earlier => earlier.sharer == id)
+    }
+
+    if edit loads.get(each.sharer) is some(load) { load += 1 }
+  }
+
+  loads.retain((_, load) => load < max_open)
+  loads
+}
+
+// Returns the pieces that the asker could be introduced for. Peers ask this for every piece, so it
+// takes each sharer's pieces a word at a time.
+fn Broker.qualified_pieces(self, swarm: Swarm, asker: PeerId, free: [PeerId]) -> BitSet {
+  proved require every id: PeerId { free.has(id) == @is_free(id, asker) }
+  claim every piece: Size { result.has(piece) == @qualifies(swarm, asker, piece) }
+  claim swarm.has_peer(asker)
+
+  var pieces = BitSet.new()
+  for done, id in free {
+    invariant every piece: Size {
+      pieces.has(piece) == any earlier in free[..done] { swarm.is_held_by(earlier, piece) }
+    }
+
+    pieces.add_all(swarm.pieces_of(id))
+  }
+
+  pieces.remove_all(swarm.pieces_of(asker))
+  if swarm.promise_to(asker) is some(piece) { pieces.remove(piece) }
+  spec before = pieces
+  for _, each in @open {
+    invariant every piece: Size {
+      pieces.has(piece)
+        == (before.has(piece) and (not @open.has((asker, piece)) or _rest.has((asker, piece))))
+    }
+
+    if each.asker == asker { pieces.remove(each.piece) }
+  }
+
+  pieces
+}
+
+// Returns the piece of these that the fewest peers hold or are fetching, and of those the first.
+fn Broker.rarest_of(self, swarm: Swarm, pieces: BitSet) -> Size? {
+  proved require @agrees_with(swarm)
+  claim if result is some(piece) { piece < swarm.availability.size and pieces.has(piece) }
+  claim every other in 0..swarm.availability.size {
+    if pieces.has(other) {
+      result is some(piece)
+        and (@expected_holders(swarm, piece), piece) <= (@expected_holders(swarm, other), other)
+    }
+  }
+
+  var counts = copy swarm.availability
+  introductions = @open.values()
+  for done, each in introductions {
+    invariant counts.size == swarm.availability.size and every piece, count in counts {
+      count
+        == swarm.availability[piece]
+          + introductions[..done].count(earlier => earlier.piece == piece)
+    }
+
+    counts[each.piece] += 1
+  }
+
+  var rarest: Size? = none
+  for piece, count in counts {
+    invariant if rarest is some(best) { best < piece and pieces.has(best) }
+    invariant every other in 0..piece {
+      if pieces.has(other) {
+        rarest is some(best) and (counts[best], best) <= (counts[other], other)
+      }
+    }
+
+    if rarest is some(best) and counts[best] <= count { continue }
+    if pieces.has(piece) { rarest = piece }
+  }
+
+  rarest
 }
 
 // Opens an introduction for the asker, if it has room for one and a piece qualifies.
 pub fn Broker.find(edit self, swarm: Swarm, asker: PeerId, now: MonotonicTime) -> Source? {
-  if @open.count((_, introduction) => introduction.asker == asker) >= max_open { return none }
-  free = @free_sharers(asker)
-  piece = try @next_piece(swarm, asker, free)
+  proved require @agrees_with(swarm)
+  claim @agrees_with(swarm)
+
+  spec before = old self
+  claim (result is not none)
+    == (before.asked(asker) < 4
+      and any piece in 0..swarm.availability.size { before.qualifies(swarm, asker, piece) })
+
+  // It opens just that introduction, for a patience.
+  claim every key: (PeerId, Size) {
+    if result is some(source) and key == (asker, source.piece) {
+      @open.get(key)?.deadline == now + swarm.patience
+    } else {
+      @open.get(key) == before.open.get(key)
+    }
+  }
+
+  // The asker is sent to another connected peer that has announced the piece, at the address that
+  // it last shared.
+  claim if result is some(source) {
+    @open.get((asker, source.piece))?.sharer is some(sharer)
+      and sharer != asker
+      and swarm.is_held_by(sharer, source.piece)
+      and before.sharers.get(sharer)?.address == source.address
+  }
+
+  // The piece is the rarest that qualifies, and of equally rare ones the first.
+  claim if result is some(source) {
+    source.piece < swarm.availability.size
+      and before.qualifies(swarm, asker, source.piece)
+      and every other in 0..swarm.availability.size {
+        if before.qualifies(swarm, asker, other) {
+          (before.expected_holders(swarm, source.piece), source.piece)
+            <= (before.expected_holders(swarm, other), other)
+        }
+      }
+  }
+
+  // The sharer is the least busy free one that holds it, and of those the first to have joined.
+  claim if result is some(source) and @open.get((asker, source.piece))?.sharer is some(sharer) {
+    before.is_free(sharer, asker) and every other: PeerId {
+      if before.is_free(other, asker) and swarm.is_held_by(other, source.piece) {
+        (before.load(sharer), Int(sharer)) <= (before.load(other), Int(other))
+      }
+    }
+  }
+
+  if @open.values().count(each => each.asker == asker) >= max_open { return none }
+  loads = @free_sharers(asker)
+  free = loads.keys()
+  piece = try @rarest_of(swarm, @qualified_pieces(swarm, asker, free))
 
   // Ids rise in the order that peers join.
-  holders = free.keys().filter(id => swarm.pieces_of(id).has(piece))
-  sharer = holders.min_by(id => (free[id], Int(id))) else panic("a free sharer holds the piece")
+  holders = free.filter(id => swarm.is_held_by(id, piece))
+  sharer = holders.min_by(id => (loads[id], Int(id))) else panic("a free sharer holds the piece")
   @open[(asker, piece)] = Introduction { asker, piece, sharer, deadline: now + swarm.patience }
   Source { piece, address: @sharers[sharer].address }
 }
 
 // Closes the asker's introduction for this piece, if one is open, and returns its sharer.
 pub fn Broker.close(edit self, asker: PeerId, piece: Size) -> PeerId? {
+  claim result == (old @open).get((asker, piece))?.sharer
+  claim every key: (PeerId, Size) {
+    @open.get(key) == if key == (asker, piece) { none } else { (old @open).get(key) }
+  }
+
   @open.swap_remove((asker, piece))?.sharer
 }
 
 // Closes the asker's introduction for this piece, if one is open, and rules out its sharer.
 pub fn Broker.report_failure(edit self, asker: PeerId, piece: Size) {
+  claim every key: (PeerId, Size) {
+    @open.get(key) == if key == (asker, piece) { none } else { (old @open).get(key) }
+  }
+
+  // Just this asker rules out just that sharer.
+  spec named = (old @open).get((asker, piece))?.sharer
+  claim every id: PeerId { @sharers.get(id)?.address == (old @sharers).get(id)?.address }
+  claim every id, sharer in @sharers {
+    every other: PeerId {
+      sharer.ruled_out_by.has(other)
+        == ((old @sharers)[id].ruled_out_by.has(other) or (named == id and other == asker))
+    }
+  }
+
   sharer = @close(asker, piece) else return
   @sharers[sharer].ruled_out_by.add(asker)
 }
 
 pub fn Broker.close_overdue(edit self, now: MonotonicTime) {
-  @open.retain((_, introduction) => now < introduction.deadline)
+  claim every key, each in old @open { @open.has(key) == (now < each.deadline) }
+  claim every key, each in @open { (old @open).get(key) == each }
+
+  @open.retain((_, each) => now < each.deadline)
 }
 
 // Forgets a peer, and closes its introductions. It's safe to repeat, as a cleanup has to be.
 pub fn Broker.leave(edit self, id: PeerId) {
+  claim every key, each in old @open { @open.has(key) == (each.asker != id and each.sharer != id) }
+  claim every key, each in @open { (old @open).get(key) == each }
+  claim not @sharers.has(id)
+  claim every other: PeerId {
+    other == id or @sharers.get(other)?.address == (old @sharers).get(other)?.address
+  }
+
   @sharers.swap_remove(id)
   for _, edit sharer in @sharers { sharer.ruled_out_by.swap_remove(id) }
-  @open.retain((_, introduction) => introduction.asker != id and introduction.sharer != id)
+  @open.retain((_, each) => each.asker != id and each.sharer != id)
 }

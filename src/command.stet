@@ -47,6 +47,8 @@ pub fn parse(line: [u8], piece_count: PieceCount) -> Command? {
     spells(words, [piece]) and piece < piece_count
   }
 
+  claim if result is some(:peer_query(:share(port))) { spells(words, [Size(port)]) and port > 0 }
+
   (verb, operands) = line.cut(' ')
   if verb == "share" {
     [word] = (operands else []).words().list() else return none

@@ -41,6 +41,25 @@ pub type State {
   // Only a peer's own announcements, and its coming and going, change who holds what.
   claim every pub method except [join, announce, leave] { @swarm.has_same_holdings(old @swarm) }
 
+  // An introduction always names another connected peer that shares and has announced the piece.
+  claim @broker.agrees_with(@swarm)
+
+  // It isn't a promise or a trade: the calls that are about introductions leave the swarm alone.
+  claim every pub method except [
+    join,
+    announce,
+    leave,
+    offer,
+    accept,
+    finish_sending,
+    withdraw,
+    resume,
+  ] { identical(@swarm, old @swarm) }
+
+  claim every pub method except [announce, leave, share, find, report_failure, close_overdue] {
+    identical(@broker, old @broker)
+  }
+
   claim every pub method except [count_sent] { @bytes_sent == old @bytes_sent }
   claim every pub method except [report_bad_file] { @has_bad_file == old @has_bad_file }
 
@@ -80,6 +99,7 @@ pub fn State.join(edit self, pieces: [Size]) -> Member {
   id = @swarm.join(now)
   for done, piece in pieces {
     invariant every each: Size { @swarm.is_held_by(id, each) == pieces[..done].has(each) }
+    invariant @broker.agrees_with(@swarm)
 
     @swarm.announce(id, piece, :brought, now)
   }
@@ -104,13 +124,18 @@ pub fn State.announce(edit self, id: PeerId, pieces: [Size]) {
 
   now = Clock.monotonic()
   for piece in pieces {
+    invariant @broker.agrees_with(@swarm)
+
     origin: Origin = if @broker.close(id, piece) is some(sharer) {
       :introduced(sharer)
     } else {
       :gained
     }
 
+    spec before = @swarm
+    prove @broker.agrees_with(before)
     @swarm.announce(id, piece, origin, now)
+    proof broker.still_agrees(@broker, before, @swarm, id, piece)
   }
 
   @wake_peers()
@@ -155,7 +180,7 @@ pub fn State.withdraw(edit self, id: PeerId) -> Size? {
 
 pub fn State.resume(edit self, id: PeerId) { @swarm.resume(id) }
 
-pub fn State.share(edit self, id: PeerId, address: Endpoint) { @broker.share(id, address) }
+pub fn State.share(edit self, id: PeerId, address: Endpoint) { @broker.share(@swarm, id, address) }
 
 pub fn State.find(edit self, id: PeerId) -> Source? { @broker.find(@swarm, id, Clock.monotonic()) }
 

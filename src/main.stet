@@ -17,6 +17,11 @@ claim never uses listener.Connection.read_line_or except [talk.next_request]
 claim never uses Hub.join except [talk.serve_until_joined]
 claim never uses Hub.announce except [talk.next_request]
 
+// Likewise, a sharer's address only comes from its connection, and a peer only speaks for itself.
+claim never uses Hub.share except [talk.answer_peer]
+claim never uses Hub.find except [talk.answer_peer]
+claim never uses Hub.report_failure except [talk.answer_peer]
+
 // The file's bytes are sent, counted and taken as received only where that's proved to be right.
 claim never uses Hub.accept except [talk.send_piece]
 claim never uses talk.deliver except [talk.send_piece]

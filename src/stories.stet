@@ -97,14 +97,17 @@ pub fn outwait(edit swarm: Swarm, id: PeerId, now: MonotonicTime, sent_at: Monot
   fetch(edit swarm, id, piece, sent_at)
 }
 
-// A peer that was sent a piece is due its next offer as soon as another peer has that from a trade.
+// A peer that was sent a piece is due its next offer as soon as another peer has that from a trade,
+// unless that one was introduced to a different sharer.
 pub fn pass_on(
   edit swarm: Swarm,
   giver: PeerId,
   taker: PeerId,
   piece: Size,
+  origin: Origin,
   now: MonotonicTime,
 ) -> Size? {
+  proved require origin is :gained or origin == :introduced(giver)
   proved require swarm.peers.has(giver) and swarm.peers.has(taker) and giver != taker
   proved require swarm.peers[giver].turn is :sent(sent, _, _) and sent == piece
   proved require not swarm.peers[taker].holds(piece) and not swarm.peers[taker].was_sent[piece]
@@ -114,7 +117,7 @@ pub fn pass_on(
       and swarm.is_all_spare()
       and now < swarm.peers[giver].stuck_at)
 
-  swarm.announce(taker, piece, :gained, now)
+  swarm.announce(taker, piece, origin, now)
   swarm.announce(giver, piece, :gained, now)
   swarm.offer(giver, now)
 }

@@ -130,7 +130,9 @@ spec fn Swarm.is_all_spare(self) -> Bool {
 
 // Whether every peer but this one is just as it was in `before`, promise and deadline included.
 pub spec fn Swarm.has_same_others(self, before: Swarm, id: PeerId) -> Bool {
-  every other: PeerId { other == id or @peers.get(other) == before.peers.get(other) }
+  every other: PeerId {
+    other == id or identical(@peers.get(other), before.peers.get(other))
+  }
 }
 
 // Whether the same peers are connected as in `before`, and have announced and traded the same.
@@ -138,7 +140,7 @@ pub spec fn Swarm.has_same_holdings(self, before: Swarm) -> Bool {
   @availability == before.availability
     and @trades == before.trades
     and @peers.size == before.peers.size
-    and every id: PeerId { @peers.get(id)?.held == before.peers.get(id)?.held }
+    and every id: PeerId { identical(@peers.get(id)?.held, before.peers.get(id)?.held) }
 }
 
 // Whether this peer's turn is all that may differ from `before`.
@@ -155,11 +157,15 @@ spec fn Swarm.supply(self, piece: Int) -> Int {
 }
 
 // Whether the peer is connected, and has announced the piece.
-pub spec fn Swarm.is_held_by(self, id: PeerId, piece: Int) -> Bool {
+pub fn Swarm.is_held_by(self, id: PeerId, piece: Int) -> Bool {
   @peers.get(id) is some(peer) and peer.holds(piece)
 }
 
-pub spec fn Swarm.has_peer(self, id: PeerId) -> Bool { @peers.has(id) }
+pub spec fn Swarm.is_promised_to(self, id: PeerId, piece: Int) -> Bool {
+  @peers.get(id) is some(peer) and peer.promise() == piece
+}
+
+pub fn Swarm.has_peer(self, id: PeerId) -> Bool { @peers.has(id) }
 
 pub fn Swarm.new(piece_count: Size, patience: Duration) -> Swarm {
   claim result.availability.size == piece_count and result.peers.is_empty()
@@ -182,6 +188,7 @@ fn not_connected() -> never { panic("a peer's id is only used while it's connect
 // Adds a peer that holds nothing yet.
 pub fn Swarm.join(edit self, now: MonotonicTime) -> PeerId {
   claim not (old @peers).has(result) and @peers.has(result)
+  claim every id, _ in old @peers { Int(id) < Int(result) }
   claim every piece: Int { not @peers[result].holds(piece) }
   claim @peers[result].turn is :due and not @peers[result].was_sent.has(true)
   claim @peers[result].stuck_at == now + @patience
@@ -424,7 +431,7 @@ pub fn Swarm.accept(edit self, id: PeerId, piece: Size) -> Bool {
       and @peers[id].was_sent == before.was_sent.with_item_at(piece, true)
       and @peers[id].stuck_at == before.stuck_at
   } else {
-    @peers[id] == before
+    identical(@peers[id], before)
   }
 
   claim every other: PeerId {

@@ -197,7 +197,14 @@ test "a real swarm can play out each of the other stories" {
   taker = swarm.join(now)
   expect deliver_news(edit swarm, giver, now)
   expect keep_back(edit swarm, giver, 0, now, now + 29s) is none
-  expect pass_on(edit swarm, giver, taker, 0, now + 29s) == 1
+  expect pass_on(
+    edit swarm,
+    giver,
+    taker,
+    0,
+    each(Origin.gained, Origin.introduced(giver)),
+    now + 29s,
+  ) == 1
   expect lose_piece(edit swarm, giver, 1, now + 29s) == 1
   outwait(edit swarm, taker, now + 59s, now + 59s)
   expect swarm.availability == [1, 0, 1]

@@ -318,6 +318,21 @@ fn answer(query: Query, release: Release) -> Text {
 
 // A peer's query takes effect here, as it's answered, and not when it's read.
 fn answer_peer(edit connection: listener.Connection, member: Member, query: PeerQuery) {
+  // A peer can only share at the IP address that its own connection comes from.
+  claim before Hub.share(id, address) {
+    id == member.id
+      and query == :share(address.port)
+      and last listener.Connection.address returned some(own)
+      and own == address.address
+  }
+
+  // A peer finds and reports only for itself, and is told of just the introduction that was opened.
+  claim before Hub.find(id) { id == member.id and query is :find }
+  claim before Hub.report_failure(id, piece) { id == member.id and query == :failed(piece) }
+  claim after Hub.find returned some(source) {
+    listener.Connection.send(_, "source {source.piece} {source.address}\n") called
+  }
+
   match query {
     :share(port) => {
       // A TCP connection has an address until it's closed.
