@@ -175,6 +175,8 @@ fn Broker.rarest_of(self, swarm: Swarm, pieces: BitSet) -> Size? {
   var rarest: Size? = none
   for piece, count in counts {
     invariant if rarest is some(best) { best < piece and pieces.has(best) }
+
+    // `rarest` is the answer for the pieces so far.
     invariant every other in 0..piece {
       if pieces.has(other) {
         rarest is some(best) and (counts[best], best) <= (counts[other], other)
