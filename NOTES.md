@@ -32,6 +32,8 @@ README.md says what *spare*, *stuck*, *trade*, *standing by*, *sharer* and *intr
 - Of equally rare pieces, the lowest number is offered.
 - A piece that a peer lists in `join` earns nobody a reward, since it may have had it all along.
 - A trade is timed from when the server reads its `have`.
+- A sharer stays ruled out only for that connection of the asker's, and only while its own lasts.
+- An IPv4 peer's address is written as IPv4 even if the server listens on IPv6, and an IPv6 address has no zone.
 - A peer that's standing by is dropped like any other if it sends nothing for two minutes.
 - Without an open introduction, the server can't tell who passed a piece on, so that `have` rewards every peer that's waiting on the piece. That includes a `have` that comes after its introduction has lapsed or failed.
 - While a piece is being sent to a peer, its announcements count at once, and its other lines are answered in order after the piece. So a reply may reflect a `have` that was sent after the query. `share`, `find` and `failed` count as queries here, and take effect when they're answered.

@@ -1,6 +1,6 @@
 # Frugal First Seeder
 
-A TCP server that gets one large file into a swarm of peers, who trade its pieces among themselves. It offers each peer the rarest piece, and offers that peer another once the piece turns up somewhere else. Once the swarm has every piece, it stands by, and serves only the peers that are stuck.
+A TCP server that gets one large file into a swarm of peers, who trade its pieces among themselves. It offers each peer the rarest piece, and offers that peer another once the piece turns up somewhere else. It also tells each peer what to fetch next from the others, and from whom. Once the swarm has every piece, it stands by, and serves only the peers that are stuck.
 
 ## What a swarm costs
 One copy, however fast the server's link is, so long as no piece is lost or withdrawn, and no peer goes a whole `--patience` without a trade. These figures are from test/run.stet, where no peer leaves, any peer can reach any other, and nobody reaches the patience. The test fails if a swarm costs a byte more.
@@ -11,8 +11,9 @@ One copy, however fast the server's link is, so long as no piece is lost or with
 | 300 | 3,052 | Trades take no time, so a piece that one peer has fetched is at once with them all | 1.00 |
 | 200 | 200 | Each peer uploads 10 pieces a second, and the server's link carries 40 | 1.00 |
 | 200 | 200 | The same, but the server's link carries 200 | 1.00 |
+| 200 | 200 | Peers trade only as `find` tells them | 1.00 |
 
-The last two are played in rounds, in which each peer uploads its rarest piece. Both take a little over 200 rounds, so the peers' own links set the pace.
+The last three are played in rounds. In two of them each peer uploads its rarest piece in a round, and both take a little over 200 rounds, so the peers' own links set the pace. In the last, each peer makes up to four trades in a round, and it takes about 60.
 
 The server pays again for a piece that's lost or withdrawn after it was sent, and for each spare piece that a stuck peer takes. So a peer that can't trade at all costs up to a copy of its own.
 
@@ -48,10 +49,18 @@ It takes as many connections as would fit in half of its memory at their worst. 
 | `--file` | | The file to seed. It can't be empty, or have more than 65,536 pieces |
 | `--listen` | | The HOST:PORT where peers connect |
 | `--piece-size` | 262144 | The bytes in each piece but the last, up to 1 GiB |
-| `--patience` | 30s | How long a peer has to take an offer, and then to pass the piece on. It's also how long a peer goes without a trade before it's stuck |
+| `--patience` | 30s | How long a peer has to take an offer, and then to pass the piece on. It's also how long a peer goes without a trade before it's stuck, and how long an introduction stays open |
+
+## Writing a client
+1. Connect, and send `info` for the file's layout. Send `join`, with any pieces that you already hold.
+2. Listen on a port for other peers, and send `share PORT`. How peers move the bytes is up to their authors. A peer that can't take connections skips this, and can still fetch from others.
+3. On `offer N`, which may come between any two replies, send `get N`, read the piece, and send `have N`. On `refused N`, carry on. On `withdrawn N`, send `want` when you're ready for offers again.
+4. Meanwhile, send `find`, for up to four pieces at a time. On `source N ADDRESS`, fetch piece N from that address, and check it against `hash N`. If it's right, send `have N`. If it's wrong or you couldn't get it, send `failed N`. Do either within the server's patience, which is 30 seconds by default, or the introduction will have lapsed, and `failed` won't keep you from being sent there again.
+5. On `source none`, ask again after your next `have` or `failed`, or after a short pause. The server doesn't say when a sharer becomes free. If you can't trade at all, offers still bring you the whole file, though more slowly.
+6. Repeat 3 to 5 until you hold every piece, and serve the pieces that you've announced all the while. Send an empty line each minute that you've nothing else to say. Stay connected for as long as you're willing to share, and send `share` again if you've been unreachable.
 
 ## The protocol
-Each message is a line, and pieces are numbered from 0. Peers find each other and trade by some other means.
+Each message is a line, and pieces are numbered from 0. The server introduces peers to each other, but never connects to one.
 
 | Anyone may send | The reply |
 |-|-|
@@ -67,6 +76,9 @@ Each message is a line, and pieces are numbered from 0. Peers find each other an
 | `have N…` | None. A peer announces every piece that it gets, including those from the server |
 | `get N` | `piece N LENGTH` and that many bytes, or `refused N` if N isn't on offer to this peer |
 | `want` | None. It starts the offers again after a `withdrawn` |
+| `share PORT` | `sharing ADDRESS`, as in `127.0.0.1:7001` or `[::1]:7001`. The peer is now a *sharer*, which takes trades at that port, from 1 to 65535, on the IP address that its connection comes from. Sending it again sets the port for later introductions |
+| `find` | `source N ADDRESS`, which opens an *introduction* of this peer to that sharer for piece N, or `source none` |
+| `failed N` | `noted N`. If this peer has an introduction open for N, that closes, and the peer *rules out* its sharer, for every piece, until the sharer sends `share` again |
 
 | Between replies, the server may send | Meaning |
 |-|-|
@@ -77,7 +89,7 @@ Each message is a line, and pieces are numbered from 0. Peers find each other an
 A piece is *promised* from its offer until the peer announces it, leaves or has it withdrawn. An offer is always the piece that the fewest peers hold or have been promised, of those that the peer lacks. So a piece that was lost goes out again with the next offers.
 
 A peer is due its first offer when it joins. Once it has fetched and announced that piece, it's due the next as soon as:
-- another peer sends `have` for the piece, and didn't get it from the server, or
+- another peer sends `have` for the piece, and didn't get it from the server, unless that closes an introduction to a different sharer, or
 - no connected peer lacks the piece, as when the peer is alone, or
 - the patience has run out.
 
@@ -86,6 +98,13 @@ A peer that gets its offered piece elsewhere loses that offer, and is due anothe
 A piece is *spare* if a connected peer holds it or has been promised it. A *trade* is a `have` of a piece that's new to the peer and that the server hasn't sent it. A peer is *stuck* once a whole patience has passed since it joined, or since its last trade if that's later.
 
 A peer gets the offer that it's due at once, unless the piece is spare and the peer isn't stuck. Then it *stands by*: it's sent nothing, and stays due. It gets its offer within a second of becoming stuck, or at once if a piece stops being spare, though only one of the waiting peers gets that piece. A stuck peer is served as above until its next trade, and an offer that it has by then stands, unless the trade was for that piece.
+
+### Introductions
+A sharer is *free* if fewer than four introductions to it are open, and the asker hasn't ruled it out. A piece *qualifies* if a free sharer has announced it, and the asker hasn't announced it, isn't promised it, and has no introduction open for it. `find` gets `source none` if the asker has four introductions open, or no piece qualifies. Otherwise it names:
+- the piece whose availability count plus everyone's open introductions for it is least, and then the lowest number
+- of the free sharers that hold it, the one with the fewest introductions open to it, and then the one that joined first.
+
+An introduction closes when the asker announces the piece, however it got it, or reports that it failed, or when either peer leaves. Otherwise it lapses a patience after it was opened, up to a second late. Nobody is told when it closes. It isn't a promise or a trade, so it doesn't change the counts, the bytes sent, which piece is offered, or when a peer becomes stuck.
 
 ## What's proved
 **Offers,** in every state that the swarm can reach (src/swarm.stet):
@@ -103,10 +122,19 @@ A peer gets the offer that it's due at once, unless the piece is spare and the p
 - A connection hands those pieces to the hub before it reads another line, and announces no others. The hub records them all, for that peer alone.
 - Each availability count is exactly the number of peers in that record that hold the piece.
 
+**Introductions** (src/broker.stet, src/hub.stet and src/talk.stet):
+- Every open introduction names another connected peer that's a sharer and has announced the piece, and its asker is connected and hasn't announced it. So it closes when the asker announces the piece, or either peer leaves.
+- No peer ever has more than four open as the asker, or more than four as the sharer.
+- A peer only becomes a sharer when its own connection answers a `share`, and at the IP address that the system reports for that connection. The asker is sent the piece that was chosen, and the address that its sharer last gave.
+- `find` opens an introduction exactly when the rules above say, for just that piece and sharer, with a deadline a patience later. A look at the deadlines closes just those that have passed.
+- `failed` closes just that introduction, and has just that asker rule out just that sharer. `share` clears the sharer's record, and closes nothing.
+- `share`, `find`, `failed` and a lapse change nothing about the swarm's counts, offers or deadlines, or the bytes sent.
+- A trade that closes an introduction rewards the named sharer if it's waiting on that piece, and no other peer.
+
 **Several steps in a row** (src/stories.stet). These run the swarm's real rules, with the connections left out and no other peer acting in between:
 - A lone peer gets the whole file, from wherever it stands and however slow it is. It has to see its current piece through, or send `want` if an offer lapsed before it was alone. Then it takes one offer for each piece that it lacks, and none is withdrawn or refused.
 - A stuck peer that nobody trades with gains a piece, whatever the others hold, and is still stuck, so it can gain another a patience later.
-- A peer whose piece another gets by a trade is due its next offer at once. One that keeps it from a peer that lacks it gets none until the patience has run out.
+- A peer whose piece another gets by a trade, with no introduction or one to this peer, is due its next offer at once. One that keeps it from a peer that lacks it gets none until the patience has run out.
 - When a piece leaves with the only peer that held it or was promised it, a newcomer is offered that piece, or another that's neither held nor promised.
 
 **Sending** (src/talk.stet and src/release.stet):
@@ -117,20 +145,21 @@ A peer gets the offer that it's due at once, unless the piece is spare and the p
 - A connection reports a bad file exactly when reading its piece fails and no write to the peer did.
 - The pieces' lengths cover the file exactly.
 
-The proofs don't say that the server never panics. In the shared state, a panic would end it, and that code can only panic if a count overflows or at three explicit checks of its callers.
+The proofs don't say that the server never panics. In the shared state, a panic would end it, and that code can only panic if a count overflows or at four explicit checks of its callers.
 
 ## What's only tested
-src/main.tests runs the server on a simulated network, with fixed cases, races and generated histories. src/swarm.tests compares the rules with a plain model, src/talk.tests tries the wait for a piece to arrive, and src/release.tests a read in a canceled task.
+src/main.tests runs the server on a simulated network, with fixed cases, races and generated histories. src/swarm.tests and src/hub.tests compare the offers and the introductions with plain models, src/talk.tests tries the wait for a piece to arrive, and src/release.tests a read in a canceled task.
 - That a peer's lines are read as they come, even while it's being sent a piece, and that it's removed however its connection ends. The counts rest on both.
 - That a connection asks for its offers and withdrawals and passes each `get` on, that the hub passes those calls to the swarm with the right time, and that a peer with news is woken.
 - So, that a lone peer gets the whole file over a real connection, byte for byte, and that a peer that stands by gets its offer on time.
 - That the requests that were kept during a piece are then answered in order.
+- That `share`, `find` and `failed` lines are recognized and reach the hub with the right time, that an introduction lapses on time and closes for no reason but those above, and that a sharer stays ruled out when some other peer leaves.
 - That a bad file shuts the server down with code 1, and that no peer can make a read of the file fail.
 - The wording of the other replies, including `counts`, and the report's figures other than the count of bytes.
-- Cost, size and load. test/run.stet runs the built server with the swarms above, with peers that never trade, with one on a slow link, with a file that's changed or replaced, and with 65,536 pieces for 500 peers, and for 200 in 512 MB. No limit on copies is proved.
+- Cost, size and load. test/run.stet runs the built server with the swarms above, with peers that never trade, with one on a slow link, over IPv6, with a file that's changed or replaced, and with 65,536 pieces for 500 peers, and for 200 in 512 MB. At that size a `find` takes about half a millisecond, and the test fails at an average of ten. No limit on copies is proved.
 
 ## What's checked as it runs
 Each piece is checked against its hash every time that it's sent. If it has changed on the disk, the server resets the connection before the piece is complete, and stops.
 
 ## The files
-src/swarm.stet has the rules, and src/stories.stet proves what several of them do together. src/tally.stet keeps the counts that say whether every piece is spare. src/hub.stet shares the rules among connections and gives them the time. src/talk.stet handles a connection, src/command.stet parses its lines, and src/release.stet reads the file. NOTES.md has the open questions.
+src/swarm.stet has the rules, and src/stories.stet proves what several of them do together. src/tally.stet keeps the counts that say whether every piece is spare. src/broker.stet has the rules for introductions. src/hub.stet shares the rules among connections and gives them the time. src/talk.stet handles a connection, src/command.stet parses its lines, and src/release.stet reads the file. NOTES.md has the open questions.
