@@ -127,7 +127,7 @@ An introduction closes when the asker announces the piece, however it got it, or
 - No peer ever has more than four open as the asker, or more than four as the sharer.
 - A peer only becomes a sharer when its own connection answers a `share`, and at the IP address that the system reports for that connection. The asker is sent the piece that was chosen, and the address that its sharer last gave.
 - `find` opens an introduction exactly when the rules above say, for just that piece and sharer, with a deadline a patience later. A look at the deadlines closes just those that have passed.
-- `failed` closes just that introduction, and has just that asker rule out just that sharer. `share` clears the sharer's record, and closes nothing.
+- `failed` closes just that introduction, and has just that asker rule out just that sharer. After a `share`, nobody has that sharer ruled out, and no introduction has closed.
 - `share`, `find`, `failed` and a lapse change nothing about the swarm's counts, offers or deadlines, or the bytes sent.
 - A trade that closes an introduction rewards the named sharer if it's waiting on that piece, and no other peer.
 
@@ -145,7 +145,7 @@ An introduction closes when the asker announces the piece, however it got it, or
 - A connection reports a bad file exactly when reading its piece fails and no write to the peer did.
 - The pieces' lengths cover the file exactly.
 
-The proofs don't say that the server never panics. In the shared state, a panic would end it, and that code can only panic if a count overflows or at four explicit checks of its callers.
+The proofs don't say that the server never panics. In the shared state, a panic would end it, and that code can only panic if a count overflows or at three explicit checks of its callers.
 
 ## What's only tested
 src/main.tests runs the server on a simulated network, with fixed cases, races and generated histories. src/swarm.tests and src/hub.tests compare the offers and the introductions with plain models, src/talk.tests tries the wait for a piece to arrive, and src/release.tests a read in a canceled task.
@@ -153,7 +153,7 @@ src/main.tests runs the server on a simulated network, with fixed cases, races a
 - That a connection asks for its offers and withdrawals and passes each `get` on, that the hub passes those calls to the swarm with the right time, and that a peer with news is woken.
 - So, that a lone peer gets the whole file over a real connection, byte for byte, and that a peer that stands by gets its offer on time.
 - That the requests that were kept during a piece are then answered in order.
-- That `share`, `find` and `failed` lines are recognized and reach the hub with the right time, that an introduction lapses on time and closes for no reason but those above, and that a sharer stays ruled out when some other peer leaves.
+- That `share`, `find` and `failed` lines are recognized and passed on to those rules, with the right time, that an introduction lapses on time and closes for no reason but those above, and that a sharer stays ruled out when some other peer leaves.
 - That a bad file shuts the server down with code 1, and that no peer can make a read of the file fail.
 - The wording of the other replies, including `counts`, and the report's figures other than the count of bytes.
 - Cost, size and load. test/run.stet runs the built server with the swarms above, with peers that never trade, with one on a slow link, over IPv6, with a file that's changed or replaced, and with 65,536 pieces for 500 peers, and for 200 in 512 MB. At that size a `find` takes about half a millisecond, and the test fails at an average of ten. No limit on copies is proved.

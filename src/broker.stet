@@ -87,7 +87,7 @@ pub fn Broker.share(edit self, swarm: Swarm, id: PeerId, address: Endpoint) {
 
   claim identical(@open, old @open)
 
-  if not swarm.has_peer(id) { panic("only a connected peer can share") }
+  swarm.check_connected(id)
   @sharers[id] = Sharer { address }
 }
 
@@ -244,8 +244,10 @@ pub fn Broker.find(edit self, swarm: Swarm, asker: PeerId, now: MonotonicTime) -
   free = loads.keys()
   piece = try @rarest_of(swarm, @qualified_pieces(swarm, asker, free))
 
+  holders = free.filter(id => swarm.pieces_of(id).has(piece))
+  prove not holders.is_empty()  // So the panic below can't happen.
+
   // Ids rise in the order that peers join.
-  holders = free.filter(id => swarm.is_held_by(id, piece))
   sharer = holders.min_by(id => (loads[id], Int(id))) else panic("a free sharer holds the piece")
   @open[(asker, piece)] = Introduction { asker, piece, sharer, deadline: now + swarm.patience }
   Source { piece, address: @sharers[sharer].address }

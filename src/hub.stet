@@ -180,9 +180,18 @@ pub fn State.withdraw(edit self, id: PeerId) -> Size? {
 
 pub fn State.resume(edit self, id: PeerId) { @swarm.resume(id) }
 
-pub fn State.share(edit self, id: PeerId, address: Endpoint) { @broker.share(@swarm, id, address) }
+pub fn State.share(edit self, id: PeerId, address: Endpoint) {
+  claim before Broker.share(_, _, sharer, at) { sharer == id and at == address }
 
-pub fn State.find(edit self, id: PeerId) -> Source? { @broker.find(@swarm, id, Clock.monotonic()) }
+  @broker.share(@swarm, id, address)
+}
+
+pub fn State.find(edit self, id: PeerId) -> Source? {
+  claim Broker.find.calls.size == 1
+  claim last Broker.find(_, _, id, _) returned source and source == result
+
+  @broker.find(@swarm, id, Clock.monotonic())
+}
 
 pub fn State.report_failure(edit self, id: PeerId, piece: Size) {
   @broker.report_failure(id, piece)

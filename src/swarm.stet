@@ -157,7 +157,7 @@ spec fn Swarm.supply(self, piece: Int) -> Int {
 }
 
 // Whether the peer is connected, and has announced the piece.
-pub fn Swarm.is_held_by(self, id: PeerId, piece: Int) -> Bool {
+pub spec fn Swarm.is_held_by(self, id: PeerId, piece: Int) -> Bool {
   @peers.get(id) is some(peer) and peer.holds(piece)
 }
 
@@ -165,7 +165,7 @@ pub spec fn Swarm.is_promised_to(self, id: PeerId, piece: Int) -> Bool {
   @peers.get(id) is some(peer) and peer.promise() == piece
 }
 
-pub fn Swarm.has_peer(self, id: PeerId) -> Bool { @peers.has(id) }
+pub spec fn Swarm.has_peer(self, id: PeerId) -> Bool { @peers.has(id) }
 
 pub fn Swarm.new(piece_count: Size, patience: Duration) -> Swarm {
   claim result.availability.size == piece_count and result.peers.is_empty()
@@ -178,6 +178,8 @@ pub fn Swarm.new(piece_count: Size, patience: Duration) -> Swarm {
 pub fn Swarm.peer_count(self) -> Size { @peers.size }
 
 fn Swarm.peer(self, id: PeerId) -> read Peer { @peers.get(id) else not_connected() }
+
+pub fn Swarm.check_connected(self, id: PeerId) { _ = @peer(id) }
 
 pub fn Swarm.pieces_of(self, id: PeerId) -> read BitSet { @peer(id).held }
 
