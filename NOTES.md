@@ -1,7 +1,7 @@
 # Notes
 
 ## Open questions
-None.
+Should a receiver go without offers even when it's alone or stuck? The ticket for `share none` says that the server passes over a receiver, with no exception. But `find` can't help one that's alone, or that no sharer serves, so it would never get the file. That breaks rule 3 and SPEC.md's "A lone peer can still obtain the whole file", and the ticket names neither. So the rule is kept: a receiver is served like any other peer while it's alone or stuck. The price is that it may then be sent a first copy, which goes no further.
 
 The owner has settled these:
 - The server introduces peers to each other, and never connects to one. How they move the bytes is their affair.
@@ -11,12 +11,12 @@ The owner has settled these:
 - A stuck peer that can't pass its pieces on gets one for each patience, unless no other peer lacks them.
 
 ## Rules that must always hold
-README.md says what *spare*, *stuck*, *trade*, *standing by*, *sharer* and *introduction* mean.
+README.md says what *spare*, *stuck*, *trade*, *standing by*, *sharer*, *receiver* and *introduction* mean.
 
 1. A piece that's already in the swarm is never offered while another is neither held nor promised.
 2. Each piece's availability count is exactly the number of connected peers that have announced it.
-3. A peer that stays connected, and takes and announces its offers, gets the whole file even if nobody trades with it. A lone peer never waits.
-4. A peer that passes its piece on is due another offer at once, and one that keeps it from others has to wait. A trade that closes an introduction is taken to come from the sharer that was named, and rewards no other peer. If the piece that it would get is spare and it isn't stuck, it's sent nothing and stays due.
+3. A peer that stays connected, and takes and announces its offers, gets the whole file even if nobody trades with it. A lone peer never waits. Both go for a receiver too.
+4. A peer that passes its piece on is due another offer at once, and one that keeps it from others has to wait. A trade that closes an introduction is taken to come from the sharer that was named, and rewards no other peer. If the piece that it would get is spare and it isn't stuck, or rule 13 passes it over, it's sent nothing and stays due.
 5. A piece that leaves with its last holder, or is promised and not taken, is offered again.
 6. A peer is sent only the piece that it was offered, once for each offer, and with the file's own bytes.
 7. The report never understates what was sent, and is exact while no transfer has been cut short.
@@ -25,6 +25,9 @@ README.md says what *spare*, *stuck*, *trade*, *standing by*, *sharer* and *intr
 10. An introduction always names another connected peer that has sent `share` and announced that piece, at that peer's own IP address.
 11. No peer ever has more than four introductions open as the asker, or more than four as the sharer.
 12. An introduction isn't a promise or a trade. It doesn't change the counts, the bytes sent, which piece is offered, or when a peer becomes stuck.
+13. A receiver is offered nothing unless it's alone or stuck. It becomes due by the usual rules, and stays due.
+14. No open introduction ever names a receiver as its sharer.
+15. `share none` changes no count, and takes no offer or promise from any other peer.
 
 ## Other rules
 - Bytes are counted 64 KiB at a time, as each chunk starts out. So a transfer that's cut short counts up to the end of its last chunk.
@@ -33,9 +36,12 @@ README.md says what *spare*, *stuck*, *trade*, *standing by*, *sharer* and *intr
 - A piece that a peer lists in `join` earns nobody a reward, since it may have had it all along.
 - A trade is timed from when the server reads its `have`.
 - A sharer stays ruled out only for that connection of the asker's, and only while its own lasts.
+- `share none` doesn't change when a peer becomes stuck, or whom it has ruled out. Neither form of `share` stands in for the `want` that's needed after a withdrawal.
+- A peer that's alone or stuck when it becomes a receiver loses its offer like any other, and then gets a new one at once.
+- An offer that a receiver got while it was alone or stuck stands if another peer joins, or if it sends `share none` again.
 - An IPv4 peer's address is written as IPv4 even if the server listens on IPv6, and an IPv6 address has no zone.
 - A peer that's standing by is dropped like any other if it sends nothing for two minutes.
-- Without an open introduction, the server can't tell who passed a piece on, so that `have` rewards every peer that's waiting on the piece. That includes a `have` that comes after its introduction has lapsed or failed.
+- Without an open introduction, the server can't tell who passed a piece on, so that `have` rewards every peer that's waiting on the piece. That includes a `have` that comes after its introduction has lapsed or failed, or its sharer has become a receiver.
 - While a piece is being sent to a peer, its announcements count at once, and its other lines are answered in order after the piece. So a reply may reflect a `have` that was sent after the query. `share`, `find` and `failed` count as queries here, and take effect when they're answered.
 - A peer's later lines wait unread if it sends another `get` or 1,024 queries during one piece, or leaves so many replies unread that its connection is full. In the last case, its offers and withdrawals wait too.
 - A piece has arrived once the peer's system has acknowledged all of it. Where the server's system can't tell, as on Windows, it counts as arrived once it's written.
