@@ -114,7 +114,7 @@ pub fn pass_on(
   claim result is not none
     or swarm.peers[giver].turn is :finished
     or (swarm.peers[giver].turn is :due
-      and swarm.is_all_spare()
+      and (swarm.is_all_spare() or swarm.is_receiver(giver))
       and now < swarm.peers[giver].stuck_at)
 
   swarm.announce(taker, piece, origin, now)

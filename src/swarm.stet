@@ -30,6 +30,7 @@ data Peer {
   was_sent: List<Bool>,     // for each piece, whether the seeder has sent it to the peer
   stuck_at: MonotonicTime,  // a whole patience after it joined, or after its last trade
   turn: Turn = :due,
+  is_receiver: Bool = false,  // it has said that no other peer can fetch from it
 }
 
 // Whether a peer had a piece when it joined, or has come by it since, with or without an open
@@ -68,6 +69,10 @@ pub type Swarm {
   }
 
   claim every pub method except [announce, accept, leave] { identical(@credited, old @credited) }
+
+  claim every pub method except [become_receiver, become_sharer, leave] {
+    every id: PeerId { @is_receiver(id) == (old self).is_receiver(id) }
+  }
 
 fn Peer.holds(self, piece: Int) -> Bool { @held.has(piece) }
 
@@ -145,6 +150,11 @@ pub spec fn Swarm.has_same_holdings(self, before: Swarm) -> Bool {
 
 // Whether this peer's turn is all that may differ from `before`.
 spec fn Swarm.is_same_but_turn(self, before: Swarm, id: PeerId) -> Bool {
+  @is_same_but_turn_and_role(before, id) and @is_receiver(id) == before.is_receiver(id)
+}
+
+// The same, but the peer may also have become a receiver, or stopped being one.
+spec fn Swarm.is_same_but_turn_and_role(self, before: Swarm, id: PeerId) -> Bool {
   @has_same_holdings(before)
     and @has_same_others(before, id)
     and @peers.get(id)?.was_sent == before.peers.get(id)?.was_sent
@@ -166,6 +176,10 @@ pub spec fn Swarm.is_promised_to(self, id: PeerId, piece: Int) -> Bool {
 }
 
 pub spec fn Swarm.has_peer(self, id: PeerId) -> Bool { @peers.has(id) }
+
+pub spec fn Swarm.is_receiver(self, id: PeerId) -> Bool {
+  @peers.get(id) is some(peer) and peer.is_receiver
+}
 
 pub fn Swarm.new(piece_count: Size, patience: Duration) -> Swarm {
   claim result.availability.size == piece_count and result.peers.is_empty()
@@ -293,11 +307,13 @@ fn Swarm.is_due(self, id: PeerId, peer: Peer, now: MonotonicTime) -> Bool {
   }
 }
 
-// Returns whether a peer that's due an offer has to wait, because it would get a spare piece. Any
-// piece that isn't spare is one that it lacks, and would come first. This is asked for each line
-// that a peer sends, so it mustn't search the pieces.
+// Returns whether a peer that's due an offer has to wait, because it's a receiver or would get a
+// spare piece. Any piece that isn't spare is one that it lacks, and would come first. This is asked
+// for each line that a peer sends, so it mustn't search the pieces.
 fn Swarm.must_stand_by(self, peer: Peer, now: MonotonicTime) -> Bool {
-  not @supplies.has_zero() and not peer.is_stuck(now)
+  // A receiver that's alone or stuck may have no other way to get the file.
+  is_passed_over = peer.is_receiver and @peers.size > 1
+  (is_passed_over or not @supplies.has_zero()) and not peer.is_stuck(now)
 }
 
 // Returns the piece that the peer has been too slow to take or to announce. A lone peer keeps
@@ -362,6 +378,11 @@ pub fn Swarm.offer(edit self, id: PeerId, now: MonotonicTime) -> Size? {
   // Nor is it ever offered to a peer that isn't stuck.
   claim if result is some(piece) and before.is_spare(piece) { now >= peer.stuck_at }
 
+  // A receiver is offered nothing unless it's alone or stuck.
+  claim if result is not none and peer.is_receiver {
+    before.peers.size == 1 or now >= peer.stuck_at
+  }
+
   // The offer is the rarest piece that the peer lacks, and of equally rare ones the first.
   claim if result is some(piece) {
     piece < @availability.size and not peer.holds(piece) and every other in 0..@availability.size {
@@ -393,8 +414,10 @@ pub fn Swarm.offer(edit self, id: PeerId, now: MonotonicTime) -> Size? {
         or (every _, other in before.peers { other.holds(piece) })
         or now >= deadline))
 
-  // It gets the offer that it's due, unless there are only spare pieces and it isn't stuck.
-  spec stands_by = before.is_all_spare() and now < peer.stuck_at
+  // It gets the offer that it's due, unless it isn't stuck, and either there are only spare pieces
+  // or it's a receiver that isn't alone.
+  spec stands_by =
+    now < peer.stuck_at and (before.is_all_spare() or (peer.is_receiver and before.peers.size > 1))
   claim (result is not none) == (is_due and lacks_a_piece and not stands_by)
 
   // A peer that stands by stays due, and one that wasn't due stands as it did.
@@ -492,4 +515,29 @@ pub fn Swarm.resume(edit self, id: PeerId) {
   claim @is_same_but_turn(old self, id)
 
   if @peer(id).turn is :paused { @set_turn(id, :due) }
+}
+
+// Makes the peer a receiver, and takes back any offer that it hasn't taken. Doing so again changes
+// nothing, so an offer that it has had since then stands.
+pub fn Swarm.become_receiver(edit self, id: PeerId) {
+  spec before = (old @peers)[id]
+  spec loses_offer = not before.is_receiver and before.turn is :offered(_, _)
+  claim @is_receiver(id)
+  claim @peers[id].turn == if loses_offer { :due } else { before.turn }
+  claim @is_same_but_turn_and_role(old self, id)
+
+  edit peer = @peers.get(id) else not_connected()
+  if peer.is_receiver { return }
+  peer.is_receiver = true
+  if peer.turn is :offered(_, _) { @set_turn(id, :due) }
+}
+
+// Has the peer served like any other, if it was a receiver.
+pub fn Swarm.become_sharer(edit self, id: PeerId) {
+  claim @has_peer(id) and not @is_receiver(id)
+  claim @peers[id].turn == (old @peers)[id].turn
+  claim @is_same_but_turn_and_role(old self, id)
+
+  edit peer = @peers.get(id) else not_connected()
+  peer.is_receiver = false
 }

@@ -14,6 +14,8 @@ type Step =
   | get(Seat, Piece)
   | fetch_and_announce(Seat)
   | want(Seat)
+  | share(Seat)
+  | share_none(Seat)
   | wait(Seconds)
 
 data ModelPeer {
@@ -26,6 +28,7 @@ data ModelPeer {
   was_fetched: Bool = false,
   has_spread: Bool = false,
   is_paused: Bool = false,
+  is_receiver: Bool = false,
 }
 
 // The real swarm and the model, side by side.
@@ -97,6 +100,17 @@ fn World.take_step(edit self, step: Step) {
       @swarm.resume(peer.id)
       peer.is_paused = false
     }
+    :share(seat) => {
+      edit peer = @model.get(seat) else return
+      @swarm.become_sharer(peer.id)
+      peer.is_receiver = false
+    }
+    :share_none(seat) => {
+      edit peer = @model.get(seat) else return
+      @swarm.become_receiver(peer.id)
+      if not peer.is_receiver and not peer.was_fetched { peer.last_offer = none }
+      peer.is_receiver = true
+    }
     :wait(seconds) => @seconds += seconds
   }
 }
@@ -122,6 +136,7 @@ fn World.deliver_news(edit self, seat: Int) {
       List.filled_by(piece_count, piece => piece).filter(piece => not peer.pieces.has(piece))
     offer = lacking.min_by(piece => @copies(piece))
     if offer is some(piece) and @copies(piece) > 0 and not @is_stuck(peer) { offer = none }
+    if peer.is_receiver and @model.size > 1 and not @is_stuck(peer) { offer = none }
     peer = ModelPeer {
       ..peer,
       last_offer: offer,
@@ -243,4 +258,23 @@ test "peers that trade cost one copy of the file" {
   world.run([:fetch_and_announce(0), :fetch_and_announce(1), :have(0, 2), :have(1, 3)])
   expect world.swarm.availability == [2, 2, 2, 2]
   expect world.model.values().sum(peer => peer.from_seeder.size) == piece_count
+}
+
+test "a swarm agrees with the model once a peer is a receiver" (steps: List<Step>) {
+  var world = World { start: Clock.monotonic() }
+  world.run([:join(0, none), :join(1, none)])
+  if each(true, false) { world.run([:get(0, 0)]) }
+  world.run([:share_none(0)])
+  world.run(steps)
+  world.run([:share(0)])
+}
+
+test "a swarm of nothing but receivers finishes, with at least a piece for each patience" {
+  var world = World { start: Clock.monotonic() }
+  world.run([:join(0, none), :join(1, none), :share_none(0), :share_none(1)])
+  while world.seconds <= piece_count * patience_seconds {
+    world.run([:fetch_and_announce(0), :fetch_and_announce(1), :wait(1)])
+  }
+
+  expect world.swarm.availability == [2, 2, 2, 2]
 }
