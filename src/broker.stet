@@ -29,7 +29,9 @@ pub type Broker {
   // No peer has more than four introductions open as the asker, or more than four as the sharer.
   claim every id: PeerId { @asked(id) <= 4 and @load(id) <= 4 }
 
-  claim every pub method except [share, report_failure, leave] { identical(@sharers, old @sharers) }
+  claim every pub method except [share, stop_sharing, report_failure, leave] {
+    identical(@sharers, old @sharers)
+  }
 
 spec fn Broker.asked(self, id: PeerId) -> Int { @open.values().count(each => each.asker == id) }
 
@@ -51,21 +53,24 @@ spec fn Broker.expected_holders(self, swarm: Swarm, piece: Int) -> Int {
   swarm.availability[piece] + @open.values().count(each => each.piece == piece)
 }
 
-// Whether every sharer is connected, and every introduction is of a connected peer that lacks the
-// piece to one that has announced it.
+// Whether every sharer is connected and isn't a receiver, and every introduction is of a connected
+// peer that lacks the piece to one that has announced it and isn't a receiver.
 pub spec fn Broker.agrees_with(self, swarm: Swarm) -> Bool {
-  (every id, _ in @sharers { swarm.has_peer(id) }) and every _, each in @open {
-    each.piece < swarm.availability.size
-      and swarm.has_peer(each.asker)
-      and not swarm.is_held_by(each.asker, each.piece)
-      and swarm.is_held_by(each.sharer, each.piece)
-  }
+  (every id, _ in @sharers { swarm.has_peer(id) and not swarm.is_receiver(id) })
+    and every _, each in @open {
+      each.piece < swarm.availability.size
+        and swarm.has_peer(each.asker)
+        and not swarm.is_held_by(each.asker, each.piece)
+        and swarm.is_held_by(each.sharer, each.piece)
+        and not swarm.is_receiver(each.sharer)
+    }
 }
 
 // A piece can be announced once the peer's introduction for it has been closed.
 pub proof fn still_agrees(broker: Broker, before: Swarm, after: Swarm, id: PeerId, piece: Size) {
   require broker.agrees_with(before) and not broker.is_open(id, piece)
   require after.has_same_others(before, id) and after.has_peer(id)
+  require after.is_receiver(id) == before.is_receiver(id)
   require after.availability.size == before.availability.size
   require every other: Int {
     after.is_held_by(id, other) == (other == piece or before.is_held_by(id, other))
@@ -89,6 +94,19 @@ pub fn Broker.share(edit self, swarm: Swarm, id: PeerId, address: Endpoint) {
 
   swarm.check_connected(id)
   @sharers[id] = Sharer { address }
+}
+
+// Ends the peer's sharing, and closes the introductions to it. As an asker, it stays as it was.
+pub fn Broker.stop_sharing(edit self, id: PeerId) {
+  claim every key, each in old @open { @open.has(key) == (each.sharer != id) }
+  claim every key, each in @open { (old @open).get(key) == each }
+  claim not @sharers.has(id)
+  claim every other: PeerId {
+    other == id or identical(@sharers.get(other), (old @sharers).get(other))
+  }
+
+  @sharers.swap_remove(id)
+  @open.retain((_, each) => each.sharer != id)
 }
 
 // Returns the sharers that are free for this asker, with how many introductions are open to each.

@@ -13,7 +13,7 @@ pub type Command =
 pub type Query = keep_alive | info | hash(piece: Size) | counts | stats
 
 // What a peer may ask in order to trade with others.
-pub type PeerQuery = share(port: u16) | find | failed(piece: Size)
+pub type PeerQuery = share(port: u16) | share_none | find | failed(piece: Size)
 
 // A line has room for a command and the number of every piece.
 pub fn max_line_size(piece_count: PieceCount) -> Int { 64 + 6 * piece_count }
@@ -48,10 +48,13 @@ pub fn parse(line: [u8], piece_count: PieceCount) -> Command? {
   }
 
   claim if result is some(:peer_query(:share(port))) { spells(words, [Size(port)]) and port > 0 }
+  claim (result is some(:peer_query(:share_none)))
+    == (first_word == "share" and words.size == 1 and words[0] == "none")
 
   (verb, operands) = line.cut(' ')
   if verb == "share" {
     [word] = (operands else []).words().list() else return none
+    if word == "none" { return :peer_query(:share_none) }
     return :peer_query(:share(try parse_port(word)))
   }
 
@@ -98,6 +101,7 @@ expect parse(each("hash 3", "hash -1", "hash", "hash 1 2", "hash x", "info 0", "
 expect parse("hash 99999999999999999999", 3) is none
 expect parse("share 1", 3) == :peer_query(:share(1))
 expect parse("share  65535 ", 3) == :peer_query(:share(65_535))
+expect parse(each("share none", "share  none "), 3) == :peer_query(:share_none)
 
 expect parse(each("share", "share 0", "share 65536", "share +1", "share 1 2", "share :1"), 3)
   is none

@@ -22,6 +22,7 @@ pub shared port Hub = State {
   withdraw,
   resume,
   share,
+  share_none,
   find,
   report_failure,
   close_overdue,
@@ -41,7 +42,8 @@ pub type State {
   // Only a peer's own announcements, and its coming and going, change who holds what.
   claim every pub method except [join, announce, leave] { @swarm.has_same_holdings(old @swarm) }
 
-  // An introduction always names another connected peer that shares and has announced the piece.
+  // An introduction always names another connected peer that shares and has announced the piece,
+  // and never a receiver.
   claim @broker.agrees_with(@swarm)
 
   // It isn't a promise or a trade: the calls that are about introductions leave the swarm alone.
@@ -54,11 +56,19 @@ pub type State {
     finish_sending,
     withdraw,
     resume,
+    share,
+    share_none,
   ] { identical(@swarm, old @swarm) }
 
-  claim every pub method except [announce, leave, share, find, report_failure, close_overdue] {
-    identical(@broker, old @broker)
-  }
+  claim every pub method except [
+    announce,
+    leave,
+    share,
+    share_none,
+    find,
+    report_failure,
+    close_overdue,
+  ] { identical(@broker, old @broker) }
 
   claim every pub method except [count_sent] { @bytes_sent == old @bytes_sent }
   claim every pub method except [report_bad_file] { @has_bad_file == old @has_bad_file }
@@ -183,7 +193,25 @@ pub fn State.resume(edit self, id: PeerId) { @swarm.resume(id) }
 pub fn State.share(edit self, id: PeerId, address: Endpoint) {
   claim before Broker.share(_, _, sharer, at) { sharer == id and at == address }
 
+  // The peer is no longer a receiver, and nothing else about the swarm changes.
+  claim not @swarm.is_receiver(id) and @swarm.is_same_but_role(old @swarm, id)
+
+  @swarm.become_sharer(id)
   @broker.share(@swarm, id, address)
+}
+
+pub fn State.share_none(edit self, id: PeerId) {
+  claim @swarm.is_receiver(id)
+
+  // No count changes, and no other peer loses an offer or a promise.
+  claim @swarm.availability == (old @swarm).availability and @swarm.has_same_others(old @swarm, id)
+
+  // Its offered piece may no longer be spare, so the peers that stand by hear of it at once.
+  claim last State.wake_peers(state) returned _ and identical(state.swarm, @swarm)
+
+  @swarm.become_receiver(id)
+  @broker.stop_sharing(id)
+  @wake_peers()
 }
 
 pub fn State.find(edit self, id: PeerId) -> Source? {

@@ -19,6 +19,7 @@ claim never uses Hub.announce except [talk.next_request]
 
 // Likewise, a sharer's address only comes from its connection, and a peer only speaks for itself.
 claim never uses Hub.share except [talk.answer_peer]
+claim never uses Hub.share_none except [talk.answer_peer]
 claim never uses Hub.find except [talk.answer_peer]
 claim never uses Hub.report_failure except [talk.answer_peer]
 

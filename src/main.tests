@@ -600,7 +600,7 @@ test "a peer may share at any port, and again at another" {
 
 test "a line about trades needs a join first" {
   with_server(() => {
-    reply = write_bytes("a", "{each("share 7001", "find", "failed 0")}\ninfo\n", 1s)
+    reply = write_bytes("a", "{each("share 7001", "share none", "find", "failed 0")}\ninfo\n", 1s)
     expect reply.bytes() == "error join first\n" and reply.is_closed()
   })
 }
@@ -608,8 +608,17 @@ test "a line about trades needs a join first" {
 test "a malformed line about trades is a bad command, before a join or after" {
   with_server(() => {
     if each(true, false) { expect_reply("a", "join 0 1 2 3", "joined") }
-    line =
-      each("share", "share 0", "share 65536", "share 10.0.0.1:7001", "find 0", "failed", "failed 4")
+    line = each(
+      "share",
+      "share 0",
+      "share 65536",
+      "share 10.0.0.1:7001",
+      "share None",
+      "share none 7001",
+      "find 0",
+      "failed",
+      "failed 4",
+    )
     reply = write_bytes("a", "{line}\ninfo\n", 1s)
     expect reply.bytes() == "error bad command\n" and reply.is_closed()
   })
@@ -819,6 +828,90 @@ test "a sharer earns one offer by passing on its last piece, and none by passing
     expect send("b", "have 0\n") == "" and receive("a") == "offer 3\n"
     close("c")
     expect send("a", "get 3\nhave 3\n") == "piece 3 3\njkl"
+  })
+}
+
+fn share_none(peer: Str) { expect_reply(peer, "share none", "sharing none") }
+
+test "a receiver gets pieces by `find`, and counts as a peer" {
+  with_server(() => {
+    join("a", [0, 1, 2, 3])
+    share("a", 7001)
+    join("b", [])
+    for _ in 0..2 { share_none("b") }
+    expect_source("b", 0, 7001)
+    expect_reply("b", "have 0\ncounts", "counts 2 1 1 1")
+    expect_reply("b", "stats", "stats peers=2 missing=0 bytes=0 copies=0.00")
+  })
+}
+
+test "a new receiver's offer goes at once to a peer that stands by" {
+  with_server(() => {
+    expect_reply("a", "join 0 1 2", "joined\noffer 3")
+    join("b", [])
+    wait(each(0ms, 450ms))  // The look at the deadlines can't be what wakes it both times.
+    share_none("a")
+    expect receive("b") == "offer 3\n"
+    expect_reply("a", "get 3", "refused 3")
+  })
+}
+
+test "a receiver is passed over, however it asks, until it shares" {
+  with_server(() => {
+    expect_reply("a", "join", "joined\noffer 0")
+    expect_reply("b", "join", "joined\noffer 1")
+    share_none("b")
+    expect_reply("b", "want\nget 1", "refused 1")
+    expect_reply("c", "join", "joined\noffer 1")
+    expect_reply("b", "share 7002", "sharing 127.0.0.1:7002\noffer 2")
+  })
+}
+
+test "a receiver keeps the promise of a piece that it was sent, and its reward waits" {
+  with_server(() => {
+    expect_reply("a", "join", "joined\noffer 0")
+    expect_reply("b", "join", "joined\noffer 1")
+    expect send("a", "get 0\n") == "piece 0 3\nabc"
+    share_none("a")
+    expect_reply("c", "join", "joined\noffer 2")
+    for peer in ["a", "b"] { expect send(peer, "have 0\n") == "" }
+    expect receive("a") == ""
+    expect_reply("a", "share 7001", "sharing 127.0.0.1:7001\noffer 3")
+  })
+}
+
+test "the introductions to a sharer close when it becomes a receiver" {
+  with_server(() => {
+    for at, peer in ["a", "b"] {
+      join(peer, [0, 1, 2, 3])
+      share(peer, 7001 + at)
+    }
+
+    join("c", [1, 2, 3])
+    expect_source("c", 0, 7001)
+    expect_no_source("c")
+    share_none("a")
+    expect_source("c", 0, 7002)
+    share_none("b")
+    expect_no_source("c")
+    share("a", 7003)
+    expect_source("c", 0, 7003)
+  })
+}
+
+test "a receiver's own introductions stand, and a lost piece goes to a sharer instead" {
+  with_server(() => {
+    join("a", [0, 1, 2, 3])
+    share("a", 7001)
+    join("b", [])
+    expect_source("b", 0, 7001)
+    share_none("b")
+    expect_source("b", 1, 7001)
+    join("c", [0, 1, 2])
+    share("c", 7003)
+    close("a")
+    expect receive("c") == "offer 3\n"
+    expect receive("b") == ""
   })
 }
 
@@ -1095,6 +1188,19 @@ test "`share`, `find` and `failed` take effect after a download, when they're an
     expect slow.finish_download()
       == "sharing 127.0.0.1:7001\nsource 1 127.0.0.1:7002\nnoted 1\nsource none\n"
     expect_source("b", 0, 7001)
+  })
+}
+
+test "`share none` takes effect after a download, when it's answered" {
+  with_large_pieces(() => {
+    var slow = SlowPeer { socket: net.connect("127.0.0.1", 8090) }
+    slow.say("join\nshare 7001\nget 0\nshare none\nhave 0\n")
+    join("b", [1])
+    expect_source("b", 0, 7001)
+    while slow.read_more() {}
+    expect slow.received.ends_with("xsharing none\n")
+    join("c", [1])
+    expect_no_source("c")
   })
 }
 

@@ -153,7 +153,13 @@ spec fn Swarm.is_same_but_turn(self, before: Swarm, id: PeerId) -> Bool {
   @is_same_but_turn_and_role(before, id) and @is_receiver(id) == before.is_receiver(id)
 }
 
-// The same, but the peer may also have become a receiver, or stopped being one.
+// Whether all that may differ from `before` is this peer's role: whether it's a receiver.
+pub spec fn Swarm.is_same_but_role(self, before: Swarm, id: PeerId) -> Bool {
+  @is_same_but_turn_and_role(before, id)
+    and @peers.get(id)?.turn == before.peers.get(id)?.turn
+    and identical(@credited, before.credited)
+}
+
 spec fn Swarm.is_same_but_turn_and_role(self, before: Swarm, id: PeerId) -> Bool {
   @has_same_holdings(before)
     and @has_same_others(before, id)
@@ -535,8 +541,7 @@ pub fn Swarm.become_receiver(edit self, id: PeerId) {
 // Has the peer served like any other, if it was a receiver.
 pub fn Swarm.become_sharer(edit self, id: PeerId) {
   claim @has_peer(id) and not @is_receiver(id)
-  claim @peers[id].turn == (old @peers)[id].turn
-  claim @is_same_but_turn_and_role(old self, id)
+  claim @is_same_but_role(old self, id)
 
   edit peer = @peers.get(id) else not_connected()
   peer.is_receiver = false

@@ -326,6 +326,10 @@ fn answer_peer(edit connection: listener.Connection, member: Member, query: Peer
       and own == address.address
   }
 
+  // A peer becomes a receiver just when it says so itself.
+  claim before Hub.share_none(id) { id == member.id and query is :share_none }
+  claim if query is :share_none { Hub.share_none(member.id) called }
+
   // A peer finds and reports only for itself, and is told of just the introduction that was opened.
   claim before Hub.find(id) { id == member.id and query is :find }
   claim before Hub.report_failure(id, piece) { id == member.id and query == :failed(piece) }
@@ -340,6 +344,10 @@ fn answer_peer(edit connection: listener.Connection, member: Member, query: Peer
       address = Endpoint { address: own_address, port }
       Hub.share(member.id, address)
       connection.send("sharing {address}\n")
+    }
+    :share_none => {
+      Hub.share_none(member.id)
+      connection.send("sharing none\n")
     }
     :find => match Hub.find(member.id) {
       some(source) => connection.send("source {source.piece} {source.address}\n")
