@@ -13,6 +13,7 @@ type Step =
   | leave(Seat)
   | have(Seat, Piece)
   | share(Seat, port: u16)
+  | share_none(Seat)
   | find(Seat)
   | find_all(Seat)
   | failed(Seat, Piece)
@@ -23,6 +24,7 @@ data ModelPeer {
   pieces: Set<Int>,
   offer: Int? = none,
   port: u16? = none,
+  is_receiver: Bool = false,
   ruled_out: Set<Int> = Set(),
 }
 
@@ -108,7 +110,14 @@ fn World.take_step(edit self, step: Step) {
     :share(seat, port) if @members.has(seat) => {
       Hub.share(@members[seat].id, address_of(seat, port))
       @peer(seat).port = port
+      @peer(seat).is_receiver = false
       for edit peer in @peers { peer.ruled_out.swap_remove(seat) }
+    }
+    :share_none(seat) if @members.has(seat) => {
+      Hub.share_none(@members[seat].id)
+      if @peer(seat).is_receiver { return }
+      @peer(seat) = ModelPeer { ..@peer(seat), is_receiver: true, port: none, offer: none }
+      @open.retain(each => each.sharer != seat)
     }
     :find(seat) if @members.has(seat) => @find(seat)
     :find_all(seat) if @members.has(seat) => for _ in 0..5 { @find(seat) }

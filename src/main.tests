@@ -915,6 +915,94 @@ test "a receiver's own introductions stand, and a lost piece goes to a sharer in
   })
 }
 
+test "a sharer that a peer has ruled out stays so when that peer becomes a receiver" {
+  with_server(() => {
+    join("a", [0, 1, 2, 3])
+    share("a", 7001)
+    join("b", [])
+    expect_source("b", 0, 7001)
+    expect_reply("b", "failed 0", "noted 0")
+    share_none("b")
+    expect_no_source("b")
+  })
+}
+
+test "a receiver's trade rewards its sharer" {
+  with_server(() => {
+    expect_reply("a", "join", "joined\noffer 0")
+    share("a", 7001)
+    expect_reply("b", "join\nshare none", "joined\noffer 1\nsharing none")
+    expect send("a", "get 0\nhave 0\n") == "piece 0 3\nabc"
+    expect_source("b", 0, 7001)
+    expect send("b", "have 0\n") == "" and receive("a") == "offer 1\n"
+  })
+}
+
+test "a piece that a receiver was sent keeps its deadline, and only `want` ends the pause" {
+  with_server(patience: "5s", () => {
+    expect_reply("a", "join", "joined\noffer 0")
+    join("b", [0, 1, 2, 3])
+    sent_at = Clock.monotonic()
+    expect send("a", "get 0\n") == "piece 0 3\nabc"
+    wait(3s)
+    share_none("a")
+    expect_news("a", "withdrawn 0\n", sent_at + 5s)
+    share("a", 7001)
+    share_none("a")
+    expect_reply("a", "want", "offer 0")
+  })
+}
+
+test "a lone receiver gets the whole file without waiting" {
+  with_server(() => {
+    expect_reply("a", "join\nshare none", "joined\noffer 0\nsharing none\noffer 0")
+    expect send("a", "get 0\n") == "piece 0 3\nabc"
+    expect send("a", "have 0\nget 1\n") == "offer 1\npiece 1 3\ndef"
+    expect send("a", "have 1\nget 2\n") == "offer 2\npiece 2 3\nghi"
+    expect send("a", "have 2\nget 3\n") == "offer 3\npiece 3 1\nj"
+    expect_reply("a", "have 3\ncounts", "counts 1 1 1 1")
+  })
+}
+
+test "a receiver is served once it's left alone, and gets no new offer once it has company" {
+  with_server(() => {
+    expect_reply("a", "join", "joined\noffer 0")
+    expect_reply("b", "join\nshare none", "joined\noffer 1\nsharing none")
+    close("a")
+    expect receive("b") == "offer 0\n"
+
+    expect_reply("c", "join 0", "joined\noffer 1")
+    share_none("b")
+    expect send("b", "get 0\nhave 0\n") == "piece 0 3\nabc"
+  })
+}
+
+test "a stuck receiver is served until its next trade" {
+  with_server(patience: "5s", () => {
+    join("a", [0, 1, 2, 3])
+    joined_at = Clock.monotonic()
+    join("b", [])
+    wait(3s)
+    share_none("b")
+    expect_news("b", "offer 0\n", joined_at + 5s)
+    expect send("b", "get 0\nhave 0\n") == "piece 0 3\nabcoffer 1\n"
+
+    traded_at = Clock.monotonic()
+    expect send("b", "have 1\n") == ""
+    expect_news("b", "offer 2\n", traded_at + 5s)
+  })
+}
+
+test "when peers become receivers at once, their offers go to those that stand by, one each" {
+  with_server(() => {
+    for i in 0..4 { expect_reply("receiver-{i}", "join", "joined\noffer {i}") }
+    for i in 0..5 { join("peer-{i}", []) }
+    _ = simulate(only: [], () => tasks.map_index(4, i => share_none("receiver-{i}")))
+    news = tasks.map_index(5, i => receive("peer-{i}"))
+    expect news.sorted() == ["", "offer 0\n", "offer 1\n", "offer 2\n", "offer 3\n"]
+  })
+}
+
 // Runs `scenario` against a server whose pieces are each too large for a socket's buffers.
 fn with_large_pieces(scenario: fn(), piece_count: Size = 2) {
   scenarios.run(
