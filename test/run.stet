@@ -169,23 +169,32 @@ type PacedSwarm {
   lackers: List<List<Int>>,             // for each piece, the other peers
   offers: Deque<(Int, Int)> = Deque(),  // the peers and pieces that wait for the server's link
   fetched: List<Int> = [],              // the pieces that the server has sent
+  receivers: Set<Int> = Set(),          // the peers that have sent `share none`
   rng: random.Rng = random.new(1),
 }
 
-fn PacedSwarm.join(sockets: [net.Conn], release: Release) -> PacedSwarm {
-  var swarm = PacedSwarm {
+fn PacedSwarm.new(sockets: [net.Conn], release: Release) -> PacedSwarm {
+  PacedSwarm {
     connections: sockets.map(socket => listener.wrap_outgoing(socket.id(), 60s)),
     holders: List.filled(release.piece_count(), List<Int>()),
     lackers: List.filled(release.piece_count(), List.filled_by(sockets.size, peer => peer)),
   }
+}
 
+fn PacedSwarm.join(sockets: [net.Conn], release: Release) -> PacedSwarm {
+  var swarm = PacedSwarm.new(sockets, release)
   for peer in 0..sockets.size { expect_text(swarm.ask(peer, "join"), "joined") }
   swarm
 }
 
-// Sends a line and returns its reply, and queues any offers that come before that.
 fn PacedSwarm.ask(edit self, peer: Int, line: Str) -> Text {
-  var reply = ask(edit @connections[peer], line)
+  @connections[peer].send("{line}\n")
+  @next_reply(peer)
+}
+
+// Returns the peer's next reply, and queues any offers that come before that.
+fn PacedSwarm.next_reply(edit self, peer: Int) -> Text {
+  var reply = read_line(edit @connections[peer])
   while reply.strip_prefix("offer ") is some(number) {
     @offers.push_back((peer, number.to_int() else panic("a bad offer")))
     reply = read_line(edit @connections[peer])
@@ -224,6 +233,11 @@ fn PacedSwarm.fetch(edit self, limit: Int, release: Release) {
     if left == 0 { return }
     (peer, piece) = @offers.pop_front() else return
     if not @lackers[piece].has(peer) { continue }
+    if @receivers.has(peer) {
+      expect_text(@ask(peer, "get {piece}"), "refused {piece}")
+      continue
+    }
+
     expected = release.piece(piece)
     expect_text(@ask(peer, "get {piece}"), "piece {piece} {expected.size}")
     if @connections[peer].read_exact(expected.size) != expected { panic("the wrong bytes") }
@@ -259,6 +273,18 @@ fn run_paced_swarm(server_pace: Int, port: net.Port, release: Release) {
 // A peer's port says which it is. Nothing listens there, since the server never connects.
 const first_port = 7000
 
+fn PacedSwarm.join_as_sharer(edit self, peer: Int) {
+  own_port = first_port + peer
+  expect_text(@ask(peer, "join"), "joined")
+  expect_text(@ask(peer, "share {own_port}"), "sharing 127.0.0.1:{own_port}")
+}
+
+fn PacedSwarm.join_as_receiver(edit self, peer: Int) {
+  expect_text(@ask(peer, "join\nshare none"), "joined")
+  expect_text(@next_reply(peer), "sharing none")
+  @receivers.add(peer)
+}
+
 // Returns the piece and the peer that a `find` names.
 fn PacedSwarm.find(edit self, peer: Int) -> (Int, Int)? {
   reply = @ask(peer, "find")
@@ -288,13 +314,17 @@ fn PacedSwarm.trade_as_introduced(edit self) {
   for (peer, piece) in trades { @gain(peer, piece) }
 }
 
-// Has 200 peers download the file, knowing of each other only what `find` tells them.
-fn run_introduced_swarm(port: net.Port, release: Release) {
+// Has 200 peers download the file, knowing of each other only what `find` tells them. Of each ten,
+// the first `sharers_in_ten` share, and the rest are receivers.
+fn run_introduced_swarm(sharers_in_ten: Int, port: net.Port, release: Release) {
   sockets = List.filled_by(200, _ => net.connect("127.0.0.1", port))
-  var swarm = PacedSwarm.join(sockets, release), rounds = 0
+  var swarm = PacedSwarm.new(sockets, release), rounds = 0
   for peer in 0..sockets.size {
-    own_port = first_port + peer
-    expect_text(swarm.ask(peer, "share {own_port}"), "sharing 127.0.0.1:{own_port}")
+    if peer % 10 < sharers_in_ten {
+      swarm.join_as_sharer(peer)
+    } else {
+      swarm.join_as_receiver(peer)
+    }
   }
 
   while swarm.lackers.any(peers => not peers.is_empty()) {
@@ -353,7 +383,7 @@ fn join_with_most_pieces(port: net.Port, release: Release) {
 }
 
 // Times `find` among 500 peers. The sharers hold just the last half of the file, so that each of
-// the rarer pieces has to be passed over.
+// the rarer pieces has to be passed over. Then they all become receivers.
 fn find_among_most_pieces(port: net.Port, release: Release) {
   half = release.piece_count() / 2
   sockets = List.filled_by(500, _ => net.connect("127.0.0.1", port))
@@ -376,6 +406,18 @@ fn find_among_most_pieces(port: net.Port, release: Release) {
   each = (Clock.monotonic() - start) / 400
   Console.print("a find took {each}")
   if each > 10ms { panic("that's too slow") }
+
+  stopping_at = Clock.monotonic()
+  for at in 1..400 {
+    expect_text(ask(edit peers[at], "share none"), "sharing none")
+  }
+
+  Console.print("a share none took {(Clock.monotonic() - stopping_at) / 399}")
+
+  // That closed every introduction, so an asker has room for another.
+  expect_text(ask(edit peers[400], "find"), "source none")
+  _ = ask(edit peers[0], "share {first_port}")
+  expect_text(ask(edit peers[400], "find"), "source 0 127.0.0.1:{first_port}")
 }
 
 // Has 200 peers all send the longest line at the same time, and ask for the longest reply.
@@ -476,7 +518,14 @@ fn main() {
     with_server(200_000, 1000, (port, release) => run_paced_swarm(server_pace, port, release))
   }
 
-  with_server(200_000, 1000, run_introduced_swarm)
+  for sharers_in_ten in [10, 7] {
+    with_server(
+      200_000,
+      1000,
+      (port, release) => run_introduced_swarm(sharers_in_ten, port, release),
+    )
+  }
+
   with_server(3, 3, share_over_ipv6, host: "[::1]")
   with_server(20_000_000, 1 << 30, (port, release) => run_swarm(1, port, release))
   with_server(65_536, 1, (port, release) => run_swarm(1, port, release))
