@@ -119,6 +119,9 @@ pub fn pass_on(
 
   swarm.announce(taker, piece, origin, now)
   swarm.announce(giver, piece, :gained, now)
+  prove swarm.peers[giver].turn is :sent(sent, trades_before, _)
+    and swarm.peers[giver].holds(sent)
+    and (swarm.trades[sent] > trades_before or swarm.credited.has(giver))
   swarm.offer(giver, now)
 }
 
@@ -172,5 +175,6 @@ pub fn deliver_news(edit swarm: Swarm, id: PeerId, now: MonotonicTime) -> Bool {
 
   withdrawn = swarm.withdraw(id, now)
   offer = swarm.offer(id, now)
+  prove if swarm.peers[id].turn is :due { swarm.must_stand_by(swarm.peers[id], now) }
   withdrawn is not none or offer is not none
 }
