@@ -3,7 +3,7 @@
 A TCP server that gets one large file into a swarm of peers, who trade its pieces among themselves. It offers each peer the rarest piece, and offers that peer another once the piece turns up somewhere else. It also tells each peer what to fetch next from the others, and from whom. Once the swarm has every piece, it stands by, and serves only the peers that are stuck.
 
 ## What a swarm costs
-One copy, however fast the server's link is, so long as no piece is lost or withdrawn, and no peer goes a whole `--patience` without a trade. These figures are from test/run.stet, where no peer leaves, any peer can reach any other, and nobody reaches the patience. The test fails if a swarm costs a byte more.
+One copy, however fast the server's link is, so long as no piece is lost or withdrawn, and no peer goes a whole `--patience` without a trade. These figures are from test/run.stet, where no peer leaves, any peer can reach any other unless the table says otherwise, and nobody reaches the patience. The test fails if a swarm costs a byte more.
 
 | Peers | Pieces | What it assumes | Copies |
 |-|-|-|-|
@@ -12,8 +12,9 @@ One copy, however fast the server's link is, so long as no piece is lost or with
 | 200 | 200 | Each peer uploads 10 pieces a second, and the server's link carries 40 | 1.00 |
 | 200 | 200 | The same, but the server's link carries 200 | 1.00 |
 | 200 | 200 | Peers trade only as `find` tells them | 1.00 |
+| 200 | 200 | The same, but 60 of them can't be reached, and send `share none` as they join | 1.00 |
 
-The last three are played in rounds. In two of them each peer uploads its rarest piece in a round, and both take a little over 200 rounds, so the peers' own links set the pace. In the last, each peer makes up to four trades in a round, and it takes about 60.
+The last four are played in rounds. In two of them each peer uploads its rarest piece in a round, and both take a little over 200 rounds, so the peers' own links set the pace. In the last two, each peer makes up to four trades in a round, and they take about 60 and 85.
 
 The server pays again for a piece that's lost or withdrawn after it was sent, and for each spare piece that a stuck peer takes. So a peer that can't trade at all costs up to a copy of its own.
 
@@ -53,7 +54,7 @@ It takes as many connections as would fit in half of its memory at their worst. 
 
 ## Writing a client
 1. Connect, and send `info` for the file's layout. Send `join`, with any pieces that you already hold.
-2. Listen on a port for other peers, and send `share PORT`. How peers move the bytes is up to their authors. A peer that can't take connections skips this, and can still fetch from others.
+2. Listen on a port for other peers, and send `share PORT`. How peers move the bytes is up to their authors. If others can't connect to you, as behind a firewall, send `share none` instead, or the server will spend first copies on you that go no further. Send it in the same write as `join`, or else as soon as you find out, and forget any offer that you haven't taken when `sharing none` comes. You still fetch from others, and should take any later offer. If you become reachable, send `share PORT`.
 3. On `offer N`, which may come between any two replies, send `get N`, read the piece, and send `have N`. On `refused N`, carry on. On `withdrawn N`, send `want` when you're ready for offers again.
 4. Meanwhile, send `find`, for up to four pieces at a time. On `source N ADDRESS`, fetch piece N from that address, and check it against `hash N`. If it's right, send `have N`. If it's wrong or you couldn't get it, send `failed N`. Do either within the server's patience, which is 30 seconds by default, or the introduction will have lapsed, and `failed` won't keep you from being sent there again.
 5. On `source none`, ask again after your next `have` or `failed`, or after a short pause. The server doesn't say when a sharer becomes free. If you can't trade at all, offers still bring you the whole file, though more slowly.
@@ -77,6 +78,7 @@ Each message is a line, and pieces are numbered from 0. The server introduces pe
 | `get N` | `piece N LENGTH` and that many bytes, or `refused N` if N isn't on offer to this peer |
 | `want` | None. It starts the offers again after a `withdrawn` |
 | `share PORT` | `sharing ADDRESS`, as in `127.0.0.1:7001` or `[::1]:7001`. The peer is now a *sharer*, which takes trades at that port, from 1 to 65535, on the IP address that its connection comes from. Sending it again sets the port for later introductions |
+| `share none` | `sharing none`. The peer is now a *receiver*, and not a sharer, until it sends `share PORT`. Sending it again changes nothing |
 | `find` | `source N ADDRESS`, which opens an *introduction* of this peer to that sharer for piece N, or `source none` |
 | `failed N` | `noted N`. If this peer has an introduction open for N, that closes, and the peer *rules out* its sharer, for every piece, until the sharer sends `share` again |
 
@@ -97,14 +99,21 @@ A peer that gets its offered piece elsewhere loses that offer, and is due anothe
 
 A piece is *spare* if a connected peer holds it or has been promised it. A *trade* is a `have` of a piece that's new to the peer and that the server hasn't sent it. A peer is *stuck* once a whole patience has passed since it joined, or since its last trade if that's later.
 
-A peer gets the offer that it's due at once, unless the piece is spare and the peer isn't stuck. Then it *stands by*: it's sent nothing, and stays due. It gets its offer within a second of becoming stuck, or at once if a piece stops being spare, though only one of the waiting peers gets that piece. A stuck peer is served as above until its next trade, and an offer that it has by then stands, unless the trade was for that piece.
+A peer gets the offer that it's due at once, unless the piece is spare and the peer isn't stuck, or it's passed over as a receiver (below). For a spare piece it *stands by*: it's sent nothing, and stays due. It gets its offer within a second of becoming stuck, or at once if a piece stops being spare, though only one of the waiting peers gets that piece. A stuck peer is served as above until its next trade, and an offer that it has by then stands, unless the trade was for that piece.
 
 ### Introductions
 A sharer is *free* if fewer than four introductions to it are open, and the asker hasn't ruled it out. A piece *qualifies* if a free sharer has announced it, and the asker hasn't announced it, isn't promised it, and has no introduction open for it. `find` gets `source none` if the asker has four introductions open, or no piece qualifies. Otherwise it names:
 - the piece whose availability count plus everyone's open introductions for it is least, and then the lowest number
 - of the free sharers that hold it, the one with the fewest introductions open to it, and then the one that joined first.
 
-An introduction closes when the asker announces the piece, however it got it, or reports that it failed, or when either peer leaves. Otherwise it lapses a patience after it was opened, up to a second late. Nobody is told when it closes. It isn't a promise or a trade, so it doesn't change the counts, the bytes sent, which piece is offered, or when a peer becomes stuck.
+An introduction closes when the asker announces the piece, however it got it, or reports that it failed, when the sharer becomes a receiver, or when either peer leaves. Otherwise it lapses a patience after it was opened, up to a second late. Nobody is told when it closes. It isn't a promise or a trade, so it doesn't change the counts, the bytes sent, which piece is offered, or when a peer becomes stuck.
+
+### Receivers
+A receiver gets its pieces by `find`. The server passes over it when it makes offers, even after a `want`, **unless it's alone or stuck.** Then it's served like any other peer, since it may have no other way to get the file. It becomes due by the usual rules and stays due, so after `share PORT` it gets the offer that it has earned. It's still a peer in `counts` and `stats`, and its trades reward others.
+
+When a peer becomes a receiver:
+- It loses any offer that it hasn't taken, with no message, and is due again. That piece may go at once to a peer that's standing by. A piece that it has been sent stays promised, with the same deadline.
+- The introductions to it close. Those that it has open as the asker stand.
 
 ## What's proved
 **Offers,** in every state that the swarm can reach (src/swarm.stet):
@@ -112,7 +121,8 @@ An introduction closes when the asker announces the piece, however it got it, or
 - A piece that's held or promised is never offered to a peer that isn't stuck. Only joining and trading set the time when a peer becomes stuck, each to a patience later.
 - A peer gets no offer while it has a promise or is being sent a piece, or after a withdrawal until it asks. A newcomer, a peer that has asked, and one that got its piece elsewhere are due one at once, if they lack a piece.
 - After a piece is sent, a peer that still lacks some is due its next offer exactly when the three conditions above say.
-- A peer that's due an offer and lacks a piece gets one, unless every piece is spare and it isn't stuck. Then it stays due. A lone peer never stands by.
+- A peer that's due an offer and lacks a piece gets one, unless it isn't stuck and either every piece is spare or it's a receiver that isn't alone. Then it gets none, and stays due. A lone peer never stands by.
+- A peer that becomes a receiver loses an offer that it hasn't taken, and is then due. Any other promise and its deadline stay, and so does an offer to a peer that was a receiver already. `share none` changes no count, and takes no offer or promise from any other peer.
 - A deadline is the patience after the offer, and then after the end of the sending. When its connection checks, a promise is withdrawn exactly if that has passed and another peer is connected.
 - Nothing that one peer does changes another's holdings, promise or deadline.
 - Only the piece on offer is granted, and granting it ends the offer.
@@ -123,17 +133,18 @@ An introduction closes when the asker announces the piece, however it got it, or
 - Each availability count is exactly the number of peers in that record that hold the piece.
 
 **Introductions** (src/broker.stet, src/hub.stet and src/talk.stet):
-- Every open introduction names another connected peer that's a sharer and has announced the piece, and its asker is connected and hasn't announced it. So it closes when the asker announces the piece, or either peer leaves.
+- Every open introduction names another connected peer that's a sharer, isn't a receiver and has announced the piece, and its asker is connected and hasn't announced it. So it closes when the asker announces the piece, the sharer becomes a receiver, or either peer leaves.
 - No peer ever has more than four open as the asker, or more than four as the sharer.
-- A peer only becomes a sharer when its own connection answers a `share`, and at the IP address that the system reports for that connection. The asker is sent the piece that was chosen, and the address that its sharer last gave.
+- A peer only becomes a sharer when its own connection answers a `share PORT`, and at the IP address that the system reports for that connection. The asker is sent the piece that was chosen, and the address that its sharer last gave.
+- A peer becomes a receiver when its own connection answers a `share none`, and only then.
 - `find` opens an introduction exactly when the rules above say, for just that piece and sharer, with a deadline a patience later. A look at the deadlines closes just those that have passed.
-- `failed` closes just that introduction, and has just that asker rule out just that sharer. After a `share`, nobody has that sharer ruled out, and no introduction has closed.
-- `share`, `find`, `failed` and a lapse change nothing about the swarm's counts, offers or deadlines, or the bytes sent.
+- `failed` closes just that introduction, and has just that asker rule out just that sharer. After a `share PORT`, nobody has that sharer ruled out, and no introduction has closed.
+- `find`, `failed` and a lapse change nothing about the swarm's counts, offers or deadlines, or the bytes sent. Nor does `share PORT`, except that the peer is no longer a receiver.
 - A trade that closes an introduction rewards the named sharer if it's waiting on that piece, and no other peer.
 
 **Several steps in a row** (src/stories.stet). These run the swarm's real rules, with the connections left out and no other peer acting in between:
-- A lone peer gets the whole file, from wherever it stands and however slow it is. It has to see its current piece through, or send `want` if an offer lapsed before it was alone. Then it takes one offer for each piece that it lacks, and none is withdrawn or refused.
-- A stuck peer that nobody trades with gains a piece, whatever the others hold, and is still stuck, so it can gain another a patience later.
+- A lone peer, even a receiver, gets the whole file, from wherever it stands and however slow it is. It has to see its current piece through, or send `want` if an offer lapsed before it was alone. Then it takes one offer for each piece that it lacks, and none is withdrawn or refused.
+- A stuck peer that nobody trades with, even a receiver, gains a piece, whatever the others hold, and is still stuck, so it can gain another a patience later.
 - A peer whose piece another gets by a trade, with no introduction or one to this peer, is due its next offer at once. One that keeps it from a peer that lacks it gets none until the patience has run out.
 - When a piece leaves with the only peer that held it or was promised it, a newcomer is offered that piece, or another that's neither held nor promised.
 
@@ -154,6 +165,7 @@ src/main.tests runs the server on a simulated network, with fixed cases, races a
 - So, that a lone peer gets the whole file over a real connection, byte for byte, and that a peer that stands by gets its offer on time.
 - That the requests that were kept during a piece are then answered in order.
 - That `share`, `find` and `failed` lines are recognized and passed on to those rules, with the right time, that an introduction lapses on time and closes for no reason but those above, and that a sharer stays ruled out when some other peer leaves.
+- That `share none` leaves the peer's own introductions open, and the sharers that it has ruled out as they were.
 - That a bad file shuts the server down with code 1, and that no peer can make a read of the file fail.
 - The wording of the other replies, including `counts`, and the report's figures other than the count of bytes.
 - Cost, size and load. test/run.stet runs the built server with the swarms above, with peers that never trade, with one on a slow link, over IPv6, with a file that's changed or replaced, and with 65,536 pieces for 500 peers, and for 200 in 512 MB. At that size a `find` takes about half a millisecond, and the test fails at an average of ten. No limit on copies is proved.
