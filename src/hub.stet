@@ -70,6 +70,11 @@ pub type State {
     close_overdue,
   ] { identical(@broker, old @broker) }
 
+  // Only its own `share` lines change whether a connected peer is a receiver.
+  claim every pub method except [leave, share, share_none] {
+    every id: PeerId { @swarm.is_receiver(id) == (old @swarm).is_receiver(id) }
+  }
+
   claim every pub method except [count_sent] { @bytes_sent == old @bytes_sent }
   claim every pub method except [report_bad_file] { @has_bad_file == old @has_bad_file }
 
