@@ -116,18 +116,20 @@ When a peer becomes a receiver:
 - The introductions to it close. Those that it has open as the asker stand.
 
 ## What's proved
+The rules for offers and introductions are proved for whatever request and time they're given. A peer's line reaches them through its connection and the *hub*, which is the state that all connections share. Unless it's listed below, that path is only tested: that each request gets there with the right time, and that its answer gets back.
+
 **Offers,** in every state that the swarm can reach (src/swarm.stet):
 - A piece that's held or promised is never offered while another is neither. Every offer is the rarest piece that the peer lacks, and of equally rare ones the first.
 - A piece that's held or promised is never offered to a peer that isn't stuck. Only joining and trading set the time when a peer becomes stuck, each to a patience later.
 - A peer gets no offer while it has a promise or is being sent a piece, or after a withdrawal until it asks. A newcomer, a peer that has asked, and one that got its piece elsewhere are due one at once, if they lack a piece.
-- After a piece is sent, a peer that still lacks some is due its next offer exactly when the three conditions above say.
-- A peer that's due an offer and lacks a piece gets one, unless it isn't stuck and either every piece is spare or it's a receiver that isn't alone. Then it gets none, and stays due. A lone peer never stands by.
+- After a piece is sent, a peer that still lacks some is due its next offer exactly when it has announced that piece, and the piece has been passed on, no peer lacks it, or the patience has run out.
+- A peer that's due an offer and lacks a piece always gets one if it's alone or stuck. Otherwise it gets one unless it's a receiver or every piece is spare, and then it stays due.
 - A peer that becomes a receiver loses an offer that it hasn't taken, and is then due. Any other promise and its deadline stay, and so does an offer to a peer that was a receiver already. `share none` changes no count, and takes no offer or promise from any other peer.
-- A deadline is the patience after the offer, and then after the end of the sending. When its connection checks, a promise is withdrawn exactly if that has passed and another peer is connected.
+- A peer has one patience to take an offer, and another to announce the piece once it has arrived. When its connection checks, the promise is withdrawn exactly if that time is up and another peer is connected.
 - Nothing that one peer does changes another's holdings, promise or deadline.
 - Only the piece on offer is granted, and granting it ends the offer.
 
-**Counts,** from a line's bytes to the count (src/command.stet, src/talk.stet, src/hub.stet and src/swarm.stet):
+**Counts,** from a line's bytes to the count that the server keeps (src/command.stet, src/talk.stet, src/hub.stet and src/swarm.stet):
 - Every well-formed `join` or `have` line is parsed into just the pieces that it lists, and a piece that the file doesn't have is refused.
 - A connection hands those pieces to the hub before it reads another line, and announces no others. The hub records them all, for that peer alone.
 - Each availability count is exactly the number of peers in that record that hold the piece.
@@ -135,7 +137,7 @@ When a peer becomes a receiver:
 **Introductions** (src/broker.stet, src/hub.stet and src/talk.stet):
 - Every open introduction names another connected peer that's a sharer, isn't a receiver and has announced the piece, and its asker is connected and hasn't announced it. So it closes when the asker announces the piece, the sharer becomes a receiver, or either peer leaves.
 - No peer ever has more than four open as the asker, or more than four as the sharer.
-- A peer only becomes a sharer when its own connection answers a `share PORT`, and at the IP address that the system reports for that connection. The asker is sent the piece that was chosen, and the address that its sharer last gave.
+- A peer only becomes a sharer when its own connection answers a `share PORT`, and at the IP address that the system reports for that connection. The asker is sent the piece that was chosen, and the address on record for its sharer.
 - A peer becomes a receiver when its own connection answers a `share none`, and only then.
 - `find` opens an introduction exactly when the rules above say, for just that piece and sharer, with a deadline a patience later. A look at the deadlines closes just those that have passed.
 - `failed` closes just that introduction, and has just that asker rule out just that sharer. After a `share PORT`, nobody has that sharer ruled out, and no introduction has closed.
@@ -144,16 +146,16 @@ When a peer becomes a receiver:
 
 **Several steps in a row** (src/stories.stet). These run the swarm's real rules, with the connections left out and no other peer acting in between:
 - A lone peer, even a receiver, gets the whole file, from wherever it stands and however slow it is. It has to see its current piece through, or send `want` if an offer lapsed before it was alone. Then it takes one offer for each piece that it lacks, and none is withdrawn or refused.
-- A stuck peer that nobody trades with, even a receiver, gains a piece, whatever the others hold, and is still stuck, so it can gain another a patience later.
-- A peer whose piece another gets by a trade, with no introduction or one to this peer, is due its next offer at once. One that keeps it from a peer that lacks it gets none until the patience has run out.
+- A stuck peer that nobody trades with, even a receiver, gains a piece, whatever the others hold. It's still stuck, so it can gain another a patience later. It has to take and announce each piece before that's withdrawn, and to send `want` if an earlier one was.
+- A peer that has announced its piece is due its next offer as soon as another trades for it, with no introduction or one to this peer. If nobody does, and another peer lacks the piece, it gets none until the patience has run out, unless it reconnects as a newcomer.
 - When a piece leaves with the only peer that held it or was promised it, a newcomer is offered that piece, or another that's neither held nor promised.
 
 **Sending** (src/talk.stet and src/release.stet):
 - A connection sends a piece only when it has been granted to that peer, and once for each grant. Unless the connection ends, it then starts the peer's time to pass the piece on, but not before the system has reported that every byte was acknowledged.
-- Each chunk is counted once, before it's sent, and nothing else changes the count of bytes.
+- The function that sends a chunk of a piece counts it once, before it's sent, and nothing else changes the count of bytes. That every chunk goes out that way, so that the report misses none, is only tested.
 - A connection sends each offer and withdrawal that it gets from the hub before it reads another line.
 - While a piece is being sent, no line is read past a further `get` or a bad line, and the requests that were read are all kept, in order.
-- A connection reports a bad file exactly when reading its piece fails and no write to the peer did.
+- A connection reports a bad file exactly when its piece fails to be read, and never because a write to the peer failed.
 - The pieces' lengths cover the file exactly.
 
 The proofs don't say that the server never panics. In the shared state, a panic would end it, and that code can only panic if a count overflows or at three explicit checks of its callers.
@@ -161,13 +163,14 @@ The proofs don't say that the server never panics. In the shared state, a panic 
 ## What's only tested
 src/main.tests runs the server on a simulated network, with fixed cases, races and generated histories. src/swarm.tests and src/hub.tests compare the offers and the introductions with plain models, src/talk.tests tries the wait for a piece to arrive, and src/release.tests a read in a canceled task.
 - That a peer's lines are read as they come, even while it's being sent a piece, and that it's removed however its connection ends. The counts rest on both.
-- That a connection asks for its offers and withdrawals and passes each `get` on, that the hub passes those calls to the swarm with the right time, and that a peer with news is woken.
+- That a connection asks for its offers and withdrawals and passes each `get` on, that the hub passes those calls to the swarm with the right time and returns its answers, and that a peer with news is woken.
 - So, that a lone peer gets the whole file over a real connection, byte for byte, and that a peer that stands by gets its offer on time.
+- That the bytes sent for a piece are that piece's own.
 - That the requests that were kept during a piece are then answered in order.
 - That `share`, `find` and `failed` lines are recognized and passed on to those rules, with the right time, that an introduction lapses on time and closes for no reason but those above, and that a sharer stays ruled out when some other peer leaves.
 - That `share none` leaves the peer's own introductions open, and the sharers that it has ruled out as they were.
 - That a bad file shuts the server down with code 1, and that no peer can make a read of the file fail.
-- The wording of the other replies, including `counts`, and the report's figures other than the count of bytes.
+- The other replies, including the figures in `counts` and `stats`, and the report at shutdown.
 - Cost, size and load. test/run.stet runs the built server with the swarms above, with peers that never trade, with one on a slow link, over IPv6, with a file that's changed or replaced, and with 65,536 pieces for 500 peers, and for 200 in 512 MB. At that size a `find` takes about half a millisecond, and the test fails at an average of ten. No limit on copies is proved.
 
 ## What's checked as it runs
