@@ -24,3 +24,29 @@ These follow the rules as they're written, but could hurt a user. The worst is f
 - Strangers and odd lines: HTTP, binary, CR LF, tabs, leading zeros, huge numbers, and the longest line and one byte more. Odd values of `--patience`, and an IPv4-mapped listener.
 - A file that's cut short, changed, added to, replaced or deleted while in use, and a link, a pipe and a folder as the file. SIGTERM during a download, and SIGINT.
 - 3,000 peers that fetch at once while a third hang up, and 1,000 with the memory set to 512 MB. 200 sharers of 65,536 pieces, with a `find` for each piece.
+
+## 2027-01-06, second review, at b5d56cc
+One small bug, and five questions for the owner, of which the first matters more than the bug. I saw no wrong count, wrong byte or panic. The code is the same as in the review above, and so is the setup: the built server, over loopback on Linux, with the default options unless it says otherwise.
+
+### Bug: a lone peer that reads steadily at 2 KB a second is reset, and never gets a piece
+- **Input:** a file of 10 MiB. A lone peer sends `join` and `get 0`, reads 500 bytes four times a second, and sends an empty line every ten seconds. Its socket has the system's default buffers.
+- **Right answer:** the piece in about 131 s, and then the next offer. SPEC.md and rule 3 in NOTES.md promise a lone peer the whole file. NOTES.md also says that a download has no time limit, and drops a peer that reads *nothing* for a minute.
+- **What it did:** the peer was reset after 64 s, with 126,976 of the piece's 262,144 bytes. Nothing was logged.
+- It's the same at 1 KB a second, and with pieces of 4 MiB. At 4 to 32 KB a second, the peer was still being served after 280 s. The limit was in the client, as with a cap on its download rate. I didn't try a slow link.
+
+### For the owner to decide
+These follow the rules as they're written, but could hurt a user. The worst is first. In the first two, the pieces are 1 KiB, and the clients take their offers, trade as `find` tells them and report each failure, as README.md's guide says.
+
+1. **Should one `failed` rule a sharer out for good? Rare failures add up until all trading stops.** 20 sharers fetched 8,192 pieces, with trades of 5 ms, of which one in 200 failed at random. After 11 s every peer had ruled out all 19 others, and no introduction was made again. Each then got two pieces a minute from the server. After five minutes the slowest had 2,840, so it would need **about 45 hours more, against 21 s** with no failures. Five peers with one failure in 1,000 had all ruled each other out within five minutes. The guide says to send `share` again "if you've been unreachable", but nobody tells a sharer that it has been ruled out. When the 20 repeated `share` every 5 s regardless, they finished in 17 s, at 1.00 copies.
+2. **Should a peer count as stuck while its trades are under way?** 20 sharers fetched 24 pieces, with trades that took 35 s and all succeeded. That cost **8.21 copies, against 1.00** with `--patience 60s`, and was hardly faster. Since the introductions lapsed, `find` named a piece that the asker was still fetching 48 times, and one sharer had ten uploads at once. README.md suggests a larger `--piece-size` to let more peers in, and doesn't say there that the patience has to grow with it.
+3. **A peer on the server's own machine can be given out at a loopback address.** A sharer connected from 127.0.0.1, and an asker from 127.0.0.9 got `source 0 127.0.0.1:7001`. By rule 10, an asker on another machine would get the same, and call itself.
+4. **A `failed` about a sharer's old port rules out its new one.** B got `source 0 127.0.0.1:7001`. The sharer moved, and sent `share 7002`. B then sent `failed 0`, and its next `find` got `source none`, though the sharer had done what the guide asks.
+5. **At the largest size, the server's processor limits the swarm.** With 500 sharers, 65,536 pieces and trades that take no time, it filled one core and arranged 3,500 trades a second over the first two minutes. That meets the ticket's "milliseconds" for a `find`, but it's seven pieces a second for each peer, or some 2.6 hours for the release at that pace. 200 sharers of 8,192 pieces took 93 s.
+
+### What I tried
+- Whole swarms of 5 to 100 peers in real time, checking the pieces' bytes, the final counts and the bytes reported. One had `--patience 1s`, receivers, ignored offers and peers that left with their pieces. In another, the server was restarted on the same port while busy, which cost 0.05 copies more.
+- A file of 5 GiB and 7 bytes in pieces of 1 GiB, byte for byte, and a lone peer with 11 piece sizes from 1 byte to 1 MiB.
+- Floods of `counts`, `stats`, `find`, the longest `have` and empty lines, from 1 and 20 clients, with 65,536 pieces. A bystander waited 20 ms at most.
+- 300 callers with 128 file descriptors, lines sent a byte at a time, a withdrawal in the middle of a `get` line, and a silent peer that's sent an offer.
+- Odd values of `--piece-size` and `--listen`, files in /proc, /sys and /dev, a name that isn't UTF-8, SIGTERM during the first hashing, and SIGHUP.
+- Pausing the server with SIGSTOP for 15 to 130 s. After one pause of 130 s, all ten of its peers were reset, and I hadn't kept its log or exit code. 64 more pauses of that length reset nobody, so I can't explain it, and don't count it as a bug.
