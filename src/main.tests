@@ -735,6 +735,46 @@ test "a failure leaves the asker's other introductions open, and other askers al
   })
 }
 
+// B rules A out, and then trades often enough not to become stuck. It returns 3.5 s later.
+fn rule_out_and_outwait(meanwhile: fn()) {
+  join("b", [])
+  expect_source("b", 0, 7001)
+  start = Clock.monotonic()
+  expect_reply("b", "failed 0", "noted 0")
+  meanwhile()
+  wait_until(start, 1.5s)
+  expect send("b", "have 3\n") == ""
+  meanwhile()
+  wait_until(start, 3s)
+  expect send("b", "have 2\n") == ""
+  wait_until(start, 3.5s)
+}
+
+test "an asker with no other source forgets a sharer that it ruled out a patience ago" {
+  with_server(patience: "2s", () => {
+    join("a", [0, 1, 2, 3])
+    share("a", 7001)
+    rule_out_and_outwait(() => expect_no_source("b"))
+    expect_source("b", 0, 7001)
+    expect_reply("b", "failed 0", "noted 0")
+    expect_no_source("b")
+  })
+}
+
+test "a sharer stays ruled out for as long as the asker has another source" {
+  with_server(patience: "2s", () => {
+    for (peer, port) in [("a", 7001), ("c", 7003)] {
+      join(peer, [0, 1, 2, 3])
+      share(peer, port)
+    }
+
+    rule_out_and_outwait(() => {})
+    for piece in 0..2 { expect_source("b", piece, 7003) }
+    expect_reply("b", "failed 0", "noted 0")
+    expect_source("b", 0, 7001)
+  })
+}
+
 test "an introduction lapses after the patience, and a piece that leaves is offered as before" {
   with_server(patience: "5s", () => {
     join("a", [0, 1, 2, 3])

@@ -342,6 +342,57 @@ fn run_introduced_swarm(sharers_in_ten: Int, port: net.Port, release: Release) {
   Console.print("the introduced swarm took {rounds} rounds")
 }
 
+// Gets the whole file as README.md's guide says, with trades that take no time. Every hundredth
+// fails.
+fn follow_guide(edit connection: Connection, release: Release, deadline: MonotonicTime) {
+  var held = Set<Text>(), introductions = 0
+  connection.send("find\n")
+  while held.size < release.piece_count() {
+    if Clock.monotonic() > deadline { panic("a peer has only {held.size} pieces") }
+    line = read_line(edit connection)
+    match line.words().list() {
+      ["offer", piece] => connection.send("get {piece}\n")
+      ["piece", piece, length] => {
+        _ = connection.read_exact(length.to_int() else panic("a bad length"))
+        held.add(piece)
+        connection.send("have {piece}\n")
+      }
+      ["source", "none"] => {
+        connection.flush()
+        _ = tasks.sleep(1ms)
+        connection.send("find\n")
+      }
+      ["source", piece, _] => {
+        introductions += 1
+        if introductions % 100 == 0 {
+          connection.send("failed {piece}\nfind\n")
+        } else {
+          held.add(piece)
+          connection.send("have {piece}\nfind\n")
+        }
+      }
+      ["withdrawn", _] => connection.send("want\n")
+      ["joined"] | ["sharing" | "refused" | "noted", _] => {}
+      else => panic("the server said {line}")
+    }
+  }
+
+  connection.flush()
+}
+
+// Has this many sharers join with nothing, and all get the file within 30 seconds.
+fn run_guided_swarm(peer_count: Int, port: net.Port, release: Release) {
+  sockets = List.filled_by(peer_count, _ => net.connect("127.0.0.1", port))
+  var peers = sockets.map(socket => listener.wrap_outgoing(socket.id(), 60s))
+  start = Clock.monotonic()
+  tasks.each(edit peers, (at, peer) => {
+    peer.send("join\nshare {first_port + at}\n")
+    follow_guide(edit peer, release, start + 30s)
+  })
+
+  Console.print("the guided swarm took {Clock.monotonic() - start}")
+}
+
 // The simulated network gives every client the same address, so this needs real sockets.
 fn share_over_ipv6(port: net.Port, _release: Release) {
   sockets = List.filled_by(2, _ => net.connect("::1", port))
@@ -526,6 +577,7 @@ fn main() {
     )
   }
 
+  with_server(20_000, 10, (port, release) => run_guided_swarm(5, port, release), patience: 1s)
   with_server(3, 3, share_over_ipv6, host: "[::1]")
   with_server(20_000_000, 1 << 30, (port, release) => run_swarm(1, port, release))
   with_server(65_536, 1, (port, release) => run_swarm(1, port, release))
