@@ -11,7 +11,10 @@ import ./swarm { PeerId, Swarm }
 // How many introductions a peer may have open as the asker, and how many as the sharer.
 const max_open = 4
 
-data Sharer { address: Endpoint, ruled_out_by: Set<PeerId> = Set() }
+data Sharer {
+  address: Endpoint,
+  ruled_out_by: Map<PeerId, MonotonicTime> = Map(),  // those askers, and when each last did so
+}
 
 data Introduction { asker: PeerId, piece: Size, sharer: PeerId, deadline: MonotonicTime }
 
@@ -43,6 +46,24 @@ spec fn Broker.is_free(self, id: PeerId, asker: PeerId) -> Bool {
 
 spec fn Broker.qualifies(self, swarm: Swarm, asker: PeerId, piece: Size) -> Bool {
   (any id, _ in @sharers { @is_free(id, asker) and swarm.is_held_by(id, piece) })
+    and not swarm.is_held_by(asker, piece)
+    and not swarm.is_promised_to(asker, piece)
+    and not @open.has((asker, piece))
+}
+
+// Whether the piece would qualify if no `failed` from a patience or more ago had been sent.
+spec fn Broker.qualifies_afresh(
+  self,
+  swarm: Swarm,
+  asker: PeerId,
+  piece: Size,
+  now: MonotonicTime,
+) -> Bool {
+  (any id, sharer in @sharers {
+    @load(id) < 4
+      and swarm.is_held_by(id, piece)
+      and if sharer.ruled_out_by.get(asker) is some(failed_at) { now >= failed_at + swarm.patience }
+  })
     and not swarm.is_held_by(asker, piece)
     and not swarm.is_promised_to(asker, piece)
     and not @open.has((asker, piece))
@@ -218,6 +239,13 @@ pub fn Broker.find(edit self, swarm: Swarm, asker: PeerId, now: MonotonicTime) -
     == (before.asked(asker) < 4
       and any piece in 0..swarm.availability.size { before.qualifies(swarm, asker, piece) })
 
+  // A `failed` from a patience or more ago is never the reason why the asker gets no source.
+  claim if result is none and before.asked(asker) < 4 {
+    every piece in 0..swarm.availability.size {
+      not before.qualifies_afresh(swarm, asker, piece, now)
+    }
+  }
+
   // It opens just that introduction, for a patience.
   claim every key: (PeerId, Size) {
     if result is some(source) and key == (asker, source.piece) {
@@ -282,23 +310,27 @@ pub fn Broker.close(edit self, asker: PeerId, piece: Size) -> PeerId? {
 }
 
 // Closes the asker's introduction for this piece, if one is open, and rules out its sharer.
-pub fn Broker.report_failure(edit self, asker: PeerId, piece: Size) {
+pub fn Broker.report_failure(edit self, asker: PeerId, piece: Size, now: MonotonicTime) {
   claim every key: (PeerId, Size) {
     @open.get(key) == if key == (asker, piece) { none } else { (old @open).get(key) }
   }
 
-  // Just this asker rules out just that sharer.
+  // Just this asker rules out just that sharer, as of now.
   spec named = (old @open).get((asker, piece))?.sharer
   claim every id: PeerId { @sharers.get(id)?.address == (old @sharers).get(id)?.address }
   claim every id, sharer in @sharers {
     every other: PeerId {
-      sharer.ruled_out_by.has(other)
-        == ((old @sharers)[id].ruled_out_by.has(other) or (named == id and other == asker))
+      sharer.ruled_out_by.get(other)
+        == if named == id and other == asker {
+          now
+        } else {
+          (old @sharers)[id].ruled_out_by.get(other)
+        }
     }
   }
 
   sharer = @close(asker, piece) else return
-  @sharers[sharer].ruled_out_by.add(asker)
+  @sharers[sharer].ruled_out_by[asker] = now
 }
 
 pub fn Broker.close_overdue(edit self, now: MonotonicTime) {

@@ -227,7 +227,7 @@ pub fn State.find(edit self, id: PeerId) -> Source? {
 }
 
 pub fn State.report_failure(edit self, id: PeerId, piece: Size) {
-  @broker.report_failure(id, piece)
+  @broker.report_failure(id, piece, Clock.monotonic())
 }
 
 pub fn State.close_overdue(edit self) { @broker.close_overdue(Clock.monotonic()) }

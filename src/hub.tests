@@ -25,7 +25,7 @@ data ModelPeer {
   offer: Int? = none,
   port: u16? = none,
   is_receiver: Bool = false,
-  ruled_out: Set<Int> = Set(),
+  ruled_out: Map<Int, Int> = Map(),  // those sharers, and when it last ruled each out
 }
 
 data ModelIntroduction { asker: Int, piece: Int, sharer: Int, opened_at: Int }
@@ -80,6 +80,11 @@ fn World.best_introduction(self, asker: ModelPeer) -> ModelIntroduction? {
 
 fn World.find(edit self, seat: Seat) {
   source = Hub.find(@members[seat].id)
+  if @open.count(each => each.asker == seat) < 4 and @best_introduction(@peer(seat)) is none {
+    now = @seconds
+    @peer(seat).ruled_out.retain((_, failed_at) => now - failed_at < patience_seconds)
+  }
+
   best = @best_introduction(@peer(seat)) else {
     expect source is none
     return
@@ -125,7 +130,7 @@ fn World.take_step(edit self, step: Step) {
       Hub.report_failure(@members[seat].id, piece)
       at = @open.find_where(each => each.asker == seat and each.piece == piece) else return
       sharer = @open.remove(at).sharer
-      @peer(seat).ruled_out.add(sharer)
+      @peer(seat).ruled_out[sharer] = @seconds
     }
     :wait(seconds) => {
       _ = tasks.sleep(Duration.from_seconds(seconds))
@@ -156,4 +161,19 @@ test "introductions agree with the model" (first: Pieces, second: Pieces, steps:
   world.run([:share(2, 7002), :share(1, 7001), :find_all(3)])
   world.run(steps)
   world.run([:find_all(0), :find_all(1), :find_all(2), :find_all(3)])
+}
+
+// Few histories rule a sharer out by themselves, and fewer then outlast the patience.
+test "introductions agree with the model once failures are about to grow old" (
+  first: Pieces,
+  gap: Seconds,
+  steps: List<Step>,
+) with Hub = new(piece_count, Duration.from_seconds(patience_seconds)) {
+  var world = World {}
+  world.run([:join(0, first), :join(1, [0, 1, 2, 3, 4, 5]), :join(2, []), :join(3, [])])
+  world.run([:share(0, 7000), :share(1, 7001), :find_all(3)])
+  for each in copy world.open { world.run([:failed(3, Piece(each.piece)), :wait(gap / 2)]) }
+  world.run([:wait(20)])
+  world.run(steps)
+  for _ in 0..3 { world.run([:find_all(3), :wait(10)]) }
 }
