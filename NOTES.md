@@ -1,7 +1,7 @@
 # Notes
 
 ## Open questions
-Should a receiver go without offers even when it's alone or stuck? The ticket for `share none` says that the server passes over a receiver, with no exception. But `find` can't help one that's alone, or that no sharer serves, so it would never get the file. That breaks rule 3 and SPEC.md's "A lone peer can still obtain the whole file", and the ticket names neither. So the rule is kept: a receiver is served like any other peer while it's alone or stuck. The price is that it may then be sent a first copy, which goes no further.
+None.
 
 The owner has settled these:
 - The server introduces peers to each other, and never connects to one. How they move the bytes is their affair.
@@ -9,6 +9,7 @@ The owner has settled these:
 - There are no accounts, so announcements are believed, and a peer that reconnects is a newcomer.
 - A lone peer that loses a piece before announcing it has to reconnect.
 - A stuck peer that can't pass its pieces on gets one for each patience, unless no other peer lacks them.
+- A receiver that's alone or stuck is served like any other peer, even though that can cost copies.
 
 ## Rules that must always hold
 README.md says what *spare*, *stuck*, *trade*, *standing by*, *sharer*, *receiver* and *introduction* mean.
@@ -28,6 +29,7 @@ README.md says what *spare*, *stuck*, *trade*, *standing by*, *sharer*, *receive
 13. A receiver is offered nothing unless it's alone or stuck. It becomes due by the usual rules, and stays due.
 14. No open introduction ever names a receiver as its sharer.
 15. `share none` changes no count, and takes no offer or promise from any other peer.
+16. A `failed` from over a patience and a second ago is never the reason for a `source none`.
 
 ## Other rules
 - Bytes are counted 64 KiB at a time, as each chunk starts out. So a transfer that's cut short counts up to the end of its last chunk.
@@ -36,6 +38,7 @@ README.md says what *spare*, *stuck*, *trade*, *standing by*, *sharer*, *receive
 - A piece that a peer lists in `join` earns nobody a reward, since it may have had it all along.
 - A trade is timed from when the server reads its `have`.
 - A sharer stays ruled out only for that connection of the asker's, and only while its own lasts.
+- A `failed` is timed from when it's answered. A `find` that gets `source none` because the asker has four introductions open forgets no sharer.
 - `share none` doesn't change when a peer becomes stuck, or whom it has ruled out. Neither form of `share` stands in for the `want` that's needed after a withdrawal.
 - A peer that's alone or stuck when it becomes a receiver loses its offer like any other, and then gets a new one at once.
 - An offer that a receiver got while it was alone or stuck stands if another peer joins, or if it sends `share none` again.

@@ -80,7 +80,7 @@ Each message is a line, and pieces are numbered from 0. The server introduces pe
 | `share PORT` | `sharing ADDRESS`, as in `127.0.0.1:7001` or `[::1]:7001`. The peer is now a *sharer*, which takes trades at that port, from 1 to 65535, on the IP address that its connection comes from. Sending it again sets the port for later introductions |
 | `share none` | `sharing none`. The peer is now a *receiver*, and not a sharer, until it sends `share PORT`. Sending it again changes nothing |
 | `find` | `source N ADDRESS`, which opens an *introduction* of this peer to that sharer for piece N, or `source none` |
-| `failed N` | `noted N`. If this peer has an introduction open for N, that closes, and the peer *rules out* its sharer, for every piece, until the sharer sends `share` again |
+| `failed N` | `noted N`. If this peer has an introduction open for N, that closes, and the peer *rules out* its sharer, for every piece, until the sharer sends `share` again or the peer forgets it (below) |
 
 | Between replies, the server may send | Meaning |
 |-|-|
@@ -102,7 +102,7 @@ A piece is *spare* if a connected peer holds it or has been promised it. A *trad
 A peer gets the offer that it's due at once, unless the piece is spare and the peer isn't stuck, or it's passed over as a receiver (below). For a spare piece it *stands by*: it's sent nothing, and stays due. It gets its offer within a second of becoming stuck, or at once if a piece stops being spare, though only one of the waiting peers gets that piece. A stuck peer is served as above until its next trade, and an offer that it has by then stands, unless the trade was for that piece.
 
 ### Introductions
-A sharer is *free* if fewer than four introductions to it are open, and the asker hasn't ruled it out. A piece *qualifies* if a free sharer has announced it, and the asker hasn't announced it, isn't promised it, and has no introduction open for it. `find` gets `source none` if the asker has four introductions open, or no piece qualifies. Otherwise it names:
+A sharer is *free* if fewer than four introductions to it are open, and the asker hasn't ruled it out. A piece *qualifies* if a free sharer has announced it, and the asker hasn't announced it, isn't promised it, and has no introduction open for it. `find` gets `source none` if the asker has four introductions open. If no piece qualifies, the asker first forgets every sharer that it last ruled out a patience or more ago, and gets `source none` if there's still none. Otherwise `find` names:
 - the piece whose availability count plus everyone's open introductions for it is least, and then the lowest number
 - of the free sharers that hold it, the one with the fewest introductions open to it, and then the one that joined first.
 

@@ -32,7 +32,7 @@ pub type Broker {
   // No peer has more than four introductions open as the asker, or more than four as the sharer.
   claim every id: PeerId { @asked(id) <= 4 and @load(id) <= 4 }
 
-  claim every pub method except [share, stop_sharing, report_failure, leave] {
+  claim every pub method except [share, stop_sharing, find, report_failure, leave] {
     identical(@sharers, old @sharers)
   }
 
@@ -67,6 +67,25 @@ spec fn Broker.qualifies_afresh(
     and not swarm.is_held_by(asker, piece)
     and not swarm.is_promised_to(asker, piece)
     and not @open.has((asker, piece))
+}
+
+// Whether the sharers are as in `before`, except that this asker has forgotten each one that it
+// last ruled out a patience or more ago.
+spec fn Broker.has_forgotten(
+  self,
+  before: Broker,
+  asker: PeerId,
+  patience: Duration,
+  now: MonotonicTime,
+) -> Bool {
+  (every id: PeerId { @sharers.get(id)?.address == before.sharers.get(id)?.address })
+    and every id, sharer in @sharers {
+      every other: PeerId {
+        failed_at = before.sharers.get(id)?.ruled_out_by.get(other)
+        is_old = other == asker and failed_at is some(at) and now >= at + patience
+        sharer.ruled_out_by.get(other) == if is_old { none } else { failed_at }
+      }
+    }
 }
 
 // The piece's availability count, plus everyone's open introductions for it.
@@ -229,22 +248,20 @@ fn Broker.rarest_of(self, swarm: Swarm, pieces: BitSet) -> Size? {
   rarest
 }
 
+fn Broker.has_room(self, asker: PeerId) -> Bool {
+  @open.values().count(each => each.asker == asker) < max_open
+}
+
 // Opens an introduction for the asker, if it has room for one and a piece qualifies.
-pub fn Broker.find(edit self, swarm: Swarm, asker: PeerId, now: MonotonicTime) -> Source? {
+fn Broker.introduce(edit self, swarm: Swarm, asker: PeerId, now: MonotonicTime) -> Source? {
   proved require @agrees_with(swarm)
-  claim @agrees_with(swarm)
+  claim @agrees_with(swarm) and identical(@sharers, old @sharers)
+  claim if result is none { identical(@open, old @open) }
 
   spec before = old self
   claim (result is not none)
     == (before.asked(asker) < 4
       and any piece in 0..swarm.availability.size { before.qualifies(swarm, asker, piece) })
-
-  // A `failed` from a patience or more ago is never the reason why the asker gets no source.
-  claim if result is none and before.asked(asker) < 4 {
-    every piece in 0..swarm.availability.size {
-      not before.qualifies_afresh(swarm, asker, piece, now)
-    }
-  }
 
   // It opens just that introduction, for a patience.
   claim every key: (PeerId, Size) {
@@ -285,7 +302,7 @@ pub fn Broker.find(edit self, swarm: Swarm, asker: PeerId, now: MonotonicTime) -
     }
   }
 
-  if @open.values().count(each => each.asker == asker) >= max_open { return none }
+  if not @has_room(asker) { return none }
   loads = @free_sharers(asker)
   free = loads.keys()
   piece = try @rarest_of(swarm, @qualified_pieces(swarm, asker, free))
@@ -297,6 +314,84 @@ pub fn Broker.find(edit self, swarm: Swarm, asker: PeerId, now: MonotonicTime) -
   sharer = holders.min_by(id => (loads[id], Int(id))) else panic("a free sharer holds the piece")
   @open[(asker, piece)] = Introduction { asker, piece, sharer, deadline: now + swarm.patience }
   Source { piece, address: @sharers[sharer].address }
+}
+
+// Has the asker forget each sharer that it last ruled out a patience or more ago. Returns whether
+// there were any.
+fn Broker.forget_old_failures(
+  edit self,
+  asker: PeerId,
+  patience: Duration,
+  now: MonotonicTime,
+) -> Bool {
+  claim @has_forgotten(old self, asker, patience, now) and identical(@open, old @open)
+  claim result or identical(@sharers, old @sharers)
+
+  var has_changed = false
+  ids = @sharers.keys()
+  for done, id in ids {
+    invariant has_changed or identical(@sharers, old @sharers)
+    invariant every each: PeerId {
+      @sharers.get(each)?.address == (old @sharers).get(each)?.address
+    }
+
+    invariant every each, sharer in @sharers {
+      every other: PeerId {
+        failed_at = (old @sharers)[each].ruled_out_by.get(other)
+        is_old = other == asker and failed_at is some(at) and now >= at + patience
+        sharer.ruled_out_by.get(other)
+          == if is_old and ids[..done].has(each) { none } else { failed_at }
+      }
+    }
+
+    failed_at = @sharers[id].ruled_out_by.get(asker) else continue
+    if now < failed_at + patience { continue }
+    @sharers[id].ruled_out_by.swap_remove(asker)
+    has_changed = true
+  }
+
+  has_changed
+}
+
+// Answers a `find`. If no piece qualifies, sharers that failed the asker long ago get another try.
+pub fn Broker.find(edit self, swarm: Swarm, asker: PeerId, now: MonotonicTime) -> Source? {
+  proved require @agrees_with(swarm)
+  claim @agrees_with(swarm)
+
+  // A `failed` from a patience or more ago is never the reason why the asker gets no source.
+  spec before = old self
+  claim (result is not none)
+    == (before.asked(asker) < 4 and any piece in 0..swarm.availability.size {
+      before.qualifies_afresh(swarm, asker, piece, now)
+    })
+
+  // The old failures are forgotten just when the asker has room and no piece qualifies.
+  spec is_at_a_loss = before.asked(asker) < 4
+    and every piece in 0..swarm.availability.size { not before.qualifies(swarm, asker, piece) }
+  claim if is_at_a_loss {
+    @has_forgotten(before, asker, swarm.patience, now)
+  } else {
+    identical(@sharers, before.sharers)
+  }
+
+  // The answer is then the usual one, and no other introduction opens or closes.
+  claim last Broker.introduce(broker, _, asker, now) returned source
+    and source == result
+    and identical(broker.sharers, @sharers)
+  claim every key: (PeerId, Size) {
+    (result is some(source) and key == (asker, source.piece))
+      or @open.get(key) == before.open.get(key)
+  }
+
+  if @introduce(swarm, asker, now) is some(source) { return source }
+  if not @has_room(asker) { return none }
+  has_forgotten = @forget_old_failures(asker, swarm.patience, now)
+  prove every piece in 0..swarm.availability.size {
+    @qualifies(swarm, asker, piece) == before.qualifies_afresh(swarm, asker, piece, now)
+  }
+
+  if not has_forgotten { return none }
+  @introduce(swarm, asker, now)
 }
 
 // Closes the asker's introduction for this piece, if one is open, and returns its sharer.

@@ -775,6 +775,24 @@ test "a sharer stays ruled out for as long as the asker has another source" {
   })
 }
 
+test "a sharer is ruled out for a patience from its last failure" (delay: Milliseconds) {
+  with_server(patience: "5s", () => {
+    join("a", [0, 1, 2, 3])
+    share("a", 7001)
+    join("b", [])
+    for piece in 0..2 { expect_source("b", piece, 7001) }
+    expect_reply("b", "failed 0", "noted 0")
+    wait(2s + Duration.from_ms(delay))
+    failed_at = Clock.monotonic()
+    expect_reply("b", "failed 1\nhave 3", "noted 1")
+
+    wait_until(failed_at, 4.8s)
+    expect_reply("b", "have 2\nfind", "source none")
+    wait_until(failed_at, 5.01s)  // The lines take a moment to reach the server.
+    expect_source("b", 0, 7001)
+  })
+}
+
 test "an introduction lapses after the patience, and a piece that leaves is offered as before" {
   with_server(patience: "5s", () => {
     join("a", [0, 1, 2, 3])
