@@ -1061,6 +1061,41 @@ test "when peers become receivers at once, their offers go to those that stand b
   })
 }
 
+test "a new receiver's pieces go at once to peers that stand by, and are spare once it shares" {
+  with_server(() => {
+    join("a", [0, 1, 2, 3])
+    share("a", 7001)
+    join("b", [])
+    wait(each(0ms, 450ms))  // The look at the deadlines can't be what wakes it both times.
+    share_none("a")
+    expect receive("b") == "offer 0\n"
+    expect_reply("c", "join", "joined\noffer 1")
+    expect counts() == "counts 1 1 1 1\n"
+
+    share("a", 7001)
+    join("d", [])
+    expect send("b", "get 0\n") == "piece 0 3\nabc"
+  })
+}
+
+test "a piece that only receivers hold goes after one that nobody holds, and before a spare one" {
+  with_server(() => {
+    join("a", [0, 1, 2, 3])
+    for peer in ["r", "s"] {
+      join(peer, [0])
+      share_none(peer)
+    }
+
+    join("b", [1])
+    close("a")
+    expect receive("b") == "offer 2\n"
+    expect_reply("c", "join", "joined\noffer 3")
+    expect_reply("d", "join", "joined\noffer 0")
+    join("e", [])
+    for peer in ["r", "s"] { expect receive(peer) == "" }
+  })
+}
+
 // Runs `scenario` against a server whose pieces are each too large for a socket's buffers.
 fn with_large_pieces(scenario: fn(), piece_count: Size = 2) {
   scenarios.run(

@@ -393,6 +393,15 @@ fn run_guided_swarm(peer_count: Int, port: net.Port, release: Release) {
   Console.print("the guided swarm took {Clock.monotonic() - start}")
 }
 
+// Nobody can fetch the file from the receiver that has it, so the sharers need a copy of their own.
+fn join_after_a_receiver(port: net.Port, release: Release) {
+  socket = net.connect("127.0.0.1", port)
+  var receiver = listener.wrap_outgoing(socket.id(), 60s)
+  receiver.send("join\nshare none\n")
+  follow_guide(edit receiver, release, Clock.monotonic() + 30s)
+  run_guided_swarm(20, port, release)
+}
+
 // The simulated network gives every client the same address, so this needs real sockets.
 fn share_over_ipv6(port: net.Port, _release: Release) {
   sockets = List.filled_by(2, _ => net.connect("::1", port))
@@ -578,6 +587,7 @@ fn main() {
   }
 
   with_server(20_000, 10, (port, release) => run_guided_swarm(5, port, release), patience: 1s)
+  with_server(200_000, 1000, join_after_a_receiver)
   with_server(3, 3, share_over_ipv6, host: "[::1]")
   with_server(20_000_000, 1 << 30, (port, release) => run_swarm(1, port, release))
   with_server(65_536, 1, (port, release) => run_swarm(1, port, release))
