@@ -127,7 +127,14 @@ spec fn Swarm.is_promised(self, piece: Int) -> Bool {
   any _, peer in @peers { peer.promise() == piece }
 }
 
-spec fn Swarm.is_spare(self, piece: Int) -> Bool { @is_held(piece) or @is_promised(piece) }
+spec fn Swarm.is_in_swarm(self, piece: Int) -> Bool { @is_held(piece) or @is_promised(piece) }
+
+// Whether a peer that others could fetch from holds the piece, or has been promised it.
+spec fn Swarm.is_spare(self, piece: Int) -> Bool {
+  any _, peer in @peers {
+    not peer.is_receiver and (peer.holds(piece) or peer.promise() == piece)
+  }
+}
 
 spec fn Swarm.is_all_spare(self) -> Bool {
   every piece in 0..@availability.size { @is_spare(piece) }
@@ -379,9 +386,11 @@ pub fn Swarm.offer(edit self, id: PeerId, now: MonotonicTime) -> Size? {
   spec lacks_a_piece = any piece in 0..before.availability.size { not peer.holds(piece) }
 
   // A piece that's in the swarm is never offered while another is neither held nor promised.
-  claim if result is some(piece) and before.is_spare(piece) { before.is_all_spare() }
+  claim if result is some(piece) and before.is_in_swarm(piece) {
+    every other in 0..@availability.size { before.is_in_swarm(other) }
+  }
 
-  // Nor is it ever offered to a peer that isn't stuck.
+  // A spare piece is never offered to a peer that isn't stuck.
   claim if result is some(piece) and before.is_spare(piece) { now >= peer.stuck_at }
 
   // A receiver is offered nothing unless it's alone or stuck.
@@ -389,10 +398,13 @@ pub fn Swarm.offer(edit self, id: PeerId, now: MonotonicTime) -> Size? {
     before.peers.size == 1 or now >= peer.stuck_at
   }
 
-  // The offer is the rarest piece that the peer lacks, and of equally rare ones the first.
+  // Of the pieces that the peer lacks, those that aren't spare come first. The offer is the rarest
+  // of them, and of equally rare ones the first.
   claim if result is some(piece) {
     piece < @availability.size and not peer.holds(piece) and every other in 0..@availability.size {
-      peer.holds(other) or (before.supply(piece), piece) <= (before.supply(other), other)
+      peer.holds(other)
+        or (before.is_spare(piece), before.supply(piece), piece)
+          <= (before.is_spare(other), before.supply(other), other)
     }
   }
 
@@ -426,6 +438,16 @@ pub fn Swarm.offer(edit self, id: PeerId, now: MonotonicTime) -> Size? {
     now < peer.stuck_at and (before.is_all_spare() or (peer.is_receiver and before.peers.size > 1))
   claim (result is not none) == (is_due and lacks_a_piece and not stands_by)
 
+  // Unless it's a receiver, it never waits for a piece that no other peer could pass on to it.
+  claim if is_due and result is none and not peer.is_receiver {
+    every piece in 0..@availability.size {
+      peer.holds(piece) or any other, _ in before.peers {
+        not before.is_receiver(other)
+          and (before.is_held_by(other, piece) or before.is_promised_to(other, piece))
+      }
+    }
+  }
+
   // A peer that stands by stays due, and one that wasn't due stands as it did.
   claim if is_due and stands_by { @peers[id].turn is :due }
   claim if is_due and not stands_by and not lacks_a_piece { @peers[id].turn is :finished }
@@ -433,7 +455,7 @@ pub fn Swarm.offer(edit self, id: PeerId, now: MonotonicTime) -> Size? {
 
   claim @is_same_but_turn(old self, id)
 
-  prove every each in 0..@availability.size { (@supply(each) > 0) == @is_spare(each) }
+  prove every each in 0..@availability.size { (@supply(each) > 0) == @is_in_swarm(each) }
   if not @is_due(id, @peer(id), now) { return none }
   if @must_stand_by(@peer(id), now) {
     // It keeps what it has earned, and loses any offer of a piece that it got elsewhere.

@@ -47,6 +47,12 @@ fn World.copies(self, piece: Int) -> Int {
   @model.count((_, peer) => peer.pieces.has(piece) or peer.last_offer == piece)
 }
 
+fn World.is_spare(self, piece: Int) -> Bool {
+  @model.any(
+    (_, peer) => not peer.is_receiver and (peer.pieces.has(piece) or peer.last_offer == piece)
+  )
+}
+
 fn World.is_stuck(self, peer: ModelPeer) -> Bool { @seconds - peer.idle_since >= patience_seconds }
 
 fn World.have(edit self, seat: Seat, piece: Piece, sharer: PeerId? = none) {
@@ -134,8 +140,8 @@ fn World.deliver_news(edit self, seat: Int) {
   if peer.last_offer is none and not peer.is_paused {
     lacking =
       List.filled_by(piece_count, piece => piece).filter(piece => not peer.pieces.has(piece))
-    offer = lacking.min_by(piece => @copies(piece))
-    if offer is some(piece) and @copies(piece) > 0 and not @is_stuck(peer) { offer = none }
+    offer = lacking.min_by(piece => (@is_spare(piece), @copies(piece)))
+    if offer is some(piece) and @is_spare(piece) and not @is_stuck(peer) { offer = none }
     if peer.is_receiver and @model.size > 1 and not @is_stuck(peer) { offer = none }
     peer = ModelPeer {
       ..peer,
@@ -277,4 +283,18 @@ test "a swarm of nothing but receivers finishes, with at least a piece for each 
   }
 
   expect world.swarm.availability == [2, 2, 2, 2]
+}
+
+// Few histories give receivers many pieces by themselves.
+test "a swarm agrees with the model once receivers hold the pieces" (
+  first: List<Piece>,
+  second: List<Piece>,
+  steps: List<Step>,
+) {
+  var world = World { start: Clock.monotonic() }
+  world.run([:join(0, none), :join(1, none), :share_none(0), :share_none(1)])
+  for piece in first { world.run([:have(0, piece)]) }
+  for piece in second { world.run([:have(1, piece)]) }
+  world.run([:join(2, none)])
+  world.run(steps)
 }
