@@ -21,7 +21,7 @@ README.md says what *spare*, *stuck*, *trade*, *standing by*, *sharer*, *receive
 5. A piece that leaves with its last holder, or is promised and not taken, is offered again.
 6. A peer is sent only the piece that it was offered, once for each offer, and with the file's own bytes.
 7. The report never understates what was sent, and is exact while no transfer has been cut short.
-8. A piece that's held or promised is never offered to a peer that isn't stuck.
+8. A piece that's held by or promised to a peer other than a receiver is never offered to a peer that isn't stuck.
 9. The server stops once it finds that a piece has changed or can't be read. Nothing that a peer does to its own connection stops it.
 10. An introduction always names another connected peer that has sent `share` and announced that piece, at that peer's own IP address.
 11. No peer ever has more than four introductions open as the asker, or more than four as the sharer.
@@ -30,6 +30,7 @@ README.md says what *spare*, *stuck*, *trade*, *standing by*, *sharer*, *receive
 14. No open introduction ever names a receiver as its sharer.
 15. `share none` changes no count, and takes no offer or promise from any other peer.
 16. A `failed` from over a patience and a second ago is never the reason for a `source none`.
+17. A peer that's due, and isn't a receiver, never stands by while it lacks a piece that only receivers hold or are promised. Rule 1 still comes first.
 
 ## Other rules
 - Bytes are counted 64 KiB at a time, as each chunk starts out. So a transfer that's cut short counts up to the end of its last chunk.

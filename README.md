@@ -1,9 +1,9 @@
 # Frugal First Seeder
 
-A TCP server that gets one large file into a swarm of peers, who trade its pieces among themselves. It offers each peer the rarest piece, and offers that peer another once the piece turns up somewhere else. It also tells each peer what to fetch next from the others, and from whom. Once the swarm has every piece, it stands by, and serves only the peers that are stuck.
+A TCP server that gets one large file into a swarm of peers, who trade its pieces among themselves. It offers each peer the rarest piece, and offers that peer another once the piece turns up somewhere else. It also tells each peer what to fetch next from the others, and from whom. Once the peers that can share have every piece, it stands by, and serves only the peers that are stuck.
 
 ## What a swarm costs
-One copy, however fast the server's link is, so long as no piece is lost or withdrawn, and no peer goes a whole `--patience` without a trade. These figures are from test/run.stet, where no peer leaves, any peer can reach any other unless the table says otherwise, and nobody reaches the patience. The test fails if a swarm costs a byte more.
+One copy, however fast the server's link is, so long as no piece is lost, withdrawn or left with receivers alone, and no peer goes a whole `--patience` without a trade. These figures are from test/run.stet, where no peer leaves, any peer can reach any other unless the table says otherwise, and nobody reaches the patience. The test fails if a swarm costs a byte more.
 
 | Peers | Pieces | What it assumes | Copies |
 |-|-|-|-|
@@ -16,7 +16,7 @@ One copy, however fast the server's link is, so long as no piece is lost or with
 
 The last four are played in rounds. In two of them each peer uploads its rarest piece in a round, and both take a little over 200 rounds, so the peers' own links set the pace. In the last two, each peer makes up to four trades in a round, and they take about 60 and 85.
 
-The server pays again for a piece that's lost or withdrawn after it was sent, and for each spare piece that a stuck peer takes. So a peer that can't trade at all costs up to a copy of its own.
+The server pays again for a piece that's lost or withdrawn after it was sent, for one that only receivers hold, and for each spare piece that a stuck peer takes. So a peer that can't trade at all costs up to a copy of its own.
 
 ## Running it
 
@@ -88,7 +88,7 @@ Each message is a line, and pieces are numbered from 0. The server introduces pe
 | `withdrawn N` | The peer didn't `get` the piece within the patience, or didn't announce it within another once it had arrived. It gets no more offers until it sends `want`. This never happens to a lone peer |
 | `error REASON` | The connection is closing, as it does after any bad line |
 
-A piece is *promised* from its offer until the peer announces it, leaves or has it withdrawn. An offer is always the piece that the fewest peers hold or have been promised, of those that the peer lacks. So a piece that was lost goes out again with the next offers.
+A piece is *promised* from its offer until the peer announces it, leaves or has it withdrawn. A piece is *spare* if a connected peer that isn't a receiver holds it or has been promised it. An offer is of a piece that isn't spare, if the peer lacks one. Among those, or else among the spare ones that it lacks, it's the one that the fewest peers hold or have been promised, receivers included. So a piece that was lost goes out again with the next offers.
 
 A peer is due its first offer when it joins. Once it has fetched and announced that piece, it's due the next as soon as:
 - another peer sends `have` for the piece, and didn't get it from the server, unless that closes an introduction to a different sharer, or
@@ -97,7 +97,7 @@ A peer is due its first offer when it joins. Once it has fetched and announced t
 
 A peer that gets its offered piece elsewhere loses that offer, and is due another at once.
 
-A piece is *spare* if a connected peer holds it or has been promised it. A *trade* is a `have` of a piece that's new to the peer and that the server hasn't sent it. A peer is *stuck* once a whole patience has passed since it joined, or since its last trade if that's later.
+A *trade* is a `have` of a piece that's new to the peer and that the server hasn't sent it. A peer is *stuck* once a whole patience has passed since it joined, or since its last trade if that's later.
 
 A peer gets the offer that it's due at once, unless the piece is spare and the peer isn't stuck, or it's passed over as a receiver (below). For a spare piece it *stands by*: it's sent nothing, and stays due. It gets its offer within a second of becoming stuck, or at once if a piece stops being spare, though only one of the waiting peers gets that piece. A stuck peer is served as above until its next trade, and an offer that it has by then stands, unless the trade was for that piece.
 
@@ -112,18 +112,19 @@ An introduction closes when the asker announces the piece, however it got it, or
 A receiver gets its pieces by `find`. The server passes over it when it makes offers, even after a `want`, **unless it's alone or stuck.** Then it's served like any other peer, since it may have no other way to get the file. It becomes due by the usual rules and stays due, so after `share PORT` it gets the offer that it has earned. It's still a peer in `counts` and `stats`, and its trades reward others.
 
 When a peer becomes a receiver:
-- It loses any offer that it hasn't taken, with no message, and is due again. That piece may go at once to a peer that's standing by. A piece that it has been sent stays promised, with the same deadline.
+- It loses any offer that it hasn't taken, with no message, and is due again. A piece that it has been sent stays promised, with the same deadline.
+- Any pieces that stop being spare go at once to peers that are standing by. They're spare again once it sends `share PORT`, and offers that have been made by then stand.
 - The introductions to it close. Those that it has open as the asker stand.
 
 ## What's proved
 The rules for offers and introductions are proved for whatever request and time they're given. A peer's line reaches them through its connection and the *hub*, which is the state that all connections share. Unless it's listed below, that path is only tested: that each request gets there with the right time, and that its answer gets back.
 
 **Offers,** in every state that the swarm can reach (src/swarm.stet):
-- A piece that's held or promised is never offered while another is neither. Every offer is the rarest piece that the peer lacks, and of equally rare ones the first.
-- A piece that's held or promised is never offered to a peer that isn't stuck. Only joining and trading set the time when a peer becomes stuck, each to a patience later.
+- A piece that's held or promised is never offered while another is neither. Of the pieces that the peer lacks, those that aren't spare come first. The offer is the rarest of them, and of equally rare ones the first.
+- A spare piece is never offered to a peer that isn't stuck. Only joining and trading set the time when a peer becomes stuck, each to a patience later.
 - A peer gets no offer while it has a promise or is being sent a piece, or after a withdrawal until it asks. A newcomer, a peer that has asked, and one that got its piece elsewhere are due one at once, if they lack a piece.
 - After a piece is sent, a peer that still lacks some is due its next offer exactly when it has announced that piece, and the piece has been passed on, no peer lacks it, or the patience has run out.
-- A peer that's due an offer and lacks a piece always gets one if it's alone or stuck. Otherwise it gets one unless it's a receiver or every piece is spare, and then it stays due.
+- A peer that's due an offer and lacks a piece always gets one if it's alone or stuck. Otherwise it gets one unless it's a receiver or every piece is spare, and then it stays due. So only a receiver is ever refused an offer that it's due while it lacks a piece that only receivers hold or are promised.
 - A peer that becomes a receiver loses an offer that it hasn't taken, and is then due. Any other promise and its deadline stay, and so does an offer to a peer that was a receiver already. `share none` changes no count, and takes no offer or promise from any other peer.
 - A peer has one patience to take an offer, and another to announce the piece once it has arrived. When its connection checks, the promise is withdrawn exactly if that time is up and another peer is connected.
 - Nothing that one peer does changes another's holdings, promise or deadline.

@@ -211,7 +211,7 @@ pub fn State.share_none(edit self, id: PeerId) {
   // No count changes, and no other peer loses an offer or a promise.
   claim @swarm.availability == (old @swarm).availability and @swarm.has_same_others(old @swarm, id)
 
-  // Its offered piece may no longer be spare, so the peers that stand by hear of it at once.
+  // Its pieces may no longer be spare, so the peers that stand by hear of it at once.
   claim last State.wake_peers(state) returned _ and identical(state.swarm, @swarm)
 
   @swarm.become_receiver(id)

@@ -945,6 +945,7 @@ test "the introductions to a sharer close when it becomes a receiver" {
       share(peer, 7001 + at)
     }
 
+    join("holder", [0])  // This keeps the piece spare, so it isn't promised to c.
     join("c", [1, 2, 3])
     expect_source("c", 0, 7001)
     expect_no_source("c")

@@ -39,7 +39,8 @@ pub type Origin = brought | gained | introduced(sharer: PeerId)
 
 pub type Swarm {
   pub readonly availability: List<Int>,  // for each piece, how many peers hold it
-  supplies: Tally,  // for each piece, how many peers hold it or have been promised it
+  supplies: List<Int>,  // for each piece, how many peers hold it or have been promised it
+  spares: Tally,  // the same, leaving out the receivers
   trades: List<Int>,  // for each piece, how often a peer has traded for it with no introduction
   credited: Set<PeerId> = Set(),  // the sharers that were named for a trade of their last piece
   peers: Map<PeerId, Peer> = Map(),
@@ -47,7 +48,8 @@ pub type Swarm {
   // how long a peer has to take an offer, pass a piece on, or trade
   pub readonly patience: Duration,
 }
-  claim @trades.size == @availability.size and @supplies.counts.size == @availability.size
+  claim @trades.size == @availability.size and @supplies.size == @availability.size
+  claim @spares.counts.size == @availability.size
   claim every id, peer in @peers { Int(id) <= @last_id and peer.fits(@availability.size) }
 
   // Each count is exactly the number of connected peers that have announced the piece.
@@ -55,7 +57,8 @@ pub type Swarm {
     @availability[piece] == @peers.values().count(peer => peer.holds(piece))
   }
 
-  claim every piece in 0..@availability.size { @supplies.counts[piece] == @supply(piece) }
+  claim every piece in 0..@availability.size { @supplies[piece] == @supply(piece) }
+  claim every piece in 0..@availability.size { @spares.counts[piece] == @spare_supply(piece) }
 
   // A peer that waits for its piece to spread has nothing to make up: one more trade will do.
   claim every _, peer in @peers {
@@ -179,6 +182,12 @@ spec fn Swarm.supply(self, piece: Int) -> Int {
   @availability[piece] + @peers.values().count(peer => peer.promise() == piece)
 }
 
+// How many of those peers aren't receivers.
+spec fn Swarm.spare_supply(self, piece: Int) -> Int {
+  @peers.values()
+    .count(peer => not peer.is_receiver and (peer.holds(piece) or peer.promise() == piece))
+}
+
 // Whether the peer is connected, and has announced the piece.
 pub spec fn Swarm.is_held_by(self, id: PeerId, piece: Int) -> Bool {
   @peers.get(id) is some(peer) and peer.holds(piece)
@@ -199,7 +208,13 @@ pub fn Swarm.new(piece_count: Size, patience: Duration) -> Swarm {
   claim result.patience == patience
 
   zeros = List.filled(piece_count, 0)
-  Swarm { availability: zeros, supplies: Tally.new(piece_count), trades: zeros, patience }
+  Swarm {
+    availability: zeros,
+    supplies: zeros,
+    spares: Tally.new(piece_count),
+    trades: zeros,
+    patience,
+  }
 }
 
 pub fn Swarm.peer_count(self) -> Size { @peers.size }
@@ -262,7 +277,11 @@ pub fn Swarm.announce(edit self, id: PeerId, piece: Size, origin: Origin, now: M
   if piece >= @availability.size { panic("a piece's number is checked as it's parsed") }
   edit peer = @peers.get(id) else not_connected()
   if peer.holds(piece) { return }
-  if peer.promise() != piece { @supplies.increment(piece) }
+  if peer.promise() != piece {
+    @supplies[piece] += 1
+    if not peer.is_receiver { @spares.increment(piece) }
+  }
+
   peer.held.add(piece)
   @availability[piece] += 1
   if origin is :brought or peer.was_sent[piece] { return }
@@ -284,11 +303,22 @@ pub fn Swarm.leave(edit self, id: PeerId) {
 
   peer = @peers.swap_remove(id) else return
   @credited.swap_remove(id)
-  if peer.promise() is some(piece) { @supplies.decrement(piece) }
+  if peer.promise() is some(piece) {
+    @supplies[piece] -= 1
+    if not peer.is_receiver { @spares.decrement(piece) }
+  }
+
   for piece in 0..@availability.size {
+    invariant @supplies.size == @availability.size and @spares.counts.size == @availability.size
+    invariant every each in 0..@availability.size {
+      is_left = each >= piece and peer.holds(each) and not peer.is_receiver
+      @spares.counts[each] == @spare_supply(each) + Int(is_left)
+    }
+
     if not peer.holds(piece) { continue }
     @availability[piece] -= 1
-    @supplies.decrement(piece)
+    @supplies[piece] -= 1
+    if not peer.is_receiver { @spares.decrement(piece) }
   }
 }
 
@@ -299,9 +329,31 @@ fn Swarm.set_turn(edit self, id: PeerId, turn: Turn) {
   }
 
   edit peer = @peers.get(id) else not_connected()
-  if peer.promise() is some(piece) { @supplies.decrement(piece) }
+  if peer.promise() is some(piece) {
+    @supplies[piece] -= 1
+    if not peer.is_receiver { @spares.decrement(piece) }
+  }
+
   peer.turn = turn
-  if peer.promise() is some(piece) { @supplies.increment(piece) }
+  if peer.promise() is some(piece) {
+    @supplies[piece] += 1
+    if not peer.is_receiver { @spares.increment(piece) }
+  }
+}
+
+// The peer's pieces, and any that it has been promised, are only spare while it isn't a receiver.
+fn Swarm.set_role(edit self, id: PeerId, is_receiver: Bool) {
+  claim @has_peer(id) and @is_receiver(id) == is_receiver
+  claim @is_same_but_role(old self, id) and @patience == old @patience
+
+  edit peer = @peers.get(id) else not_connected()
+  if peer.is_receiver == is_receiver { return }
+  peer.is_receiver = is_receiver
+  promise = peer.promise()
+  for piece in 0..@availability.size {
+    if not peer.holds(piece) and promise != piece { continue }
+    if is_receiver { @spares.decrement(piece) } else { @spares.increment(piece) }
+  }
 }
 
 // Returns whether the peer has earned another offer.
@@ -321,12 +373,12 @@ fn Swarm.is_due(self, id: PeerId, peer: Peer, now: MonotonicTime) -> Bool {
 }
 
 // Returns whether a peer that's due an offer has to wait, because it's a receiver or would get a
-// spare piece. Any piece that isn't spare is one that it lacks, and would come first. This is asked
-// for each line that a peer sends, so it mustn't search the pieces.
+// spare piece. Unless it's a receiver, any piece that isn't spare is one that it lacks, and would
+// come first. This is asked for each line that a peer sends, so it mustn't search the pieces.
 fn Swarm.must_stand_by(self, peer: Peer, now: MonotonicTime) -> Bool {
   // A receiver that's alone or stuck may have no other way to get the file.
   is_passed_over = peer.is_receiver and @peers.size > 1
-  (is_passed_over or not @supplies.has_zero()) and not peer.is_stuck(now)
+  (is_passed_over or not @spares.has_zero()) and not peer.is_stuck(now)
 }
 
 // Returns the piece that the peer has been too slow to take or to announce. A lone peer keeps
@@ -353,30 +405,38 @@ pub fn Swarm.peers_with_news(self, now: MonotonicTime) -> List<PeerId> {
   @peers.filter_map((id, _) => if @has_news(id, now) { id } else { none })
 }
 
-// Returns the rarest piece that the peer lacks, and of equally rare ones the first.
-fn rarest_for(peer: Peer, supplies: [Int]) -> Size? {
-  proved require every count in supplies { count >= 0 }
-  claim is_rarest(result, peer, supplies)
+// Returns the rarest piece that the peer lacks, and of equally rare ones the first. It's only a
+// spare one if the peer lacks no other.
+fn rarest_for(peer: Peer, supplies: [Int], spares: [Int]) -> Size? {
+  proved require spares.size == supplies.size and every count in supplies { count >= 0 }
+  claim is_rarest(result, peer, supplies, spares)
 
   var rarest: Size? = none
   for piece, count in supplies {
     // `rarest` is the answer for the pieces so far.
-    invariant is_rarest(rarest, peer, supplies[..piece])
+    invariant is_rarest(rarest, peer, supplies[..piece], spares[..piece])
 
-    if rarest is some(best) and supplies[best] <= count { continue }
+    if rarest is some(best) and (spares[best] > 0, supplies[best]) <= (spares[piece] > 0, count) {
+      continue
+    }
+
     if peer.holds(piece) { continue }
-    if count == 0 { return piece }  // None can be rarer.
+    if count == 0 and spares[piece] == 0 { return piece }  // None can come before it.
     rarest = piece
   }
 
   rarest
 }
 
-spec fn is_rarest(choice: Size?, peer: Peer, supplies: [Int]) -> Bool {
+spec fn is_rarest(choice: Size?, peer: Peer, supplies: [Int], spares: [Int]) -> Bool {
   piece = choice else return every each in 0..supplies.size { peer.holds(each) }
-  piece < supplies.size and not peer.holds(piece) and every other, count in supplies {
-    peer.holds(other) or (supplies[piece], piece) <= (count, other)
-  }
+  piece < supplies.size
+    and spares.size == supplies.size
+    and not peer.holds(piece)
+    and every other, count in supplies {
+      peer.holds(other)
+        or (spares[piece] > 0, supplies[piece], piece) <= (spares[other] > 0, count, other)
+    }
 }
 
 // Makes the peer its next offer, if it has earned one, lacks a piece and needn't stand by.
@@ -456,6 +516,8 @@ pub fn Swarm.offer(edit self, id: PeerId, now: MonotonicTime) -> Size? {
   claim @is_same_but_turn(old self, id)
 
   prove every each in 0..@availability.size { (@supply(each) > 0) == @is_in_swarm(each) }
+  prove every each in 0..@availability.size { (@spare_supply(each) > 0) == @is_spare(each) }
+  prove every each in 0..@availability.size { @is_in_swarm(each) or not @is_spare(each) }
   if not @is_due(id, @peer(id), now) { return none }
   if @must_stand_by(@peer(id), now) {
     // It keeps what it has earned, and loses any offer of a piece that it got elsewhere.
@@ -463,7 +525,7 @@ pub fn Swarm.offer(edit self, id: PeerId, now: MonotonicTime) -> Size? {
     return none
   }
 
-  piece = rarest_for(@peer(id), @supplies.counts) else {
+  piece = rarest_for(@peer(id), @supplies, @spares.counts) else {
     @set_turn(id, :finished)
     return none
   }
@@ -554,10 +616,9 @@ pub fn Swarm.become_receiver(edit self, id: PeerId) {
   claim @peers[id].turn == if loses_offer { :due } else { before.turn }
   claim @is_same_but_turn_and_role(old self, id)
 
-  edit peer = @peers.get(id) else not_connected()
-  if peer.is_receiver { return }
-  peer.is_receiver = true
-  if peer.turn is :offered(_, _) { @set_turn(id, :due) }
+  if @peer(id).is_receiver { return }
+  @set_role(id, true)
+  if @peer(id).turn is :offered(_, _) { @set_turn(id, :due) }
 }
 
 // Has the peer served like any other, if it was a receiver.
@@ -565,6 +626,5 @@ pub fn Swarm.become_sharer(edit self, id: PeerId) {
   claim @has_peer(id) and not @is_receiver(id)
   claim @is_same_but_role(old self, id)
 
-  edit peer = @peers.get(id) else not_connected()
-  peer.is_receiver = false
+  @set_role(id, false)
 }
