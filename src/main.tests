@@ -1023,6 +1023,29 @@ test "a lone receiver gets the whole file without waiting" {
   })
 }
 
+test "a receiver that repeats `share none` is sent its untaken offer again" {
+  with_server(() => {
+    expect_reply("a", "join", "joined\noffer 0")
+    for _ in 0..2 { expect_reply("a", "share none", "sharing none\noffer 0") }
+    expect send("a", "get 0\n") == "piece 0 3\nabc"
+    expect_reply("a", "get 0", "refused 0")
+    share_none("a")
+    expect_reply("a", "have 0", "offer 1")
+  })
+}
+
+test "an offer that's sent again keeps its deadline" {
+  with_server(patience: "5s", () => {
+    offered_at = Clock.monotonic()
+    expect_reply("a", "join\nshare none", "joined\noffer 0\nsharing none\noffer 0")
+    expect_reply("b", "join 0 1 2 3", "joined")
+    wait(3s)
+    expect_reply("a", "share none", "sharing none\noffer 0")
+    expect_news("a", "withdrawn 0\n", offered_at + 5s)
+    share_none("a")
+  })
+}
+
 test "a receiver is served once it's left alone, and gets no new offer once it has company" {
   with_server(() => {
     expect_reply("a", "join", "joined\noffer 0")
