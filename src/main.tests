@@ -1604,6 +1604,61 @@ test "whatever peers do, the rules hold on the wire" (actions: Actions) {
   })
 }
 
+// What the guide lets a lone peer do next.
+type Move = take_offer | announce | share | share_none | find | want | pause
+type Moves = List<Move> where it.size <= 14
+
+// A lone peer that knows only what it's told, and forgets what README.md's guide says to.
+type GuidedPeer { offer: Int? = none, unannounced: Int? = none, held: Set<Int> = Set() }
+
+fn GuidedPeer.say(edit self, line: Str) {
+  for heard in send("a", "{line}\n").lines() {
+    if heard == "sharing none" { @offer = none }
+    if heard.strip_prefix("offer ") is some(number) { @offer = number.to_int() }
+  }
+}
+
+fn GuidedPeer.make(edit self, move: Move) {
+  match move {
+    :take_offer => {
+      piece = @offer.take() else return
+      expect send("a", "get {piece}\n") == "piece {piece} {pieces[piece].size}\n{pieces[piece]}"
+      @unannounced = piece
+    }
+    :announce => {
+      piece = @unannounced.take() else return
+      @held.add(piece)
+      @say("have {piece}")
+    }
+    :share => @say("share 7001")
+    :share_none => @say("share none")
+    :find => @say("find")
+    :want => @say("want")
+    :pause => {
+      wait(1m)
+      @say("")
+    }
+  }
+}
+
+test "whatever the guide lets a lone peer do, it's never left waiting for an offer" (moves: Moves) {
+  with_server(() => {
+    var peer = GuidedPeer {}
+    peer.say("join")
+    for move in moves {
+      peer.make(move)
+      expect peer.offer is not none or peer.unannounced is not none or peer.held.size == pieces.size
+    }
+
+    for _ in pieces {
+      peer.make(:take_offer)
+      peer.make(:announce)
+    }
+
+    expect counts() == "counts 1 1 1 1\n"
+  })
+}
+
 // What a peer may say in the middle of a download, other than `get`.
 type Remark = have(Piece, Pieces) | keep_alive | want | ask_info | ask_for_hash(Piece)
 
