@@ -42,7 +42,7 @@ README.md says what *spare*, *stuck*, *trade*, *standing by*, *sharer*, *receive
 - A `failed` is timed from when it's answered. A `find` that gets `source none` because the asker has four introductions open forgets no sharer.
 - `share none` doesn't change when a peer becomes stuck, or whom it has ruled out. Neither form of `share` stands in for the `want` that's needed after a withdrawal.
 - A peer that's alone or stuck when it becomes a receiver loses its offer like any other, and then gets a new one at once.
-- An offer that a receiver got while it was alone or stuck stands if another peer joins, or if it sends `share none` again.
+- An offer that a receiver got while it was alone or stuck stands if another peer joins.
 - An IPv4 peer's address is written as IPv4 even if the server listens on IPv6, and an IPv6 address has no zone.
 - A peer that's standing by is dropped like any other if it sends nothing for two minutes.
 - Without an open introduction, the server can't tell who passed a piece on, so that `have` rewards every peer that's waiting on the piece. That includes a `have` that comes after its introduction has lapsed or failed, or its sharer has become a receiver.

@@ -78,7 +78,7 @@ Each message is a line, and pieces are numbered from 0. The server introduces pe
 | `get N` | `piece N LENGTH` and that many bytes, or `refused N` if N isn't on offer to this peer |
 | `want` | None. It starts the offers again after a `withdrawn` |
 | `share PORT` | `sharing ADDRESS`, as in `127.0.0.1:7001` or `[::1]:7001`. The peer is now a *sharer*, which takes trades at that port, from 1 to 65535, on the IP address that its connection comes from. Sending it again sets the port for later introductions |
-| `share none` | `sharing none`. The peer is now a *receiver*, and not a sharer, until it sends `share PORT`. Sending it again changes nothing |
+| `share none` | `sharing none`. The peer is now a *receiver*, and not a sharer, until it sends `share PORT`. Sending it again changes nothing, but an offer that the peer hasn't taken is then repeated after the reply. It's the same offer, with the same deadline, and is good for one `get` |
 | `find` | `source N ADDRESS`, which opens an *introduction* of this peer to that sharer for piece N, or `source none` |
 | `failed N` | `noted N`. If this peer has an introduction open for N, that closes, and the peer *rules out* its sharer, for every piece, until the sharer sends `share` again or the peer forgets it (below) |
 

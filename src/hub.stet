@@ -205,8 +205,9 @@ pub fn State.share(edit self, id: PeerId, address: Endpoint) {
   @broker.share(@swarm, id, address)
 }
 
-pub fn State.share_none(edit self, id: PeerId) {
-  claim @swarm.is_receiver(id)
+// Returns any offer that stands, as one to a peer that was a receiver already does.
+pub fn State.share_none(edit self, id: PeerId) -> Size? {
+  claim @swarm.is_receiver(id) and result == @swarm.untaken_offer(id)
 
   // No count changes, and no other peer loses an offer or a promise.
   claim @swarm.availability == (old @swarm).availability and @swarm.has_same_others(old @swarm, id)
@@ -217,6 +218,7 @@ pub fn State.share_none(edit self, id: PeerId) {
   @swarm.become_receiver(id)
   @broker.stop_sharing(id)
   @wake_peers()
+  @swarm.untaken_offer(id)
 }
 
 pub fn State.find(edit self, id: PeerId) -> Source? {

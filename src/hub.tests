@@ -119,7 +119,7 @@ fn World.take_step(edit self, step: Step) {
       for edit peer in @peers { peer.ruled_out.swap_remove(seat) }
     }
     :share_none(seat) if @members.has(seat) => {
-      Hub.share_none(@members[seat].id)
+      _ = Hub.share_none(@members[seat].id)
       if @peer(seat).is_receiver { return }
       @peer(seat) = ModelPeer { ..@peer(seat), is_receiver: true, port: none, offer: none }
       @open.retain(each => each.sharer != seat)

@@ -1054,7 +1054,7 @@ test "a receiver is served once it's left alone, and gets no new offer once it h
     expect receive("b") == "offer 0\n"
 
     expect_reply("c", "join 0", "joined\noffer 1")
-    share_none("b")
+    expect_reply("b", "share none", "sharing none\noffer 0")
     expect send("b", "get 0\nhave 0\n") == "piece 0 3\nabc"
   })
 }

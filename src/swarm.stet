@@ -227,6 +227,16 @@ pub fn Swarm.pieces_of(self, id: PeerId) -> read BitSet { @peer(id).held }
 
 pub fn Swarm.promise_to(self, id: PeerId) -> Size? { @peer(id).promise() }
 
+// Returns the piece that the peer has been offered, and has neither asked for nor got elsewhere.
+pub fn Swarm.untaken_offer(self, id: PeerId) -> Size? {
+  claim every piece: Size {
+    (result == piece) == (@peers[id].may_get(piece) and not @peers[id].holds(piece))
+  }
+
+  peer = @peer(id)
+  if peer.turn is :offered(_, _) { peer.promise() } else { none }
+}
+
 fn not_connected() -> never { panic("a peer's id is only used while it's connected") }
 
 // Adds a peer that holds nothing yet.

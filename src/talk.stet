@@ -329,6 +329,11 @@ fn answer_peer(edit connection: listener.Connection, member: Member, query: Peer
   // A peer becomes a receiver just when it says so itself.
   claim before Hub.share_none(id) { id == member.id and query is :share_none }
   claim if query is :share_none { Hub.share_none(member.id) called }
+  claim if succeeds {
+    after Hub.share_none returned some(piece) {
+      last listener.Connection.send(_, bytes) returned _ and bytes == "offer {piece}\n"
+    }
+  }
 
   // A peer finds and reports only for itself, and is told of just the introduction that was opened.
   claim before Hub.find(id) { id == member.id and query is :find }
@@ -346,8 +351,10 @@ fn answer_peer(edit connection: listener.Connection, member: Member, query: Peer
       connection.send("sharing {address}\n")
     }
     :share_none => {
-      Hub.share_none(member.id)
+      // A client forgets its offer on this reply, so one that stands is sent again.
+      offer = Hub.share_none(member.id)
       connection.send("sharing none\n")
+      if offer is some(piece) { connection.send("offer {piece}\n") }
     }
     :find => match Hub.find(member.id) {
       some(source) => connection.send("source {source.piece} {source.address}\n")
