@@ -1120,12 +1120,12 @@ test "a piece that only receivers hold goes after one that nobody holds, and bef
   })
 }
 
-// Runs `scenario` against a server whose pieces are each too large for a socket's buffers.
-fn with_large_pieces(scenario: fn(), piece_count: Size = 2) {
+// Runs `scenario` against a server whose pieces are by default too large for a socket's buffers.
+fn with_large_pieces(scenario: fn(), piece_count: Size = 2, piece_size: Size = 400_000) {
   scenarios.run(
     main,
-    settings: ["--listen", "127.0.0.1:8090", "--file", "release", "--piece-size", "400000"],
-    files: [("release", List.filled(400_000 * piece_count, u8('x')))],
+    settings: ["--listen", "127.0.0.1:8090", "--file", "release", "--piece-size", "{piece_size}"],
+    files: [("release", List.filled(piece_size * piece_count, u8('x')))],
     scenario,
   )
 }
@@ -1213,6 +1213,33 @@ test "a download that takes minutes doesn't count as silence" {
     expect slow.finish_download() == ""
     wait(3s)
     expect slow.finish_download() == "error silent too long\n"
+  })
+}
+
+test "a slow reader that sends an empty line now and then gets its piece" {
+  with_large_pieces(piece_size: 262_144, () => {
+    // At the slower pace, it's over a minute before its system makes room for more.
+    bytes_per_read = each(500, 50)
+    var slow = SlowPeer.start_download(), reads = 0
+    expected = "joined\noffer 0\npiece 0 262144\n{"x".repeat(262_144)}"
+    while slow.received.size < expected.size {
+      expect Net.read(slow.socket, edit slow.received, bytes_per_read) is :ok(_)
+      wait(250ms)
+      reads += 1
+      if reads % 40 == 0 { slow.socket.add("\n") }
+    }
+
+    slow.say("have 0\n")
+    expect slow.read_more() and slow.received == expected + "offer 1\n"
+  })
+}
+
+test "a peer that neither reads its piece nor sends anything is dropped" {
+  with_large_pieces(piece_count: 1, piece_size: 16 << 20, () => {
+    slow = SlowPeer.start_download()
+    wait(130s)
+    expect send("observer", "stats\n").starts_with("stats peers=0 ")
+    expect Net.peek(slow.socket) is :broken
   })
 }
 

@@ -11,11 +11,11 @@ import server/listener { Connection }
 
 const piece_appeared = tasks.Notify.new()
 
-data Release { contents: List<u8>, piece_size: Int }
+pub data Release { contents: List<u8>, piece_size: Int }
 
 fn Release.piece_count(self) -> Int { @contents.size.ceil_div(@piece_size) }
 
-fn Release.piece(self, piece: Int) -> [u8] {
+pub fn Release.piece(self, piece: Int) -> [u8] {
   @contents[piece * @piece_size..].first_items(@piece_size)
 }
 
@@ -36,7 +36,7 @@ fn Fetched.size(self) -> Int { @pieces.size }
 
 fn Fetched.bytes(self) -> Int { @total_bytes }
 
-fn expect_text(found: Str, expected: Str) {
+pub fn expect_text(found: Str, expected: Str) {
   if found != expected {
     panic("expected {expected.first_bytes(99)}, not {found.first_bytes(99)}")
   }
@@ -51,14 +51,14 @@ fn expect_one_copy(bytes: Int, release: Release) {
 
 fn read_line(edit connection: Connection) -> Text { connection.read_line(1 << 20).utf8_lossy() }
 
-fn ask(edit connection: Connection, line: Str) -> Text {
+pub fn ask(edit connection: Connection, line: Str) -> Text {
   connection.send("{line}\n")
   read_line(edit connection)
 }
 
 // Seeds a file of random bytes while `scenario` runs, and prints what the server reports. By
 // default no deadline passes, since that would make the cost depend on this machine's speed.
-fn with_server<E>(
+pub fn with_server<E>(
   size: Int,
   piece_size: Int,
   scenario: fn(net.Port, Release) fails E,

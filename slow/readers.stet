@@ -1,0 +1,50 @@
+// Runs the built server with peers that read a piece very slowly, or not at all. It takes about
+// seven minutes, so the gate leaves it out. README.md says how to run it.
+import net
+import tasks
+import server/listener
+import ../test/run { Release, ask, expect_text, with_server }
+
+// A lone peer sends these lines, reads 500 bytes four times a second, and sends an empty line every
+// ten seconds. It then expects these replies, and its next offer.
+fn read_slowly(lines: Str, replies: Str, port: net.Port, release: Release) {
+  socket = net.connect("127.0.0.1", port)
+  socket.add("join\n{lines}")
+  expected = concat(["joined\noffer 0\npiece 0 {release.piece_size}\n", release.piece(0), replies])
+
+  var received = List<u8>(), reads = 0
+  while received.size < expected.size {
+    if Net.read(socket, edit received, 500) is not :ok(_) { panic("the slow reader was dropped") }
+    _ = tasks.sleep(250ms)
+    reads += 1
+    if reads % 40 == 0 { socket.add("\n") }
+  }
+
+  if received != expected { panic("the wrong bytes") }
+  var peer = listener.wrap_outgoing(socket.id(), 60s)
+  expect_text(ask(edit peer, "have 0"), "offer 1")
+}
+
+fn stop_reading(port: net.Port, _release: Release) {
+  silent = net.connect("127.0.0.1", port)
+  silent.add("join\nget 0\n")
+  _ = tasks.sleep(130s)
+
+  socket = net.connect("127.0.0.1", port)
+  var observer = listener.wrap_outgoing(socket.id(), 60s)
+  (figures, _) = ask(edit observer, "stats").cut_text(" missing=")
+  expect_text(figures, "stats peers=0")
+}
+
+fn main() {
+  with_server(10 << 20, 1 << 18, (port, release) => read_slowly("get 0\n", "", port, release))
+
+  // The server reads no line past the second `get` until it has answered that.
+  with_server(
+    10 << 20,
+    1 << 18,
+    (port, release) => read_slowly("get 0\nget 0\n", "refused 0\n", port, release),
+  )
+
+  with_server(16 << 20, 16 << 20, stop_reading)
+}
