@@ -1735,6 +1735,63 @@ test "whatever a peer says during a download, and however long that takes, the s
   })
 }
 
+// Some of these pieces fit in the sockets' buffers, some just fill them, and some are far larger.
+type PieceSizeChoice = Int where 0 <= it < 5
+const piece_sizes: List<Size> = [40_000, 65_480, 65_536, 131_072, 400_000]
+
+// What a peer may send along with its `get`. The server reads no line past the last two.
+type Extra = nothing | query | have | second_get | many_queries
+
+// Returns the lines, and what the server says to them after the piece.
+fn Extra.exchange(self, piece_size: Size) -> (Text, Text) {
+  info = "info {2 * piece_size} {piece_size} 2\n"
+  match self {
+    :nothing => ("", "")
+    :query => ("info\n", info)
+    :have => ("have 0\n", "offer 1\n")
+    :second_get => ("get 0\n", "refused 0\n")
+    :many_queries => ("info\n".repeat(1024), info.repeat(1024))
+  }
+}
+
+// How a peer shows that it's there, once in a minute.
+type SignOfLife = empty_line | read
+type SignsOfLife = List<SignOfLife> where it.size <= 6
+
+test "a peer that's being sent a piece is dropped just if it neither reads nor sends" (
+  size_choice: PieceSizeChoice,
+  extra: Extra,
+  signs: SignsOfLife,
+  goes_silent: Bool,
+) {
+  piece_size = piece_sizes[size_choice]
+  with_large_pieces(piece_size: piece_size, () => {
+    (lines, replies) = extra.exchange(piece_size)
+    var slow = SlowPeer { socket: net.connect("127.0.0.1", 8090) }
+    slow.say("join\nget 0\n{lines}")
+    for sign in signs {
+      wait(1m)
+
+      // It leaves enough unread that some of the piece is still on its way.
+      if sign is :read and piece_size - slow.received.size > 100_000 {
+        expect slow.read_more()
+      } else {
+        slow.say("\n")
+      }
+    }
+
+    if goes_silent {
+      wait(125s)
+      expect send("observer", "stats\n").starts_with("stats peers=0 ")
+    } else {
+      wait(1m)
+      while slow.read_more() {}
+      expect slow.received.replace("x".repeat(piece_size), "X").utf8_lossy()
+        == "joined\noffer 0\npiece 0 {piece_size}\nX{replies}"
+    }
+  })
+}
+
 // What a lone peer may send without waiting for any reply.
 type Errand = fetch_next | get(Piece) | remark(Remark) | bad_line
 type Errands = List<Errand> where it.size <= 8
