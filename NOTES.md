@@ -31,6 +31,7 @@ README.md says what *spare*, *stuck*, *trade*, *standing by*, *sharer*, *receive
 15. `share none` changes no count, and takes no offer or promise from any other peer.
 16. A `failed` from over a patience and a second ago is never the reason for a `source none`.
 17. A peer that's due, and isn't a receiver, never stands by while it lacks a piece that only receivers hold or are promised. Rule 1 still comes first.
+18. A peer that's being sent a piece isn't dropped for reading slowly so long as it sends an empty line each minute. So a lone peer that follows the client guide gets the whole file, however slowly it reads. README.md gives the limits.
 
 ## Other rules
 - Bytes are counted 64 KiB at a time, as each chunk starts out. So a transfer that's cut short counts up to the end of its last chunk.
@@ -49,7 +50,7 @@ README.md says what *spare*, *stuck*, *trade*, *standing by*, *sharer*, *receive
 - While a piece is being sent to a peer, its announcements count at once, and its other lines are answered in order after the piece. So a reply may reflect a `have` that was sent after the query. `share`, `find` and `failed` count as queries here, and take effect when they're answered.
 - A peer's later lines wait unread if it sends another `get` or 1,024 queries during one piece, or leaves so many replies unread that its connection is full. In the last case, its offers and withdrawals wait too.
 - A piece has arrived once the peer's system has acknowledged all of it. Where the server's system can't tell, as on Windows, it counts as arrived once it's written.
-- A peer that reads nothing for a minute while it's being sent something is dropped.
+- A client that has filled its connection with replies, and then reads nothing for a minute, is dropped.
 - A peer that stops in the middle of a line for two minutes is dropped, even during a download.
 - Deadlines are looked at a little more than once a second, so the patience has to be at least a second, and may run up to a second over.
 - A line may have 64 bytes, and 6 more for each piece of the file.

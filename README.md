@@ -58,7 +58,7 @@ It takes as many connections as would fit in half of its memory at their worst. 
 3. On `offer N`, which may come between any two replies, send `get N`, read the piece, and send `have N`. On `refused N`, carry on. On `withdrawn N`, send `want` when you're ready for offers again.
 4. Meanwhile, send `find`, for up to four pieces at a time. On `source N ADDRESS`, fetch piece N from that address, and check it against `hash N`. If it's right, send `have N`. If it's wrong or you couldn't get it, send `failed N`. Do either within the server's patience, which is 30 seconds by default, or the introduction will have lapsed, and `failed` won't keep you from being sent there again.
 5. On `source none`, ask again after your next `have` or `failed`, or after a short pause. The server doesn't say when a sharer becomes free. If you can't trade at all, offers still bring you the whole file, though more slowly.
-6. Repeat 3 to 5 until you hold every piece, and serve the pieces that you've announced all the while. Send an empty line each minute that you've nothing else to say. Stay connected for as long as you're willing to share, and send `share` again if you've been unreachable.
+6. Repeat 3 to 5 until you hold every piece, and serve the pieces that you've announced all the while. Send an empty line each minute that you've nothing else to say, even while you're reading a piece. Stay connected for as long as you're willing to share, and send `share` again if you've been unreachable.
 
 ## The protocol
 Each message is a line, and pieces are numbered from 0. The server introduces peers to each other, but never connects to one.
@@ -69,7 +69,7 @@ Each message is a line, and pieces are numbered from 0. The server introduces pe
 | `hash N` | `hash N SHA256_IN_HEX`, for checking a piece that came from another peer |
 | `counts` | `counts` and, for each piece, how many connected peers hold it |
 | `stats` | `stats peers=… missing=… bytes=… copies=…`: the connected peers, the pieces that none of them holds, and how much of the file has been sent |
-| an empty line | None. A client that sends nothing for two minutes is dropped, but the time that a piece takes to arrive doesn't count |
+| an empty line | None. A client that sends nothing for two minutes is dropped, unless it's reading a piece (see Slow readers) |
 | `join N…` | `joined`. The client is now a peer that holds those pieces, of which there may be none |
 
 | A peer may also send | The reply |
@@ -115,6 +115,13 @@ When a peer becomes a receiver:
 - It loses any offer that it hasn't taken, with no message, and is due again. A piece that it has been sent stays promised, with the same deadline.
 - Any pieces that stop being spare go at once to peers that are standing by. They're spare again once it sends `share PORT`, and offers that have been made by then stand.
 - The introductions to it close. Those that it has open as the asker stand.
+
+### Slow readers
+A peer that's being sent a piece isn't dropped for reading slowly, so long as it sends an empty line each minute. It's dropped once it has neither read nor sent anything for two minutes. These limits remain:
+- The server only learns of reading in steps of 128 KB or more, so a peer that reads about 1 KB a second or less needs the empty lines. It also needs them for the end of a piece, which has *arrived* once the peer's system has acknowledged it, whether or not it has been read.
+- After another `get`, a bad line or 1,024 queries during one piece, the peer's lines wait unread. They still show that it's there, but only until 64 KB of them are waiting, which at one empty line a minute takes 45 days.
+- The rule is only for pieces. A client that leaves so many replies unread that its connection is full is dropped if it then reads nothing for a minute.
+- A peer that isn't alone still has one patience to announce a piece that has arrived. After that the piece is withdrawn, though the peer stays connected and can still announce it.
 
 ## What's proved
 The rules for offers and introductions are proved for whatever request and time they're given. A peer's line reaches them through its connection and the *hub*, which is the state that all connections share. Unless it's listed below, that path is only tested: that each request gets there with the right time, and that its answer gets back.
@@ -162,7 +169,7 @@ The rules for offers and introductions are proved for whatever request and time 
 The proofs don't say that the server never panics. In the shared state, a panic would end it, and that code can only panic if a count overflows or at three explicit checks of its callers.
 
 ## What's only tested
-src/main.tests runs the server on a simulated network, with fixed cases, races and generated histories. src/swarm.tests and src/hub.tests compare the offers and the introductions with plain models, src/talk.tests tries the wait for a piece to arrive, and src/release.tests a read in a canceled task.
+src/main.tests runs the server on a simulated network, with fixed cases, races and generated histories. src/swarm.tests and src/hub.tests compare the offers and the introductions with plain models, src/pulse.tests tries the wait for a slow reader, and src/release.tests a read in a canceled task.
 - That a peer's lines are read as they come, even while it's being sent a piece, and that it's removed however its connection ends. The counts rest on both.
 - That a connection asks for its offers and withdrawals and passes each `get` on, that the hub passes those calls to the swarm with the right time and returns its answers, and that a peer with news is woken.
 - So, that a lone peer gets the whole file over a real connection, byte for byte, and that a peer that stands by gets its offer on time.
@@ -173,9 +180,10 @@ src/main.tests runs the server on a simulated network, with fixed cases, races a
 - That a bad file shuts the server down with code 1, and that no peer can make a read of the file fail.
 - The other replies, including the figures in `counts` and `stats`, and the report at shutdown.
 - Cost, size and load. test/run.stet runs the built server with the swarms above, with peers that never trade, with one on a slow link, over IPv6, with a file that's changed or replaced, and with 65,536 pieces for 500 peers, and for 200 in 512 MB. At that size a `find` takes about half a millisecond, and the test fails at an average of ten. No limit on copies is proved.
+- That a slow reader is kept, and a silent one dropped. On real sockets that takes seven minutes, so it has a script of its own. After `stet build`, run `cd tmp && PROGRAM=$PWD/main PORT=9000 stet run ../slow/readers.stet`.
 
 ## What's checked as it runs
 Each piece is checked against its hash every time that it's sent. If it has changed on the disk, the server resets the connection before the piece is complete, and stops.
 
 ## The files
-src/swarm.stet has the rules, and src/stories.stet proves what several of them do together. src/tally.stet keeps the counts that say whether every piece is spare. src/broker.stet has the rules for introductions. src/hub.stet shares the rules among connections and gives them the time. src/talk.stet handles a connection, src/command.stet parses its lines, and src/release.stet reads the file. NOTES.md has the open questions.
+src/swarm.stet has the rules, and src/stories.stet proves what several of them do together. src/tally.stet keeps the counts that say whether every piece is spare. src/broker.stet has the rules for introductions. src/hub.stet shares the rules among connections and gives them the time. src/talk.stet handles a connection, src/command.stet parses its lines, src/pulse.stet says when to give up on a download, and src/release.stet reads the file. NOTES.md has the open questions.

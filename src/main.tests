@@ -1152,7 +1152,9 @@ test "a peer that stops reading holds nobody up, and its piece goes to another" 
     _ = send("stuck", "join\n")
     _ = write_bytes("stuck", "get 0\n", 0s)  // This returns without reading.
     expect send("b", "join\n") == "joined\noffer 1\n"
-    wait(90s)
+    wait(100s)
+    _ = send("b", "\n")
+    wait(25s)
     expect send("c", "join\n") == "joined\noffer 0\n"
 
     // The chunk that it got stuck in is counted.

@@ -6,11 +6,12 @@ import tasks
 import server/listener
 import ./command { PeerQuery, Query }
 import ./hub { Hub, Member }
+import ./pulse { Pulse }
 import ./release { PieceCount, Release, ReleaseError }
 import ./swarm { PeerId }
 
 const bad_command = "error bad command\n"
-const max_stall = 1m      // how long a peer may read nothing while it's being sent something
+const max_stall = 1m      // how long a client may read nothing while a reply waits for room
 const max_backlog = 1024  // how many requests may wait for a piece to be sent
 const line_arrived = tasks.Notify.new()
 
@@ -19,7 +20,7 @@ pub fn options(piece_count: PieceCount) -> listener.Options {
   claim 200 * result.memory_per_connection <= 256 << 20
 
   listener.Options {
-    idle_timeout: 2m,
+    idle_timeout: pulse.max_silence,
     write_timeout: max_stall,
     shutdown_timeout: 4s,
     files_per_connection: 0,
@@ -187,7 +188,8 @@ fn send_piece(
 }
 
 // Keeps up with a peer's announcements until its piece is sent, and returns the requests to answer
-// then. It reads nothing past a `get`, since a later `have` could change the answer.
+// then. It reads nothing past a `get`, since a later `have` could change the answer. It fails if
+// the peer neither reads nor sends for too long.
 fn listen_while_sending(
   edit connection: listener.Connection,
   release: Release,
@@ -203,17 +205,18 @@ fn listen_while_sending(
     result.items() == next_request.calls.filter_map(call => call.result else none)
   }
 
-  var backlog = Deque<Request>()
+  var backlog = Deque<Request>(), signs = Pulse.new()
   while Hub.is_sending(member.id) and backlog.size < max_backlog {
     request = {
       // A peer may be silent while it's receiving, and this wait doesn't count towards
       // `idle_timeout`.
       waited = connection.wait_for_input_or(
         hub.news_for(member.id),
-        forever,
+        1s,
         () => not Hub.is_sending(member.id),
       )
-      if waited is not :input { break }
+      if waited is :timed_out { signs.check(connection) }
+      if waited is not :input { continue }
       next_request(edit connection, release, member, () => not Hub.is_sending(member.id))
     } catch reason {
       // The peer may still be reading, and the next read will fail in the same way.
@@ -221,9 +224,23 @@ fn listen_while_sending(
       fail listener.EndReason.aborted
     }
 
+    signs.beat()
     line_from(member.id).wake_all()
     backlog.push_back(request else continue)
     if request is not some(:query(_) | :peer_query(_)) { break }
+  }
+
+  // Later lines wait unread, but they still show that the peer is there.
+  while Hub.is_sending(member.id) {
+    _ = connection.wait_for(
+      hub.news_for(member.id),
+      1s,
+      () => not Hub.is_sending(member.id),
+    ) catch _ {
+      fail listener.EndReason.aborted
+    }
+
+    signs.check(connection)
   }
 
   backlog
@@ -271,28 +288,22 @@ fn send_chunk(socket: net.ConnId, chunk: [u8]) {
   claim if succeeds { Net.write.calls.size == 1 and Net.write returned :sent }
 
   Hub.count_sent(chunk.size)
-  written = tasks.idle_write_timeout(max_stall, () => Net.write(socket, chunk))
+
+  // The task that listens to the peer decides when to give up on it.
+  written = tasks.idle_write_timeout(forever, () => Net.write(socket, chunk))
   if written is not :sent { fail listener.EndReason.aborted }
 }
 
 // A write ends when this machine has taken the bytes, which on a slow link is long before the peer
-// has. This waits for the peer, and fails if its connection breaks or it stops reading.
+// has. This waits for the peer, until it's canceled.
 fn wait_for_arrival(socket: net.ConnId, id: PeerId) {
   claim if succeeds { Net.unacked_bytes(socket) returned 0 }
 
-  var in_flight = Net.unacked_bytes(socket), give_up_at = Clock.monotonic() + max_stall, pause = 1ms
-  while in_flight > 0 {
-    if Net.peek(socket) is :broken or Clock.monotonic() >= give_up_at {
-      fail listener.EndReason.aborted
-    }
-
+  var pause = 1ms
+  while Net.unacked_bytes(socket) > 0 {
     // Nothing signals the arrival, but a line from the peer often comes with it.
     if line_from(id).wait(pause) is :canceled { fail listener.EndReason.aborted }
     pause = min(pause * 2, 250ms)
-
-    left = Net.unacked_bytes(socket)
-    if left < in_flight { give_up_at = Clock.monotonic() + max_stall }
-    in_flight = left
   }
 }
 

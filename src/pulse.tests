@@ -1,5 +1,7 @@
-// The simulated network has no bytes in flight, so these tests make up their number.
+// The simulated network takes bytes in large steps, so this test makes up how many are in flight.
 import fake_net { FakeNet, Network, new_fake_network }
+import net
+import tasks
 
 // One more byte arrives at each of these times.
 type SlowLink { arrivals: List<MonotonicTime> }
@@ -15,9 +17,18 @@ SlowLink is Net {
   forward keep_open, attach_to_task
 }
 
-type Gap = Int where 1 <= it <= 70 and it != 60
+fn watch_until_arrival(socket: net.Conn) {
+  connection = listener.wrap_outgoing(socket.id(), forever)
+  var pulse = Pulse.new()
+  while Net.unacked_bytes(socket) > 0 {
+    pulse.check(connection)
+    _ = tasks.sleep(250ms)
+  }
+}
 
-test "a piece is waited for however long it takes, unless nothing arrives for a minute" (
+type Gap = Int where 1 <= it <= 140 and it != 120
+
+test "a piece is waited for however long it takes, unless nothing arrives for two minutes" (
   gaps: List<Gap>,
 ) with Network = new_fake_network(fake_net.no_faults), Net = FakeNet {} {
   listening = net.listen("127.0.0.1", 8090)
@@ -25,16 +36,16 @@ test "a piece is waited for however long it takes, unless nothing arrives for a 
 
   var arrivals = List<MonotonicTime>(), at = Clock.monotonic(), stalled_at: MonotonicTime? = none
   for gap in gaps {
-    if gap > 60 and stalled_at is none { stalled_at = at + 1m }
+    if gap > 120 and stalled_at is none { stalled_at = at + 2m }
     at += Duration.from_seconds(gap)
     arrivals.push(at)
   }
 
   with Net = SlowLink { arrivals } {
     if stalled_at is none {
-      wait_for_arrival(socket.id(), PeerId(1))
+      watch_until_arrival(socket)
     } else {
-      expect wait_for_arrival(socket.id(), PeerId(1)) fails :aborted
+      expect watch_until_arrival(socket) fails :aborted
     }
   }
 
