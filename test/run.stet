@@ -1,10 +1,12 @@
 // Runs the built server on real sockets, with a swarm of hundreds and at its largest sizes. It
 // starts in an empty folder, with the program's path in PROGRAM and a free port in PORT.
+import codec
 import exec
 import io
 import net
 import random
 import settings
+import sha256
 import system { Fs }
 import tasks
 import server/listener { Connection }
@@ -526,6 +528,48 @@ fn run_slow_link(port: net.Port, release: Release) {
   if Clock.monotonic() - began_reading < 1s { panic("the slow peer had less than the patience") }
 }
 
+// Reads by polling, since a read that waits would have the system acknowledge at once. Most
+// clients' reads don't.
+fn expect_bytes(socket: net.Conn, expected: [u8]) {
+  var received = List<u8>()
+  while received.size < expected.size {
+    :ok(count) = Net.read_some(socket, edit received, expected.size - received.size)
+      else panic("the server hung up")
+    if count == 0 and tasks.sleep(50us) is not :woke { panic("the read was canceled") }
+  }
+
+  if received != expected { panic("expected {expected.first_items(20).utf8_lossy()}") }
+}
+
+// A lone peer sends this command along with each `get`. Its system then has nothing to send when
+// the piece ends, and so waits some 40 ms before it acknowledges the last bytes.
+fn send_a_line_with_each_get(command: Str, port: net.Port, release: Release) {
+  replies = List.filled_by(release.piece_count(), piece => match command {
+    "hash" => "hash {piece} {codec.hex(sha256.sha256(release.piece(piece)))}\n"
+    "find" => "source none\n"
+    else => ""
+  })
+
+  socket = net.connect("127.0.0.1", port)
+  start = Clock.monotonic()
+  socket.add("join\n")
+  expect_bytes(socket, "joined\n")
+  for piece, reply in replies {
+    expect_bytes(socket, "offer {piece}\n")
+    socket.add(
+      if command == "find" { "get {piece}\nfind\n" } else { "get {piece}\n{command} {piece}\n" }
+    )
+    expect_bytes(socket, "piece {piece} {release.piece_size}\n")
+    expect_bytes(socket, release.piece(piece))
+    expect_bytes(socket, reply)
+    if command != "have" { socket.add("have {piece}\n") }
+  }
+
+  took = Clock.monotonic() - start
+  Console.print("the file took {took} with `{command}` sent ahead")
+  if took > 3s { panic("that's too slow") }
+}
+
 // The second `get` stops the server from reading, so only its wait for the piece can see the reset.
 fn hang_up_in_mid_flight(port: net.Port, _release: Release) {
   sockets = List.filled_by(2, _ => net.connect("127.0.0.1", port))
@@ -595,6 +639,14 @@ fn main() {
   with_server(65_536, 1, find_among_most_pieces)
   small = exec.EnvVar { name: "STET_MEMORY", value: "512M" }
   with_server(65_536, 1, fill_a_small_server, variables: [small])
+  for command in ["hash", "find", "have"] {
+    with_server(
+      400 << 18,
+      1 << 18,
+      (port, release) => send_a_line_with_each_get(command, port, release),
+    )
+  }
+
   with_server(2 << 18, 1 << 18, run_slow_link, patience: 1s)
   with_server(2 << 18, 1 << 18, hang_up_in_mid_flight)
   with_server(10, 3, change_the_file, stops_itself: true)
