@@ -1120,10 +1120,37 @@ test "a piece that only receivers hold goes after one that nobody holds, and bef
   })
 }
 
+// The server's network, on which every peer's system holds back its acknowledgment of the last
+// packet until this time. A real one does so for 40 ms or more, if it has nothing to send.
+type LateAcks { until: MonotonicTime }
+
+LateAcks is Net {
+  fn unacked_bytes(self, socket: net.Conn) -> Int {
+    last_packet = if Clock.monotonic() < @until {
+      min(Net.bytes_written(socket), 65_535)
+    } else {
+      0
+    }
+
+    max(Net.unacked_bytes(socket), last_packet)
+  }
+
+  forward listen, listen_as, accept, connect, connect_public, read, read_some, peek, write
+  forward write_pieces, write_counted, write_some, wait_for_any, wait_for_close, bytes_written
+  forward peer_key, cancel_on_close, shutdown, cancel_holder, close, reset_on_close, is_open
+  forward keep_open, attach_to_task
+}
+
 // Runs `scenario` against a server whose pieces are by default too large for a socket's buffers.
-fn with_large_pieces(scenario: fn(), piece_count: Size = 2, piece_size: Size = 400_000) {
+fn with_large_pieces(
+  scenario: fn(),
+  piece_count: Size = 2,
+  piece_size: Size = 400_000,
+  acks_late_for: Duration = 0s,
+) {
+  until = Clock.monotonic() + acks_late_for
   scenarios.run(
-    main,
+    () => with Net = LateAcks { until } { main() },
     settings: ["--listen", "127.0.0.1:8090", "--file", "release", "--piece-size", "{piece_size}"],
     files: [("release", List.filled(piece_size * piece_count, u8('x')))],
     scenario,
@@ -1242,6 +1269,23 @@ test "a peer that neither reads its piece nor sends anything is dropped" {
     wait(130s)
     expect send("observer", "stats\n").starts_with("stats peers=0 ")
     expect Net.peek(slow.socket) is :broken
+  })
+}
+
+test "a peer is answered before its piece is acknowledged, but its patience only starts then" {
+  with_large_pieces(piece_count: 3, acks_late_for: 50s, () => {
+    start = Clock.monotonic()
+    (line, news) = each(("", "withdrawn 0\n"), ("have", "withdrawn 0\n"), ("have 0\n", "offer 2\n"))
+    var slow = SlowPeer.start_download()
+    expect_reply("b", "join", "joined\noffer 1")
+    expect send("b", "have 1\n") == "offer 2\n"
+    slow.say("info\n{line}")
+    expect slow.finish_download() == "info 1200000 400000 3\n"
+
+    wait_until(start, 79s)
+    expect slow.finish_download() == "info 1200000 400000 3\n"
+    wait_until(start, 81.5s)
+    expect slow.finish_download() == "info 1200000 400000 3\n{news}"
   })
 }
 
@@ -1800,8 +1844,9 @@ type Errands = List<Errand> where it.size <= 8
 
 test "whatever a peer sends ahead of a download, it gets the replies that it would line by line" (
   errands: Errands,
+  are_acks_late: Bool,
 ) {
-  with_large_pieces(piece_count: 4, () => {
+  with_large_pieces(piece_count: 4, acks_late_for: if are_acks_late { 1m } else { 0s }, () => {
     var lines = "", replies = "joined\npiece 0 400000\nX", held = Set<Int>(), fetched = Set.of([0])
     for errand in errands {
       on_offer = List.filled_by(4, piece => piece).first_where(piece => not held.has(piece))
@@ -1829,9 +1874,14 @@ test "whatever a peer sends ahead of a download, it gets the replies that it wou
       }
     }
 
+    // No reply waits for an acknowledgment, except one that ends the connection.
     var slow = SlowPeer.start_download()
     slow.say(lines)
     while slow.read_more() {}
+    if errands.has(:bad_line) {
+      wait(1m)
+      while slow.read_more() {}
+    }
 
     // An offer may come between any two replies.
     var received = slow.received.replace("x".repeat(400_000), "X")
