@@ -49,6 +49,7 @@ README.md says what *spare*, *stuck*, *trade*, *standing by*, *sharer*, *receive
 - Without an open introduction, the server can't tell who passed a piece on, so that `have` rewards every peer that's waiting on the piece. That includes a `have` that comes after its introduction has lapsed or failed, or its sharer has become a receiver.
 - While a piece is being sent to a peer, its announcements count at once, and its other lines are answered in order after the piece. So a reply may reflect a `have` that was sent after the query. `share`, `find` and `failed` count as queries here, and take effect when they're answered.
 - A peer's later lines wait unread if it sends another `get` or 1,024 queries during one piece, or leaves so many replies unread that its connection is full. In the last case, its offers and withdrawals wait too.
+- The replies and offers that wait for a piece go out once the peer's system has acknowledged all but 64 KiB of it. An error waits for the whole piece to arrive, and in a shutdown so does everything else.
 - A piece has arrived once the peer's system has acknowledged all of it. Where the server's system can't tell, as on Windows, it counts as arrived once it's written.
 - A client that has filled its connection with replies, and then reads nothing for a minute, is dropped.
 - A peer that stops in the middle of a line for two minutes is dropped, even during a download.

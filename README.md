@@ -146,9 +146,9 @@ The rules for offers and introductions are proved for whatever request and time 
 - Every open introduction names another connected peer that's a sharer, isn't a receiver and has announced the piece, and its asker is connected and hasn't announced it. So it closes when the asker announces the piece, the sharer becomes a receiver, or either peer leaves.
 - No peer ever has more than four open as the asker, or more than four as the sharer.
 - A peer only becomes a sharer when its own connection answers a `share PORT`, and at the IP address that the system reports for that connection. The asker is sent the piece that was chosen, and the address on record for its sharer.
-- A peer becomes a receiver when its own connection answers a `share none`, and only then.
-- `find` opens an introduction exactly when the rules above say, for just that piece and sharer, with a deadline a patience later. A look at the deadlines closes just those that have passed.
-- `failed` closes just that introduction, and has just that asker rule out just that sharer. After a `share PORT`, nobody has that sharer ruled out, and no introduction has closed.
+- A peer becomes a receiver when its own connection answers a `share none`, and only then. If it still has an untaken offer, the reply repeats that.
+- `find` opens an introduction exactly when the rules above say, for just that piece and sharer, with a deadline a patience later. A `failed` from a patience or more ago is never why it gets `source none`. The asker forgets just those sharers, and only if it has room for an introduction and no piece qualifies. A look at the deadlines closes just those that have passed.
+- `failed` closes just that introduction, and has just that asker rule out just that sharer, from that moment. After a `share PORT`, nobody has that sharer ruled out, and no introduction has closed.
 - `find`, `failed` and a lapse change nothing about the swarm's counts, offers or deadlines, or the bytes sent. Nor does `share PORT`, except that the peer is no longer a receiver.
 - A trade that closes an introduction rewards the named sharer if it's waiting on that piece, and no other peer.
 
@@ -159,10 +159,10 @@ The rules for offers and introductions are proved for whatever request and time 
 - When a piece leaves with the only peer that held it or was promised it, a newcomer is offered that piece, or another that's neither held nor promised.
 
 **Sending** (src/talk.stet and src/release.stet):
-- A connection sends a piece only when it has been granted to that peer, and once for each grant. Unless the connection ends, it then starts the peer's time to pass the piece on, but not before the system has reported that every byte was acknowledged.
+- A connection sends a piece only when it has been granted to that peer, and once for each grant. It starts the peer's time to pass the piece on before it next counts as idle, but not until the system has reported that its output was acknowledged up to the piece's end. That it notes the right place for that end, and looks often enough, is only tested.
 - The function that sends a chunk of a piece counts it once, before it's sent, and nothing else changes the count of bytes. That every chunk goes out that way, so that the report misses none, is only tested.
-- A connection sends each offer and withdrawal that it gets from the hub before it reads another line.
-- While a piece is being sent, no line is read past a further `get` or a bad line, and the requests that were read are all kept, in order.
+- A connection starts to send each offer and withdrawal that it gets from the hub before it reads another line.
+- While a piece is being sent, no line is read past a further `get` or a bad line that's still unanswered, and the requests that were read are all kept, in order.
 - A connection reports a bad file exactly when its piece fails to be read, and never because a write to the peer failed.
 - The pieces' lengths cover the file exactly.
 
@@ -174,12 +174,12 @@ src/main.tests runs the server on a simulated network, with fixed cases, races a
 - That a connection asks for its offers and withdrawals and passes each `get` on, that the hub passes those calls to the swarm with the right time and returns its answers, and that a peer with news is woken.
 - So, that a lone peer gets the whole file over a real connection, byte for byte, and that a peer that stands by gets its offer on time.
 - That the bytes sent for a piece are that piece's own.
-- That the requests that were kept during a piece are then answered in order.
+- That the requests that were kept during a piece are then answered in order, without waiting for its last acknowledgment.
 - That `share`, `find` and `failed` lines are recognized and passed on to those rules, with the right time, that an introduction lapses on time and closes for no reason but those above, and that a sharer stays ruled out when some other peer leaves.
 - That `share none` leaves the peer's own introductions open, and the sharers that it has ruled out as they were.
 - That a bad file shuts the server down with code 1, and that no peer can make a read of the file fail.
 - The other replies, including the figures in `counts` and `stats`, and the report at shutdown.
-- Cost, size and load. test/run.stet runs the built server with the swarms above, with peers that never trade, with one on a slow link, over IPv6, with a file that's changed or replaced, and with 65,536 pieces for 500 peers, and for 200 in 512 MB. At that size a `find` takes about half a millisecond, and the test fails at an average of ten. No limit on copies is proved.
+- Cost, size and load. test/run.stet runs the built server with the swarms above, with peers that never trade, with one on a slow link, with one that sends a line along with each `get`, with trades that fail, with a receiver that got the file first, over IPv6, with a file that's changed or replaced, and with 65,536 pieces for 500 peers, and for 200 in 512 MB. At that size a `find` takes about half a millisecond, and the test fails at an average of ten. No limit on copies is proved.
 - That a slow reader is kept, and a silent one dropped. On real sockets that takes seven minutes, so it has a script of its own. After `stet build`, run `cd tmp && PROGRAM=$PWD/main PORT=9000 stet run ../slow/readers.stet`.
 
 ## What's checked as it runs

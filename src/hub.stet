@@ -19,6 +19,7 @@ pub shared port Hub = State {
   accept,
   is_sending,
   finish_sending,
+  note_arrival,
   withdraw,
   resume,
   share,
@@ -54,6 +55,7 @@ pub type State {
     offer,
     accept,
     finish_sending,
+    note_arrival,
     withdraw,
     resume,
     share,
@@ -178,9 +180,11 @@ pub fn State.accept(edit self, id: PeerId, piece: Size) -> Bool { @swarm.accept(
 pub fn State.is_sending(self, id: PeerId) -> Bool { @swarm.is_sending(id) }
 
 pub fn State.finish_sending(edit self, id: PeerId) {
-  @swarm.finish_sending(id, Clock.monotonic())
+  @swarm.finish_sending(id)
   news_for(id).wake_all()
 }
+
+pub fn State.note_arrival(edit self, id: PeerId) { @swarm.note_arrival(id, Clock.monotonic()) }
 
 pub fn State.withdraw(edit self, id: PeerId) -> Size? {
   // The piece may no longer be spare, so the peers that stand by hear of it at once.

@@ -24,12 +24,13 @@ claim never uses Hub.find except [talk.answer_peer]
 claim never uses Hub.report_failure except [talk.answer_peer]
 
 // The file's bytes are sent, counted and taken as received only where that's proved to be right.
-claim never uses Hub.accept except [talk.send_piece]
-claim never uses talk.deliver except [talk.send_piece]
+claim never uses Hub.accept except [talk.Session.send_piece]
+claim never uses talk.deliver except [talk.Session.send_piece]
 claim never uses release.Release.read_piece except [talk.deliver]
 claim never uses talk.send_chunk except [talk.deliver]
 claim never uses Hub.count_sent except [talk.send_chunk]
 claim never uses Hub.finish_sending except [talk.deliver]
+claim never uses Hub.note_arrival except [talk.Session.check_arrival]
 claim never uses Hub.report_bad_file except [talk.deliver]
 claim never uses files except [release.open, release.Release.read_piece]
 

@@ -1289,6 +1289,18 @@ test "a peer is answered before its piece is acknowledged, but its patience only
   })
 }
 
+test "the wait for a piece's last acknowledgment doesn't count as silence" {
+  with_large_pieces(acks_late_for: 110s, () => {
+    start = Clock.monotonic()
+    var slow = SlowPeer.start_download()
+    expect slow.finish_download() == ""
+    wait_until(start, 228s)
+    expect slow.finish_download() == ""
+    wait(3s)
+    expect slow.finish_download() == "error silent too long\n"
+  })
+}
+
 test "a line that ends the connection during a download lets the piece finish first" {
   with_large_pieces(() => {
     (line, error) = each(
@@ -1337,6 +1349,22 @@ test "a shutdown puts no message in the middle of a piece" {
     )
 
     expect 100_000 < slow.received.size < 400_000 and not slow.received.contains("error")
+  })
+}
+
+test "in a shutdown, a peer that announces ahead doesn't go on to another piece" {
+  with_large_pieces(acks_late_for: 2s, () => {
+    var slow = SlowPeer.start_download()
+    slow.say("have 0\n")
+    _ = tasks.all(
+      () => {
+        wait(100ms)
+        expect slow.finish_download() == ""
+      },
+      () => send_sigterm(),
+    )
+
+    expect slow.finish_download() == "offer 1\nerror shutting down\n"
   })
 }
 

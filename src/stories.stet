@@ -31,7 +31,8 @@ fn fetch(edit swarm: Swarm, id: PeerId, piece: Size, sent_at: MonotonicTime) {
     and swarm.peers[id].stuck_at == (old swarm).peers[id].stuck_at
 
   if not swarm.accept(id, piece) { panic("the piece was refused") }
-  swarm.finish_sending(id, sent_at)
+  swarm.finish_sending(id)
+  swarm.note_arrival(id, sent_at)
   swarm.announce(id, piece, :gained, sent_at)
 }
 
@@ -45,7 +46,7 @@ pub fn catch_up(edit swarm: Swarm, id: PeerId, now: MonotonicTime) {
   match swarm.peer(id).turn {
     :offered(piece, _) => fetch(edit swarm, id, piece, now)
     :sending(piece, _) => {
-      swarm.finish_sending(id, now)
+      swarm.finish_sending(id)
       swarm.announce(id, piece, :gained, now)
     }
     :sent(piece, _, _) => swarm.announce(id, piece, :gained, now)
@@ -84,7 +85,10 @@ pub fn download_alone(edit swarm: Swarm, id: PeerId, rounds: [Round]) {
 pub fn outwait(edit swarm: Swarm, id: PeerId, now: MonotonicTime, sent_at: MonotonicTime) {
   proved require swarm.peers.has(id) and swarm.peers[id].is_caught_up()
   proved require swarm.peers[id].lacking() > 0 and now >= swarm.peers[id].stuck_at
-  proved require if swarm.peers[id].turn is :sent(_, _, deadline) { now >= deadline }
+  proved require if swarm.peers[id].turn is :sent(_, _, deadline) {
+    deadline is some(time) and now >= time
+  }
+
   claim never panics
   claim swarm.peers[id].lacking() == (old swarm).peers[id].lacking() - 1
   claim swarm.peers[id].is_caught_up()
@@ -139,7 +143,8 @@ pub fn keep_back(
   claim if now < sent_at + swarm.patience { result is none }
 
   _ = swarm.accept(id, piece)
-  swarm.finish_sending(id, sent_at)
+  swarm.finish_sending(id)
+  swarm.note_arrival(id, sent_at)
   swarm.announce(id, piece, :gained, sent_at)
   swarm.resume(id)
   prove swarm.has_same_others(old swarm, id)

@@ -16,10 +16,10 @@ type Turn =
   | due
   // It may ask for the piece.
   | offered(piece: Size, deadline: MonotonicTime)
-  // The piece is on its way. There's no deadline, since the delay may be the seeder's own.
+  // The piece is being written. There's no deadline, since the delay may be the seeder's own.
   | sending(piece: Size, trades_before: Int)
-  // It should announce the piece and pass it on.
-  | sent(piece: Size, trades_before: Int, deadline: MonotonicTime)
+  // It should announce the piece and pass it on. There's no deadline until the piece has arrived.
+  | sent(piece: Size, trades_before: Int, deadline: MonotonicTime?)
   // It let an offer lapse. Another would tie up a piece again, so it has to ask for one.
   | paused
   // It holds the whole file.
@@ -376,7 +376,8 @@ fn Swarm.is_due(self, id: PeerId, peer: Peer, now: MonotonicTime) -> Bool {
     :sent(piece, trades_before, deadline) => {
       has_spread = @trades[piece] > trades_before or @credited.has(id)
       nobody_lacks_it = @availability[piece] == @peers.size  // This is what serves a lone peer.
-      peer.holds(piece) and (has_spread or nobody_lacks_it or now >= deadline)
+      is_late = deadline is some(time) and now >= time
+      peer.holds(piece) and (has_spread or nobody_lacks_it or is_late)
     }
     :sending(_, _) | :paused | :finished => false
   }
@@ -395,10 +396,10 @@ fn Swarm.must_stand_by(self, peer: Peer, now: MonotonicTime) -> Bool {
 // nobody waiting, so it can take its time.
 fn Swarm.overdue_piece(self, peer: Peer, now: MonotonicTime) -> Size? {
   match peer.turn {
-    :offered(_, deadline) | :sent(_, _, deadline) => {
+    :offered(_, deadline) | :sent(_, _, some(deadline)) => {
       if now >= deadline and @peers.size > 1 { peer.promise() } else { none }
     }
-    :due | :sending(_, _) | :paused | :finished => none
+    :due | :sending(_, _) | :sent(_, _, none) | :paused | :finished => none
   }
 }
 
@@ -500,7 +501,7 @@ pub fn Swarm.offer(edit self, id: PeerId, now: MonotonicTime) -> Size? {
       and (before.trades[piece] > trades_before
         or before.credited.has(id)
         or (every _, other in before.peers { other.holds(piece) })
-        or now >= deadline))
+        or (deadline is some(time) and now >= time)))
 
   // It gets the offer that it's due, unless it isn't stuck, and either there are only spare pieces
   // or it's a receiver that isn't alone.
@@ -576,13 +577,28 @@ pub fn Swarm.accept(edit self, id: PeerId, piece: Size) -> Bool {
 
 pub fn Swarm.is_sending(self, id: PeerId) -> Bool { @peer(id).turn is :sending(_, _) }
 
-// Starts the time that the peer has to pass on the piece that it accepted.
-pub fn Swarm.finish_sending(edit self, id: PeerId, now: MonotonicTime) {
+// Records that the piece that the peer accepted has all been written.
+pub fn Swarm.finish_sending(edit self, id: PeerId) {
   claim (old @peers)[id].turn is :sending(piece, trades_before)
-    and @peers[id].turn == :sent(piece, trades_before, now + @patience)
+    and @peers[id].turn == :sent(piece, trades_before, none)
   claim @is_same_but_turn(old self, id)
 
   :sending(piece, trades_before) = @peer(id).turn else panic("a piece is accepted before it's sent")
+  @set_turn(id, :sent(piece, trades_before, none))
+}
+
+// Starts the time that the peer has to pass its piece on, unless it has moved on already.
+pub fn Swarm.note_arrival(edit self, id: PeerId, now: MonotonicTime) {
+  spec turn = (old @peers)[id].turn
+  claim if turn is :sent(piece, trades_before, none) {
+    @peers[id].turn == :sent(piece, trades_before, now + @patience)
+  } else {
+    @peers[id].turn == turn
+  }
+
+  claim @is_same_but_turn(old self, id)
+
+  :sent(piece, trades_before, none) = @peer(id).turn else return
   @set_turn(id, :sent(piece, trades_before, now + @patience))
 }
 
@@ -594,7 +610,7 @@ pub fn Swarm.withdraw(edit self, id: PeerId, now: MonotonicTime) -> Size? {
 
   // A promise lapses just when its deadline has passed and another peer is connected.
   spec peer = (old @peers)[id]
-  claim if peer.turn is :offered(piece, deadline) | :sent(piece, _, deadline) {
+  claim if peer.turn is :offered(piece, deadline) | :sent(piece, _, some(deadline)) {
     (result is not none) == (not peer.holds(piece) and now >= deadline and (old @peers).size > 1)
   } else {
     result is none

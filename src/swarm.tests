@@ -12,6 +12,8 @@ type Step =
   | have(Seat, Piece)
   | have_as_introduced(Seat, Piece, sharer: Seat)
   | get(Seat, Piece)
+  | get_without_arrival(Seat)
+  | arrive(Seat)
   | fetch_and_announce(Seat)
   | want(Seat)
   | share(Seat)
@@ -23,9 +25,10 @@ data ModelPeer {
   pieces: Set<Int> = Set(),
   from_seeder: Set<Int> = Set(),
   last_offer: Int? = none,
-  since: Int = 0,   // when that was offered, or if it was fetched, when it was sent
+  since: Int = 0,   // when that was offered, or if it was fetched, when it arrived
   idle_since: Int,  // when it joined, or last traded
   was_fetched: Bool = false,
+  is_in_flight: Bool = false,
   has_spread: Bool = false,
   is_paused: Bool = false,
   is_receiver: Bool = false,
@@ -69,15 +72,21 @@ fn World.have(edit self, seat: Seat, piece: Piece, sharer: PeerId? = none) {
 }
 
 fn World.get(edit self, seat: Seat, piece: Piece) {
-  now = @now()
   edit peer = @model.get(seat) else return
   is_allowed = peer.last_offer == piece and not peer.was_fetched
   expect @swarm.accept(peer.id, piece) == is_allowed
   if not is_allowed { return }
-  @swarm.finish_sending(peer.id, now)
+  @swarm.finish_sending(peer.id)
   peer.from_seeder.add(piece)
   peer.was_fetched = true
-  peer.since = @seconds
+  peer.is_in_flight = true
+}
+
+fn World.arrive(edit self, seat: Seat) {
+  now = @now()
+  edit peer = @model.get(seat) else return
+  @swarm.note_arrival(peer.id, now)
+  if replace(edit peer.is_in_flight, false) { peer.since = @seconds }
 }
 
 fn World.take_step(edit self, step: Step) {
@@ -95,10 +104,16 @@ fn World.take_step(edit self, step: Step) {
     :leave(seat) => if @model.swap_remove(seat) is some(peer) { @swarm.leave(peer.id) }
     :have(seat, piece) => @have(seat, piece)
     :have_as_introduced(seat, piece, sharer) => @have(seat, piece, @model.get(sharer)?.id)
-    :get(seat, piece) => @get(seat, piece)
+    :get(seat, piece) => {
+      @get(seat, piece)
+      @arrive(seat)
+    }
+    :get_without_arrival(seat) => @get(seat, Piece(@model.get(seat)?.last_offer else return))
+    :arrive(seat) => @arrive(seat)
     :fetch_and_announce(seat) => {
       piece = Piece(@model.get(seat)?.last_offer else return)
       @get(seat, piece)
+      @arrive(seat)
       @have(seat, piece)
     }
     :want(seat) => {
@@ -125,7 +140,7 @@ fn World.take_step(edit self, step: Step) {
 fn World.deliver_news(edit self, seat: Int) {
   var peer = copy @model[seat], withdrawn: Int? = none, offer: Int? = none
   if peer.last_offer is some(piece) {
-    is_late = @seconds - peer.since >= patience_seconds
+    is_late = not peer.is_in_flight and @seconds - peer.since >= patience_seconds
     if not peer.pieces.has(piece) {
       if is_late and @model.size > 1 {
         withdrawn = piece
@@ -148,6 +163,7 @@ fn World.deliver_news(edit self, seat: Int) {
       last_offer: offer,
       since: @seconds,
       was_fetched: false,
+      is_in_flight: false,
       has_spread: false,
     }
   }

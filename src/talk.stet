@@ -11,9 +11,9 @@ import ./release { PieceCount, Release, ReleaseError }
 import ./swarm { PeerId }
 
 const bad_command = "error bad command\n"
-const max_stall = 1m      // how long a client may read nothing while a reply waits for room
-const max_backlog = 1024  // how many requests may wait for a piece to be sent
-const line_arrived = tasks.Notify.new()
+const max_stall = 1m         // how long a client may read nothing while a reply waits for room
+const max_backlog = 1024     // how many requests may wait for a piece to be sent
+const max_packet = 64 << 10  // how much a peer's system may have and not yet acknowledge
 
 pub fn options(piece_count: PieceCount) -> listener.Options {
   // The listener gives its connections half of the memory. So 200 fit in 512 MB, whatever the file.
@@ -74,37 +74,133 @@ fn serve_until_joined(edit connection: listener.Connection, release: Release) ->
 // A line that gets a reply. `error` ends the connection with that message.
 type Request = query(Query) | peer_query(PeerQuery) | get(piece: Size) | error(message: Text)
 
+// What a connection keeps from one of a peer's requests to the next.
+type Session {
+  release: read Release,
+  member: Member,
+  backlog: Deque<Request> = Deque(),  // the requests that came while a piece was on its way
+  has_input_ended: Bool = false,
+  // Where the last piece ends in the connection's output, from when it's written until it arrives.
+  piece_end: Int? = none,
+  // Nothing signals an arrival, so this is how long until the next look.
+  pause: Duration = 1ms,
+  pulse: Pulse,
+}
+  // Nothing is read past a line that asks for a piece or ends the connection.
+  claim every at, request in @backlog.items() {
+    at == @backlog.size - 1 or request is :query(_) | :peer_query(_)
+  }
+
 // An offer is chosen just before it's sent, and not queued, so it's never out of date.
 fn serve_peer(edit connection: listener.Connection, release: Release, take member: Member) {
-  // The peer hears of each offer and withdrawal before the connection reads again.
+  // Each offer and withdrawal starts out before the connection reads again.
   claim before next_request {
-    after Hub.offer returned some(piece) { listener.Connection.send(_, "offer {piece}\n") called }
+    after Hub.offer returned some(piece) {
+      listener.Connection.send(_, "offer {piece}\n") called
+        or Net.write_some(_, "offer {piece}\n") called
+    }
   }
 
   claim before next_request {
     after Hub.withdraw returned some(piece) {
       listener.Connection.send(_, "withdrawn {piece}\n") called
+        or Net.write_some(_, "withdrawn {piece}\n") called
     }
   }
 
-  connection.send("joined\n")
-  var backlog = Deque<Request>()
-  loop {
-    if Hub.withdraw(member.id) is some(piece) { connection.send("withdrawn {piece}\n") }
-    if Hub.offer(member.id) is some(piece) { connection.send("offer {piece}\n") }
+  // So does the reply to each `share`, `find` and `failed`.
+  claim before next_request {
+    after answer_peer returned reply {
+      listener.Connection.send(_, reply) called or Net.write_some(_, reply) called
+    }
+  }
 
-    request = backlog.pop_front() else {
+  // The connection isn't idle until its last piece has arrived, and the peer's time has started.
+  claim before listener.Connection.mark_idle {
+    after deliver returned _ { Hub.note_arrival called }
+  }
+
+  id = member.id
+  var session = Session { release, member, pulse: Pulse.new() }
+  connection.send("joined\n")
+  loop {
+    invariant session.is_in_flight() or after deliver returned _ { Hub.note_arrival called }
+
+    if Hub.withdraw(id) is some(piece) { session.send(edit connection, "withdrawn {piece}\n") }
+    if Hub.offer(id) is some(piece) { session.send(edit connection, "offer {piece}\n") }
+
+    // An error waits for the piece to arrive, since closing could cost the peer the end of it.
+    session.check_arrival(connection.socket)
+    if session.is_in_flight() and session.backlog.first() is none | some(:error(_)) {
+      session.listen(edit connection, () => Hub.has_news(id))
+      continue
+    }
+
+    request = session.backlog.pop_front() else {
       connection.mark_idle()
-      next_request(edit connection, release, member, () => Hub.has_news(member.id)) else continue
+      next_request(edit connection, release, session.member, () => Hub.has_news(id)) else continue
     }
 
     match request {
-      :query(query) => connection.send(answer(query, release))
-      :peer_query(query) => answer_peer(edit connection, member, query)
-      :get(piece) => backlog = send_piece(edit connection, release, member, piece)
+      :query(query) => session.send(edit connection, answer(query, release))
+      :peer_query(query) => {
+        reply = answer_peer(connection, session.member, query)
+        session.send(edit connection, reply)
+      }
+      :get(piece) => session.send_piece(edit connection, piece)
       :error(message) => return connection.send(message)
     }
   }
+}
+
+fn Session.is_in_flight(self) -> Bool { @piece_end is not none }
+
+// Starts the peer's time to pass its piece on, if that has now arrived. A write ends when this
+// machine has taken the bytes, which on a slow link is long before the peer has.
+fn Session.check_arrival(edit self, socket: net.ConnId) {
+  // The peer's time doesn't run while any of the piece is still on its way.
+  claim before Hub.note_arrival(id) {
+    id == old @member.id
+      and (old @piece_end) is some(end)
+      and last Net.bytes_written(socket) returned written
+      and last Net.unacked_bytes(socket) returned unacked
+      and written - unacked >= end
+  }
+
+  claim @piece_end == if Hub.note_arrival called { none } else { old @piece_end }
+
+  end = @piece_end else return
+  if Net.bytes_written(socket) - Net.unacked_bytes(socket) < end { return }
+  @piece_end = none
+  Hub.note_arrival(@member.id)
+}
+
+// Sends a line. If a piece has left no room for it, this listens until the piece has arrived. A
+// write that waited instead wouldn't hear a slow reader's empty lines, and would drop it.
+fn Session.send(edit self, edit connection: listener.Connection, line: [u8]) {
+  // It sends the whole line, once.
+  claim Net.write_some(_, line) called or listener.Connection.send(_, line) called
+  claim before next_request { Net.write_some(_, line) called }
+  claim before Net.write_some(_, bytes) { bytes == line and Net.write_some never called }
+  claim before listener.Connection.send(_, rest) {
+    (Net.write_some never called and rest == line)
+      or (last Net.write_some returned :sent(count) and line.slice(count, line.size) == rest)
+  }
+
+  claim listener.Connection.send.calls.size <= 1
+  claim if succeeds {
+    Net.write_some returned :sent(line.size) or listener.Connection.send called
+  }
+
+  if not @is_in_flight() { return connection.send(line) }
+  :sent(count) = Net.write_some(connection.socket, line) else fail listener.EndReason.aborted
+  if count == line.size { return }
+  while @is_in_flight() {
+    @listen(edit connection, () => false)
+    @check_arrival(connection.socket)
+  }
+
+  connection.send(line[count..])
 }
 
 // Reads a peer's next line, unless `should_stop` comes first. A line that gets no reply takes
@@ -151,112 +247,115 @@ fn next_request(
   none
 }
 
-// Sends the piece if it's on offer, and returns the requests that came in the meantime.
-fn send_piece(
-  edit connection: listener.Connection,
-  release: Release,
-  member: Member,
-  piece: Size,
-) -> Deque<Request> {
+// Sends the piece if it's on offer. The requests that come in the meantime join the backlog.
+fn Session.send_piece(edit self, edit connection: listener.Connection, piece: Size) {
   // Only a piece that was granted to this peer goes out, and only once.
+  spec own = old @member.id
   claim before deliver(_, _, id, sent) {
-    id == member.id and sent == piece and last Hub.accept(member.id, piece) returned true
+    id == own and sent == piece and last Hub.accept(own, piece) returned true
   }
 
   claim deliver.calls.size <= 1
 
-  // Unless the connection ends, a granted piece is delivered. Otherwise the peer would never be
-  // offered another.
+  // Every request that was read is kept, in order.
   claim if succeeds {
-    after Hub.accept returned true { deliver returned _ }
+    @backlog.items()
+      == (old @backlog).items() + next_request.calls.filter_map(call => call.result else none)
   }
 
-  if not Hub.accept(member.id, piece) {
-    connection.send("refused {piece}\n")
-    return Deque()
+  // Unless the connection ends, a granted piece is delivered, and its arrival is then awaited.
+  // Otherwise the peer would never be offered another.
+  claim if succeeds {
+    after Hub.accept returned true { deliver returned _ and @is_in_flight() }
   }
 
-  connection.send("piece {piece} {release.length_of(piece)}\n")
+  id = @member.id
+  if not Hub.accept(id, piece) { return @send(edit connection, "refused {piece}\n") }
+
+  release = @release
+  @send(edit connection, "piece {piece} {release.length_of(piece)}\n")
   connection.flush()
   socket = connection.socket
-  (backlog, _) = tasks.all(
-    () => listen_while_sending(edit connection, release, member),
-    () => deliver(socket, release, member.id, piece),
+  @pulse.beat()
+  _ = tasks.all(
+    () => {
+      while Hub.is_sending(id) { @listen(edit connection, () => not Hub.is_sending(id)) }
+    },
+    () => deliver(socket, release, id, piece),
   )
 
-  backlog
+  @piece_end = Net.bytes_written(socket)
+  @pause = 1ms
+
+  // An offer or an introduction would age while it waited behind the piece, so the replies wait
+  // here instead. They don't wait for the last packet, whose acknowledgment the peer's system may
+  // hold back until the peer has something to say. But in a shutdown they do, or a peer could go
+  // from piece to piece and never be idle.
+  while Net.unacked_bytes(socket) > if listener.is_draining() { 0 } else { max_packet } {
+    @listen(edit connection, () => false)
+  }
 }
 
-// Keeps up with a peer's announcements until its piece is sent, and returns the requests to answer
-// then. It reads nothing past a `get`, since a later `have` could change the answer. It fails if
-// the peer neither reads nor sends for too long.
-fn listen_while_sending(
+// Reads one line while a piece is on its way, or waits a moment for one. It reads nothing past a
+// `get`, since a later `have` could change the answer, but it still hears that the peer is there.
+fn Session.listen(
+  edit self,
   edit connection: listener.Connection,
-  release: Release,
-  member: Member,
-) -> Deque<Request> {
-  // Once a line has asked for a piece or ended the connection, no other is read.
+  should_stop: concurrent nonblocking fn() -> Bool,
+) {
+  // No line is read while one that asks for a piece or ends the connection is unanswered.
+  spec waiting = (old @backlog).items()
   claim before next_request {
-    every next_request returned request { request is none | some(:query(_) | :peer_query(_)) }
+    every request in waiting { request is :query(_) | :peer_query(_) }
   }
 
-  // Every request that was read is returned, in order.
+  claim next_request.calls.size <= 1
+
+  // A request that's read joins the end of the backlog.
   claim if succeeds {
-    result.items() == next_request.calls.filter_map(call => call.result else none)
+    @backlog.items() == waiting + next_request.calls.filter_map(call => call.result else none)
   }
 
-  var backlog = Deque<Request>(), signs = Pulse.new()
-  while Hub.is_sending(member.id) and backlog.size < max_backlog {
-    request = {
-      // A peer may be silent while it's receiving, and this wait doesn't count towards
-      // `idle_timeout`.
-      waited = connection.wait_for_input_or(
-        hub.news_for(member.id),
-        1s,
-        () => not Hub.is_sending(member.id),
-      )
-      if waited is :timed_out { signs.check(connection) }
-      if waited is not :input { continue }
-      next_request(edit connection, release, member, () => not Hub.is_sending(member.id))
-    } catch reason {
-      // The peer may still be reading, and the next read will fail in the same way.
-      if reason is :closed | :too_long { break }
-      fail listener.EndReason.aborted
+  claim @piece_end == old @piece_end and @member.id == old @member.id
+
+  key = hub.news_for(@member.id)
+  may_read = not @has_input_ended
+    and @backlog.size < max_backlog
+    and @backlog.last() is none | some(:query(_) | :peer_query(_))
+
+  // None of these waits counts towards `idle_timeout`.
+  {
+    if not may_read {
+      _ = connection.wait_for(key, @pause, should_stop)
+    } else if not has_line(connection, @release) {
+      if connection.wait_for_more_input_or(key, @pause, should_stop) is :input { return }
+    } else {
+      @pulse.beat()
+      @backlog.push_back(next_request(edit connection, @release, @member, should_stop) else return)
+      return
     }
-
-    signs.beat()
-    line_from(member.id).wake_all()
-    backlog.push_back(request else continue)
-    if request is not some(:query(_) | :peer_query(_)) { break }
+  } catch reason {
+    // The peer may still be reading, and a later read will fail in the same way.
+    if reason is not :closed | :too_long { fail listener.EndReason.aborted }
+    @has_input_ended = true
   }
 
-  // Later lines wait unread, but they still show that the peer is there.
-  while Hub.is_sending(member.id) {
-    _ = connection.wait_for(
-      hub.news_for(member.id),
-      1s,
-      () => not Hub.is_sending(member.id),
-    ) catch _ {
-      fail listener.EndReason.aborted
-    }
-
-    signs.check(connection)
-  }
-
-  backlog
+  @pause = min(@pause * 2, 250ms)
+  @pulse.check(connection)
 }
 
-// Writes a piece's bytes, and once they've arrived, starts the peer's time to pass it on.
+// Whether a read would return a line at once, or find that it's too long even if it ends in CR LF.
+fn has_line(connection: listener.Connection, release: Release) -> Bool {
+  input = connection.buffered()
+  input.has('\n') or input.size > command.max_line_size(release.piece_count) + 1
+}
+
+// Writes a piece's bytes.
 fn deliver(socket: net.ConnId, release: Release, id: PeerId, piece: Size) {
   claim Release.read_piece.calls.size == 1
   claim before Release.read_piece(_, sent, _) { sent == piece }
   claim if succeeds { Hub.finish_sending(id) called }
-
-  // The peer's time doesn't run while any of the piece is still on its way.
-  claim before Hub.finish_sending {
-    Release.read_piece returned _
-      and after Release.read_piece returned _ { Net.unacked_bytes(socket) returned 0 }
-  }
+  claim before Hub.finish_sending { Release.read_piece returned _ }
 
   // The server stops if the file has failed, and never because the peer's connection has.
   claim Release.read_piece returned _ or send_chunk failed _ or Hub.report_bad_file called
@@ -277,7 +376,6 @@ fn deliver(socket: net.ConnId, release: Release, id: PeerId, piece: Size) {
     fail listener.EndReason.aborted
   }
 
-  wait_for_arrival(socket, id)
   Hub.finish_sending(id)
 }
 
@@ -293,21 +391,6 @@ fn send_chunk(socket: net.ConnId, chunk: [u8]) {
   written = tasks.idle_write_timeout(forever, () => Net.write(socket, chunk))
   if written is not :sent { fail listener.EndReason.aborted }
 }
-
-// A write ends when this machine has taken the bytes, which on a slow link is long before the peer
-// has. This waits for the peer, until it's canceled.
-fn wait_for_arrival(socket: net.ConnId, id: PeerId) {
-  claim if succeeds { Net.unacked_bytes(socket) returned 0 }
-
-  var pause = 1ms
-  while Net.unacked_bytes(socket) > 0 {
-    // Nothing signals the arrival, but a line from the peer often comes with it.
-    if line_from(id).wait(pause) is :canceled { fail listener.EndReason.aborted }
-    pause = min(pause * 2, 250ms)
-  }
-}
-
-fn line_from(id: PeerId) -> tasks.Notify { line_arrived.derive(Int(id)) }
 
 fn answer(query: Query, release: Release) -> Text {
   match query {
@@ -328,7 +411,7 @@ fn answer(query: Query, release: Release) -> Text {
 }
 
 // A peer's query takes effect here, as it's answered, and not when it's read.
-fn answer_peer(edit connection: listener.Connection, member: Member, query: PeerQuery) {
+fn answer_peer(connection: listener.Connection, member: Member, query: PeerQuery) -> Text {
   // A peer can only share at the IP address that its own connection comes from.
   claim before Hub.share(id, address) {
     id == member.id
@@ -340,17 +423,15 @@ fn answer_peer(edit connection: listener.Connection, member: Member, query: Peer
   // A peer becomes a receiver just when it says so itself.
   claim before Hub.share_none(id) { id == member.id and query is :share_none }
   claim if query is :share_none { Hub.share_none(member.id) called }
-  claim if succeeds {
-    after Hub.share_none returned some(piece) {
-      last listener.Connection.send(_, bytes) returned _ and bytes == "offer {piece}\n"
-    }
+  claim after Hub.share_none returned some(piece) {
+    succeeds and result == "sharing none\noffer {piece}\n"
   }
 
   // A peer finds and reports only for itself, and is told of just the introduction that was opened.
   claim before Hub.find(id) { id == member.id and query is :find }
   claim before Hub.report_failure(id, piece) { id == member.id and query == :failed(piece) }
   claim after Hub.find returned some(source) {
-    listener.Connection.send(_, "source {source.piece} {source.address}\n") called
+    succeeds and result == "source {source.piece} {source.address}\n"
   }
 
   match query {
@@ -359,21 +440,20 @@ fn answer_peer(edit connection: listener.Connection, member: Member, query: Peer
       own_address = connection.address() else fail listener.EndReason.closed
       address = Endpoint { address: own_address, port }
       Hub.share(member.id, address)
-      connection.send("sharing {address}\n")
+      "sharing {address}\n"
     }
-    :share_none => {
-      // A client forgets its offer on this reply, so one that stands is sent again.
-      offer = Hub.share_none(member.id)
-      connection.send("sharing none\n")
-      if offer is some(piece) { connection.send("offer {piece}\n") }
+    // A client forgets its offer on this reply, so one that stands is sent again.
+    :share_none => match Hub.share_none(member.id) {
+      some(piece) => "sharing none\noffer {piece}\n"
+      none => "sharing none\n"
     }
     :find => match Hub.find(member.id) {
-      some(source) => connection.send("source {source.piece} {source.address}\n")
-      none => connection.send("source none\n")
+      some(source) => "source {source.piece} {source.address}\n"
+      none => "source none\n"
     }
     :failed(piece) => {
       Hub.report_failure(member.id, piece)
-      connection.send("noted {piece}\n")
+      "noted {piece}\n"
     }
   }
 }
