@@ -118,7 +118,7 @@ When a peer becomes a receiver:
 
 ### Slow readers
 A peer that's being sent a piece isn't dropped for reading slowly, so long as it sends an empty line each minute. It's dropped once it has neither read nor sent anything for two minutes. These limits remain:
-- The server only learns of reading in steps of 128 KB or more, so a peer that reads about 1 KB a second or less needs the empty lines. It also needs them for the end of a piece, which has *arrived* once the peer's system has acknowledged it, whether or not it has been read.
+- The server only learns of reading in steps that can be 128 KB or more, so a peer that reads about 1 KB a second or less needs the empty lines. It also needs them for the end of a piece, which has *arrived* once the peer's system has acknowledged it, whether or not it has been read.
 - After another `get`, a bad line or 1,024 queries during one piece, the peer's lines wait unread. They still show that it's there, but only until 64 KB of them are waiting, which at one empty line a minute takes 45 days.
 - The rule is only for pieces. A client that leaves so many replies unread that its connection is full is dropped if it then reads nothing for a minute.
 - A peer that isn't alone still has one patience to announce a piece that has arrived. After that the piece is withdrawn, though the peer stays connected and can still announce it.
@@ -129,7 +129,7 @@ The rules for offers and introductions are proved for whatever request and time 
 **Offers,** in every state that the swarm can reach (src/swarm.stet):
 - A piece that's held or promised is never offered while another is neither. Of the pieces that the peer lacks, those that aren't spare come first. The offer is the rarest of them, and of equally rare ones the first.
 - A spare piece is never offered to a peer that isn't stuck. Only joining and trading set the time when a peer becomes stuck, each to a patience later.
-- A peer gets no offer while it has a promise or is being sent a piece, or after a withdrawal until it asks. A newcomer, a peer that has asked, and one that got its piece elsewhere are due one at once, if they lack a piece.
+- A peer gets no offer while it has a promise or its piece is being written, or after a withdrawal until it asks. A newcomer, a peer that has asked, and one that got its piece elsewhere are due one at once, if they lack a piece.
 - After a piece is sent, a peer that still lacks some is due its next offer exactly when it has announced that piece, and the piece has been passed on, no peer lacks it, or the patience has run out.
 - A peer that's due an offer and lacks a piece always gets one if it's alone or stuck. Otherwise it gets one unless it's a receiver or every piece is spare, and then it stays due. So only a receiver is ever refused an offer that it's due while it lacks a piece that only receivers hold or are promised.
 - A peer that becomes a receiver loses an offer that it hasn't taken, and is then due. Any other promise and its deadline stay, and so does an offer to a peer that was a receiver already. `share none` changes no count, and takes no offer or promise from any other peer.

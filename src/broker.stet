@@ -374,13 +374,20 @@ pub fn Broker.find(edit self, swarm: Swarm, asker: PeerId, now: MonotonicTime) -
     identical(@sharers, before.sharers)
   }
 
-  // The answer is then the usual one, and no other introduction opens or closes.
+  // The answer is then the usual one, and nothing changes after it's given.
   claim last Broker.introduce(broker, _, asker, now) returned source
     and source == result
-    and identical(broker.sharers, @sharers)
+    and identical(broker, self)
+
+  // Just that introduction opens, for a patience, to the sharer whose address is returned.
   claim every key: (PeerId, Size) {
-    (result is some(source) and key == (asker, source.piece))
-      or @open.get(key) == before.open.get(key)
+    if result is some(source) and key == (asker, source.piece) {
+      @open.get(key) is some(opened)
+        and opened.deadline == now + swarm.patience
+        and @sharers.get(opened.sharer)?.address == source.address
+    } else {
+      @open.get(key) == before.open.get(key)
+    }
   }
 
   if @introduce(swarm, asker, now) is some(source) { return source }

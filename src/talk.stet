@@ -24,9 +24,9 @@ pub fn options(piece_count: PieceCount) -> listener.Options {
     write_timeout: max_stall,
     shutdown_timeout: 4s,
     files_per_connection: 0,
-    // This covers a chunk on its way out, the peer's record, and the longest line and reply. A
-    // parsed line is larger, but it's never kept across a wait, so only one connection has one at a
-    // time.
+    // This covers a chunk on its way out, the lines that wait behind it, the peer's record, and the
+    // longest line and reply. A parsed line is larger, but it's never kept across a wait, so only
+    // one connection has one at a time.
     memory_per_connection: (192 << 10) + 16 * piece_count,
   }
 }
