@@ -50,7 +50,7 @@ It takes as many connections as would fit in half of its memory at their worst. 
 | `--file` | | The file to seed. It can't be empty, or have more than 65,536 pieces |
 | `--listen` | | The HOST:PORT where peers connect |
 | `--piece-size` | 262144 | The bytes in each piece but the last, up to 1 GiB |
-| `--patience` | 30s | How long a peer has to take an offer, and then to pass the piece on. It's also how long a peer goes without a trade before it's stuck, and how long an introduction stays open |
+| `--patience` | 30s | How long a peer has to take an offer, and then to pass the piece on. It's also how long a peer goes without a trade before it's stuck, and how long an introduction stays open. It has to be at least 1s |
 
 ## Writing a client
 1. Connect, and send `info` for the file's layout. Send `join`, with any pieces that you already hold.
