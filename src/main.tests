@@ -42,6 +42,25 @@ test "a bad line closes the connection" {
   })
 }
 
+test "a tab may separate numbers, which may have leading zeros, but it doesn't end a command" {
+  with_server(patience: "5s", () => {
+    expect_reply("a", "join 01\t2", "joined\noffer 0")
+    expect_reply("a", "share 07", "sharing 127.0.0.1:7")
+    expect_reply("a", "counts", "counts 0 1 1 0")
+    reply = write_bytes("b", "join\t1\n", 1s)
+    expect reply.bytes() == "error bad command\n" and reply.is_closed()
+  })
+}
+
+test "an HTTP request is closed with nothing sent, and disturbs no peer" {
+  with_server(patience: "5s", () => {
+    expect_reply("a", "join", "joined\noffer 0")
+    reply = write_bytes("b", "GET / HTTP/1.1\r\n", 1s)
+    expect reply.bytes().is_empty() and reply.is_closed()
+    expect send("a", "get 0\n") == "piece 0 3\nabc"
+  })
+}
+
 test "a line may have 64 bytes, and 6 more for each piece" {
   with_server(() => {
     expect send("a", "{"join 0 1 2".pad_end(88)}\n") == "joined\noffer 3\n"
@@ -735,6 +754,35 @@ test "a failure leaves the asker's other introductions open, and other askers al
   })
 }
 
+test "a failure at a sharer's old port rules out its new one" {
+  with_server(patience: "5s", () => {
+    join("a", [0, 1, 2, 3])
+    share("a", 7001)
+    join("b", [])
+    expect_source("b", 0, 7001)
+    share("a", 7002)
+    expect_reply("b", "failed 0", "noted 0")
+    expect_no_source("b")
+    share("a", 7002)
+    expect_source("b", 0, 7002)
+  })
+}
+
+test "a sharer stays ruled out when another peer leaves, but not when the asker reconnects" {
+  with_server(patience: "5s", () => {
+    join("a", [0, 1, 2, 3])
+    share("a", 7001)
+    for peer in ["b", "c"] { join(peer, []) }
+    expect_source("b", 0, 7001)
+    expect_reply("b", "failed 0", "noted 0")
+    close("c")
+    expect_no_source("b")
+    close("b")
+    join("b", [])
+    expect_source("b", 0, 7001)
+  })
+}
+
 // B rules A out, and then trades often enough not to become stuck. It returns 3.5 s later.
 fn rule_out_and_outwait(meanwhile: fn()) {
   join("b", [])
@@ -886,6 +934,20 @@ test "a sharer earns one offer by passing on its last piece, and none by passing
     expect send("b", "have 0\n") == "" and receive("a") == "offer 3\n"
     close("c")
     expect send("a", "get 3\nhave 3\n") == "piece 3 3\njkl"
+  })
+}
+
+test "a trade after its introduction has failed still rewards the peer that waits on the piece" {
+  with_server(patience: "5s", () => {
+    expect_reply("a", "join", "joined\noffer 0")
+    share("a", 7001)
+    expect_reply("b", "join", "joined\noffer 1")
+    expect send("a", "get 0\n") == "piece 0 3\nabc"
+    expect send("a", "have 0\n") == ""
+    expect_source("b", 0, 7001)
+    expect_reply("b", "failed 0", "noted 0")
+    expect receive("a") == ""
+    expect send("b", "have 0\n") == "" and receive("a") == "offer 2\n"
   })
 }
 
@@ -1075,6 +1137,18 @@ test "a stuck receiver is served until its next trade" {
   })
 }
 
+test "a stuck peer that becomes a receiver gets a new offer at once, with a new deadline" {
+  with_server(patience: "5s", () => {
+    join("a", [0, 1, 2, 3])
+    start = Clock.monotonic()
+    join("b", [])
+    expect_news("b", "offer 0\n", start + 5s)
+    wait_until(start, 8s)
+    expect_reply("b", "share none", "sharing none\noffer 0")
+    expect_news("b", "withdrawn 0\n", start + 13s)
+  })
+}
+
 test "when peers become receivers at once, their offers go to those that stand by, one each" {
   with_server(() => {
     for i in 0..4 { expect_reply("receiver-{i}", "join", "joined\noffer {i}") }
@@ -1147,11 +1221,15 @@ fn with_large_pieces(
   piece_count: Size = 2,
   piece_size: Size = 400_000,
   acks_late_for: Duration = 0s,
+  patience: Str? = none,
 ) {
+  var settings: List<Text> = ["--listen", "127.0.0.1:8090", "--file", "release"]
+  settings.extend(["--piece-size", "{piece_size}"])
+  if patience is some(duration) { settings.extend(["--patience", duration]) }
   until = Clock.monotonic() + acks_late_for
   scenarios.run(
     () => with Net = LateAcks { until } { main() },
-    settings: ["--listen", "127.0.0.1:8090", "--file", "release", "--piece-size", "{piece_size}"],
+    settings: settings.map(setting => setting[..]),
     files: [("release", List.filled(piece_size * piece_count, u8('x')))],
     scenario,
   )
@@ -1494,6 +1572,25 @@ test "`share`, `find` and `failed` take effect after a download, when they're an
     expect slow.finish_download()
       == "sharing 127.0.0.1:7001\nsource 1 127.0.0.1:7002\nnoted 1\nsource none\n"
     expect_source("b", 0, 7001)
+  })
+}
+
+test "a `failed` that waits behind a download until its introduction lapses rules nobody out" {
+  with_large_pieces(piece_size: 16 << 20, patience: "2s", () => {
+    var slow = SlowPeer { socket: net.connect("127.0.0.1", 8090) }
+    slow.say("join\n")
+    join("a", [0, 1])
+    share("a", 7001)
+    slow.say("find\n")
+    slow.socket.add("get 0\nfailed 1\n")
+    wait(3.5s)
+    while slow.read_more() {}
+    slow.say("find\n")
+    expect slow.read_more()
+
+    source = "source 1 127.0.0.1:7001\n"
+    expect slow.received
+      == "joined\noffer 0\n{source}piece 0 16777216\n{"x".repeat(16 << 20)}noted 1\n{source}"
   })
 }
 

@@ -415,6 +415,17 @@ fn share_over_ipv6(port: net.Port, _release: Release) {
   expect_text(ask(edit asker, "find"), "source 0 [::1]:7001")
 }
 
+// The server's socket is IPv6, so the system reports these peers as [::ffff:127.0.0.1].
+fn share_over_mapped_ipv4(port: net.Port, _release: Release) {
+  sockets = List.filled_by(2, _ => net.connect("127.0.0.1", port))
+  var sharer = listener.wrap_outgoing(sockets[0].id(), 60s)
+  var asker = listener.wrap_outgoing(sockets[1].id(), 60s)
+  expect_text(ask(edit sharer, "join 0 1 2 3"), "joined")
+  expect_text(ask(edit sharer, "share 7001"), "sharing 127.0.0.1:7001")
+  expect_text(ask(edit asker, "join"), "joined")
+  expect_text(ask(edit asker, "find"), "source 0 127.0.0.1:7001")
+}
+
 // Peers that pass nothing on cost a piece each, however fast the server's link is.
 fn run_without_trades(port: net.Port, release: Release) {
   sockets = List.filled_by(100, _ => net.connect("127.0.0.1", port))
@@ -633,6 +644,7 @@ fn main() {
   with_server(20_000, 10, (port, release) => run_guided_swarm(5, port, release), patience: 1s)
   with_server(200_000, 1000, join_after_a_receiver)
   with_server(3, 3, share_over_ipv6, host: "[::1]")
+  with_server(10, 3, share_over_mapped_ipv4, patience: 5s, host: "[::ffff:127.0.0.1]")
   with_server(20_000_000, 1 << 30, (port, release) => run_swarm(1, port, release))
   with_server(65_536, 1, (port, release) => run_swarm(1, port, release))
   with_server(65_536, 1, join_with_most_pieces)
