@@ -1,6 +1,5 @@
 // Handles one connection: it answers each line, and tells a peer of its offers.
 import addr { Endpoint }
-import codec
 import net
 import tasks
 import server/listener
@@ -8,9 +7,9 @@ import ./command { PeerQuery, Query }
 import ./hub { Hub, Member }
 import ./pulse { Pulse }
 import ./release { PieceCount, Release, ReleaseError }
+import ./reply
 import ./swarm { PeerId }
 
-const bad_command = "error bad command\n"
 const max_stall = 1m         // how long a client may read nothing while a reply waits for room
 const max_backlog = 1024     // how many requests may wait for a piece to be sent
 const max_packet = 64 << 10  // how much a peer's system may have and not yet acknowledge
@@ -60,11 +59,11 @@ fn serve_until_joined(edit connection: listener.Connection, release: Release) ->
       some(:query(query)) => connection.send(answer(query, release))
       some(:join(pieces)) => return Hub.join(pieces)
       some(:peer_query(_) | :have(_) | :get(_) | :want) => {
-        connection.send("error join first\n")
+        connection.send(reply.join_first)
         return none
       }
       none => {
-        connection.send(bad_command)
+        connection.send(reply.bad_command)
         return none
       }
     }
@@ -110,8 +109,8 @@ fn serve_peer(edit connection: listener.Connection, release: Release, take membe
 
   // So does the reply to each `share`, `find` and `failed`.
   claim before next_request {
-    after answer_peer returned reply {
-      listener.Connection.send(_, reply) called or Net.write_some(_, reply) called
+    after answer_peer returned line {
+      listener.Connection.send(_, line) called or Net.write_some(_, line) called
     }
   }
 
@@ -122,12 +121,12 @@ fn serve_peer(edit connection: listener.Connection, release: Release, take membe
 
   id = member.id
   var session = Session { release, member, pulse: Pulse.new() }
-  connection.send("joined\n")
+  connection.send(reply.joined)
   loop {
     invariant session.is_in_flight() or after deliver returned _ { Hub.note_arrival called }
 
-    if Hub.withdraw(id) is some(piece) { session.send(edit connection, "withdrawn {piece}\n") }
-    if Hub.offer(id) is some(piece) { session.send(edit connection, "offer {piece}\n") }
+    if Hub.withdraw(id) is some(piece) { session.send(edit connection, reply.withdrawn(piece)) }
+    if Hub.offer(id) is some(piece) { session.send(edit connection, reply.offer(piece)) }
 
     // An error waits for the piece to arrive, since closing could cost the peer the end of it.
     session.check_arrival(connection.socket)
@@ -144,8 +143,8 @@ fn serve_peer(edit connection: listener.Connection, release: Release, take membe
     match request {
       :query(query) => session.send(edit connection, answer(query, release))
       :peer_query(query) => {
-        reply = answer_peer(connection, session.member, query)
-        session.send(edit connection, reply)
+        line = answer_peer(connection, session.member, query)
+        session.send(edit connection, line)
       }
       :get(piece) => session.send_piece(edit connection, piece)
       :error(message) => return connection.send(message)
@@ -234,11 +233,11 @@ fn next_request(
     should_stop,
   )
 
-  match command.parse(line, release.piece_count) else return :error(bad_command) {
+  match command.parse(line, release.piece_count) else return :error(reply.bad_command) {
     :query(:keep_alive) => {}
     :query(query) => return :query(query)
     :peer_query(query) => return :peer_query(query)
-    :join(_) => return :error("error already joined\n")
+    :join(_) => return :error(reply.already_joined)
     :have(pieces) => Hub.announce(member.id, pieces)
     :get(piece) => return :get(piece)
     :want => Hub.resume(member.id)
@@ -270,10 +269,10 @@ fn Session.send_piece(edit self, edit connection: listener.Connection, piece: Si
   }
 
   id = @member.id
-  if not Hub.accept(id, piece) { return @send(edit connection, "refused {piece}\n") }
+  if not Hub.accept(id, piece) { return @send(edit connection, reply.refused(piece)) }
 
   release = @release
-  @send(edit connection, "piece {piece} {release.length_of(piece)}\n")
+  @send(edit connection, reply.piece_header(release, piece))
   connection.flush()
   socket = connection.socket
   @pulse.beat()
@@ -395,18 +394,10 @@ fn send_chunk(socket: net.ConnId, chunk: [u8]) {
 fn answer(query: Query, release: Release) -> Text {
   match query {
     :keep_alive => ""
-    :info => "info {release.size} {release.piece_size} {release.piece_count}\n"
-    :hash(piece) => "hash {piece} {codec.hex(release.hashes[piece])}\n"
-    :counts => {
-      var line = "counts"
-      for count in Hub.availability() { line.add(" {count}") }
-      line + "\n"
-    }
-    :stats => {
-      stats = Hub.stats()
-      "stats peers={stats.peers} missing={stats.missing} bytes={stats.bytes_sent} "
-        + "copies={release.copies_in(stats.bytes_sent)}\n"
-    }
+    :info => reply.info(release)
+    :hash(piece) => reply.hash(release, piece)
+    :counts => reply.counts(Hub.availability())
+    :stats => reply.stats(release, Hub.stats())
   }
 }
 
@@ -440,33 +431,18 @@ fn answer_peer(connection: listener.Connection, member: Member, query: PeerQuery
       own_address = connection.address() else fail listener.EndReason.closed
       address = Endpoint { address: own_address, port }
       Hub.share(member.id, address)
-      "sharing {address}\n"
+      reply.sharing(address)
     }
-    // A client forgets its offer on this reply, so one that stands is sent again.
-    :share_none => match Hub.share_none(member.id) {
-      some(piece) => "sharing none\noffer {piece}\n"
-      none => "sharing none\n"
-    }
-    :find => match Hub.find(member.id) {
-      some(source) => "source {source.piece} {source.address}\n"
-      none => "source none\n"
-    }
+    :share_none => reply.sharing_none(Hub.share_none(member.id))
+    :find => reply.source(Hub.find(member.id))
     :failed(piece) => {
       Hub.report_failure(member.id, piece)
-      "noted {piece}\n"
+      reply.noted(piece)
     }
   }
 }
 
 // The listener calls this whenever a connection ends, unless handle_connection returned normally.
 pub fn send_goodbye(socket: net.Conn, reason: listener.EndReason) {
-  message = match reason {
-    :full => "server full"
-    :idle => "silent too long"
-    :too_long => "line too long"
-    :draining => "shutting down"
-    :stopped(_) | :closed | :aborted => return  // These may come in the middle of a reply.
-  }
-
-  _ = Net.write(socket, "error {message}\n")
+  if reply.goodbye(reason) is some(line) { _ = Net.write(socket, line) }
 }
