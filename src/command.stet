@@ -8,9 +8,10 @@ pub type Command =
   | have(pieces: List<Size>)
   | get(piece: Size)
   | want
+  | keep_alive  // an empty line
 
 // What anyone may ask, without joining the swarm.
-pub type Query = keep_alive | info | hash(piece: Size) | counts | stats
+pub type Query = info | hash(piece: Size) | counts | stats
 
 // What a peer may ask in order to trade with others.
 pub type PeerQuery = share(port: u16) | share_none | find | failed(piece: Size)
@@ -68,7 +69,7 @@ pub fn parse(line: [u8], piece_count: PieceCount) -> Command? {
   }
 
   match (try verb.utf8(), pieces[..]) {
-    ("", []) => :query(:keep_alive)
+    ("", []) => :keep_alive
     ("info", []) => :query(:info)
     ("hash", [piece]) => :query(:hash(piece))
     ("counts", []) => :query(:counts)
@@ -94,6 +95,7 @@ fn parse_port(word: [u8]) -> u16? {
 }
 
 expect parse("hash 2", 3) == :query(:hash(2))
+expect parse("", 3) == :keep_alive
 expect parse("join", 3) == :join([])
 expect parse("have 2  0 2 ", 3) == :have([2, 0, 2])
 expect parse(each("have", "have 0 3", "join 3", "get", "get 3", "get 0 1"), 3) is none

@@ -56,6 +56,7 @@ fn serve_until_joined(edit connection: listener.Connection, release: Release) ->
     connection.mark_idle()  // A shutdown doesn't wait for a connection that is between requests.
     line = connection.read_line(command.max_line_size(release.piece_count))
     match command.parse(line, release.piece_count) {
+      some(:keep_alive) => {}
       some(:query(query)) => connection.send(answer(query, release))
       some(:join(pieces)) => return Hub.join(pieces)
       some(:peer_query(_) | :have(_) | :get(_) | :want) => {
@@ -234,13 +235,13 @@ fn next_request(
   )
 
   match command.parse(line, release.piece_count) else return :error(reply.bad_command) {
-    :query(:keep_alive) => {}
     :query(query) => return :query(query)
     :peer_query(query) => return :peer_query(query)
     :join(_) => return :error(reply.already_joined)
     :have(pieces) => Hub.announce(member.id, pieces)
     :get(piece) => return :get(piece)
     :want => Hub.resume(member.id)
+    :keep_alive => {}
   }
 
   none
@@ -393,7 +394,6 @@ fn send_chunk(socket: net.ConnId, chunk: [u8]) {
 
 fn answer(query: Query, release: Release) -> Text {
   match query {
-    :keep_alive => ""
     :info => reply.info(release)
     :hash(piece) => reply.hash(release, piece)
     :counts => reply.counts(Hub.availability())
