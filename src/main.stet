@@ -3,6 +3,7 @@ import cli
 import net { Signal }
 import tasks
 import server/listener
+import ./download
 import ./hub { Hub }
 import ./release { PieceSize }
 import ./talk
@@ -25,13 +26,13 @@ claim never uses Hub.report_failure except [talk.answer_peer]
 
 // The file's bytes are sent, counted and taken as received only where that's proved to be right.
 claim never uses Hub.accept except [talk.Session.send_piece]
-claim never uses talk.deliver except [talk.Session.send_piece]
-claim never uses release.Release.read_piece except [talk.deliver]
-claim never uses talk.send_chunk except [talk.deliver]
-claim never uses Hub.count_sent except [talk.send_chunk]
-claim never uses Hub.finish_sending except [talk.deliver]
-claim never uses Hub.note_arrival except [talk.Session.check_arrival]
-claim never uses Hub.report_bad_file except [talk.deliver]
+claim never uses download.deliver except [talk.Session.send_piece]
+claim never uses release.Release.read_piece except [download.deliver]
+claim never uses download.send_chunk except [download.deliver]
+claim never uses Hub.count_sent except [download.send_chunk]
+claim never uses Hub.finish_sending except [download.deliver]
+claim never uses Hub.note_arrival except [download.Download.advance]
+claim never uses Hub.report_bad_file except [download.deliver]
 claim never uses files except [release.open, release.Release.read_piece]
 
 type Patience = Duration where it >= 1s, "has to be at least 1s"

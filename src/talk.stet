@@ -4,15 +4,14 @@ import net
 import tasks
 import server/listener
 import ./command { PeerQuery, Query }
+import ./download { Download, deliver }
 import ./hub { Hub, Member }
 import ./pulse { Pulse }
-import ./release { PieceCount, Release, ReleaseError }
+import ./release { PieceCount, Release }
 import ./reply
-import ./swarm { PeerId }
 
-const max_stall = 1m         // how long a client may read nothing while a reply waits for room
-const max_backlog = 1024     // how many requests may wait for a piece to be sent
-const max_packet = 64 << 10  // how much a peer's system may have and not yet acknowledge
+const max_stall = 1m      // how long a client may read nothing while a reply waits for room
+const max_backlog = 1024  // how many requests may wait for a piece to be sent
 
 pub fn options(piece_count: PieceCount) -> listener.Options {
   // The listener gives its connections half of the memory. So 200 fit in 512 MB, whatever the file.
@@ -80,8 +79,7 @@ type Session {
   member: Member,
   backlog: Deque<Request> = Deque(),  // the requests that came while a piece was on its way
   has_input_ended: Bool = false,
-  // Where the last piece ends in the connection's output, from when it's written until it arrives.
-  piece_end: Int? = none,
+  download: Download = :arrived,
   // Nothing signals an arrival, so this is how long until the next look.
   pause: Duration = 1ms,
   pulse: Pulse,
@@ -124,14 +122,16 @@ fn serve_peer(edit connection: listener.Connection, release: Release, take membe
   var session = Session { release, member, pulse: Pulse.new() }
   connection.send(reply.joined)
   loop {
-    invariant session.is_in_flight() or after deliver returned _ { Hub.note_arrival called }
+    invariant session.download.allows_lines()
+    invariant session.download is not :arrived
+      or after deliver returned _ { Hub.note_arrival called }
 
     if Hub.withdraw(id) is some(piece) { session.send(edit connection, reply.withdrawn(piece)) }
     if Hub.offer(id) is some(piece) { session.send(edit connection, reply.offer(piece)) }
 
-    // An error waits for the piece to arrive, since closing could cost the peer the end of it.
-    session.check_arrival(connection.socket)
-    if session.is_in_flight() and session.backlog.first() is none | some(:error(_)) {
+    // Until its piece has arrived, the peer isn't idle, and an error waits.
+    _ = session.download.advance(connection.socket, id)
+    if session.download is not :arrived and session.backlog.first() is none | some(:error(_)) {
       session.listen(edit connection, () => Hub.has_news(id))
       continue
     }
@@ -153,31 +153,13 @@ fn serve_peer(edit connection: listener.Connection, release: Release, take membe
   }
 }
 
-fn Session.is_in_flight(self) -> Bool { @piece_end is not none }
-
-// Starts the peer's time to pass its piece on, if that has now arrived. A write ends when this
-// machine has taken the bytes, which on a slow link is long before the peer has.
-fn Session.check_arrival(edit self, socket: net.ConnId) {
-  // The peer's time doesn't run while any of the piece is still on its way.
-  claim before Hub.note_arrival(id) {
-    id == old @member.id
-      and (old @piece_end) is some(end)
-      and last Net.bytes_written(socket) returned written
-      and last Net.unacked_bytes(socket) returned unacked
-      and written - unacked >= end
-  }
-
-  claim @piece_end == if Hub.note_arrival called { none } else { old @piece_end }
-
-  end = @piece_end else return
-  if Net.bytes_written(socket) - Net.unacked_bytes(socket) < end { return }
-  @piece_end = none
-  Hub.note_arrival(@member.id)
-}
-
 // Sends a line. If a piece has left no room for it, this listens until the piece has arrived. A
 // write that waited instead wouldn't hear a slow reader's empty lines, and would drop it.
 fn Session.send(edit self, edit connection: listener.Connection, line: [u8]) {
+  // No line is sent in the middle of a piece.
+  proved require @download.allows_lines()
+  claim @download.allows_lines()
+
   // It sends the whole line, once.
   claim Net.write_some(_, line) called or listener.Connection.send(_, line) called
   claim before next_request { Net.write_some(_, line) called }
@@ -192,14 +174,10 @@ fn Session.send(edit self, edit connection: listener.Connection, line: [u8]) {
     Net.write_some returned :sent(line.size) or listener.Connection.send called
   }
 
-  if not @is_in_flight() { return connection.send(line) }
+  if @download is :arrived { return connection.send(line) }
   :sent(count) = Net.write_some(connection.socket, line) else fail listener.EndReason.aborted
   if count == line.size { return }
-  while @is_in_flight() {
-    @listen(edit connection, () => false)
-    @check_arrival(connection.socket)
-  }
-
+  @wait_for_next_stage(edit connection)
   connection.send(line[count..])
 }
 
@@ -249,6 +227,9 @@ fn next_request(
 
 // Sends the piece if it's on offer. The requests that come in the meantime join the backlog.
 fn Session.send_piece(edit self, edit connection: listener.Connection, piece: Size) {
+  proved require @download.allows_lines()
+  claim if succeeds { @download.allows_lines() }
+
   // Only a piece that was granted to this peer goes out, and only once.
   spec own = old @member.id
   claim before deliver(_, _, id, sent) {
@@ -266,16 +247,24 @@ fn Session.send_piece(edit self, edit connection: listener.Connection, piece: Si
   // Unless the connection ends, a granted piece is delivered, and its arrival is then awaited.
   // Otherwise the peer would never be offered another.
   claim if succeeds {
-    after Hub.accept returned true { deliver returned _ and @is_in_flight() }
+    after Hub.accept returned true { deliver returned _ and @download is :nearly_there(_) }
   }
 
   id = @member.id
   if not Hub.accept(id, piece) { return @send(edit connection, reply.refused(piece)) }
 
-  release = @release
-  @send(edit connection, reply.piece_header(release, piece))
+  @send(edit connection, reply.piece_header(@release, piece))
   connection.flush()
+  @write_piece(edit connection, piece)
+  @wait_for_next_stage(edit connection)
+}
+
+// Writes the piece's bytes in one task, and listens to the peer in another.
+fn Session.write_piece(edit self, edit connection: listener.Connection, piece: Size) {
+  id = @member.id
+  release = @release
   socket = connection.socket
+  @download = :writing
   @pulse.beat()
   _ = tasks.all(
     () => {
@@ -284,14 +273,16 @@ fn Session.send_piece(edit self, edit connection: listener.Connection, piece: Si
     () => deliver(socket, release, id, piece),
   )
 
-  @piece_end = Net.bytes_written(socket)
+  @download = :in_flight(Net.bytes_written(socket))
   @pause = 1ms
+}
 
-  // An offer or an introduction would age while it waited behind the piece, so the replies wait
-  // here instead. They don't wait for the last packet, whose acknowledgment the peer's system may
-  // hold back until the peer has something to say. But in a shutdown they do, or a peer could go
-  // from piece to piece and never be idle.
-  while Net.unacked_bytes(socket) > if listener.is_draining() { 0 } else { max_packet } {
+// Listens to the peer until a piece that has been written moves on by one stage.
+fn Session.wait_for_next_stage(edit self, edit connection: listener.Connection) {
+  proved require @download is :in_flight(_) | :nearly_there(_)
+  claim if succeeds { @download.follows(old @download) }
+
+  while not @download.advance(connection.socket, @member.id) {
     @listen(edit connection, () => false)
   }
 }
@@ -316,7 +307,7 @@ fn Session.listen(
     @backlog.items() == waiting + next_request.calls.filter_map(call => call.result else none)
   }
 
-  claim @piece_end == old @piece_end and @member.id == old @member.id
+  claim @download == old @download and @member.id == old @member.id
 
   key = hub.news_for(@member.id)
   may_read = not @has_input_ended
@@ -348,48 +339,6 @@ fn Session.listen(
 fn has_line(connection: listener.Connection, release: Release) -> Bool {
   input = connection.buffered()
   input.has('\n') or input.size > command.max_line_size(release.piece_count) + 1
-}
-
-// Writes a piece's bytes.
-fn deliver(socket: net.ConnId, release: Release, id: PeerId, piece: Size) {
-  claim Release.read_piece.calls.size == 1
-  claim before Release.read_piece(_, sent, _) { sent == piece }
-  claim if succeeds { Hub.finish_sending(id) called }
-  claim before Hub.finish_sending { Release.read_piece returned _ }
-
-  // The server stops if the file has failed, and never because the peer's connection has.
-  claim Release.read_piece returned _ or send_chunk failed _ or Hub.report_bad_file called
-  claim before Hub.report_bad_file { Release.read_piece failed _ and send_chunk never failed _ }
-
-  release.read_piece(piece, chunk => send_chunk(socket, chunk)) catch e {
-    if e is not listener.EndReason(_) {
-      if e is ReleaseError(:changed) {
-        Log.line("piece {piece} has changed since the server started")
-      } else {
-        Log.line("piece {piece} can't be read: {e}")
-      }
-
-      Hub.report_bad_file()
-    }
-
-    // The peer is waiting for the piece's bytes, so it can only be told by a reset.
-    fail listener.EndReason.aborted
-  }
-
-  Hub.finish_sending(id)
-}
-
-fn send_chunk(socket: net.ConnId, chunk: [u8]) {
-  // The count comes first, since a write that fails may have sent a part.
-  claim before Net.write(_, bytes) { bytes == chunk and Hub.count_sent(chunk.size) returned _ }
-  claim Hub.count_sent.calls.size == 1
-  claim if succeeds { Net.write.calls.size == 1 and Net.write returned :sent }
-
-  Hub.count_sent(chunk.size)
-
-  // The task that listens to the peer decides when to give up on it.
-  written = tasks.idle_write_timeout(forever, () => Net.write(socket, chunk))
-  if written is not :sent { fail listener.EndReason.aborted }
 }
 
 fn answer(query: Query, release: Release) -> Text {
