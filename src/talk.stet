@@ -73,6 +73,16 @@ fn serve_until_joined(edit connection: listener.Connection, release: Release) ->
 // A line that gets a reply. `error` ends the connection with that message.
 type Request = query(Query) | peer_query(PeerQuery) | get(piece: Size) | error(message: Text)
 
+// Whether the peer's later lines have to stay unread until this has been answered. A later `have`
+// could change the answer to a `get`, and nothing after an error may take effect.
+table holds_up_reading(request: Request) -> Bool {
+  :query(_) or :peer_query(_) => false
+  :get(_) or :error(_)        => true
+}
+
+// The claims go by this, and not by the table above, so that a slip in the table is caught.
+spec fn Request.may_be_read_past(self) -> Bool { self is :query(_) | :peer_query(_) }
+
 // What a connection keeps from one of a peer's requests to the next.
 type Session {
   release: read Release,
@@ -80,13 +90,11 @@ type Session {
   backlog: Deque<Request> = Deque(),  // the requests that came while a piece was on its way
   has_input_ended: Bool = false,
   download: Download = :arrived,
-  // Nothing signals an arrival, so this is how long until the next look.
-  pause: Duration = 1ms,
   pulse: Pulse,
 }
   // Nothing is read past a line that asks for a piece or ends the connection.
   claim every at, request in @backlog.items() {
-    at == @backlog.size - 1 or request is :query(_) | :peer_query(_)
+    at == @backlog.size - 1 or request.may_be_read_past()
   }
 
 // An offer is chosen just before it's sent, and not queued, so it's never out of date.
@@ -274,7 +282,7 @@ fn Session.write_piece(edit self, edit connection: listener.Connection, piece: S
   )
 
   @download = :in_flight(Net.bytes_written(socket))
-  @pause = 1ms
+  @pulse.check_soon()
 }
 
 // Listens to the peer until a piece that has been written moves on by one stage.
@@ -287,8 +295,8 @@ fn Session.wait_for_next_stage(edit self, edit connection: listener.Connection) 
   }
 }
 
-// Reads one line while a piece is on its way, or waits a moment for one. It reads nothing past a
-// `get`, since a later `have` could change the answer, but it still hears that the peer is there.
+// Reads one line while a piece is on its way, or waits a moment for one. If none comes, this checks
+// that the peer is still there.
 fn Session.listen(
   edit self,
   edit connection: listener.Connection,
@@ -297,7 +305,7 @@ fn Session.listen(
   // No line is read while one that asks for a piece or ends the connection is unanswered.
   spec waiting = (old @backlog).items()
   claim before next_request {
-    every request in waiting { request is :query(_) | :peer_query(_) }
+    every request in waiting { request.may_be_read_past() }
   }
 
   claim next_request.calls.size <= 1
@@ -309,30 +317,44 @@ fn Session.listen(
 
   claim @download == old @download and @member.id == old @member.id
 
-  key = hub.news_for(@member.id)
-  may_read = not @has_input_ended
-    and @backlog.size < max_backlog
-    and @backlog.last() is none | some(:query(_) | :peer_query(_))
-
-  // None of these waits counts towards `idle_timeout`.
-  {
-    if not may_read {
-      _ = connection.wait_for(key, @pause, should_stop)
-    } else if not has_line(connection, @release) {
-      if connection.wait_for_more_input_or(key, @pause, should_stop) is :input { return }
-    } else {
-      @pulse.beat()
-      @backlog.push_back(next_request(edit connection, @release, @member, should_stop) else return)
-      return
-    }
-  } catch reason {
+  has_heard = @read_or_wait(edit connection, should_stop) catch reason {
     // The peer may still be reading, and a later read will fail in the same way.
     if reason is not :closed | :too_long { fail listener.EndReason.aborted }
     @has_input_ended = true
+    false
   }
 
-  @pause = min(@pause * 2, 250ms)
-  @pulse.check(connection)
+  if not has_heard { @pulse.check(connection) }
+}
+
+// Reads a line if one is ready and may be read, or else waits until the next check is due. Returns
+// whether it got any input. None of these waits counts towards `idle_timeout`.
+fn Session.read_or_wait(
+  edit self,
+  edit connection: listener.Connection,
+  should_stop: concurrent nonblocking fn() -> Bool,
+) -> Bool {
+  key = hub.news_for(@member.id)
+  if not @may_read() {
+    _ = connection.wait_for(key, @pulse.pause, should_stop)
+    return false
+  }
+
+  if not has_line(connection, @release) {
+    return connection.wait_for_more_input_or(key, @pulse.pause, should_stop) is :input
+  }
+
+  @pulse.beat()
+  if next_request(edit connection, @release, @member, should_stop) is some(request) {
+    @backlog.push_back(request)
+  }
+
+  true
+}
+
+fn Session.may_read(self) -> Bool {
+  is_held_up = @backlog.last() is some(request) and holds_up_reading(request)
+  not is_held_up and not @has_input_ended and @backlog.size < max_backlog
 }
 
 // Whether a read would return a line at once, or find that it's too long even if it ends in CR LF.
