@@ -6,7 +6,7 @@ must only panic explicitly
 part stories
 
 import bitset { BitSet }
-import ./tally { Tally }
+import ./suppliers { Suppliers }
 
 pub type PeerId = distinct Int
 
@@ -39,8 +39,7 @@ pub type Origin = brought | gained | introduced(sharer: PeerId)
 
 pub type Swarm {
   pub readonly availability: List<Int>,  // for each piece, how many peers hold it
-  supplies: List<Int>,  // for each piece, how many peers hold it or have been promised it
-  spares: Tally,  // the same, leaving out the receivers
+  suppliers: Suppliers,  // for each piece, how many peers hold it or have been promised it
   trades: List<Int>,  // for each piece, how often a peer has traded for it with no introduction
   credited: Set<PeerId> = Set(),  // the sharers that were named for a trade of their last piece
   peers: Map<PeerId, Peer> = Map(),
@@ -48,8 +47,7 @@ pub type Swarm {
   // how long a peer has to take an offer, pass a piece on, or trade
   pub readonly patience: Duration,
 }
-  claim @trades.size == @availability.size and @supplies.size == @availability.size
-  claim @spares.counts.size == @availability.size
+  claim @trades.size == @availability.size and @suppliers.all.size == @availability.size
   claim every id, peer in @peers { Int(id) <= @last_id and peer.fits(@availability.size) }
 
   // Each count is exactly the number of connected peers that have announced the piece.
@@ -57,8 +55,10 @@ pub type Swarm {
     @availability[piece] == @peers.values().count(peer => peer.holds(piece))
   }
 
-  claim every piece in 0..@availability.size { @supplies[piece] == @supply(piece) }
-  claim every piece in 0..@availability.size { @spares.counts[piece] == @spare_supply(piece) }
+  claim every piece in 0..@availability.size { @suppliers.all[piece] == @supply(piece) }
+  claim every piece in 0..@availability.size {
+    @suppliers.non_receivers.counts[piece] == @non_receiver_supply(piece)
+  }
 
   // A peer that waits for its piece to spread has nothing to make up: one more trade will do.
   claim every _, peer in @peers {
@@ -183,7 +183,7 @@ spec fn Swarm.supply(self, piece: Int) -> Int {
 }
 
 // How many of those peers aren't receivers.
-spec fn Swarm.spare_supply(self, piece: Int) -> Int {
+spec fn Swarm.non_receiver_supply(self, piece: Int) -> Int {
   @peers.values()
     .count(peer => not peer.is_receiver and (peer.holds(piece) or peer.promise() == piece))
 }
@@ -208,13 +208,7 @@ pub fn Swarm.new(piece_count: Size, patience: Duration) -> Swarm {
   claim result.patience == patience
 
   zeros = List.filled(piece_count, 0)
-  Swarm {
-    availability: zeros,
-    supplies: zeros,
-    spares: Tally.new(piece_count),
-    trades: zeros,
-    patience,
-  }
+  Swarm { availability: zeros, suppliers: Suppliers.new(piece_count), trades: zeros, patience }
 }
 
 pub fn Swarm.peer_count(self) -> Size { @peers.size }
@@ -287,11 +281,7 @@ pub fn Swarm.announce(edit self, id: PeerId, piece: Size, origin: Origin, now: M
   if piece >= @availability.size { panic("a piece's number is checked as it's parsed") }
   edit peer = @peers.get(id) else not_connected()
   if peer.holds(piece) { return }
-  if peer.promise() != piece {
-    @supplies[piece] += 1
-    if not peer.is_receiver { @spares.increment(piece) }
-  }
-
+  if peer.promise() != piece { @suppliers.add(piece, peer.is_receiver) }
   peer.held.add(piece)
   @availability[piece] += 1
   if origin is :brought or peer.was_sent[piece] { return }
@@ -313,22 +303,17 @@ pub fn Swarm.leave(edit self, id: PeerId) {
 
   peer = @peers.swap_remove(id) else return
   @credited.swap_remove(id)
-  if peer.promise() is some(piece) {
-    @supplies[piece] -= 1
-    if not peer.is_receiver { @spares.decrement(piece) }
-  }
-
+  if peer.promise() is some(piece) { @suppliers.remove(piece, peer.is_receiver) }
   for piece in 0..@availability.size {
-    invariant @supplies.size == @availability.size and @spares.counts.size == @availability.size
+    invariant @suppliers.all.size == @availability.size
     invariant every each in 0..@availability.size {
       is_left = each >= piece and peer.holds(each) and not peer.is_receiver
-      @spares.counts[each] == @spare_supply(each) + Int(is_left)
+      @suppliers.non_receivers.counts[each] == @non_receiver_supply(each) + Int(is_left)
     }
 
     if not peer.holds(piece) { continue }
     @availability[piece] -= 1
-    @supplies[piece] -= 1
-    if not peer.is_receiver { @spares.decrement(piece) }
+    @suppliers.remove(piece, peer.is_receiver)
   }
 }
 
@@ -339,16 +324,9 @@ fn Swarm.set_turn(edit self, id: PeerId, turn: Turn) {
   }
 
   edit peer = @peers.get(id) else not_connected()
-  if peer.promise() is some(piece) {
-    @supplies[piece] -= 1
-    if not peer.is_receiver { @spares.decrement(piece) }
-  }
-
+  if peer.promise() is some(piece) { @suppliers.remove(piece, peer.is_receiver) }
   peer.turn = turn
-  if peer.promise() is some(piece) {
-    @supplies[piece] += 1
-    if not peer.is_receiver { @spares.increment(piece) }
-  }
+  if peer.promise() is some(piece) { @suppliers.add(piece, peer.is_receiver) }
 }
 
 // The peer's pieces, and any that it has been promised, are only spare while it isn't a receiver.
@@ -361,8 +339,12 @@ fn Swarm.set_role(edit self, id: PeerId, is_receiver: Bool) {
   peer.is_receiver = is_receiver
   promise = peer.promise()
   for piece in 0..@availability.size {
-    if not peer.holds(piece) and promise != piece { continue }
-    if is_receiver { @spares.decrement(piece) } else { @spares.increment(piece) }
+    invariant @suppliers.all.size == @availability.size
+    invariant every each in piece..@availability.size {
+      @suppliers.non_receivers.counts[each] == (old self).non_receiver_supply(each)
+    }
+
+    if peer.holds(piece) or promise == piece { @suppliers.change_role(piece, is_receiver) }
   }
 }
 
@@ -389,7 +371,7 @@ fn Swarm.is_due(self, id: PeerId, peer: Peer, now: MonotonicTime) -> Bool {
 fn Swarm.must_stand_by(self, peer: Peer, now: MonotonicTime) -> Bool {
   // A receiver that's alone or stuck may have no other way to get the file.
   is_passed_over = peer.is_receiver and @peers.size > 1
-  (is_passed_over or not @spares.has_zero()) and not peer.is_stuck(now)
+  (is_passed_over or @suppliers.is_all_spare()) and not peer.is_stuck(now)
 }
 
 // Returns the piece that the peer has been too slow to take or to announce. A lone peer keeps
@@ -418,35 +400,37 @@ pub fn Swarm.peers_with_news(self, now: MonotonicTime) -> List<PeerId> {
 
 // Returns the rarest piece that the peer lacks, and of equally rare ones the first. It's only a
 // spare one if the peer lacks no other.
-fn rarest_for(peer: Peer, supplies: [Int], spares: [Int]) -> Size? {
-  proved require spares.size == supplies.size and every count in supplies { count >= 0 }
-  claim is_rarest(result, peer, supplies, spares)
+fn rarest_for(peer: Peer, suppliers: [Int], non_receivers: [Int]) -> Size? {
+  proved require non_receivers.size == suppliers.size and every count in suppliers { count >= 0 }
+  claim is_rarest(result, peer, suppliers, non_receivers)
 
   var rarest: Size? = none
-  for piece, count in supplies {
+  for piece, count in suppliers {
     // `rarest` is the answer for the pieces so far.
-    invariant is_rarest(rarest, peer, supplies[..piece], spares[..piece])
+    invariant is_rarest(rarest, peer, suppliers[..piece], non_receivers[..piece])
 
-    if rarest is some(best) and (spares[best] > 0, supplies[best]) <= (spares[piece] > 0, count) {
+    if rarest is some(best)
+        and (non_receivers[best] > 0, suppliers[best]) <= (non_receivers[piece] > 0, count) {
       continue
     }
 
     if peer.holds(piece) { continue }
-    if count == 0 and spares[piece] == 0 { return piece }  // None can come before it.
+    if count == 0 and non_receivers[piece] == 0 { return piece }  // None can come before it.
     rarest = piece
   }
 
   rarest
 }
 
-spec fn is_rarest(choice: Size?, peer: Peer, supplies: [Int], spares: [Int]) -> Bool {
-  piece = choice else return every each in 0..supplies.size { peer.holds(each) }
-  piece < supplies.size
-    and spares.size == supplies.size
+spec fn is_rarest(choice: Size?, peer: Peer, suppliers: [Int], non_receivers: [Int]) -> Bool {
+  piece = choice else return every each in 0..suppliers.size { peer.holds(each) }
+  piece < suppliers.size
+    and non_receivers.size == suppliers.size
     and not peer.holds(piece)
-    and every other, count in supplies {
+    and every other, count in suppliers {
       peer.holds(other)
-        or (spares[piece] > 0, supplies[piece], piece) <= (spares[other] > 0, count, other)
+        or (non_receivers[piece] > 0, suppliers[piece], piece)
+          <= (non_receivers[other] > 0, count, other)
     }
 }
 
@@ -527,7 +511,7 @@ pub fn Swarm.offer(edit self, id: PeerId, now: MonotonicTime) -> Size? {
   claim @is_same_but_turn(old self, id)
 
   prove every each in 0..@availability.size { (@supply(each) > 0) == @is_in_swarm(each) }
-  prove every each in 0..@availability.size { (@spare_supply(each) > 0) == @is_spare(each) }
+  prove every each in 0..@availability.size { (@non_receiver_supply(each) > 0) == @is_spare(each) }
   prove every each in 0..@availability.size { @is_in_swarm(each) or not @is_spare(each) }
   if not @is_due(id, @peer(id), now) { return none }
   if @must_stand_by(@peer(id), now) {
@@ -536,7 +520,7 @@ pub fn Swarm.offer(edit self, id: PeerId, now: MonotonicTime) -> Size? {
     return none
   }
 
-  piece = rarest_for(@peer(id), @supplies, @spares.counts) else {
+  piece = rarest_for(@peer(id), @suppliers.all, @suppliers.non_receivers.counts) else {
     @set_turn(id, :finished)
     return none
   }

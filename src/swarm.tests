@@ -182,7 +182,7 @@ fn World.run(edit self, steps: [Step]) {
     @take_step(step)
     for seat in @model.keys() { @deliver_news(seat) }
     expect @swarm.availability == List.filled_by(piece_count, piece => @holders(piece))
-    expect @swarm.supplies == List.filled_by(piece_count, piece => @copies(piece))
+    expect @swarm.suppliers.all == List.filled_by(piece_count, piece => @copies(piece))
   }
 }
 
