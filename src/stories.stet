@@ -125,7 +125,7 @@ pub fn pass_on(
   swarm.announce(giver, piece, :gained, now)
   prove swarm.peers[giver].turn is :sent(sent, trades_before, _)
     and swarm.peers[giver].holds(sent)
-    and (swarm.trades[sent] > trades_before or swarm.credited.has(giver))
+    and (swarm.anonymous_trades[sent] > trades_before or swarm.credited.has(giver))
   swarm.offer(giver, now)
 }
 
@@ -149,7 +149,8 @@ pub fn keep_back(
   swarm.resume(id)
   prove swarm.has_same_others(old swarm, id)
   prove any _, peer in swarm.peers { not peer.holds(piece) }
-  prove swarm.peers[id].turn == :sent(piece, swarm.trades[piece], sent_at + swarm.patience)
+  prove swarm.peers[id].turn
+    == :sent(piece, swarm.anonymous_trades[piece], sent_at + swarm.patience)
   swarm.offer(id, now)
 }
 

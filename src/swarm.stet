@@ -17,6 +17,7 @@ type Turn =
   // It may ask for the piece.
   | offered(piece: Size, deadline: MonotonicTime)
   // The piece is being written. There's no deadline, since the delay may be the seeder's own.
+  // `trades_before` is the piece's count of anonymous trades when it was granted.
   | sending(piece: Size, trades_before: Int)
   // It should announce the piece and pass it on. There's no deadline until the piece has arrived.
   | sent(piece: Size, trades_before: Int, deadline: MonotonicTime?)
@@ -37,17 +38,24 @@ data Peer {
 // introduction to a sharer.
 pub type Origin = brought | gained | introduced(sharer: PeerId)
 
+// A peer has passed its piece on if another has traded for it since it was granted. That's recorded
+// in two ways, because the server doesn't always know who gave a piece:
+// - A trade with no introduction rewards every peer that's waiting on the piece. It only adds to
+//   `anonymous_trades`, which each of them compares with its own `trades_before`. So a `have` of
+//   thousands of pieces needn't visit every peer for each.
+// - A trade that closes an introduction rewards just that sharer, which goes in `credited`.
+// Either way, one peer's trade never edits another's record. `was_passed_on` reads both.
 pub type Swarm {
   pub readonly availability: List<Int>,  // for each piece, how many peers hold it
   suppliers: Suppliers,  // for each piece, how many peers hold it or have been promised it
-  trades: List<Int>,  // for each piece, how often a peer has traded for it with no introduction
+  anonymous_trades: List<Int>,  // for each piece, how often it was traded with no introduction
   credited: Set<PeerId> = Set(),  // the sharers that were named for a trade of their last piece
   peers: Map<PeerId, Peer> = Map(),
   last_id: Int = 0,
   // how long a peer has to take an offer, pass a piece on, or trade
   pub readonly patience: Duration,
 }
-  claim @trades.size == @availability.size and @suppliers.all.size == @availability.size
+  claim @anonymous_trades.size == @availability.size and @suppliers.all.size == @availability.size
   claim every id, peer in @peers { Int(id) <= @last_id and peer.fits(@availability.size) }
 
   // Each count is exactly the number of connected peers that have announced the piece.
@@ -63,7 +71,7 @@ pub type Swarm {
   // A peer that waits for its piece to spread has nothing to make up: one more trade will do.
   claim every _, peer in @peers {
     if peer.turn is :sending(piece, trades_before) | :sent(piece, trades_before, _) {
-      trades_before <= @trades[piece]
+      trades_before <= @anonymous_trades[piece]
     }
   }
 
@@ -153,7 +161,7 @@ pub spec fn Swarm.has_same_others(self, before: Swarm, id: PeerId) -> Bool {
 // Whether the same peers are connected as in `before`, and have announced and traded the same.
 pub spec fn Swarm.has_same_holdings(self, before: Swarm) -> Bool {
   @availability == before.availability
-    and @trades == before.trades
+    and @anonymous_trades == before.anonymous_trades
     and @peers.size == before.peers.size
     and every id: PeerId { identical(@peers.get(id)?.held, before.peers.get(id)?.held) }
 }
@@ -208,7 +216,12 @@ pub fn Swarm.new(piece_count: Size, patience: Duration) -> Swarm {
   claim result.patience == patience
 
   zeros = List.filled(piece_count, 0)
-  Swarm { availability: zeros, suppliers: Suppliers.new(piece_count), trades: zeros, patience }
+  Swarm {
+    availability: zeros,
+    suppliers: Suppliers.new(piece_count),
+    anonymous_trades: zeros,
+    patience,
+  }
 }
 
 pub fn Swarm.peer_count(self) -> Size { @peers.size }
@@ -240,7 +253,7 @@ pub fn Swarm.join(edit self, now: MonotonicTime) -> PeerId {
   claim every piece: Int { not @peers[result].holds(piece) }
   claim @peers[result].turn is :due and not @peers[result].was_sent.has(true)
   claim @peers[result].stuck_at == now + @patience
-  claim @has_same_others(old self, result) and @trades == old @trades
+  claim @has_same_others(old self, result) and @anonymous_trades == old @anonymous_trades
 
   @last_id += 1
   id = PeerId(@last_id)
@@ -267,7 +280,10 @@ pub fn Swarm.announce(edit self, id: PeerId, piece: Size, origin: Origin, now: M
   // A trade rewards every peer that's waiting on the piece, or if a sharer was named, just that
   // one.
   spec rewards_all = is_trade and origin is :gained
-  claim @trades == (old @trades).with_item_at(piece, (old @trades)[piece] + Int(rewards_all))
+  claim @anonymous_trades == (old @anonymous_trades).with_item_at(
+    piece,
+    (old @anonymous_trades)[piece] + Int(rewards_all),
+  )
   claim every other: PeerId {
     @credited.has(other)
       == ((old @credited).has(other)
@@ -289,14 +305,14 @@ pub fn Swarm.announce(edit self, id: PeerId, piece: Size, origin: Origin, now: M
   if origin is :introduced(sharer) {
     if @peer(sharer).is_waiting_on(piece) { @credited.add(sharer) }
   } else {
-    @trades[piece] += 1
+    @anonymous_trades[piece] += 1
   }
 }
 
 // Removes a peer, and its pieces with it. It's safe to repeat, as a cleanup has to be.
 pub fn Swarm.leave(edit self, id: PeerId) {
   claim not @peers.has(id)
-  claim @has_same_others(old self, id) and @trades == old @trades
+  claim @has_same_others(old self, id) and @anonymous_trades == old @anonymous_trades
   claim every other: PeerId {
     other == id or @credited.has(other) == (old @credited).has(other)
   }
@@ -320,7 +336,7 @@ pub fn Swarm.leave(edit self, id: PeerId) {
 fn Swarm.set_turn(edit self, id: PeerId, turn: Turn) {
   proved require @peers.has(id) and Peer { ..@peers[id], turn }.fits(@availability.size)
   proved require if turn is :sending(piece, trades_before) | :sent(piece, trades_before, _) {
-    trades_before <= @trades[piece]
+    trades_before <= @anonymous_trades[piece]
   }
 
   edit peer = @peers.get(id) else not_connected()
@@ -348,6 +364,13 @@ fn Swarm.set_role(edit self, id: PeerId, is_receiver: Bool) {
   }
 }
 
+// Returns whether the piece that the peer was last sent has been traded since, by either record.
+fn Swarm.was_passed_on(self, id: PeerId, piece: Size, trades_before: Int) -> Bool {
+  proved require piece < @availability.size
+
+  @anonymous_trades[piece] > trades_before or @credited.has(id)
+}
+
 // Returns whether the peer has earned another offer.
 fn Swarm.is_due(self, id: PeerId, peer: Peer, now: MonotonicTime) -> Bool {
   proved require peer.fits(@availability.size)
@@ -356,10 +379,9 @@ fn Swarm.is_due(self, id: PeerId, peer: Peer, now: MonotonicTime) -> Bool {
     :due => true
     :offered(piece, _) => peer.holds(piece)  // It got the piece elsewhere, which cost us nothing.
     :sent(piece, trades_before, deadline) => {
-      has_spread = @trades[piece] > trades_before or @credited.has(id)
       nobody_lacks_it = @availability[piece] == @peers.size  // This is what serves a lone peer.
       is_late = deadline is some(time) and now >= time
-      peer.holds(piece) and (has_spread or nobody_lacks_it or is_late)
+      peer.holds(piece) and (@was_passed_on(id, piece, trades_before) or nobody_lacks_it or is_late)
     }
     :sending(_, _) | :paused | :finished => false
   }
@@ -482,7 +504,7 @@ pub fn Swarm.offer(edit self, id: PeerId, now: MonotonicTime) -> Size? {
     or (peer.turn is :offered(piece, _) and peer.holds(piece))
     or (peer.turn is :sent(piece, trades_before, deadline)
       and peer.holds(piece)
-      and (before.trades[piece] > trades_before
+      and (before.anonymous_trades[piece] > trades_before
         or before.credited.has(id)
         or (every _, other in before.peers { other.holds(piece) })
         or (deadline is some(time) and now >= time)))
@@ -537,7 +559,7 @@ pub fn Swarm.accept(edit self, id: PeerId, piece: Size) -> Bool {
 
   // The piece stays promised, and only trades from now on count as passing it on.
   claim if result {
-    @peers[id].turn == :sending(piece, @trades[piece])
+    @peers[id].turn == :sending(piece, @anonymous_trades[piece])
       and @peers[id].was_sent == before.was_sent.with_item_at(piece, true)
       and @peers[id].stuck_at == before.stuck_at
   } else {
@@ -553,7 +575,7 @@ pub fn Swarm.accept(edit self, id: PeerId, piece: Size) -> Bool {
   edit peer = @peers.get(id) else not_connected()
   :offered(on_offer, _) = peer.turn else return false
   if piece != on_offer { return false }
-  peer.turn = :sending(piece, @trades[piece])
+  peer.turn = :sending(piece, @anonymous_trades[piece])
   peer.was_sent[piece] = true
   @credited.swap_remove(id)
   true
