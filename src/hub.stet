@@ -203,7 +203,7 @@ pub fn State.share(edit self, id: PeerId, address: Endpoint) {
   claim before Broker.share(_, _, sharer, at) { sharer == id and at == address }
 
   // The peer is no longer a receiver, and nothing else about the swarm changes.
-  claim not @swarm.is_receiver(id) and @swarm.is_same_but_role(old @swarm, id)
+  claim not @swarm.is_receiver(id) and @swarm.differs_only_in(:role, old @swarm, id)
 
   @swarm.become_sharer(id)
   @broker.share(@swarm, id, address)

@@ -3,7 +3,7 @@
 // One Swarm is edited in place for all connections, so a panic here would end the server.
 must only panic explicitly
 
-part stories
+part stories, terms
 
 import bitset { BitSet }
 import ./suppliers { Suppliers }
@@ -101,19 +101,6 @@ fn Turn.piece(self) -> Size? {
   }
 }
 
-spec fn Turn.fits(self, piece_count: Int) -> Bool {
-  if @piece() is some(piece) { piece < piece_count }
-}
-
-spec fn Peer.fits(self, piece_count: Int) -> Bool {
-  @was_sent.size == piece_count
-    and @turn.fits(piece_count)
-    and (if @turn is :sending(piece, _) | :sent(piece, _, _) { @was_sent[piece] })
-    and (if @turn is :finished {
-      every piece in 0..piece_count { @holds(piece) }
-    })
-}
-
 // A piece is promised to a peer from its offer until the peer announces it.
 fn Peer.promise(self) -> Size? {
   claim if @turn is :offered(piece, _) | :sending(piece, _) | :sent(piece, _, _) {
@@ -124,91 +111,6 @@ fn Peer.promise(self) -> Size? {
 
   piece = try @turn.piece()
   if @holds(piece) { none } else { piece }
-}
-
-spec fn Peer.may_get(self, piece: Int) -> Bool {
-  @turn is :offered(offered, _) and offered == piece
-}
-
-spec fn Swarm.is_held(self, piece: Int) -> Bool {
-  any _, peer in @peers { peer.holds(piece) }
-}
-
-spec fn Swarm.is_promised(self, piece: Int) -> Bool {
-  any _, peer in @peers { peer.promise() == piece }
-}
-
-spec fn Swarm.is_in_swarm(self, piece: Int) -> Bool { @is_held(piece) or @is_promised(piece) }
-
-// Whether a peer that others could fetch from holds the piece, or has been promised it.
-spec fn Swarm.is_spare(self, piece: Int) -> Bool {
-  any _, peer in @peers {
-    not peer.is_receiver and (peer.holds(piece) or peer.promise() == piece)
-  }
-}
-
-spec fn Swarm.is_all_spare(self) -> Bool {
-  every piece in 0..@availability.size { @is_spare(piece) }
-}
-
-// Whether every peer but this one is just as it was in `before`, promise and deadline included.
-pub spec fn Swarm.has_same_others(self, before: Swarm, id: PeerId) -> Bool {
-  every other: PeerId {
-    other == id or identical(@peers.get(other), before.peers.get(other))
-  }
-}
-
-// Whether the same peers are connected as in `before`, and have announced and traded the same.
-pub spec fn Swarm.has_same_holdings(self, before: Swarm) -> Bool {
-  @availability == before.availability
-    and @anonymous_trades == before.anonymous_trades
-    and @peers.size == before.peers.size
-    and every id: PeerId { identical(@peers.get(id)?.held, before.peers.get(id)?.held) }
-}
-
-// Whether this peer's turn is all that may differ from `before`.
-spec fn Swarm.is_same_but_turn(self, before: Swarm, id: PeerId) -> Bool {
-  @is_same_but_turn_and_role(before, id) and @is_receiver(id) == before.is_receiver(id)
-}
-
-// Whether all that may differ from `before` is this peer's role: whether it's a receiver.
-pub spec fn Swarm.is_same_but_role(self, before: Swarm, id: PeerId) -> Bool {
-  @is_same_but_turn_and_role(before, id)
-    and @peers.get(id)?.turn == before.peers.get(id)?.turn
-    and identical(@credited, before.credited)
-}
-
-spec fn Swarm.is_same_but_turn_and_role(self, before: Swarm, id: PeerId) -> Bool {
-  @has_same_holdings(before)
-    and @has_same_others(before, id)
-    and @peers.get(id)?.was_sent == before.peers.get(id)?.was_sent
-    and @peers.get(id)?.stuck_at == before.peers.get(id)?.stuck_at
-}
-
-// How many peers hold the piece or have been promised it. The fewer, the rarer it is.
-spec fn Swarm.supply(self, piece: Int) -> Int {
-  @availability[piece] + @peers.values().count(peer => peer.promise() == piece)
-}
-
-// How many of those peers aren't receivers.
-spec fn Swarm.non_receiver_supply(self, piece: Int) -> Int {
-  @peers.values()
-    .count(peer => not peer.is_receiver and (peer.holds(piece) or peer.promise() == piece))
-}
-
-// Whether the peer is connected, and has announced the piece.
-pub spec fn Swarm.is_held_by(self, id: PeerId, piece: Int) -> Bool {
-  @peers.get(id) is some(peer) and peer.holds(piece)
-}
-
-pub spec fn Swarm.is_promised_to(self, id: PeerId, piece: Int) -> Bool {
-  @peers.get(id) is some(peer) and peer.promise() == piece
-}
-
-pub spec fn Swarm.has_peer(self, id: PeerId) -> Bool { @peers.has(id) }
-
-pub spec fn Swarm.is_receiver(self, id: PeerId) -> Bool {
-  @peers.get(id) is some(peer) and peer.is_receiver
 }
 
 pub fn Swarm.new(piece_count: Size, patience: Duration) -> Swarm {
@@ -348,7 +250,7 @@ fn Swarm.set_turn(edit self, id: PeerId, turn: Turn) {
 // The peer's pieces, and any that it has been promised, are only spare while it isn't a receiver.
 fn Swarm.set_role(edit self, id: PeerId, is_receiver: Bool) {
   claim @has_peer(id) and @is_receiver(id) == is_receiver
-  claim @is_same_but_role(old self, id) and @patience == old @patience
+  claim @differs_only_in(:role, old self, id) and @patience == old @patience
 
   edit peer = @peers.get(id) else not_connected()
   if peer.is_receiver == is_receiver { return }
@@ -530,7 +432,7 @@ pub fn Swarm.offer(edit self, id: PeerId, now: MonotonicTime) -> Size? {
   claim if is_due and not stands_by and not lacks_a_piece { @peers[id].turn is :finished }
   claim if not is_due { @peers[id].turn == peer.turn }
 
-  claim @is_same_but_turn(old self, id)
+  claim @differs_only_in(:turn, old self, id)
 
   prove every each in 0..@availability.size { (@supply(each) > 0) == @is_in_swarm(each) }
   prove every each in 0..@availability.size { (@non_receiver_supply(each) > 0) == @is_spare(each) }
@@ -587,7 +489,7 @@ pub fn Swarm.is_sending(self, id: PeerId) -> Bool { @peer(id).turn is :sending(_
 pub fn Swarm.finish_sending(edit self, id: PeerId) {
   claim (old @peers)[id].turn is :sending(piece, trades_before)
     and @peers[id].turn == :sent(piece, trades_before, none)
-  claim @is_same_but_turn(old self, id)
+  claim @differs_only_in(:turn, old self, id)
 
   :sending(piece, trades_before) = @peer(id).turn else panic("a piece is accepted before it's sent")
   @set_turn(id, :sent(piece, trades_before, none))
@@ -602,7 +504,7 @@ pub fn Swarm.note_arrival(edit self, id: PeerId, now: MonotonicTime) {
     @peers[id].turn == turn
   }
 
-  claim @is_same_but_turn(old self, id)
+  claim @differs_only_in(:turn, old self, id)
 
   :sent(piece, trades_before, none) = @peer(id).turn else return
   @set_turn(id, :sent(piece, trades_before, now + @patience))
@@ -623,7 +525,7 @@ pub fn Swarm.withdraw(edit self, id: PeerId, now: MonotonicTime) -> Size? {
   }
 
   claim @peers[id].turn == if result is none { peer.turn } else { :paused }
-  claim @is_same_but_turn(old self, id)
+  claim @differs_only_in(:turn, old self, id)
 
   piece = try @overdue_piece(@peer(id), now)
   @set_turn(id, :paused)
@@ -634,7 +536,7 @@ pub fn Swarm.withdraw(edit self, id: PeerId, now: MonotonicTime) -> Size? {
 pub fn Swarm.resume(edit self, id: PeerId) {
   spec turn = (old @peers)[id].turn
   claim @peers[id].turn == if turn is :paused { :due } else { turn }
-  claim @is_same_but_turn(old self, id)
+  claim @differs_only_in(:turn, old self, id)
 
   if @peer(id).turn is :paused { @set_turn(id, :due) }
 }
@@ -646,7 +548,7 @@ pub fn Swarm.become_receiver(edit self, id: PeerId) {
   spec loses_offer = not before.is_receiver and before.turn is :offered(_, _)
   claim @is_receiver(id)
   claim @peers[id].turn == if loses_offer { :due } else { before.turn }
-  claim @is_same_but_turn_and_role(old self, id)
+  claim @differs_only_in(:turn_and_role, old self, id)
 
   if @peer(id).is_receiver { return }
   @set_role(id, true)
@@ -656,7 +558,7 @@ pub fn Swarm.become_receiver(edit self, id: PeerId) {
 // Has the peer served like any other, if it was a receiver.
 pub fn Swarm.become_sharer(edit self, id: PeerId) {
   claim @has_peer(id) and not @is_receiver(id)
-  claim @is_same_but_role(old self, id)
+  claim @differs_only_in(:role, old self, id)
 
   @set_role(id, false)
 }
