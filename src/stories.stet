@@ -67,16 +67,29 @@ pub fn download_alone(edit swarm: Swarm, id: PeerId, rounds: [Round]) {
     invariant swarm.has_only(id) and swarm.peers[id].is_caught_up()
     invariant swarm.peers[id].lacking() == rounds.size - done
 
-    _ = swarm.withdraw(id, round.woken_at)
-    prove swarm.peers[id].holdings().has(false)
-    prove any piece in 0..swarm.availability.size { not swarm.peers[id].holds(piece) }
-    prove swarm.has_only(id) and swarm.peers[id].is_caught_up()
-    offer = swarm.offer(id, round.woken_at)
-    prove offer is not none
-    piece = offer else panic("the peer was left waiting")
-    _ = swarm.withdraw(id, round.asked_at)
-    fetch(edit swarm, id, piece, round.sent_at)
+    play_round(edit swarm, id, round)
   }
+
+  prove every piece in 0..swarm.availability.size { swarm.peers[id].holdings()[piece] }
+}
+
+// One round of that: the peer is offered a piece that it lacks, keeps the offer, and takes it.
+fn play_round(edit swarm: Swarm, id: PeerId, round: Round) {
+  proved require swarm.has_only(id) and swarm.peers[id].is_caught_up()
+  proved require swarm.peers[id].lacking() > 0
+  claim never panics
+  claim swarm.has_only(id) and swarm.peers[id].is_caught_up()
+  claim swarm.peers[id].lacking() == (old swarm).peers[id].lacking() - 1
+
+  _ = swarm.withdraw(id, round.woken_at)
+  prove swarm.peers[id].holdings().has(false)
+  prove any piece in 0..swarm.availability.size { not swarm.peers[id].holds(piece) }
+  prove swarm.has_only(id) and swarm.peers[id].is_caught_up()
+  offer = swarm.offer(id, round.woken_at)
+  prove offer is not none
+  piece = offer else panic("the peer was left waiting")
+  _ = swarm.withdraw(id, round.asked_at)
+  fetch(edit swarm, id, piece, round.sent_at)
 }
 
 // A peer that nobody trades with gains a piece once it's stuck, whatever the others hold or have

@@ -362,62 +362,22 @@ spec fn is_rarest(choice: Size?, peer: Peer, suppliers: [Int], non_receivers: [I
 pub fn Swarm.offer(edit self, id: PeerId, now: MonotonicTime) -> Size? {
   spec before = old self
   spec peer = before.peers[id]
+  spec is_due = before.has_earned_offer(id, peer, now)
   spec lacks_a_piece = any piece in 0..before.availability.size { not peer.holds(piece) }
+  spec stands_by = before.is_kept_waiting(peer, now)
 
-  // A piece that's in the swarm is never offered while another is neither held nor promised.
+  // THE RULES OF NOTES.md. These have to hold however offers are chosen.
+
+  // Rule 1: a piece that's in the swarm is never offered while another is neither held nor
+  // promised.
   claim if result is some(piece) and before.is_in_swarm(piece) {
     every other in 0..@availability.size { before.is_in_swarm(other) }
   }
 
-  // A spare piece is never offered to a peer that isn't stuck.
+  // Rule 1: a spare piece is never offered to a peer that isn't stuck.
   claim if result is some(piece) and before.is_spare(piece) { now >= peer.stuck_at }
 
-  // A receiver is offered nothing unless it's alone or stuck.
-  claim if result is not none and peer.is_receiver {
-    before.peers.size == 1 or now >= peer.stuck_at
-  }
-
-  // Of the pieces that the peer lacks, those that aren't spare come first. The offer is the rarest
-  // of them, and of equally rare ones the first.
-  claim if result is some(piece) {
-    piece < @availability.size and not peer.holds(piece) and every other in 0..@availability.size {
-      peer.holds(other)
-        or (before.is_spare(piece), before.supply(piece), piece)
-          <= (before.is_spare(other), before.supply(other), other)
-    }
-  }
-
-  // The peer has the whole patience to ask for it.
-  claim if result is some(piece) { @peers[id].turn == :offered(piece, now + @patience) }
-
-  // No peer ties up a second piece, and one that let an offer lapse gets none until it asks.
-  claim if peer.promise() is not none or peer.turn is :sending(_, _) | :paused { result is none }
-
-  // A lone peer is never left waiting, unless it has yet to take or announce a piece, or to ask.
-  claim if before.peers.size == 1 and lacks_a_piece and result is none {
-    peer.promise() is not none or peer.turn is :sending(_, _) | :paused
-  }
-
-  // A newcomer is due an offer at once, and so is a peer that got its offered piece elsewhere.
-  // After a piece is sent, the next is due just when the peer has announced it, and it has been
-  // traded with no introduction or one to this peer, or nobody lacks it, or the seeder's patience
-  // has run out.
-  spec is_due = peer.turn is :due
-    or (peer.turn is :offered(piece, _) and peer.holds(piece))
-    or (peer.turn is :sent(piece, trades_before, deadline)
-      and peer.holds(piece)
-      and (before.anonymous_trades[piece] > trades_before
-        or before.credited.has(id)
-        or (every _, other in before.peers { other.holds(piece) })
-        or (deadline is some(time) and now >= time)))
-
-  // It gets the offer that it's due, unless it isn't stuck, and either there are only spare pieces
-  // or it's a receiver that isn't alone.
-  spec stands_by =
-    now < peer.stuck_at and (before.is_all_spare() or (peer.is_receiver and before.peers.size > 1))
-  claim (result is not none) == (is_due and lacks_a_piece and not stands_by)
-
-  // Unless it's a receiver, it never waits for a piece that no other peer could pass on to it.
+  // Rule 1: unless it's a receiver, a peer never waits for a piece that no other could pass on.
   claim if is_due and result is none and not peer.is_receiver {
     every piece in 0..@availability.size {
       peer.holds(piece) or any other, _ in before.peers {
@@ -427,16 +387,40 @@ pub fn Swarm.offer(edit self, id: PeerId, now: MonotonicTime) -> Size? {
     }
   }
 
-  // A peer that stands by stays due, and one that wasn't due stands as it did.
+  // Rule 3: a lone peer never waits, unless it has yet to take or announce a piece, or to ask.
+  claim if before.peers.size == 1 and lacks_a_piece and result is none {
+    peer.promise() is not none or peer.turn is :sending(_, _) | :paused
+  }
+
+  // Rule 4: a peer that stands by stays due.
   claim if is_due and stands_by { @peers[id].turn is :due }
+
+  // Rule 5: a receiver is offered nothing unless it's alone or stuck.
+  claim if result is not none and peer.is_receiver {
+    before.peers.size == 1 or now >= peer.stuck_at
+  }
+
+  // THE EXACT DEFINITION, with the claim for rule 4. This is README.md's account of offers.
+
+  // Whether there's an offer. In particular, no peer ties up a second piece, and one that let an
+  // offer lapse gets none until it asks.
+  claim (result is not none) == (is_due and lacks_a_piece and not stands_by)
+  claim if peer.promise() is not none or peer.turn is :sending(_, _) | :paused { result is none }
+
+  // Which piece it's for.
+  claim if result is some(piece) { before.is_first_choice(peer, piece) }
+
+  // Where the peer then stands. Nothing else changes.
+  claim if result is some(piece) { @peers[id].turn == :offered(piece, now + @patience) }
   claim if is_due and not stands_by and not lacks_a_piece { @peers[id].turn is :finished }
   claim if not is_due { @peers[id].turn == peer.turn }
-
-  claim @differs_only_in(:turn, old self, id)
+  claim @differs_only_in(:turn, before, id)
 
   prove every each in 0..@availability.size { (@supply(each) > 0) == @is_in_swarm(each) }
   prove every each in 0..@availability.size { (@non_receiver_supply(each) > 0) == @is_spare(each) }
   prove every each in 0..@availability.size { @is_in_swarm(each) or not @is_spare(each) }
+  prove if @peers.has(id) { @is_due(id, peer, now) == is_due }
+  prove if @peers.has(id) { @must_stand_by(peer, now) == stands_by }
   if not @is_due(id, @peer(id), now) { return none }
   if @must_stand_by(@peer(id), now) {
     // It keeps what it has earned, and loses any offer of a piece that it got elsewhere.

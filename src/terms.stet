@@ -70,6 +70,39 @@ spec fn Swarm.non_receiver_supply(self, piece: Int) -> Int {
     .count(peer => not peer.is_receiver and (peer.holds(piece) or peer.promise() == piece))
 }
 
+// A peer's next offer.
+
+// A newcomer is due an offer at once, and so is a peer that got its offered piece elsewhere. After
+// a piece is sent, the next is due just when the peer has announced it, and it has been traded with
+// no introduction or one to this peer, or nobody lacks it, or the seeder's patience has run out.
+spec fn Swarm.has_earned_offer(self, id: PeerId, peer: Peer, now: MonotonicTime) -> Bool {
+  require peer.fits(@availability.size)
+
+  peer.turn is :due
+    or (peer.turn is :offered(piece, _) and peer.holds(piece))
+    or (peer.turn is :sent(piece, trades_before, deadline)
+      and peer.holds(piece)
+      and (@anonymous_trades[piece] > trades_before
+        or @credited.has(id)
+        or (every _, other in @peers { other.holds(piece) })
+        or (deadline is some(time) and now >= time)))
+}
+
+// A peer gets the offer that it's due, unless it isn't stuck, and either there are only spare
+// pieces or it's a receiver that isn't alone.
+spec fn Swarm.is_kept_waiting(self, peer: Peer, now: MonotonicTime) -> Bool {
+  now < peer.stuck_at and (@is_all_spare() or (peer.is_receiver and @peers.size > 1))
+}
+
+// Of the pieces that the peer lacks, those that aren't spare come first. Its offer is the rarest of
+// them, and of equally rare ones the first.
+spec fn Swarm.is_first_choice(self, peer: Peer, piece: Size) -> Bool {
+  piece < @availability.size and not peer.holds(piece) and every other in 0..@availability.size {
+    peer.holds(other)
+      or (@is_spare(piece), @supply(piece), piece) <= (@is_spare(other), @supply(other), other)
+  }
+}
+
 // What a call leaves alone. The first two are independent, and the third implies both.
 
 // Whether every peer but this one is just as it was in `before`, promise and deadline included.
