@@ -40,29 +40,29 @@ spec fn Broker.asked(self, id: PeerId) -> Int { @open.values().count(each => eac
 
 spec fn Broker.load(self, id: PeerId) -> Int { @open.values().count(each => each.sharer == id) }
 
-spec fn Broker.is_free(self, id: PeerId, asker: PeerId) -> Bool {
-  @sharers.get(id) is some(sharer) and @load(id) < 4 and not sharer.ruled_out_by.has(asker)
+// Which of an asker's failures count against a sharer: all that are on record, or just those from
+// less than a patience ago.
+spec type Failures = all | recent(patience: Duration, now: MonotonicTime)
+
+// When the asker last ruled this sharer out, if that's one of the failures that count.
+spec fn Sharer.failed_at(self, asker: PeerId, failures: Failures) -> MonotonicTime? {
+  at = try @ruled_out_by.get(asker)
+  if failures is :recent(patience, now) and now >= at + patience { none } else { at }
 }
 
-spec fn Broker.qualifies(self, swarm: Swarm, asker: PeerId, piece: Size) -> Bool {
-  (any id, _ in @sharers { @is_free(id, asker) and swarm.is_held_by(id, piece) })
-    and not swarm.is_held_by(asker, piece)
-    and not swarm.is_promised_to(asker, piece)
-    and not @open.has((asker, piece))
+spec fn Broker.is_free(self, id: PeerId, asker: PeerId, failures: Failures) -> Bool {
+  @sharers.get(id) is some(sharer) and @load(id) < 4 and sharer.failed_at(asker, failures) is none
 }
 
-// Whether the piece would qualify if no `failed` from a patience or more ago had been sent.
-spec fn Broker.qualifies_afresh(
+spec fn Broker.qualifies(
   self,
   swarm: Swarm,
   asker: PeerId,
   piece: Size,
-  now: MonotonicTime,
+  failures: Failures,
 ) -> Bool {
-  (any id, sharer in @sharers {
-    @load(id) < 4
-      and swarm.is_held_by(id, piece)
-      and if sharer.ruled_out_by.get(asker) is some(failed_at) { now >= failed_at + swarm.patience }
+  (any id, _ in @sharers {
+    @is_free(id, asker, failures) and swarm.is_held_by(id, piece)
   })
     and not swarm.is_held_by(asker, piece)
     and not swarm.is_promised_to(asker, piece)
@@ -81,9 +81,8 @@ spec fn Broker.has_forgotten(
   (every id: PeerId { @sharers.get(id)?.address == before.sharers.get(id)?.address })
     and every id, sharer in @sharers {
       every other: PeerId {
-        failed_at = before.sharers.get(id)?.ruled_out_by.get(other)
-        is_old = other == asker and failed_at is some(at) and now >= at + patience
-        sharer.ruled_out_by.get(other) == if is_old { none } else { failed_at }
+        kept: Failures = if other == asker { :recent(patience, now) } else { :all }
+        sharer.ruled_out_by.get(other) == before.sharers.get(id)?.failed_at(other, kept)
       }
     }
 }
@@ -151,7 +150,7 @@ pub fn Broker.stop_sharing(edit self, id: PeerId) {
 
 // Returns the sharers that are free for this asker, with how many introductions are open to each.
 fn Broker.free_sharers(self, asker: PeerId) -> Map<PeerId, Int> {
-  claim every id: PeerId { result.has(id) == @is_free(id, asker) }
+  claim every id: PeerId { result.has(id) == @is_free(id, asker, :all) }
   claim every id, load in result { load == @load(id) }
 
   var loads = Map<PeerId, Int>()
@@ -179,8 +178,8 @@ fn Broker.free_sharers(self, asker: PeerId) -> Map<PeerId, Int> {
 // Returns the pieces that the asker could be introduced for. Peers ask this for every piece, so it
 // takes each sharer's pieces a word at a time.
 fn Broker.qualified_pieces(self, swarm: Swarm, asker: PeerId, free: [PeerId]) -> BitSet {
-  proved require every id: PeerId { free.has(id) == @is_free(id, asker) }
-  claim every piece: Size { result.has(piece) == @qualifies(swarm, asker, piece) }
+  proved require every id: PeerId { free.has(id) == @is_free(id, asker, :all) }
+  claim every piece: Size { result.has(piece) == @qualifies(swarm, asker, piece, :all) }
   claim swarm.has_peer(asker)
 
   var pieces = BitSet.new()
@@ -261,7 +260,7 @@ fn Broker.introduce(edit self, swarm: Swarm, asker: PeerId, now: MonotonicTime) 
   spec before = old self
   claim (result is not none)
     == (before.asked(asker) < 4
-      and any piece in 0..swarm.availability.size { before.qualifies(swarm, asker, piece) })
+      and any piece in 0..swarm.availability.size { before.qualifies(swarm, asker, piece, :all) })
 
   // It opens just that introduction, for a patience.
   claim every key: (PeerId, Size) {
@@ -284,9 +283,9 @@ fn Broker.introduce(edit self, swarm: Swarm, asker: PeerId, now: MonotonicTime) 
   // The piece is the rarest that qualifies, and of equally rare ones the first.
   claim if result is some(source) {
     source.piece < swarm.availability.size
-      and before.qualifies(swarm, asker, source.piece)
+      and before.qualifies(swarm, asker, source.piece, :all)
       and every other in 0..swarm.availability.size {
-        if before.qualifies(swarm, asker, other) {
+        if before.qualifies(swarm, asker, other, :all) {
           (before.expected_holders(swarm, source.piece), source.piece)
             <= (before.expected_holders(swarm, other), other)
         }
@@ -295,8 +294,8 @@ fn Broker.introduce(edit self, swarm: Swarm, asker: PeerId, now: MonotonicTime) 
 
   // The sharer is the least busy free one that holds it, and of those the first to have joined.
   claim if result is some(source) and @open.get((asker, source.piece))?.sharer is some(sharer) {
-    before.is_free(sharer, asker) and every other: PeerId {
-      if before.is_free(other, asker) and swarm.is_held_by(other, source.piece) {
+    before.is_free(sharer, asker, :all) and every other: PeerId {
+      if before.is_free(other, asker, :all) and swarm.is_held_by(other, source.piece) {
         (before.load(sharer), Int(sharer)) <= (before.load(other), Int(other))
       }
     }
@@ -337,10 +336,9 @@ fn Broker.forget_old_failures(
 
     invariant every each, sharer in @sharers {
       every other: PeerId {
-        failed_at = (old @sharers)[each].ruled_out_by.get(other)
-        is_old = other == asker and failed_at is some(at) and now >= at + patience
-        sharer.ruled_out_by.get(other)
-          == if is_old and ids[..done].has(each) { none } else { failed_at }
+        is_done = other == asker and ids[..done].has(each)
+        kept: Failures = if is_done { :recent(patience, now) } else { :all }
+        sharer.ruled_out_by.get(other) == (old @sharers)[each].failed_at(other, kept)
       }
     }
 
@@ -362,12 +360,14 @@ pub fn Broker.find(edit self, swarm: Swarm, asker: PeerId, now: MonotonicTime) -
   spec before = old self
   claim (result is not none)
     == (before.asked(asker) < 4 and any piece in 0..swarm.availability.size {
-      before.qualifies_afresh(swarm, asker, piece, now)
+      before.qualifies(swarm, asker, piece, :recent(swarm.patience, now))
     })
 
   // The old failures are forgotten just when the asker has room and no piece qualifies.
-  spec is_at_a_loss = before.asked(asker) < 4
-    and every piece in 0..swarm.availability.size { not before.qualifies(swarm, asker, piece) }
+  spec is_at_a_loss = before.asked(asker) < 4 and every piece in 0..swarm.availability.size {
+    not before.qualifies(swarm, asker, piece, :all)
+  }
+
   claim if is_at_a_loss {
     @has_forgotten(before, asker, swarm.patience, now)
   } else {
@@ -394,7 +394,8 @@ pub fn Broker.find(edit self, swarm: Swarm, asker: PeerId, now: MonotonicTime) -
   if not @has_room(asker) { return none }
   has_forgotten = @forget_old_failures(asker, swarm.patience, now)
   prove every piece in 0..swarm.availability.size {
-    @qualifies(swarm, asker, piece) == before.qualifies_afresh(swarm, asker, piece, now)
+    @qualifies(swarm, asker, piece, :all)
+      == before.qualifies(swarm, asker, piece, :recent(swarm.patience, now))
   }
 
   if not has_forgotten { return none }
