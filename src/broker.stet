@@ -18,6 +18,9 @@ data Sharer {
 
 data Introduction { asker: PeerId, piece: Size, sharer: PeerId, deadline: MonotonicTime }
 
+// What an introduction would be for.
+data Choice { piece: Size, sharer: PeerId }
+
 // What the asker is told of an introduction.
 pub data Source { piece: Size, address: Endpoint }
 
@@ -251,57 +254,36 @@ fn Broker.has_room(self, asker: PeerId) -> Bool {
   @open.values().count(each => each.asker == asker) < max_open
 }
 
-// Opens an introduction for the asker, if it has room for one and a piece qualifies.
-fn Broker.introduce(edit self, swarm: Swarm, asker: PeerId, now: MonotonicTime) -> Source? {
+// Returns what to introduce the asker for, if a piece qualifies.
+fn Broker.choose(self, swarm: Swarm, asker: PeerId) -> Choice? {
   proved require @agrees_with(swarm)
-  claim @agrees_with(swarm) and identical(@sharers, old @sharers)
-  claim if result is none { identical(@open, old @open) }
-
-  spec before = old self
+  claim swarm.has_peer(asker)
   claim (result is not none)
-    == (before.asked(asker) < 4
-      and any piece in 0..swarm.availability.size { before.qualifies(swarm, asker, piece, :all) })
-
-  // It opens just that introduction, for a patience.
-  claim every key: (PeerId, Size) {
-    if result is some(source) and key == (asker, source.piece) {
-      @open.get(key)?.deadline == now + swarm.patience
-    } else {
-      @open.get(key) == before.open.get(key)
-    }
-  }
-
-  // The asker is sent to another connected peer that has announced the piece, at the address that
-  // it last shared.
-  claim if result is some(source) {
-    @open.get((asker, source.piece))?.sharer is some(sharer)
-      and sharer != asker
-      and swarm.is_held_by(sharer, source.piece)
-      and before.sharers.get(sharer)?.address == source.address
-  }
+    == any piece in 0..swarm.availability.size { @qualifies(swarm, asker, piece, :all) }
 
   // The piece is the rarest that qualifies, and of equally rare ones the first.
-  claim if result is some(source) {
-    source.piece < swarm.availability.size
-      and before.qualifies(swarm, asker, source.piece, :all)
+  claim if result is some(choice) {
+    choice.piece < swarm.availability.size
+      and @qualifies(swarm, asker, choice.piece, :all)
       and every other in 0..swarm.availability.size {
-        if before.qualifies(swarm, asker, other, :all) {
-          (before.expected_holders(swarm, source.piece), source.piece)
-            <= (before.expected_holders(swarm, other), other)
+        if @qualifies(swarm, asker, other, :all) {
+          (@expected_holders(swarm, choice.piece), choice.piece)
+            <= (@expected_holders(swarm, other), other)
         }
       }
   }
 
   // The sharer is the least busy free one that holds it, and of those the first to have joined.
-  claim if result is some(source) and @open.get((asker, source.piece))?.sharer is some(sharer) {
-    before.is_free(sharer, asker, :all) and every other: PeerId {
-      if before.is_free(other, asker, :all) and swarm.is_held_by(other, source.piece) {
-        (before.load(sharer), Int(sharer)) <= (before.load(other), Int(other))
+  claim if result is some(choice) {
+    @is_free(choice.sharer, asker, :all)
+      and swarm.is_held_by(choice.sharer, choice.piece)
+      and every other: PeerId {
+        if @is_free(other, asker, :all) and swarm.is_held_by(other, choice.piece) {
+          (@load(choice.sharer), Int(choice.sharer)) <= (@load(other), Int(other))
+        }
       }
-    }
   }
 
-  if not @has_room(asker) { return none }
   loads = @free_sharers(asker)
   free = loads.keys()
   piece = try @rarest_of(swarm, @qualified_pieces(swarm, asker, free))
@@ -311,8 +293,7 @@ fn Broker.introduce(edit self, swarm: Swarm, asker: PeerId, now: MonotonicTime) 
 
   // Ids rise in the order that peers join.
   sharer = holders.min_by(id => (loads[id], Int(id))) else panic("a free sharer holds the piece")
-  @open[(asker, piece)] = Introduction { asker, piece, sharer, deadline: now + swarm.patience }
-  Source { piece, address: @sharers[sharer].address }
+  Choice { piece, sharer }
 }
 
 // Has the asker forget each sharer that it last ruled out a patience or more ago. Returns whether
@@ -374,32 +355,46 @@ pub fn Broker.find(edit self, swarm: Swarm, asker: PeerId, now: MonotonicTime) -
     identical(@sharers, before.sharers)
   }
 
-  // The answer is then the usual one, and nothing changes after it's given.
-  claim last Broker.introduce(broker, _, asker, now) returned source
-    and source == result
-    and identical(broker, self)
+  // The piece and the sharer are the ones that `choose` names, after any forgetting.
+  claim if result is some(source) {
+    last Broker.choose(broker, chosen_in, asker) returned some(choice)
+      and identical(chosen_in, swarm)
+      and identical(broker.sharers, @sharers)
+      and identical(broker.open, before.open)
+      and source.piece == choice.piece
+      and @open.get((asker, source.piece))?.sharer == choice.sharer
+  }
 
-  // Just that introduction opens, for a patience, to the sharer whose address is returned.
+  // Just that introduction opens, for a patience. It's to another connected peer that has announced
+  // the piece, and the address is the one that that peer last shared.
+  claim if result is none { identical(@open, before.open) }
   claim every key: (PeerId, Size) {
     if result is some(source) and key == (asker, source.piece) {
       @open.get(key) is some(opened)
         and opened.deadline == now + swarm.patience
+        and opened.sharer != asker
+        and swarm.is_held_by(opened.sharer, source.piece)
         and @sharers.get(opened.sharer)?.address == source.address
     } else {
       @open.get(key) == before.open.get(key)
     }
   }
 
-  if @introduce(swarm, asker, now) is some(source) { return source }
   if not @has_room(asker) { return none }
-  has_forgotten = @forget_old_failures(asker, swarm.patience, now)
-  prove every piece in 0..swarm.availability.size {
-    @qualifies(swarm, asker, piece, :all)
-      == before.qualifies(swarm, asker, piece, :recent(swarm.patience, now))
+  var choice = @choose(swarm, asker)
+  if choice is none {
+    has_changed = @forget_old_failures(asker, swarm.patience, now)
+    prove every piece in 0..swarm.availability.size {
+      @qualifies(swarm, asker, piece, :all)
+        == before.qualifies(swarm, asker, piece, :recent(swarm.patience, now))
+    }
+
+    if has_changed { choice = @choose(swarm, asker) }
   }
 
-  if not has_forgotten { return none }
-  @introduce(swarm, asker, now)
+  Choice { piece, sharer } = try choice
+  @open[(asker, piece)] = Introduction { asker, piece, sharer, deadline: now + swarm.patience }
+  Source { piece, address: @sharers[sharer].address }
 }
 
 // Closes the asker's introduction for this piece, if one is open, and returns its sharer.
