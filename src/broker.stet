@@ -447,7 +447,7 @@ pub fn Broker.leave(edit self, id: PeerId) {
     other == id or @sharers.get(other)?.address == (old @sharers).get(other)?.address
   }
 
-  @sharers.swap_remove(id)
+  @stop_sharing(id)
+  @open.retain((_, each) => each.asker != id)
   for _, edit sharer in @sharers { sharer.ruled_out_by.swap_remove(id) }
-  @open.retain((_, each) => each.asker != id and each.sharer != id)
 }
