@@ -26,7 +26,7 @@ fn receive(connection: Str) -> Text { send(connection, "") }
 
 test "anyone can ask for the file's layout and a piece's hash" {
   with_server(() => {
-    expect send("a", "info\n") == "info 10 3 4\n"
+    expect_reply("a", "info", "info 10 3 4")
     expect send("a", "hash 0\r\n")
       == "hash 0 ba7816bf8f01cfea414140de5dae2223b00361a396177a9cb410ff61f20015ad\n"
     expect send("a", "hash 3\n")
@@ -38,7 +38,7 @@ test "a bad line closes the connection" {
   with_server(() => {
     reply = write_bytes("a", "hash 4\ninfo\n", 1s)
     expect reply.bytes() == "error bad command\n" and reply.is_closed()
-    expect send("b", "hash {"0".repeat(100)}\n") == "error line too long\n"
+    expect_reply("b", "hash {"0".repeat(100)}", "error line too long")
   })
 }
 
@@ -63,9 +63,9 @@ test "an HTTP request is closed with nothing sent, and disturbs no peer" {
 
 test "a line may have 64 bytes, and 6 more for each piece" {
   with_server(() => {
-    expect send("a", "{"join 0 1 2".pad_end(88)}\n") == "joined\noffer 3\n"
-    expect send("a", "{"have 3".pad_end(88)}\ncounts\n") == "counts 1 1 1 1\n"
-    expect send("a", "{"have 3".pad_end(89)}\n") == "error line too long\n"
+    expect_reply("a", "{"join 0 1 2".pad_end(88)}", "joined\noffer 3")
+    expect_reply("a", "{"have 3".pad_end(88)}\ncounts", "counts 1 1 1 1")
+    expect_reply("a", "{"have 3".pad_end(89)}", "error line too long")
   })
 }
 
@@ -76,7 +76,7 @@ test "a client is dropped after two silent minutes, and an empty line keeps it" 
     expect send("alive", "\n") == ""
     wait(30s)
     expect receive("silent") == "error silent too long\n"
-    expect send("alive", "info\n") == "info 10 3 4\n"
+    expect_reply("alive", "info", "info 10 3 4")
   })
 }
 
@@ -133,8 +133,8 @@ test "a peer's pieces leave with it, however its connection ends" {
 
 test "a client has to join before it announces, and can't join twice" {
   with_server(() => {
-    expect send("a", "have 0\n") == "error join first\n"
-    expect send("b", "join 0 1 2 3\njoin\n") == "joined\nerror already joined\n"
+    expect_reply("a", "have 0", "error join first")
+    expect_reply("b", "join 0 1 2 3\njoin", "joined\nerror already joined")
     expect counts() == "counts 0 0 0 0\n"
   })
 }
@@ -152,12 +152,12 @@ test "counts stay exact when peers join, announce and leave at once" {
 
 test "a newcomer gets a piece that's neither held nor promised, or once it's stuck, the rarest" {
   with_server(() => {
-    expect send("a", "join 0\n") == "joined\noffer 1\n"
-    expect send("b", "join 0\n") == "joined\noffer 2\n"
-    expect send("c", "join\n") == "joined\noffer 3\n"
-    expect send("d", "join\n") == "joined\n"
+    expect_reply("a", "join 0", "joined\noffer 1")
+    expect_reply("b", "join 0", "joined\noffer 2")
+    expect_reply("c", "join", "joined\noffer 3")
+    join("d", [])
     wait(2s)
-    expect send("e", "join 2\n") == "joined\n"
+    join("e", [2])
 
     // The first three keep their promises until the last two are stuck.
     wait(20s)
@@ -181,15 +181,15 @@ test "peers that fetch at once each get their own piece, and the report adds the
     replies =
       simulate(only: [], () => tasks.map_index(4, i => send("peer-{i}", "get {i}\nget {i}\n")))
     expect replies == List.filled_by(4, i => "piece {i} {pieces[i].size}\n{pieces[i]}refused {i}\n")
-    expect send("observer", "stats\n") == "stats peers=4 missing=4 bytes=10 copies=1.00\n"
+    expect_reply("observer", "stats", "stats peers=4 missing=4 bytes=10 copies=1.00")
   })
 }
 
 test "a peer is sent the piece that it was offered, once, and no other" {
   with_server(() => {
-    expect send("a", "join 0 1 2\n") == "joined\noffer 3\n"
-    expect send("a", "get 0\nget 3\nget 3\n") == "refused 0\npiece 3 1\njrefused 3\n"
-    expect send("b", "get 3\n") == "error join first\n"
+    expect_reply("a", "join 0 1 2", "joined\noffer 3")
+    expect_reply("a", "get 0\nget 3\nget 3", "refused 0\npiece 3 1\njrefused 3")
+    expect_reply("b", "get 3", "error join first")
 
     // The piece doesn't count until it's announced.
     expect counts() == "counts 1 1 1 0\n"
@@ -198,25 +198,25 @@ test "a peer is sent the piece that it was offered, once, and no other" {
 
 test "a peer that gets its offered piece elsewhere is offered another" {
   with_server(() => {
-    expect send("a", "join\n") == "joined\noffer 0\n"
-    expect send("a", "have 0 1\nget 0\n") == "offer 2\nrefused 0\n"
+    expect_reply("a", "join", "joined\noffer 0")
+    expect_reply("a", "have 0 1\nget 0", "offer 2\nrefused 0")
     expect send("a", "have 2 3\n") == ""
   })
 }
 
 test "a piece that leaves with a peer, held or promised, is offered again" {
   with_server(() => {
-    expect send("a", "join 0\n") == "joined\noffer 1\n"
-    expect send("b", "join\n") == "joined\noffer 2\n"
+    expect_reply("a", "join 0", "joined\noffer 1")
+    expect_reply("b", "join", "joined\noffer 2")
     close("a")
-    expect send("c", "join\n") == "joined\noffer 0\n"
-    expect send("d", "join\n") == "joined\noffer 1\n"
+    expect_reply("c", "join", "joined\noffer 0")
+    expect_reply("d", "join", "joined\noffer 1")
   })
 }
 
 test "a piece that has changed on the disk isn't sent" {
   with_server(() => {
-    expect send("a", "join\n") == "joined\noffer 0\n"
+    expect_reply("a", "join", "joined\noffer 0")
     since = checkpoint()
     scenarios.write_file("release", each("abXdefghij", "ab"))
     reply = write_bytes("a", "get 0\n", 1s)
@@ -227,7 +227,7 @@ test "a piece that has changed on the disk isn't sent" {
 
 test "a changed piece stops the server, which says why and what it sent" {
   with_server(patience: "5s", () => {
-    expect send("a", "join\nget 0\nhave 0\n") == "joined\noffer 0\npiece 0 3\nabcoffer 1\n"
+    expect_reply("a", "join\nget 0\nhave 0", "joined\noffer 0\npiece 0 3\nabcoffer 1")
     expect send("b", "") == ""
     since = checkpoint()
     scenarios.write_file("release", "abcXefghij")
@@ -278,7 +278,7 @@ test "whatever becomes of the file, a peer gets all of it or the server stops at
   with_server(() => {
     since = checkpoint()
     var readable = copy "abcdefghij".bytes
-    expect send("a", "join\n") == "joined\noffer 0\n"
+    expect_reply("a", "join", "joined\noffer 0")
     for piece, expected in pieces {
       if piece == strikes_at { readable = mishap.strike() }
       header = "piece {piece} {expected.size}\n"
@@ -302,25 +302,25 @@ test "whatever becomes of the file, a peer gets all of it or the server stops at
 
 // Joins as a new peer, and fetches and announces the piece that it expects to be offered.
 fn join_and_fetch(peer: Str, piece: Int) {
-  expect send(peer, "join\n") == "joined\noffer {piece}\n"
+  expect_reply(peer, "join", "joined\noffer {piece}")
   expect send(peer, "get {piece}\n").starts_with("piece {piece} ")
   expect send(peer, "have {piece}\n") == ""
 }
 
 test "a lone peer gets the whole file without waiting" {
   with_server(() => {
-    expect send("a", "join\n") == "joined\noffer 0\n"
+    expect_reply("a", "join", "joined\noffer 0")
     expect send("a", "get 0\n") == "piece 0 3\nabc"
     expect send("a", "have 0\nget 1\n") == "offer 1\npiece 1 3\ndef"
     expect send("a", "have 1\nget 2\n") == "offer 2\npiece 2 3\nghi"
     expect send("a", "have 2\nget 3\n") == "offer 3\npiece 3 1\nj"
-    expect send("a", "have 3\ncounts\n") == "counts 1 1 1 1\n"
+    expect_reply("a", "have 3\ncounts", "counts 1 1 1 1")
   })
 }
 
 test "the peer whose piece turns up at another is rewarded, and the other isn't" {
   with_server(contents: "abcdefghijklm", () => {
-    expect send("c", "join\n") == "joined\noffer 0\n"
+    expect_reply("c", "join", "joined\noffer 0")
     join_and_fetch("a", 1)
     join_and_fetch("b", 2)
     expect send("b", "have 1\n") == ""
@@ -331,9 +331,9 @@ test "the peer whose piece turns up at another is rewarded, and the other isn't"
 
 test "one trade wakes every peer that's waiting on that piece" {
   with_server(contents: "abcdef", () => {
-    expect send("a", "join\n") == "joined\noffer 0\n"
-    expect send("taker", "join\n") == "joined\noffer 1\n"
-    expect send("b", "join\n") == "joined\n"
+    expect_reply("a", "join", "joined\noffer 0")
+    expect_reply("taker", "join", "joined\noffer 1")
+    join("b", [])
 
     // Only a stuck peer is sent a piece that another has.
     wait(20s)
@@ -356,7 +356,7 @@ test "a peer is rewarded even if its neighbor announces the piece first" {
     _ = send("c", "join\n")
     _ = send("b", "join\nhave 0\n")
     expect receive("a") == ""
-    expect send("a", "have 0\n") == "offer 3\n"
+    expect_reply("a", "have 0", "offer 3")
   })
 }
 
@@ -396,7 +396,7 @@ test "a peer that keeps its piece to itself waits out the patience, however it a
     wait(40s)
     join_and_fetch("a", 1)
     wait(28s)
-    expect send("a", "want\nhave 1\nget 0\n") == "refused 0\n"
+    expect_reply("a", "want\nhave 1\nget 0", "refused 0")
     wait(3s)
     expect receive("a") == "offer 0\n"  // By now, b's offer of it has lapsed.
   })
@@ -406,15 +406,15 @@ test "an offer that isn't taken, or a piece that isn't announced, goes to anothe
   with_server(() => {
     _ = send("slow", "join\n{each("", "get 0\n")}")
     wait(20s)
-    expect send("b", "join\n") == "joined\noffer 1\n"
+    expect_reply("b", "join", "joined\noffer 1")
     wait(12s)
-    expect send("slow", "get 0\n") == "withdrawn 0\nrefused 0\n"
-    expect send("c", "join\n") == "joined\noffer 0\n"
+    expect_reply("slow", "get 0", "withdrawn 0\nrefused 0")
+    expect_reply("c", "join", "joined\noffer 0")
 
     // It's offered no more until it asks.
     wait(40s)
     expect receive("slow") == ""
-    expect send("slow", "want\n") == "offer 0\n"
+    expect_reply("slow", "want", "offer 0")
   })
 }
 
@@ -441,7 +441,7 @@ test "a lone peer's offer doesn't lapse" {
     wait(100s)
     expect send("a", "get 0\n") == "piece 0 3\nabc"
     wait(100s)
-    expect send("a", "have 0\n") == "offer 1\n"
+    expect_reply("a", "have 0", "offer 1")
   })
 }
 
@@ -449,7 +449,7 @@ test "a lone peer that loses a piece before announcing it gets it again by recon
   with_server(() => {
     expect send("a", "join 0\nget 1\n") == "joined\noffer 1\npiece 1 3\ndef"
     wait(100s)
-    expect send("a", "want\nget 1\n") == "refused 1\n"
+    expect_reply("a", "want\nget 1", "refused 1")
     close("a")
     expect send("a", "join 0\nget 1\n") == "joined\noffer 1\npiece 1 3\ndef"
   })
@@ -469,16 +469,16 @@ fn expect_news(peer: Str, news: Str, due: MonotonicTime) {
 test "a peer that keeps trading is never offered a spare piece, however it asks" {
   with_server(patience: "5s", () => {
     start = Clock.monotonic()
-    expect send("a", "join 0 1 2 3\n") == "joined\n"
-    expect send("b", "join\n") == "joined\n"
+    join("a", [0, 1, 2, 3])
+    join("b", [])
     expect send("b", "want\n") == ""
-    expect send("b", "get 0\n") == "refused 0\n"
+    expect_reply("b", "get 0", "refused 0")
     for piece in 0..4 {
       wait_until(start, 3s * (piece + 1))
       expect send("b", "have {piece}\n") == ""
     }
 
-    expect send("b", "stats\n") == "stats peers=2 missing=0 bytes=0 copies=0.00\n"
+    expect_reply("b", "stats", "stats peers=2 missing=0 bytes=0 copies=0.00")
     wait(10s)
     expect receive("b") == ""
   })
@@ -486,8 +486,8 @@ test "a peer that keeps trading is never offered a spare piece, however it asks"
 
 test "a reward waits while its piece is promised, and comes at once when that peer leaves" {
   with_server(patience: "5s", () => {
-    expect send("a", "join 1 2\n") == "joined\noffer 0\n"
-    expect send("b", "join\n") == "joined\noffer 3\n"
+    expect_reply("a", "join 1 2", "joined\noffer 0")
+    expect_reply("b", "join", "joined\noffer 3")
     expect send("a", "get 0\nhave 0\n") == "piece 0 3\nabc"
     expect send("b", "have 0\n") == ""
     expect receive("a") == ""
@@ -500,10 +500,10 @@ test "a reward waits while its piece is promised, and comes at once when that pe
 
 test "a peer stays due while it stands by, even if a newcomer lacks its last piece" {
   with_server(patience: "5s", () => {
-    expect send("a", "join\n") == "joined\noffer 0\n"
-    expect send("holder", "join 0 1 2 3\n") == "joined\n"
+    expect_reply("a", "join", "joined\noffer 0")
+    join("holder", [0, 1, 2, 3])
     expect send("a", "get 0\nhave 0\n") == "piece 0 3\nabc"
-    expect send("newcomer", "join 3\n") == "joined\n"
+    join("newcomer", [3])
 
     // Two pieces leave, and each of the two gets one.
     close("holder")
@@ -514,7 +514,7 @@ test "a peer stays due while it stands by, even if a newcomer lacks its last pie
 test "a withdrawn piece goes at once to just one of the peers that stand by" {
   with_server(patience: "5s", () => {
     start = Clock.monotonic()
-    expect send("a", "join 0 1 2\n") == "joined\noffer 3\n"
+    expect_reply("a", "join 0 1 2", "joined\noffer 3")
     wait_until(start, 3s)
     expect tasks.map(["b", "c"], peer => send(peer, "join\n")) == ["joined\n", "joined\n"]
 
@@ -527,15 +527,15 @@ test "a withdrawn piece goes at once to just one of the peers that stand by" {
 
 test "a stuck peer is served at the usual pace until its next trade" {
   with_server(patience: "5s", () => {
-    _ = send("a", "join 0 1 2 3\n")
+    join("a", [0, 1, 2, 3])
     joined_at = Clock.monotonic()
-    expect send("b", "join\n") == "joined\n"
+    join("b", [])
     expect_news("b", "offer 0\n", joined_at + 5s)
-    expect send("b", "get 0\nhave 0\n") == "piece 0 3\nabcoffer 1\n"
+    expect_reply("b", "get 0\nhave 0", "piece 0 3\nabcoffer 1")
 
     traded_at = Clock.monotonic()
     expect send("b", "have 1\n") == ""
-    expect send("b", "get 1\n") == "refused 1\n"
+    expect_reply("b", "get 1", "refused 1")
     expect_news("b", "offer 2\n", traded_at + 5s)
 
     // An offer outlasts a trade for another piece.
@@ -547,10 +547,10 @@ type Milliseconds = Int where 0 <= it < 1000
 
 test "announcing a piece again isn't a trade, whenever the peer joined" (delay: Milliseconds) {
   with_server(patience: "5s", () => {
-    _ = send("a", "join 0 1 2 3\n")
+    join("a", [0, 1, 2, 3])
     wait(Duration.from_ms(delay))
     joined_at = Clock.monotonic()
-    expect send("b", "join 0\n") == "joined\n"
+    join("b", [0])
     for second in 1..=4 {
       wait_until(joined_at, 1s * second)
       expect send("b", "have 0\n") == ""
@@ -563,8 +563,8 @@ test "announcing a piece again isn't a trade, whenever the peer joined" (delay: 
 test "a peer that asks again after a withdrawal stands by, if it has traded since" {
   with_server(patience: "5s", () => {
     start = Clock.monotonic()
-    expect send("a", "join\n") == "joined\noffer 0\n"
-    _ = send("b", "join 0 1 2 3\n")
+    expect_reply("a", "join", "joined\noffer 0")
+    join("b", [0, 1, 2, 3])
     expect_news("a", "withdrawn 0\n", start + 5s)
 
     traded_at = Clock.monotonic()
@@ -575,9 +575,9 @@ test "a peer that asks again after a withdrawal stands by, if it has traded sinc
 
 test "peers that stand by share out the pieces that leave, one each" {
   with_server(() => {
-    _ = send("holder", "join 0 1 2 3\n")
+    join("holder", [0, 1, 2, 3])
     _ = send("other holder", "join 2 3\n")
-    for i in 0..3 { expect send("peer-{i}", "join\n") == "joined\n" }
+    for i in 0..3 { join("peer-{i}", []) }
     news = simulate(only: [], () => {
       close("holder")
       tasks.map(["other holder", "peer-0", "peer-1", "peer-2"], peer => send(peer, "want\n"))
@@ -589,13 +589,13 @@ test "peers that stand by share out the pieces that leave, one each" {
 
 test "the report counts what was sent, including what had to be sent again" {
   with_server(() => {
-    expect send("observer", "stats\n") == "stats peers=0 missing=4 bytes=0 copies=0.00\n"
+    expect_reply("observer", "stats", "stats peers=0 missing=4 bytes=0 copies=0.00")
     _ = send("a", "join\nget 1\nget 0\nhave 0\n")
-    expect send("observer", "stats\n") == "stats peers=1 missing=3 bytes=3 copies=0.30\n"
+    expect_reply("observer", "stats", "stats peers=1 missing=3 bytes=3 copies=0.30")
 
     close("a")
     _ = send("b", "join\nget 0\nhave 0\nget 1\nhave 1\nget 2\nhave 2\nget 3\nhave 3\n")
-    expect send("observer", "stats\n") == "stats peers=1 missing=0 bytes=13 copies=1.30\n"
+    expect_reply("observer", "stats", "stats peers=1 missing=0 bytes=13 copies=1.30")
 
     since = checkpoint()
     send_sigterm()
@@ -612,7 +612,7 @@ fn share(peer: Str, port: Int) {
 
 test "a peer may share at any port, and again at another" {
   with_server(() => {
-    expect_reply("a", "join 0 1 2 3", "joined")
+    join("a", [0, 1, 2, 3])
     for port in [7001, 1, 65_535] { share("a", port) }
   })
 }
@@ -626,7 +626,7 @@ test "a line about trades needs a join first" {
 
 test "a malformed line about trades is a bad command, before a join or after" {
   with_server(() => {
-    if each(true, false) { expect_reply("a", "join 0 1 2 3", "joined") }
+    if each(true, false) { join("a", [0, 1, 2, 3]) }
     line = each(
       "share",
       "share 0",
@@ -718,7 +718,7 @@ test "peers that ask at once get just four introductions to a sharer, and those 
   })
 }
 
-test "a sharer that fails an asker is ruled out until it shares again" {
+test "a sharer that fails an asker is ruled out, and can end that early by sharing again" {
   with_server(patience: "5s", () => {
     for peer in ["a", "b"] { join(peer, [0, 1, 2, 3]) }
     share("b", 7002)
@@ -1100,7 +1100,7 @@ test "an offer that's sent again keeps its deadline" {
   with_server(patience: "5s", () => {
     offered_at = Clock.monotonic()
     expect_reply("a", "join\nshare none", "joined\noffer 0\nsharing none\noffer 0")
-    expect_reply("b", "join 0 1 2 3", "joined")
+    join("b", [0, 1, 2, 3])
     wait(3s)
     expect_reply("a", "share none", "sharing none\noffer 0")
     expect_news("a", "withdrawn 0\n", offered_at + 5s)
@@ -1129,7 +1129,7 @@ test "a stuck receiver is served until its next trade" {
     wait(3s)
     share_none("b")
     expect_news("b", "offer 0\n", joined_at + 5s)
-    expect send("b", "get 0\nhave 0\n") == "piece 0 3\nabcoffer 1\n"
+    expect_reply("b", "get 0\nhave 0", "piece 0 3\nabcoffer 1")
 
     traded_at = Clock.monotonic()
     expect send("b", "have 1\n") == ""
@@ -1237,7 +1237,7 @@ fn with_large_pieces(
 
 test "a large piece is never completed if any chunk of it has changed" {
   with_large_pieces(() => {
-    expect send("a", "join\n") == "joined\noffer 0\n"
+    expect_reply("a", "join", "joined\noffer 0")
     var changed = List.filled(800_000, u8('x'))
     changed[each(0, 200_000, 399_999)] = 'y'
     scenarios.write_file("release", changed)
@@ -1254,16 +1254,16 @@ test "a large piece is never completed if any chunk of it has changed" {
 
 test "a peer that stops reading holds nobody up, and its piece goes to another" {
   with_large_pieces(() => {
-    _ = send("stuck", "join\n")
-    _ = write_bytes("stuck", "get 0\n", 0s)  // This returns without reading.
-    expect send("b", "join\n") == "joined\noffer 1\n"
+    _ = send("stalled", "join\n")
+    _ = write_bytes("stalled", "get 0\n", 0s)  // This returns without reading.
+    expect_reply("b", "join", "joined\noffer 1")
     wait(100s)
     _ = send("b", "\n")
     wait(25s)
-    expect send("c", "join\n") == "joined\noffer 0\n"
+    expect_reply("c", "join", "joined\noffer 0")
 
-    // The chunk that it got stuck in is counted.
-    expect send("observer", "stats\n") == "stats peers=2 missing=2 bytes=65536 copies=0.08\n"
+    // The chunk in which it stopped reading is counted.
+    expect_reply("observer", "stats", "stats peers=2 missing=2 bytes=65536 copies=0.08")
   })
 }
 
@@ -1356,7 +1356,7 @@ test "a peer is answered before its piece is acknowledged, but its patience only
     (line, news) = each(("", "withdrawn 0\n"), ("have", "withdrawn 0\n"), ("have 0\n", "offer 2\n"))
     var slow = SlowPeer.start_download()
     expect_reply("b", "join", "joined\noffer 1")
-    expect send("b", "have 1\n") == "offer 2\n"
+    expect_reply("b", "have 1", "offer 2")
     slow.say("info\n{line}")
     expect slow.finish_download() == "info 1200000 400000 3\n"
 
@@ -1449,7 +1449,7 @@ test "in a shutdown, a peer that announces ahead doesn't go on to another piece"
 test "a changed piece gives other downloads the time to finish that SIGTERM does, and no more" {
   with_large_pieces(() => {
     var slow = SlowPeer.start_download()
-    expect send("b", "join\n") == "joined\noffer 1\n"
+    expect_reply("b", "join", "joined\noffer 1")
     since = checkpoint()
     scenarios.write_file("release", "x".repeat(799_999))
     expect write_bytes("b", "get 1\n", 1s).is_closed()
@@ -1503,7 +1503,7 @@ test "however a peer ends its download, and whenever, the server goes on" (
     }
 
     wait(4m)
-    expect send("next", "join\n") == "joined\noffer 0\n"
+    expect_reply("next", "join", "joined\noffer 0")
     send_sigterm()
     expect since.exit_codes() == [0]
   })
@@ -1733,7 +1733,7 @@ fn Audit.act(edit self, action: Action) {
       @peers.swap_remove(seat)
     }
     :send_bad_line(seat) if @peers.has(seat) => {
-      expect send(seat.name, "have 0 4\n") == "error bad command\n"
+      expect_reply(seat.name, "have 0 4", "error bad command")
       close(seat.name)
       @peers.swap_remove(seat)
     }
