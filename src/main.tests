@@ -1215,6 +1215,17 @@ LateAcks is Net {
   forward keep_open, attach_to_task
 }
 
+// Each large piece is one of these letters, over and over.
+const large_piece_letters = "xyzw"
+
+fn large_piece(piece: Int, size: Size) -> Text {
+  large_piece_letters[piece..piece + 1].repeat(size)
+}
+
+fn large_file(piece_count: Size = 2, piece_size: Size = 400_000) -> List<u8> {
+  List.filled_by(piece_count, piece => large_piece(piece, piece_size)).join("").into_bytes()
+}
+
 // Runs `scenario` against a server whose pieces are by default too large for a socket's buffers.
 fn with_large_pieces(
   scenario: fn(),
@@ -1230,7 +1241,7 @@ fn with_large_pieces(
   scenarios.run(
     () => with Net = LateAcks { until } { main() },
     settings: settings.map(setting => setting[..]),
-    files: [("release", List.filled(piece_size * piece_count, u8('x')))],
+    files: [("release", large_file(piece_count, piece_size))],
     scenario,
   )
 }
@@ -1238,7 +1249,7 @@ fn with_large_pieces(
 test "a large piece is never completed if any chunk of it has changed" {
   with_large_pieces(() => {
     expect_reply("a", "join", "joined\noffer 0")
-    var changed = List.filled(800_000, u8('x'))
+    var changed = large_file()
     changed[each(0, 200_000, 399_999)] = 'y'
     scenarios.write_file("release", changed)
 
@@ -1270,12 +1281,15 @@ test "a peer that stops reading holds nobody up, and its piece goes to another" 
 // A peer on a slow link. It has a plain socket, since a named connection reads all that it can.
 type SlowPeer { socket: net.Conn, received: List<u8> = [] }
 
-// Joins as the first peer and asks for piece 0, but reads nothing.
-fn SlowPeer.start_download() -> SlowPeer {
+// Connects and sends this text, but reads nothing.
+fn SlowPeer.connect(text: Str) -> SlowPeer {
   peer = SlowPeer { socket: net.connect("127.0.0.1", 8090) }
-  peer.say("join\nget 0\n")
+  peer.say(text)
   peer
 }
+
+// Joins as the first peer, and asks for piece 0.
+fn SlowPeer.start_download() -> SlowPeer { SlowPeer.connect("join\nget 0\n") }
 
 fn SlowPeer.say(self, text: Str) {
   @socket.add(text)
@@ -1287,10 +1301,25 @@ fn SlowPeer.read_more(edit self) -> Bool {
   tasks.limit_waits(200ms, () => Net.read(@socket, edit @received, 64 << 10)) is :ok(_)
 }
 
+fn SlowPeer.read_all(edit self) {
+  while @read_more() {}
+}
+
+// Returns all that it has been sent, with each whole piece written as in "<piece 0>".
+fn SlowPeer.read_transcript(edit self, piece_size: Size = 400_000) -> Text {
+  @read_all()
+  var text = @received.utf8_lossy()
+  for piece in 0..large_piece_letters.size {
+    text = text.replace(large_piece(piece, piece_size), "<piece {piece}>")
+  }
+
+  text
+}
+
 // Expects the whole piece, and returns what has come after it.
 fn SlowPeer.finish_download(edit self) -> Text {
-  while @read_more() {}
-  rest = @received.strip_prefix("joined\noffer 0\npiece 0 400000\n{"x".repeat(400_000)}")
+  @read_all()
+  rest = @received.strip_prefix("joined\noffer 0\npiece 0 400000\n{large_piece(0, 400_000)}")
   (rest else panic("the piece was cut short or damaged")).utf8_lossy()
 }
 
@@ -1328,7 +1357,7 @@ test "a slow reader that sends an empty line now and then gets its piece" {
     // At the slower pace, it's over a minute before its system makes room for more.
     bytes_per_read = each(500, 50)
     var slow = SlowPeer.start_download(), reads = 0
-    expected = "joined\noffer 0\npiece 0 262144\n{"x".repeat(262_144)}"
+    expected = "joined\noffer 0\npiece 0 262144\n{large_piece(0, 262_144)}"
     while slow.received.size < expected.size {
       expect Net.read(slow.socket, edit slow.received, bytes_per_read) is :ok(_)
       wait(250ms)
@@ -1451,7 +1480,7 @@ test "a changed piece gives other downloads the time to finish that SIGTERM does
     var slow = SlowPeer.start_download()
     expect_reply("b", "join", "joined\noffer 1")
     since = checkpoint()
-    scenarios.write_file("release", "x".repeat(799_999))
+    scenarios.write_file("release", large_file()[..799_999])
     expect write_bytes("b", "get 1\n", 1s).is_closed()
 
     if each(true, false) {
@@ -1474,7 +1503,7 @@ test "a peer that's dropped in the middle of a piece is reset, and sent no messa
     }
 
     wait(11s)
-    while slow.read_more() {}
+    slow.read_all()
     expect slow.received.size < 400_000 and not slow.received.contains("error")
     expect Net.peek(slow.socket) is :broken
   })
@@ -1520,45 +1549,26 @@ test "only so many queries wait for a piece, and then the peer's lines do too" {
 }
 
 test "lines that are sent ahead of a download are answered in order, each after its piece" {
-  (first, second) = ("x".repeat(1 << 20), "y".repeat(1 << 20))
-  scenarios.run(
-    main,
-    settings: ["--listen", "127.0.0.1:8090", "--file", "release", "--piece-size", "1048576"],
-    files: [("release", (first + second).bytes)],
-    () => {
-      var slow = SlowPeer { socket: net.connect("127.0.0.1", 8090) }
-      slow.socket.add("join\nget 0\nhave 0\nget 1\nhave 1\nstats\n")
-      wait(500ms)
-      while slow.read_more() {}
-      expect slow.received.replace(first, "X").replace(second, "Y").utf8_lossy()
-        == "joined\noffer 0\npiece 0 1048576\nXoffer 1\npiece 1 1048576\nY"
-          + "stats peers=1 missing=0 bytes=2097152 copies=1.00\n"
-    },
-  )
+  with_large_pieces(piece_size: 1 << 20, () => {
+    var slow = SlowPeer.connect("join\nget 0\nhave 0\nget 1\nhave 1\nstats\n")
+    wait(300ms)
+    expect slow.read_transcript(1 << 20)
+      == "joined\noffer 0\npiece 0 1048576\n<piece 0>offer 1\npiece 1 1048576\n<piece 1>"
+        + "stats peers=1 missing=0 bytes=2097152 copies=1.00\n"
+  })
 }
 
 test "a `find` during a download waits its turn, and a later `have` doesn't wait for it" {
-  (first, second) = ("x".repeat(1 << 20), "y".repeat(1 << 20))
-  scenarios.run(
-    main,
-    settings: [
-      "--listen", "127.0.0.1:8090", "--file", "release", "--piece-size", "1048576",
-      "--patience", "5s",
-    ],
-    files: [("release", (first + second).bytes)],
-    () => {
-      var slow = SlowPeer { socket: net.connect("127.0.0.1", 8090) }
-      slow.say("join\n")
-      join("b", [1])
-      share("b", 7002)
-      slow.socket.add("get 0\nfind\nhave 0\n")
-      wait(500ms)
-      expect_reply("b", "counts", "counts 1 1")
-      while slow.read_more() {}
-      expect slow.received.replace(first, "X").utf8_lossy()
-        == "joined\noffer 0\npiece 0 1048576\nXsource 1 127.0.0.1:7002\n"
-    },
-  )
+  with_large_pieces(piece_size: 1 << 20, patience: "5s", () => {
+    var slow = SlowPeer.connect("join\n")
+    join("b", [1])
+    share("b", 7002)
+    slow.socket.add("get 0\nfind\nhave 0\n")
+    wait(500ms)
+    expect_reply("b", "counts", "counts 1 1")
+    expect slow.read_transcript(1 << 20)
+      == "joined\noffer 0\npiece 0 1048576\n<piece 0>source 1 127.0.0.1:7002\n"
+  })
 }
 
 test "`share`, `find` and `failed` take effect after a download, when they're answered" {
@@ -1577,30 +1587,27 @@ test "`share`, `find` and `failed` take effect after a download, when they're an
 
 test "a `failed` that waits behind a download until its introduction lapses rules nobody out" {
   with_large_pieces(piece_size: 16 << 20, patience: "2s", () => {
-    var slow = SlowPeer { socket: net.connect("127.0.0.1", 8090) }
-    slow.say("join\n")
+    var slow = SlowPeer.connect("join\n")
     join("a", [0, 1])
     share("a", 7001)
     slow.say("find\n")
     slow.socket.add("get 0\nfailed 1\n")
     wait(3.5s)
-    while slow.read_more() {}
+    slow.read_all()
     slow.say("find\n")
-    expect slow.read_more()
 
     source = "source 1 127.0.0.1:7001\n"
-    expect slow.received
-      == "joined\noffer 0\n{source}piece 0 16777216\n{"x".repeat(16 << 20)}noted 1\n{source}"
+    expect slow.read_transcript(16 << 20)
+      == "joined\noffer 0\n{source}piece 0 16777216\n<piece 0>noted 1\n{source}"
   })
 }
 
 test "`share none` takes effect after a download, when it's answered" {
   with_large_pieces(() => {
-    var slow = SlowPeer { socket: net.connect("127.0.0.1", 8090) }
-    slow.say("join\nshare 7001\nget 0\nshare none\nhave 0\n")
+    var slow = SlowPeer.connect("join\nshare 7001\nget 0\nshare none\nhave 0\n")
     join("b", [1])
     expect_source("b", 0, 7001)
-    while slow.read_more() {}
+    slow.read_all()
     expect slow.received.ends_with("xsharing none\n")
     join("c", [1])
     expect_no_source("c")
@@ -1609,13 +1616,12 @@ test "`share none` takes effect after a download, when it's answered" {
 
 test "a sharer that passes its piece on before the sending has ended is rewarded after it" {
   with_large_pieces(piece_count: 4, () => {
-    var slow = SlowPeer { socket: net.connect("127.0.0.1", 8090) }
-    slow.say("join\nshare 7001\nget 0\nhave 0\n")
+    var slow = SlowPeer.connect("join\nshare 7001\nget 0\nhave 0\n")
     expect_reply("b", "join", "joined\noffer 1")
     expect_reply("c", "join", "joined\noffer 2")
     expect_source("b", 0, 7001)
     expect send("b", "have 0\n") == ""
-    while slow.read_more() {}
+    slow.read_all()
     expect slow.received.ends_with("xoffer 3\n")
   })
 }
@@ -1938,8 +1944,7 @@ test "a peer that's being sent a piece is dropped just if it neither reads nor s
   piece_size = piece_sizes[size_choice]
   with_large_pieces(piece_size: piece_size, () => {
     (lines, replies) = extra.exchange(piece_size)
-    var slow = SlowPeer { socket: net.connect("127.0.0.1", 8090) }
-    slow.say("join\nget 0\n{lines}")
+    var slow = SlowPeer.connect("join\nget 0\n{lines}")
     for sign in signs {
       wait(1m)
 
@@ -1956,9 +1961,8 @@ test "a peer that's being sent a piece is dropped just if it neither reads nor s
       expect send("observer", "stats\n").starts_with("stats peers=0 ")
     } else {
       wait(1m)
-      while slow.read_more() {}
-      expect slow.received.replace("x".repeat(piece_size), "X").utf8_lossy()
-        == "joined\noffer 0\npiece 0 {piece_size}\nX{replies}"
+      expect slow.read_transcript(piece_size)
+        == "joined\noffer 0\npiece 0 {piece_size}\n<piece 0>{replies}"
     }
   })
 }
@@ -1972,7 +1976,8 @@ test "whatever a peer sends ahead of a download, it gets the replies that it wou
   are_acks_late: Bool,
 ) {
   with_large_pieces(piece_count: 4, acks_late_for: if are_acks_late { 1m } else { 0s }, () => {
-    var lines = "", replies = "joined\npiece 0 400000\nX", held = Set<Int>(), fetched = Set.of([0])
+    var lines = "", replies = "joined\npiece 0 400000\n<piece 0>"
+    var held = Set<Int>(), fetched = Set.of([0])
     for errand in errands {
       on_offer = List.filled_by(4, piece => piece).first_where(piece => not held.has(piece))
       match errand {
@@ -1980,7 +1985,9 @@ test "whatever a peer sends ahead of a download, it gets the replies that it wou
           piece = if errand is :get(asked) { Int(asked) } else { on_offer else continue }
           lines.add("get {piece}\n")
           is_granted = piece == on_offer and fetched.add(piece)
-          replies.add(if is_granted { "piece {piece} 400000\nX" } else { "refused {piece}\n" })
+          replies.add(
+            if is_granted { "piece {piece} 400000\n<piece {piece}>" } else { "refused {piece}\n" }
+          )
           if errand is :fetch_next and held.add(piece) { lines.add("have {piece}\n") }
         }
         :remark(remark) => {
@@ -2002,14 +2009,13 @@ test "whatever a peer sends ahead of a download, it gets the replies that it wou
     // No reply waits for an acknowledgment, except one that ends the connection.
     var slow = SlowPeer.start_download()
     slow.say(lines)
-    while slow.read_more() {}
     if errands.has(:bad_line) {
+      slow.read_all()
       wait(1m)
-      while slow.read_more() {}
     }
 
     // An offer may come between any two replies.
-    var received = slow.received.replace("x".repeat(400_000), "X")
+    var received = slow.read_transcript()
     for piece in 0..4 { received = received.replace("offer {piece}\n", "") }
     expect received == replies
   })
