@@ -1,28 +1,79 @@
-// These tests run the real main on a simulated network and clock, so a wait takes no time and a
-// race can be repeated.
+// A scene runs the real main on a simulated network and clock, so a wait takes no time and a race
+// can be repeated. This file starts the server for them, and tests how it starts and stops.
+// scenes/ has a file for each other subject.
 import io
 import net
 import tasks
 import server/scenarios { checkpoint, close, run_command, send_sigterm, wait, write_bytes }
+import ./scenes/peers {
+  Milliseconds, Piece, Pieces, counts, expect_news, expect_no_source, expect_reply, expect_source,
+  join, join_and_fetch, listed, receive, send, share, share_none, wait_until,
+}
+import ./scenes/slow_peer { SlowPeer }
 
 with scenarios
 
-const pieces: List<Text> = ["abc", "def", "ghi", "j"]
+pub const pieces: List<Text> = ["abc", "def", "ghi", "j"]
 
 // Runs `scenario` against a server whose file is cut into pieces of three bytes. By default, they
 // are `pieces`.
-fn with_server(scenario: fn(), contents: Str = "abcdefghij", patience: Str? = none) {
+pub fn with_server(scenario: fn(), contents: Str = "abcdefghij", patience: Str? = none) {
   var settings: List<Str> = ["--listen", "127.0.0.1:8090", "--file", "release", "--piece-size", "3"]
   if patience is some(duration) { settings.extend(["--patience", duration]) }
   scenarios.run(main, settings: settings, files: [("release", contents.bytes)], scenario)
 }
 
-// Sends text on the named connection, which stays open, and returns what arrives within 200 ms.
-fn send(connection: Str, text: Str) -> Text {
-  write_bytes(connection, text, 200ms).bytes().utf8_lossy()
+// The server's network, on which every peer's system holds back its acknowledgment of the last
+// packet until this time. A real one does so for 40 ms or more, if it has nothing to send.
+type LateAcks { until: MonotonicTime }
+
+LateAcks is Net {
+  fn unacked_bytes(self, socket: net.Conn) -> Int {
+    last_packet = if Clock.monotonic() < @until {
+      min(Net.bytes_written(socket), 65_535)
+    } else {
+      0
+    }
+
+    max(Net.unacked_bytes(socket), last_packet)
+  }
+
+  forward listen, listen_as, accept, connect, connect_public, read, read_some, peek, write
+  forward write_pieces, write_counted, write_some, wait_for_any, wait_for_close, bytes_written
+  forward peer_key, cancel_on_close, shutdown, cancel_holder, close, reset_on_close, is_open
+  forward keep_open, attach_to_task
 }
 
-fn receive(connection: Str) -> Text { send(connection, "") }
+// Each large piece is one of these letters, over and over.
+pub const large_piece_letters = "xyzw"
+
+pub fn large_piece(piece: Int, size: Size) -> Text {
+  large_piece_letters[piece..piece + 1].repeat(size)
+}
+
+pub fn large_file(piece_count: Size = 2, piece_size: Size = 400_000) -> List<u8> {
+  List.filled_by(piece_count, piece => large_piece(piece, piece_size)).join("").into_bytes()
+}
+
+// Runs `scenario` against a server whose pieces are by default too large for a socket's buffers.
+pub fn with_large_pieces(
+  scenario: fn(),
+  piece_count: Size = 2,
+  piece_size: Size = 400_000,
+  acks_late_for: Duration = 0s,
+  patience: Str? = none,
+) {
+  var settings: List<Text> = ["--listen", "127.0.0.1:8090", "--file", "release"]
+  settings.extend(["--piece-size", "{piece_size}"])
+  if patience is some(duration) { settings.extend(["--patience", duration]) }
+  until = Clock.monotonic() + acks_late_for
+  scenarios.run(
+    () => with Net = LateAcks { until } { main() },
+    settings: settings.map(setting => setting[..]),
+    files: [("release", large_file(piece_count, piece_size))],
+    scenario,
+  )
+}
 
 test "anyone can ask for the file's layout and a piece's hash" {
   with_server(() => {
@@ -105,8 +156,6 @@ test "a shutdown doesn't wait for an idle client" {
     expect receive("a") == "error shutting down\n"
   })
 }
-
-fn counts() -> Text { send("observer", "counts\n") }
 
 test "counts follow the peers' announcements, and a repeated one counts once" {
   with_server(() => {
@@ -300,13 +349,6 @@ test "whatever becomes of the file, a peer gets all of it or the server stops at
   })
 }
 
-// Joins as a new peer, and fetches and announces the piece that it expects to be offered.
-fn join_and_fetch(peer: Str, piece: Int) {
-  expect_reply(peer, "join", "joined\noffer {piece}")
-  expect send(peer, "get {piece}\n").starts_with("piece {piece} ")
-  expect send(peer, "have {piece}\n") == ""
-}
-
 test "a lone peer gets the whole file without waiting" {
   with_server(() => {
     expect_reply("a", "join", "joined\noffer 0")
@@ -455,17 +497,6 @@ test "a lone peer that loses a piece before announcing it gets it again by recon
   })
 }
 
-// Sleeps until this long after `start`.
-fn wait_until(start: MonotonicTime, time: Duration) { wait(start + time - Clock.monotonic()) }
-
-// Expects the peer's next news to be `news`, and to come in the second after `due`.
-fn expect_news(peer: Str, news: Str, due: MonotonicTime) {
-  reply = scenarios.write_bytes_until(peer, "", 1m, reply => reply.bytes().ends_with("\n"))
-  expect reply.bytes() == news
-  arrived_at = Clock.monotonic() - 100ms  // The read ends after that much silence.
-  expect due <= arrived_at <= due + 1s
-}
-
 test "a peer that keeps trading is never offered a spare piece, however it asks" {
   with_server(patience: "5s", () => {
     start = Clock.monotonic()
@@ -543,8 +574,6 @@ test "a stuck peer is served at the usual pace until its next trade" {
   })
 }
 
-type Milliseconds = Int where 0 <= it < 1000
-
 test "announcing a piece again isn't a trade, whenever the peer joined" (delay: Milliseconds) {
   with_server(patience: "5s", () => {
     join("a", [0, 1, 2, 3])
@@ -603,13 +632,6 @@ test "the report counts what was sent, including what had to be sent again" {
   })
 }
 
-// Sends a line, and expects just this line in reply.
-fn expect_reply(peer: Str, line: Str, reply: Str) { expect send(peer, "{line}\n") == "{reply}\n" }
-
-fn share(peer: Str, port: Int) {
-  expect_reply(peer, "share {port}", "sharing 127.0.0.1:{port}")
-}
-
 test "a peer may share at any port, and again at another" {
   with_server(() => {
     join("a", [0, 1, 2, 3])
@@ -642,15 +664,6 @@ test "a malformed line about trades is a bad command, before a join or after" {
     expect reply.bytes() == "error bad command\n" and reply.is_closed()
   })
 }
-
-fn expect_source(peer: Str, piece: Int, port: Int) {
-  expect_reply(peer, "find", "source {piece} 127.0.0.1:{port}")
-}
-
-fn expect_no_source(peer: Str) { expect_reply(peer, "find", "source none") }
-
-// Joins a swarm in which the peer is offered nothing.
-fn join(peer: Str, brought: [Piece]) { expect_reply(peer, "join{listed(brought)}", "joined") }
 
 test "a peer is introduced to a sharer for each piece, which costs the server nothing" {
   with_server(patience: "5s", () => {
@@ -951,8 +964,6 @@ test "a trade after its introduction has failed still rewards the peer that wait
   })
 }
 
-fn share_none(peer: Str) { expect_reply(peer, "share none", "sharing none") }
-
 test "a receiver gets pieces by `find`, and counts as a peer" {
   with_server(() => {
     join("a", [0, 1, 2, 3])
@@ -1194,58 +1205,6 @@ test "a piece that only receivers hold goes after one that nobody holds, and bef
   })
 }
 
-// The server's network, on which every peer's system holds back its acknowledgment of the last
-// packet until this time. A real one does so for 40 ms or more, if it has nothing to send.
-type LateAcks { until: MonotonicTime }
-
-LateAcks is Net {
-  fn unacked_bytes(self, socket: net.Conn) -> Int {
-    last_packet = if Clock.monotonic() < @until {
-      min(Net.bytes_written(socket), 65_535)
-    } else {
-      0
-    }
-
-    max(Net.unacked_bytes(socket), last_packet)
-  }
-
-  forward listen, listen_as, accept, connect, connect_public, read, read_some, peek, write
-  forward write_pieces, write_counted, write_some, wait_for_any, wait_for_close, bytes_written
-  forward peer_key, cancel_on_close, shutdown, cancel_holder, close, reset_on_close, is_open
-  forward keep_open, attach_to_task
-}
-
-// Each large piece is one of these letters, over and over.
-const large_piece_letters = "xyzw"
-
-fn large_piece(piece: Int, size: Size) -> Text {
-  large_piece_letters[piece..piece + 1].repeat(size)
-}
-
-fn large_file(piece_count: Size = 2, piece_size: Size = 400_000) -> List<u8> {
-  List.filled_by(piece_count, piece => large_piece(piece, piece_size)).join("").into_bytes()
-}
-
-// Runs `scenario` against a server whose pieces are by default too large for a socket's buffers.
-fn with_large_pieces(
-  scenario: fn(),
-  piece_count: Size = 2,
-  piece_size: Size = 400_000,
-  acks_late_for: Duration = 0s,
-  patience: Str? = none,
-) {
-  var settings: List<Text> = ["--listen", "127.0.0.1:8090", "--file", "release"]
-  settings.extend(["--piece-size", "{piece_size}"])
-  if patience is some(duration) { settings.extend(["--patience", duration]) }
-  until = Clock.monotonic() + acks_late_for
-  scenarios.run(
-    () => with Net = LateAcks { until } { main() },
-    settings: settings.map(setting => setting[..]),
-    files: [("release", large_file(piece_count, piece_size))],
-    scenario,
-  )
-}
-
 test "a large piece is never completed if any chunk of it has changed" {
   with_large_pieces(() => {
     expect_reply("a", "join", "joined\noffer 0")
@@ -1276,51 +1235,6 @@ test "a peer that stops reading holds nobody up, and its piece goes to another" 
     // The chunk in which it stopped reading is counted.
     expect_reply("observer", "stats", "stats peers=2 missing=2 bytes=65536 copies=0.08")
   })
-}
-
-// A peer on a slow link. It has a plain socket, since a named connection reads all that it can.
-type SlowPeer { socket: net.Conn, received: List<u8> = [] }
-
-// Connects and sends this text, but reads nothing.
-fn SlowPeer.connect(text: Str) -> SlowPeer {
-  peer = SlowPeer { socket: net.connect("127.0.0.1", 8090) }
-  peer.say(text)
-  peer
-}
-
-// Joins as the first peer, and asks for piece 0.
-fn SlowPeer.start_download() -> SlowPeer { SlowPeer.connect("join\nget 0\n") }
-
-fn SlowPeer.say(self, text: Str) {
-  @socket.add(text)
-  wait(200ms)
-}
-
-// Reads up to 64 KB, and returns whether there was anything to read.
-fn SlowPeer.read_more(edit self) -> Bool {
-  tasks.limit_waits(200ms, () => Net.read(@socket, edit @received, 64 << 10)) is :ok(_)
-}
-
-fn SlowPeer.read_all(edit self) {
-  while @read_more() {}
-}
-
-// Returns all that it has been sent, with each whole piece written as in "<piece 0>".
-fn SlowPeer.read_transcript(edit self, piece_size: Size = 400_000) -> Text {
-  @read_all()
-  var text = @received.utf8_lossy()
-  for piece in 0..large_piece_letters.size {
-    text = text.replace(large_piece(piece, piece_size), "<piece {piece}>")
-  }
-
-  text
-}
-
-// Expects the whole piece, and returns what has come after it.
-fn SlowPeer.finish_download(edit self) -> Text {
-  @read_all()
-  rest = @received.strip_prefix("joined\noffer 0\npiece 0 400000\n{large_piece(0, 400_000)}")
-  (rest else panic("the piece was cut short or damaged")).utf8_lossy()
 }
 
 test "what a peer announces while it's being sent a piece counts at once" {
@@ -1627,8 +1541,6 @@ test "a sharer that passes its piece on before the sending has ended is rewarded
 }
 
 type Seat = ann | bo | cy
-type Piece = Int where 0 <= it < 4
-type Pieces = List<Piece> where it.size <= 4
 
 type Action =
   | join(Seat, Pieces)
@@ -1664,8 +1576,6 @@ type Audit {
   offered: List<(Seat, Int)> = [],
   withdrawn: List<Int> = [],
 }
-
-fn listed(numbers: [Piece]) -> Text { numbers.map(number => " {number}").join("") }
 
 fn Audit.hear(edit self, seat: Seat, news: Str) {
   edit peer = @peers[seat]
@@ -1914,6 +1824,7 @@ test "whatever a peer says during a download, and however long that takes, the s
 
 // Some of these pieces fit in the sockets' buffers, some just fill them, and some are far larger.
 type PieceSizeChoice = Int where 0 <= it < 5
+
 const piece_sizes: List<Size> = [40_000, 65_480, 65_536, 131_072, 400_000]
 
 // What a peer may send along with its `get`. The server reads no line past the last two.
