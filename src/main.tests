@@ -1,7 +1,6 @@
 // A scene runs the real main on a simulated network and clock, so a wait takes no time and a race
 // can be repeated. This file starts the server for them, and tests how it starts and stops.
 // scenes/ has a file for each other subject.
-import io
 import net
 import tasks
 import server/scenarios { checkpoint, close, run_command, send_sigterm, wait, write_bytes }
@@ -75,62 +74,6 @@ pub fn with_large_pieces(
   )
 }
 
-test "anyone can ask for the file's layout and a piece's hash" {
-  with_server(() => {
-    expect_reply("a", "info", "info 10 3 4")
-    expect send("a", "hash 0\r\n")
-      == "hash 0 ba7816bf8f01cfea414140de5dae2223b00361a396177a9cb410ff61f20015ad\n"
-    expect send("a", "hash 3\n")
-      == "hash 3 189f40034be7a199f1fa9891668ee3ab6049f82d38c68be70f596eab2e1857b7\n"
-  })
-}
-
-test "a bad line closes the connection" {
-  with_server(() => {
-    reply = write_bytes("a", "hash 4\ninfo\n", 1s)
-    expect reply.bytes() == "error bad command\n" and reply.is_closed()
-    expect_reply("b", "hash {"0".repeat(100)}", "error line too long")
-  })
-}
-
-test "a tab may separate numbers, which may have leading zeros, but it doesn't end a command" {
-  with_server(patience: "5s", () => {
-    expect_reply("a", "join 01\t2", "joined\noffer 0")
-    expect_reply("a", "share 07", "sharing 127.0.0.1:7")
-    expect_reply("a", "counts", "counts 0 1 1 0")
-    reply = write_bytes("b", "join\t1\n", 1s)
-    expect reply.bytes() == "error bad command\n" and reply.is_closed()
-  })
-}
-
-test "an HTTP request is closed with nothing sent, and disturbs no peer" {
-  with_server(patience: "5s", () => {
-    expect_reply("a", "join", "joined\noffer 0")
-    reply = write_bytes("b", "GET / HTTP/1.1\r\n", 1s)
-    expect reply.bytes().is_empty() and reply.is_closed()
-    expect send("a", "get 0\n") == "piece 0 3\nabc"
-  })
-}
-
-test "a line may have 64 bytes, and 6 more for each piece" {
-  with_server(() => {
-    expect_reply("a", "{"join 0 1 2".pad_end(88)}", "joined\noffer 3")
-    expect_reply("a", "{"have 3".pad_end(88)}\ncounts", "counts 1 1 1 1")
-    expect_reply("a", "{"have 3".pad_end(89)}", "error line too long")
-  })
-}
-
-test "a client is dropped after two silent minutes, and an empty line keeps it" {
-  with_server(() => {
-    for name in ["silent", "alive"] { _ = send(name, "info\n") }
-    wait(100s)
-    expect send("alive", "\n") == ""
-    wait(30s)
-    expect receive("silent") == "error silent too long\n"
-    expect_reply("alive", "info", "info 10 3 4")
-  })
-}
-
 test "a file that can't be seeded stops the server from starting" {
   large = List.filled(65_537, u8(0))
   scenarios.run(main, autostart: false, files: [("empty", []), ("folder/large", large)], () => {
@@ -157,48 +100,6 @@ test "a shutdown doesn't wait for an idle client" {
   })
 }
 
-test "counts follow the peers' announcements, and a repeated one counts once" {
-  with_server(() => {
-    expect counts() == "counts 0 0 0 0\n"
-    _ = send("a", "join 0 1 1\n")
-    _ = send("b", "join\nhave 1 3\nhave 3\n")
-    expect counts() == "counts 1 2 0 1\n"
-
-    close("a")
-    expect counts() == "counts 0 1 0 1\n"
-  })
-}
-
-test "a peer's pieces leave with it, however its connection ends" {
-  with_server(() => {
-    _ = send("a", "join 0\n")
-    expect counts() == "counts 1 0 0 0\n"
-    _ = send("a", each("have 1 4\n", "join 1\n", "have 1{" ".repeat(100)}\n", "have 1", ""))
-    close("observer")
-    wait(121s)
-    expect counts() == "counts 0 0 0 0\n"
-  })
-}
-
-test "a client has to join before it announces, and can't join twice" {
-  with_server(() => {
-    expect_reply("a", "have 0", "error join first")
-    expect_reply("b", "join 0 1 2 3\njoin", "joined\nerror already joined")
-    expect counts() == "counts 0 0 0 0\n"
-  })
-}
-
-test "counts stay exact when peers join, announce and leave at once" {
-  with_server(() => {
-    _ = simulate(only: [], () => tasks.map_index(4, i => {
-      _ = send("peer-{i}", "join 0\nhave {i}\n")
-      if i == 2 { close("peer-2") }
-    }))
-
-    expect counts() == "counts 3 1 0 1\n"
-  })
-}
-
 test "a newcomer gets a piece that's neither held nor promised, or once it's stuck, the rarest" {
   with_server(() => {
     expect_reply("a", "join 0", "joined\noffer 1")
@@ -221,16 +122,6 @@ test "peers that join at once are offered different pieces" {
   with_server(() => {
     replies = simulate(only: [], () => tasks.map_index(4, i => send("peer-{i}", "join\n")))
     expect replies.sorted() == List.filled_by(4, piece => "joined\noffer {piece}\n")
-  })
-}
-
-test "peers that fetch at once each get their own piece, and the report adds them up" {
-  with_server(() => {
-    for i in 0..4 { _ = send("peer-{i}", "join\n") }
-    replies =
-      simulate(only: [], () => tasks.map_index(4, i => send("peer-{i}", "get {i}\nget {i}\n")))
-    expect replies == List.filled_by(4, i => "piece {i} {pieces[i].size}\n{pieces[i]}refused {i}\n")
-    expect_reply("observer", "stats", "stats peers=4 missing=4 bytes=10 copies=1.00")
   })
 }
 
@@ -260,92 +151,6 @@ test "a piece that leaves with a peer, held or promised, is offered again" {
     close("a")
     expect_reply("c", "join", "joined\noffer 0")
     expect_reply("d", "join", "joined\noffer 1")
-  })
-}
-
-test "a piece that has changed on the disk isn't sent" {
-  with_server(() => {
-    expect_reply("a", "join", "joined\noffer 0")
-    since = checkpoint()
-    scenarios.write_file("release", each("abXdefghij", "ab"))
-    reply = write_bytes("a", "get 0\n", 1s)
-    expect reply.is_closed() and not reply.bytes().contains("ab")
-    expect since.was_logged("piece 0 has changed") and since.exit_codes() == [1]
-  })
-}
-
-test "a changed piece stops the server, which says why and what it sent" {
-  with_server(patience: "5s", () => {
-    expect_reply("a", "join\nget 0\nhave 0", "joined\noffer 0\npiece 0 3\nabcoffer 1")
-    expect send("b", "") == ""
-    since = checkpoint()
-    scenarios.write_file("release", "abcXefghij")
-
-    reply = write_bytes("a", "get 1\n", 1s)
-    expect reply.is_closed() and "piece 1 3\n".starts_with(reply.bytes())
-    expect receive("b") == "error shutting down\n"
-    wait(4s)
-    expect since.was_logged("piece 1 has changed")
-    expect since.output() == "sent 0.30 copies (3 bytes)\n"
-    expect since.exit_codes() == [1]
-  })
-}
-
-type Offset = Int where 0 <= it < 10
-type Mishap = overwrite(Offset) | truncate(Offset) | append | delete | replace | read_error
-
-// Returns what the server can then read of the file that it opened.
-fn Mishap.strike(self) -> List<u8> {
-  var contents = copy "abcdefghij".bytes
-  match self {
-    :overwrite(at) => contents[at] = 'X'
-    :truncate(size) => contents.truncate(size)
-    :append => contents.push('k')
-    :delete => {
-      io.remove("release")
-      return contents
-    }
-    :replace => {
-      scenarios.write_file("other", "XXXXXXXXXX")
-      io.rename("other", "release")
-      return contents
-    }
-    :read_error => {
-      Disk.read_at.answer_next(:failed(:other))
-      return []
-    }
-  }
-
-  scenarios.write_file("release", contents)
-  contents
-}
-
-test "whatever becomes of the file, a peer gets all of it or the server stops at the bad piece" (
-  mishap: Mishap,
-  strikes_at: Piece,
-) {
-  with_server(() => {
-    since = checkpoint()
-    var readable = copy "abcdefghij".bytes
-    expect_reply("a", "join", "joined\noffer 0")
-    for piece, expected in pieces {
-      if piece == strikes_at { readable = mishap.strike() }
-      header = "piece {piece} {expected.size}\n"
-      reply = write_bytes("a", "get {piece}\n", 1s)
-      if readable.slice(3 * piece, 3 * piece + expected.size) != expected.bytes {
-        expect reply.is_closed() and header.starts_with(reply.bytes())
-        wait(4s)
-        expect since.exit_codes() == [1] and since.was_logged("piece {piece} ")
-        expect since.output() == "sent 0.{3 * piece}0 copies ({3 * piece} bytes)\n"
-        return
-      }
-
-      expect reply.bytes() == header + expected
-      _ = send("a", "have {piece}\n")
-    }
-
-    send_sigterm()
-    expect since.exit_codes() == [0]
   })
 }
 
@@ -616,52 +421,10 @@ test "peers that stand by share out the pieces that leave, one each" {
   })
 }
 
-test "the report counts what was sent, including what had to be sent again" {
-  with_server(() => {
-    expect_reply("observer", "stats", "stats peers=0 missing=4 bytes=0 copies=0.00")
-    _ = send("a", "join\nget 1\nget 0\nhave 0\n")
-    expect_reply("observer", "stats", "stats peers=1 missing=3 bytes=3 copies=0.30")
-
-    close("a")
-    _ = send("b", "join\nget 0\nhave 0\nget 1\nhave 1\nget 2\nhave 2\nget 3\nhave 3\n")
-    expect_reply("observer", "stats", "stats peers=1 missing=0 bytes=13 copies=1.30")
-
-    since = checkpoint()
-    send_sigterm()
-    expect since.output() == "sent 1.30 copies (13 bytes)\n"
-  })
-}
-
 test "a peer may share at any port, and again at another" {
   with_server(() => {
     join("a", [0, 1, 2, 3])
     for port in [7001, 1, 65_535] { share("a", port) }
-  })
-}
-
-test "a line about trades needs a join first" {
-  with_server(() => {
-    reply = write_bytes("a", "{each("share 7001", "share none", "find", "failed 0")}\ninfo\n", 1s)
-    expect reply.bytes() == "error join first\n" and reply.is_closed()
-  })
-}
-
-test "a malformed line about trades is a bad command, before a join or after" {
-  with_server(() => {
-    if each(true, false) { join("a", [0, 1, 2, 3]) }
-    line = each(
-      "share",
-      "share 0",
-      "share 65536",
-      "share 10.0.0.1:7001",
-      "share None",
-      "share none 7001",
-      "find 0",
-      "failed",
-      "failed 4",
-    )
-    reply = write_bytes("a", "{line}\ninfo\n", 1s)
-    expect reply.bytes() == "error bad command\n" and reply.is_closed()
   })
 }
 
@@ -1205,23 +968,6 @@ test "a piece that only receivers hold goes after one that nobody holds, and bef
   })
 }
 
-test "a large piece is never completed if any chunk of it has changed" {
-  with_large_pieces(() => {
-    expect_reply("a", "join", "joined\noffer 0")
-    var changed = large_file()
-    changed[each(0, 200_000, 399_999)] = 'y'
-    scenarios.write_file("release", changed)
-
-    since = checkpoint()
-    reply = write_bytes("a", "get 0\n", 1s)
-    expect reply.is_closed() and reply.bytes().size < 400_000
-
-    // Six chunks went out.
-    wait(4s)
-    expect since.output() == "sent 0.49 copies (393216 bytes)\n" and since.exit_codes() == [1]
-  })
-}
-
 test "a peer that stops reading holds nobody up, and its piece goes to another" {
   with_large_pieces(() => {
     _ = send("stalled", "join\n")
@@ -1386,24 +1132,6 @@ test "in a shutdown, a peer that announces ahead doesn't go on to another piece"
     )
 
     expect slow.finish_download() == "offer 1\nerror shutting down\n"
-  })
-}
-
-test "a changed piece gives other downloads the time to finish that SIGTERM does, and no more" {
-  with_large_pieces(() => {
-    var slow = SlowPeer.start_download()
-    expect_reply("b", "join", "joined\noffer 1")
-    since = checkpoint()
-    scenarios.write_file("release", large_file()[..799_999])
-    expect write_bytes("b", "get 1\n", 1s).is_closed()
-
-    if each(true, false) {
-      wait(1s)
-      expect slow.finish_download() == "error shutting down\n"
-    }
-
-    wait(4s)
-    expect since.exit_codes() == [1] and since.output().starts_with("sent ")
   })
 }
 
