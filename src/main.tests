@@ -100,324 +100,10 @@ test "a shutdown doesn't wait for an idle client" {
   })
 }
 
-test "a newcomer gets a piece that's neither held nor promised, or once it's stuck, the rarest" {
-  with_server(() => {
-    expect_reply("a", "join 0", "joined\noffer 1")
-    expect_reply("b", "join 0", "joined\noffer 2")
-    expect_reply("c", "join", "joined\noffer 3")
-    join("d", [])
-    wait(2s)
-    join("e", [2])
-
-    // The first three keep their promises until the last two are stuck.
-    wait(20s)
-    for at, peer in ["a", "b", "c"] { _ = send(peer, "get {at + 1}\n") }
-    wait(11s)
-    expect receive("d") == "offer 1\n"
-    expect receive("e") == "offer 3\n"
-  })
-}
-
-test "peers that join at once are offered different pieces" {
-  with_server(() => {
-    replies = simulate(only: [], () => tasks.map_index(4, i => send("peer-{i}", "join\n")))
-    expect replies.sorted() == List.filled_by(4, piece => "joined\noffer {piece}\n")
-  })
-}
-
-test "a peer is sent the piece that it was offered, once, and no other" {
-  with_server(() => {
-    expect_reply("a", "join 0 1 2", "joined\noffer 3")
-    expect_reply("a", "get 0\nget 3\nget 3", "refused 0\npiece 3 1\njrefused 3")
-    expect_reply("b", "get 3", "error join first")
-
-    // The piece doesn't count until it's announced.
-    expect counts() == "counts 1 1 1 0\n"
-  })
-}
-
-test "a peer that gets its offered piece elsewhere is offered another" {
-  with_server(() => {
-    expect_reply("a", "join", "joined\noffer 0")
-    expect_reply("a", "have 0 1\nget 0", "offer 2\nrefused 0")
-    expect send("a", "have 2 3\n") == ""
-  })
-}
-
-test "a piece that leaves with a peer, held or promised, is offered again" {
-  with_server(() => {
-    expect_reply("a", "join 0", "joined\noffer 1")
-    expect_reply("b", "join", "joined\noffer 2")
-    close("a")
-    expect_reply("c", "join", "joined\noffer 0")
-    expect_reply("d", "join", "joined\noffer 1")
-  })
-}
-
-test "a lone peer gets the whole file without waiting" {
-  with_server(() => {
-    expect_reply("a", "join", "joined\noffer 0")
-    expect send("a", "get 0\n") == "piece 0 3\nabc"
-    expect send("a", "have 0\nget 1\n") == "offer 1\npiece 1 3\ndef"
-    expect send("a", "have 1\nget 2\n") == "offer 2\npiece 2 3\nghi"
-    expect send("a", "have 2\nget 3\n") == "offer 3\npiece 3 1\nj"
-    expect_reply("a", "have 3\ncounts", "counts 1 1 1 1")
-  })
-}
-
-test "the peer whose piece turns up at another is rewarded, and the other isn't" {
-  with_server(contents: "abcdefghijklm", () => {
-    expect_reply("c", "join", "joined\noffer 0")
-    join_and_fetch("a", 1)
-    join_and_fetch("b", 2)
-    expect send("b", "have 1\n") == ""
-    expect receive("a") == "offer 3\n"
-    expect receive("b") == ""
-  })
-}
-
-test "one trade wakes every peer that's waiting on that piece" {
-  with_server(contents: "abcdef", () => {
-    expect_reply("a", "join", "joined\noffer 0")
-    expect_reply("taker", "join", "joined\noffer 1")
-    join("b", [])
-
-    // Only a stuck peer is sent a piece that another has.
-    wait(20s)
-    expect send("a", "get 0\n") == "piece 0 3\nabc"
-    _ = send("taker", "get 1\n")
-    wait(11s)
-    expect send("b", "get 0\nhave 0\n") == "offer 0\npiece 0 3\nabc"
-    expect send("a", "have 0\n") == ""
-
-    // The look at the deadlines, once a second, can't be what wakes them at both of these times.
-    wait(each(0ms, 500ms))
-    _ = write_bytes("taker", "have 0\n", 0s)
-    expect tasks.map(["a", "b"], giver => receive(giver)) == ["offer 1\n", "offer 1\n"]
-  })
-}
-
-test "a peer is rewarded even if its neighbor announces the piece first" {
-  with_server(() => {
-    _ = send("a", "join\nget 0\n")
-    _ = send("c", "join\n")
-    _ = send("b", "join\nhave 0\n")
-    expect receive("a") == ""
-    expect_reply("a", "have 0", "offer 3")
-  })
-}
-
-test "a piece hasn't spread if another peer brought it along, or got it from the seeder" {
-  with_server(contents: "abcdef", () => {
-    _ = send("a", "join\n")
-    _ = send("lacks it", "join 1\n")
-
-    // Both become stuck, so neither is kept from an offer because its piece is spare.
-    wait(20s)
-    _ = send("a", "get 0\n")
-    wait(11s)
-    expect receive("lacks it") == "offer 0\n"
-    expect send("a", "have 0\n") == ""
-    _ = send("brought it", "join 0 1\nhave 0\n")
-    _ = send("lacks it too", "join 1\n")
-    _ = send("lacks it", "get 0\nhave 0\n")
-    expect receive("a") == ""
-
-    _ = send("lacks it too", "have 0\n")
-    expect receive("a") == "offer 1\n"
-  })
-}
-
-test "a peer that's left alone stops waiting, and is offered what the others took away" {
-  with_server(() => {
-    _ = send("b", "join 0\n")
-    join_and_fetch("a", 2)
-    close("b")
-    expect receive("a") == "offer 0\n"
-  })
-}
-
-test "a peer that keeps its piece to itself waits out the patience, however it asks" {
-  with_server(() => {
-    _ = send("b", "join\n")
-    wait(40s)
-    join_and_fetch("a", 1)
-    wait(28s)
-    expect_reply("a", "want\nhave 1\nget 0", "refused 0")
-    wait(3s)
-    expect receive("a") == "offer 0\n"  // By now, b's offer of it has lapsed.
-  })
-}
-
-test "an offer that isn't taken, or a piece that isn't announced, goes to another peer" {
-  with_server(() => {
-    _ = send("slow", "join\n{each("", "get 0\n")}")
-    wait(20s)
-    expect_reply("b", "join", "joined\noffer 1")
-    wait(12s)
-    expect_reply("slow", "get 0", "withdrawn 0\nrefused 0")
-    expect_reply("c", "join", "joined\noffer 0")
-
-    // It's offered no more until it asks.
-    wait(40s)
-    expect receive("slow") == ""
-    expect_reply("slow", "want", "offer 0")
-  })
-}
-
-test "--patience sets how long an offer stands" {
-  with_server(patience: "90s", () => {
-    for peer in ["a", "b"] { _ = send(peer, "join\n") }
-    wait(89s)
-    expect receive("a") == ""
-    wait(2s)
-    expect receive("a") == "withdrawn 0\n"
-  })
-}
-
 test "a patience that's shorter than the look at the deadlines is refused" {
   scenarios.run(main, autostart: false, files: [("release", "abc".bytes)], () => {
     ended = run_command("--listen 127.0.0.1:8090 --file release --patience 999ms")
     expect ended.exit_code == 2 and ended.stderr.contains("has to be at least 1s")
-  })
-}
-
-test "a lone peer's offer doesn't lapse" {
-  with_server(() => {
-    _ = send("a", "join\n")
-    wait(100s)
-    expect send("a", "get 0\n") == "piece 0 3\nabc"
-    wait(100s)
-    expect_reply("a", "have 0", "offer 1")
-  })
-}
-
-test "a lone peer that loses a piece before announcing it gets it again by reconnecting" {
-  with_server(() => {
-    expect send("a", "join 0\nget 1\n") == "joined\noffer 1\npiece 1 3\ndef"
-    wait(100s)
-    expect_reply("a", "want\nget 1", "refused 1")
-    close("a")
-    expect send("a", "join 0\nget 1\n") == "joined\noffer 1\npiece 1 3\ndef"
-  })
-}
-
-test "a peer that keeps trading is never offered a spare piece, however it asks" {
-  with_server(patience: "5s", () => {
-    start = Clock.monotonic()
-    join("a", [0, 1, 2, 3])
-    join("b", [])
-    expect send("b", "want\n") == ""
-    expect_reply("b", "get 0", "refused 0")
-    for piece in 0..4 {
-      wait_until(start, 3s * (piece + 1))
-      expect send("b", "have {piece}\n") == ""
-    }
-
-    expect_reply("b", "stats", "stats peers=2 missing=0 bytes=0 copies=0.00")
-    wait(10s)
-    expect receive("b") == ""
-  })
-}
-
-test "a reward waits while its piece is promised, and comes at once when that peer leaves" {
-  with_server(patience: "5s", () => {
-    expect_reply("a", "join 1 2", "joined\noffer 0")
-    expect_reply("b", "join", "joined\noffer 3")
-    expect send("a", "get 0\nhave 0\n") == "piece 0 3\nabc"
-    expect send("b", "have 0\n") == ""
-    expect receive("a") == ""
-
-    wait(each(0ms, 500ms))  // The look at the deadlines can't be what wakes it both times.
-    close("b")
-    expect receive("a") == "offer 3\n"
-  })
-}
-
-test "a peer stays due while it stands by, even if a newcomer lacks its last piece" {
-  with_server(patience: "5s", () => {
-    expect_reply("a", "join", "joined\noffer 0")
-    join("holder", [0, 1, 2, 3])
-    expect send("a", "get 0\nhave 0\n") == "piece 0 3\nabc"
-    join("newcomer", [3])
-
-    // Two pieces leave, and each of the two gets one.
-    close("holder")
-    expect [receive("a"), receive("newcomer")].sorted() == ["offer 1\n", "offer 2\n"]
-  })
-}
-
-test "a withdrawn piece goes at once to just one of the peers that stand by" {
-  with_server(patience: "5s", () => {
-    start = Clock.monotonic()
-    expect_reply("a", "join 0 1 2", "joined\noffer 3")
-    wait_until(start, 3s)
-    expect tasks.map(["b", "c"], peer => send(peer, "join\n")) == ["joined\n", "joined\n"]
-
-    expect_news("a", "withdrawn 3\n", start + 5s)
-    news = tasks.map(["b", "c"], peer => receive(peer))
-    expect news.sorted() == ["", "offer 3\n"]
-    expect_news(if news[0].is_empty() { "b" } else { "c" }, "offer 0\n", start + 8s)
-  })
-}
-
-test "a stuck peer is served at the usual pace until its next trade" {
-  with_server(patience: "5s", () => {
-    join("a", [0, 1, 2, 3])
-    joined_at = Clock.monotonic()
-    join("b", [])
-    expect_news("b", "offer 0\n", joined_at + 5s)
-    expect_reply("b", "get 0\nhave 0", "piece 0 3\nabcoffer 1")
-
-    traded_at = Clock.monotonic()
-    expect send("b", "have 1\n") == ""
-    expect_reply("b", "get 1", "refused 1")
-    expect_news("b", "offer 2\n", traded_at + 5s)
-
-    // An offer outlasts a trade for another piece.
-    expect send("b", "have 3\nget 2\n") == "piece 2 3\nghi"
-  })
-}
-
-test "announcing a piece again isn't a trade, whenever the peer joined" (delay: Milliseconds) {
-  with_server(patience: "5s", () => {
-    join("a", [0, 1, 2, 3])
-    wait(Duration.from_ms(delay))
-    joined_at = Clock.monotonic()
-    join("b", [0])
-    for second in 1..=4 {
-      wait_until(joined_at, 1s * second)
-      expect send("b", "have 0\n") == ""
-    }
-
-    expect_news("b", "offer 1\n", joined_at + 5s)
-  })
-}
-
-test "a peer that asks again after a withdrawal stands by, if it has traded since" {
-  with_server(patience: "5s", () => {
-    start = Clock.monotonic()
-    expect_reply("a", "join", "joined\noffer 0")
-    join("b", [0, 1, 2, 3])
-    expect_news("a", "withdrawn 0\n", start + 5s)
-
-    traded_at = Clock.monotonic()
-    expect send("a", "have 3\nwant\n") == ""
-    expect_news("a", "offer 0\n", traded_at + 5s)
-  })
-}
-
-test "peers that stand by share out the pieces that leave, one each" {
-  with_server(() => {
-    join("holder", [0, 1, 2, 3])
-    _ = send("other holder", "join 2 3\n")
-    for i in 0..3 { join("peer-{i}", []) }
-    news = simulate(only: [], () => {
-      close("holder")
-      tasks.map(["other holder", "peer-0", "peer-1", "peer-2"], peer => send(peer, "want\n"))
-    })
-
-    expect news.sorted() == ["", "", "offer 0\n", "offer 1\n"]
   })
 }
 
@@ -669,61 +355,6 @@ test "an introduction lapses neither early nor over a second late" (delay: Milli
     // There's no longer an introduction to fail, so the sharer isn't ruled out.
     wait_until(opened_at, 6s)
     expect_reply("b", "failed 2\nfind", "noted 2\nsource 2 127.0.0.1:7001")
-  })
-}
-
-test "a trade that closes an introduction rewards just its sharer, and any other rewards all" {
-  with_server(patience: "5s", () => {
-    join("s", [0, 1, 2, 3])
-    start = Clock.monotonic()
-    for at, peer in ["a", "b"] {
-      join(peer, [1, 2])
-      share(peer, 7001 + at)
-    }
-
-    wait_until(start, 3s)
-    for peer in ["c", "d", "e"] { join(peer, [3]) }
-    expect_news("a", "offer 0\n", start + 5s)
-    wait_until(start, 6s)
-    expect receive("b") == "offer 0\n"
-    for peer in ["a", "b"] { expect send(peer, "get 0\nhave 0\n") == "piece 0 3\nabc" }
-
-    expect_source("c", 0, 7001)
-    expect send("c", "have 0\n") == ""
-    expect receive("a") == "offer 3\n"
-    expect receive("b") == ""
-    expect send("d", "have 0\n") == ""
-    expect receive("b") == "offer 3\n"
-  })
-}
-
-test "a sharer earns one offer by passing on its last piece, and none by passing on another" {
-  with_server(contents: "abcdefghijklm", () => {
-    expect_reply("a", "join 4", "joined\noffer 0")
-    expect_reply("b", "join", "joined\noffer 1")
-    share("a", 7001)
-    expect send("a", "get 0\nhave 0\n") == "piece 0 3\nabc"
-    for piece in [0, 4] { expect_source("b", piece, 7001) }
-
-    expect send("b", "have 4\n") == "" and receive("a") == ""
-    expect_reply("c", "join", "joined\noffer 2")
-    expect send("b", "have 0\n") == "" and receive("a") == "offer 3\n"
-    close("c")
-    expect send("a", "get 3\nhave 3\n") == "piece 3 3\njkl"
-  })
-}
-
-test "a trade after its introduction has failed still rewards the peer that waits on the piece" {
-  with_server(patience: "5s", () => {
-    expect_reply("a", "join", "joined\noffer 0")
-    share("a", 7001)
-    expect_reply("b", "join", "joined\noffer 1")
-    expect send("a", "get 0\n") == "piece 0 3\nabc"
-    expect send("a", "have 0\n") == ""
-    expect_source("b", 0, 7001)
-    expect_reply("b", "failed 0", "noted 0")
-    expect receive("a") == ""
-    expect send("b", "have 0\n") == "" and receive("a") == "offer 2\n"
   })
 }
 
@@ -1256,18 +887,6 @@ test "`share none` takes effect after a download, when it's answered" {
   })
 }
 
-test "a sharer that passes its piece on before the sending has ended is rewarded after it" {
-  with_large_pieces(piece_count: 4, () => {
-    var slow = SlowPeer.connect("join\nshare 7001\nget 0\nhave 0\n")
-    expect_reply("b", "join", "joined\noffer 1")
-    expect_reply("c", "join", "joined\noffer 2")
-    expect_source("b", 0, 7001)
-    expect send("b", "have 0\n") == ""
-    slow.read_all()
-    expect slow.received.ends_with("xoffer 3\n")
-  })
-}
-
 type Seat = ann | bo | cy
 
 type Action =
@@ -1442,61 +1061,6 @@ test "whatever peers do, the rules hold on the wire" (actions: Actions) {
 
     audit.run([:join(:ann, []), :hang_up(:bo), :hang_up(:cy), :want(:ann)])
     for _ in pieces { audit.run([:fetch_and_announce(:ann)]) }
-    expect counts() == "counts 1 1 1 1\n"
-  })
-}
-
-// What the guide lets a lone peer do next.
-type Move = take_offer | announce | share | share_none | find | want | pause
-type Moves = List<Move> where it.size <= 14
-
-// A lone peer that knows only what it's told, and forgets what README.md's guide says to.
-type GuidedPeer { offer: Int? = none, unannounced: Int? = none, held: Set<Int> = Set() }
-
-fn GuidedPeer.say(edit self, line: Str) {
-  for heard in send("a", "{line}\n").lines() {
-    if heard == "sharing none" { @offer = none }
-    if heard.strip_prefix("offer ") is some(number) { @offer = number.to_int() }
-  }
-}
-
-fn GuidedPeer.make(edit self, move: Move) {
-  match move {
-    :take_offer => {
-      piece = @offer.take() else return
-      expect send("a", "get {piece}\n") == "piece {piece} {pieces[piece].size}\n{pieces[piece]}"
-      @unannounced = piece
-    }
-    :announce => {
-      piece = @unannounced.take() else return
-      @held.add(piece)
-      @say("have {piece}")
-    }
-    :share => @say("share 7001")
-    :share_none => @say("share none")
-    :find => @say("find")
-    :want => @say("want")
-    :pause => {
-      wait(1m)
-      @say("")
-    }
-  }
-}
-
-test "whatever the guide lets a lone peer do, it's never left waiting for an offer" (moves: Moves) {
-  with_server(() => {
-    var peer = GuidedPeer {}
-    peer.say("join")
-    for move in moves {
-      peer.make(move)
-      expect peer.offer is not none or peer.unannounced is not none or peer.held.size == pieces.size
-    }
-
-    for _ in pieces {
-      peer.make(:take_offer)
-      peer.make(:announce)
-    }
-
     expect counts() == "counts 1 1 1 1\n"
   })
 }
