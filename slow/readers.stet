@@ -2,8 +2,8 @@
 // seven minutes, so the gate leaves it out. README.md says how to run it.
 import net
 import tasks
-import server/listener
-import ../test/run { Release, ask, expect_text, with_server }
+import ../test/run { Release, with_server }
+import ../test/support/client { connect, expect_text }
 
 // A lone peer sends these lines, reads 500 bytes four times a second, and sends an empty line every
 // ten seconds. It then expects these replies, and its next offer.
@@ -21,8 +21,8 @@ fn read_slowly(lines: Str, replies: Str, port: net.Port, release: Release) {
   }
 
   if received != expected { panic("the wrong bytes") }
-  var peer = listener.wrap_outgoing(socket.id(), 60s)
-  expect_text(ask(edit peer, "have 0"), "offer 1")
+  var peer = client.wrap(socket)
+  peer.expect_reply("have 0", "offer 1")
 }
 
 fn stop_reading(port: net.Port, _release: Release) {
@@ -30,9 +30,8 @@ fn stop_reading(port: net.Port, _release: Release) {
   silent.add("join\nget 0\n")
   _ = tasks.sleep(130s)
 
-  socket = net.connect("127.0.0.1", port)
-  var observer = listener.wrap_outgoing(socket.id(), 60s)
-  (figures, _) = ask(edit observer, "stats").cut_text(" missing=")
+  var observer = connect(port)
+  (figures, _) = observer.ask("stats").cut_text(" missing=")
   expect_text(figures, "stats peers=0")
 }
 

@@ -9,7 +9,7 @@ import settings
 import sha256
 import system { Fs }
 import tasks
-import server/listener { Connection }
+import ./support/client { Client, connect, connect_many, expect_text }
 
 const piece_appeared = tasks.Notify.new()
 
@@ -38,24 +38,11 @@ fn Fetched.size(self) -> Int { @pieces.size }
 
 fn Fetched.bytes(self) -> Int { @total_bytes }
 
-pub fn expect_text(found: Str, expected: Str) {
-  if found != expected {
-    panic("expected {expected.first_bytes(99)}, not {found.first_bytes(99)}")
-  }
-}
-
 fn expect_one_copy(bytes: Int, release: Release) {
   size = release.contents.size
   if bytes != size {
     panic("the swarm cost {bytes} bytes, and the file has {size}")
   }
-}
-
-fn read_line(edit connection: Connection) -> Text { connection.read_line(1 << 20).utf8_lossy() }
-
-pub fn ask(edit connection: Connection, line: Str) -> Text {
-  connection.send("{line}\n")
-  read_line(edit connection)
 }
 
 // Seeds a file of random bytes while `scenario` runs, and prints what the server reports. By
@@ -107,26 +94,27 @@ pub fn with_server<E>(
 }
 
 // Takes every offer, and every piece that another peer has, until it holds the whole file.
-fn download(edit connection: Connection, release: Release) {
+fn download(edit peer: Client, release: Release) {
   var held = Set<Int>(), seen = 0, is_fetching = false
   while held.size < release.piece_count() or is_fetching {
     gained = Market.pieces_after(seen).filter(piece => held.add(piece))
     seen = Market.size()
     if not gained.is_empty() {
-      connection.send("have {gained.map(piece => "{piece}").join(" ")}\n")
+      peer.send("have {gained.map(piece => "{piece}").join(" ")}\n")
       continue
     }
 
-    line = connection.read_line_or(99, piece_appeared, () => Market.size() > seen) else continue
+    line =
+      peer.connection.read_line_or(99, piece_appeared, () => Market.size() > seen) else continue
     match line.utf8_lossy().words().list() {
       ["offer", number] => {
         if held.has(number.to_int() else panic("a bad offer")) { continue }
-        connection.send("get {number}\n")
+        peer.send("get {number}\n")
         is_fetching = true
       }
       ["piece", number, length] => {
         piece = number.to_int() else panic("a bad piece")
-        bytes = connection.read_exact(length.to_int() else panic("a bad length"))
+        bytes = peer.read_exact(length.to_int() else panic("a bad length"))
         if bytes != release.piece(piece) { panic("piece {piece} has the wrong bytes") }
         Market.add(piece, bytes.size)
         is_fetching = false
@@ -137,18 +125,17 @@ fn download(edit connection: Connection, release: Release) {
 }
 
 // Returns the counts, once the server has handled all that this peer has sent.
-fn counts(edit connection: Connection) -> Text {
-  var line = ask(edit connection, "counts")
-  while line.starts_with("offer ") { line = read_line(edit connection) }
+fn counts(edit peer: Client) -> Text {
+  var line = peer.ask("counts")
+  while line.starts_with("offer ") { line = peer.read_line() }
   line
 }
 
 // Has this many peers download the file together, with trades that take no time, and checks the
 // server's figures against theirs.
 fn run_swarm(peer_count: Int, port: net.Port, release: Release) {
-  sockets = List.filled_by(peer_count, _ => net.connect("127.0.0.1", port))
-  var peers = sockets.map(socket => listener.wrap_outgoing(socket.id(), 60s))
-  for edit peer in peers { expect_text(ask(edit peer, "join"), "joined") }
+  var peers = connect_many(peer_count, port)
+  for edit peer in peers { peer.expect_reply("join", "joined") }
 
   with Market = Fetched {} {
     tasks.each(edit peers, (_, peer) => {
@@ -157,7 +144,7 @@ fn run_swarm(peer_count: Int, port: net.Port, release: Release) {
     })
 
     expect_text(counts(edit peers[0]), "counts" + " {peer_count}".repeat(release.piece_count()))
-    (figures, _) = ask(edit peers[0], "stats").cut_text(" copies=")
+    (figures, _) = peers[0].ask("stats").cut_text(" copies=")
     expect_text(figures, "stats peers={peer_count} missing=0 bytes={Market.bytes()}")
     expect_one_copy(Market.bytes(), release)
   }
@@ -166,7 +153,7 @@ fn run_swarm(peer_count: Int, port: net.Port, release: Release) {
 // A swarm whose links take time. It moves in rounds, so that its cost doesn't depend on the
 // machine.
 type PacedSwarm {
-  connections: List<Connection>,
+  peers: List<Client>,
   holders: List<List<Int>>,             // for each piece, the peers that have it
   lackers: List<List<Int>>,             // for each piece, the other peers
   offers: Deque<(Int, Int)> = Deque(),  // the peers and pieces that wait for the server's link
@@ -175,31 +162,31 @@ type PacedSwarm {
   rng: random.Rng = random.new(1),
 }
 
-fn PacedSwarm.new(sockets: [net.Conn], release: Release) -> PacedSwarm {
+fn PacedSwarm.new(take peers: List<Client>, release: Release) -> PacedSwarm {
   PacedSwarm {
-    connections: sockets.map(socket => listener.wrap_outgoing(socket.id(), 60s)),
     holders: List.filled(release.piece_count(), List<Int>()),
-    lackers: List.filled(release.piece_count(), List.filled_by(sockets.size, peer => peer)),
+    lackers: List.filled(release.piece_count(), List.filled_by(peers.size, peer => peer)),
+    peers,
   }
 }
 
-fn PacedSwarm.join(sockets: [net.Conn], release: Release) -> PacedSwarm {
-  var swarm = PacedSwarm.new(sockets, release)
-  for peer in 0..sockets.size { expect_text(swarm.ask(peer, "join"), "joined") }
+fn PacedSwarm.join(take peers: List<Client>, release: Release) -> PacedSwarm {
+  var swarm = PacedSwarm.new(peers, release)
+  for peer in 0..swarm.peers.size { expect_text(swarm.ask(peer, "join"), "joined") }
   swarm
 }
 
 fn PacedSwarm.ask(edit self, peer: Int, line: Str) -> Text {
-  @connections[peer].send("{line}\n")
+  @peers[peer].send("{line}\n")
   @next_reply(peer)
 }
 
 // Returns the peer's next reply, and queues any offers that come before that.
 fn PacedSwarm.next_reply(edit self, peer: Int) -> Text {
-  var reply = read_line(edit @connections[peer])
+  var reply = @peers[peer].read_line()
   while reply.strip_prefix("offer ") is some(number) {
     @offers.push_back((peer, number.to_int() else panic("a bad offer")))
-    reply = read_line(edit @connections[peer])
+    reply = @peers[peer].read_line()
   }
 
   reply
@@ -214,7 +201,7 @@ fn PacedSwarm.gain(edit self, peer: Int, piece: Int) {
 
 // Each peer uploads its rarest piece to some peer that lacks it.
 fn PacedSwarm.trade(edit self) {
-  var had = List.filled(@connections.size, List<Int>())
+  var had = List.filled(@peers.size, List<Int>())
   for piece, holders in @holders {
     for peer in holders { had[peer].push(piece) }
   }
@@ -228,7 +215,7 @@ fn PacedSwarm.trade(edit self) {
 
 // Fetches up to this many of the offered pieces, oldest offer first.
 fn PacedSwarm.fetch(edit self, limit: Int, release: Release) {
-  for peer in 0..@connections.size { _ = @ask(peer, "info") }
+  for peer in 0..@peers.size { _ = @ask(peer, "info") }
 
   var left = limit
   for _ in 0..@offers.size {
@@ -242,7 +229,7 @@ fn PacedSwarm.fetch(edit self, limit: Int, release: Release) {
 
     expected = release.piece(piece)
     expect_text(@ask(peer, "get {piece}"), "piece {piece} {expected.size}")
-    if @connections[peer].read_exact(expected.size) != expected { panic("the wrong bytes") }
+    if @peers[peer].read_exact(expected.size) != expected { panic("the wrong bytes") }
     @fetched.push(piece)
     @gain(peer, piece)
     left -= 1
@@ -252,8 +239,7 @@ fn PacedSwarm.fetch(edit self, limit: Int, release: Release) {
 // Has 200 peers download the file. In a round, each uploads one piece, and the server's link
 // carries `server_pace` of them.
 fn run_paced_swarm(server_pace: Int, port: net.Port, release: Release) {
-  sockets = List.filled_by(200, _ => net.connect("127.0.0.1", port))
-  var swarm = PacedSwarm.join(sockets, release), rounds = 0
+  var swarm = PacedSwarm.join(connect_many(200, port), release), rounds = 0
   while swarm.lackers.any(peers => not peers.is_empty()) {
     rounds += 1
     if rounds > 2 * release.piece_count() { panic("the swarm has stalled") }
@@ -267,7 +253,7 @@ fn run_paced_swarm(server_pace: Int, port: net.Port, release: Release) {
 
   bytes = swarm.fetched.sum(piece => release.piece(piece).size)
   (figures, _) = swarm.ask(0, "stats").cut_text(" copies=")
-  expect_text(figures, "stats peers={sockets.size} missing=0 bytes={bytes}")
+  expect_text(figures, "stats peers={swarm.peers.size} missing=0 bytes={bytes}")
   expect_one_copy(bytes, release)
   Console.print("the swarm took {rounds} rounds")
 }
@@ -298,8 +284,8 @@ fn PacedSwarm.find(edit self, peer: Int) -> (Int, Int)? {
 
 // Each peer opens all the introductions that it can, and then they all make those trades.
 fn PacedSwarm.trade_as_introduced(edit self) {
-  var trades = List<(Int, Int)>(), uploads = List.filled(@connections.size, 0)
-  for peer in 0..@connections.size {
+  var trades = List<(Int, Int)>(), uploads = List.filled(@peers.size, 0)
+  for peer in 0..@peers.size {
     var downloads = 0
     while @find(peer) is some((piece, sharer)) {
       if not @holders[piece].has(sharer) or not @lackers[piece].has(peer) {
@@ -319,9 +305,8 @@ fn PacedSwarm.trade_as_introduced(edit self) {
 // Has 200 peers download the file, knowing of each other only what `find` tells them. Of each ten,
 // the first `sharers_in_ten` share, and the rest are receivers.
 fn run_introduced_swarm(sharers_in_ten: Int, port: net.Port, release: Release) {
-  sockets = List.filled_by(200, _ => net.connect("127.0.0.1", port))
-  var swarm = PacedSwarm.new(sockets, release), rounds = 0
-  for peer in 0..sockets.size {
+  var swarm = PacedSwarm.new(connect_many(200, port), release), rounds = 0
+  for peer in 0..swarm.peers.size {
     if peer % 10 < sharers_in_ten {
       swarm.join_as_sharer(peer)
     } else {
@@ -332,7 +317,7 @@ fn run_introduced_swarm(sharers_in_ten: Int, port: net.Port, release: Release) {
   while swarm.lackers.any(peers => not peers.is_empty()) {
     rounds += 1
     if rounds > release.piece_count() { panic("the swarm has stalled") }
-    swarm.fetch(sockets.size, release)
+    swarm.fetch(swarm.peers.size, release)
     swarm.trade_as_introduced()
   }
 
@@ -346,46 +331,45 @@ fn run_introduced_swarm(sharers_in_ten: Int, port: net.Port, release: Release) {
 
 // Gets the whole file as README.md's guide says, with trades that take no time. Every hundredth
 // fails.
-fn follow_guide(edit connection: Connection, release: Release, deadline: MonotonicTime) {
+fn follow_guide(edit peer: Client, release: Release, deadline: MonotonicTime) {
   var held = Set<Text>(), introductions = 0
-  connection.send("find\n")
+  peer.send("find\n")
   while held.size < release.piece_count() {
     if Clock.monotonic() > deadline { panic("a peer has only {held.size} pieces") }
-    line = read_line(edit connection)
+    line = peer.read_line()
     match line.words().list() {
-      ["offer", piece] => connection.send("get {piece}\n")
+      ["offer", piece] => peer.send("get {piece}\n")
       ["piece", piece, length] => {
-        _ = connection.read_exact(length.to_int() else panic("a bad length"))
+        _ = peer.read_exact(length.to_int() else panic("a bad length"))
         held.add(piece)
-        connection.send("have {piece}\n")
+        peer.send("have {piece}\n")
       }
       ["source", "none"] => {
-        connection.flush()
+        peer.flush()
         _ = tasks.sleep(1ms)
-        connection.send("find\n")
+        peer.send("find\n")
       }
       ["source", piece, _] => {
         introductions += 1
         if introductions % 100 == 0 {
-          connection.send("failed {piece}\nfind\n")
+          peer.send("failed {piece}\nfind\n")
         } else {
           held.add(piece)
-          connection.send("have {piece}\nfind\n")
+          peer.send("have {piece}\nfind\n")
         }
       }
-      ["withdrawn", _] => connection.send("want\n")
+      ["withdrawn", _] => peer.send("want\n")
       ["joined"] | ["sharing" | "refused" | "noted", _] => {}
       else => panic("the server said {line}")
     }
   }
 
-  connection.flush()
+  peer.flush()
 }
 
 // Has this many sharers join with nothing, and all get the file within 30 seconds.
 fn run_guided_swarm(peer_count: Int, port: net.Port, release: Release) {
-  sockets = List.filled_by(peer_count, _ => net.connect("127.0.0.1", port))
-  var peers = sockets.map(socket => listener.wrap_outgoing(socket.id(), 60s))
+  var peers = connect_many(peer_count, port)
   start = Clock.monotonic()
   tasks.each(edit peers, (at, peer) => {
     peer.send("join\nshare {first_port + at}\n")
@@ -397,8 +381,7 @@ fn run_guided_swarm(peer_count: Int, port: net.Port, release: Release) {
 
 // Nobody can fetch the file from the receiver that has it, so the sharers need a copy of their own.
 fn join_after_a_receiver(port: net.Port, release: Release) {
-  socket = net.connect("127.0.0.1", port)
-  var receiver = listener.wrap_outgoing(socket.id(), 60s)
+  var receiver = connect(port)
   receiver.send("join\nshare none\n")
   follow_guide(edit receiver, release, Clock.monotonic() + 30s)
   run_guided_swarm(20, port, release)
@@ -406,32 +389,27 @@ fn join_after_a_receiver(port: net.Port, release: Release) {
 
 // The simulated network gives every client the same address, so this needs real sockets.
 fn share_over_ipv6(port: net.Port, _release: Release) {
-  sockets = List.filled_by(2, _ => net.connect("::1", port))
-  var sharer = listener.wrap_outgoing(sockets[0].id(), 60s)
-  var asker = listener.wrap_outgoing(sockets[1].id(), 60s)
-  expect_text(ask(edit sharer, "join 0"), "joined")
-  expect_text(ask(edit sharer, "share 7001"), "sharing [::1]:7001")
-  expect_text(ask(edit asker, "join"), "joined")
-  expect_text(ask(edit asker, "find"), "source 0 [::1]:7001")
+  var sharer = connect(port, host: "::1"), asker = connect(port, host: "::1")
+  sharer.expect_reply("join 0", "joined")
+  sharer.expect_reply("share 7001", "sharing [::1]:7001")
+  asker.expect_reply("join", "joined")
+  asker.expect_reply("find", "source 0 [::1]:7001")
 }
 
 // The server's socket is IPv6, so the system reports these peers as [::ffff:127.0.0.1].
 fn share_over_mapped_ipv4(port: net.Port, _release: Release) {
-  sockets = List.filled_by(2, _ => net.connect("127.0.0.1", port))
-  var sharer = listener.wrap_outgoing(sockets[0].id(), 60s)
-  var asker = listener.wrap_outgoing(sockets[1].id(), 60s)
-  expect_text(ask(edit sharer, "join 0 1 2 3"), "joined")
-  expect_text(ask(edit sharer, "share 7001"), "sharing 127.0.0.1:7001")
-  expect_text(ask(edit asker, "join"), "joined")
-  expect_text(ask(edit asker, "find"), "source 0 127.0.0.1:7001")
+  var sharer = connect(port), asker = connect(port)
+  sharer.expect_reply("join 0 1 2 3", "joined")
+  sharer.expect_reply("share 7001", "sharing 127.0.0.1:7001")
+  asker.expect_reply("join", "joined")
+  asker.expect_reply("find", "source 0 127.0.0.1:7001")
 }
 
 // Peers that pass nothing on cost a piece each, however fast the server's link is.
 fn run_without_trades(port: net.Port, release: Release) {
-  sockets = List.filled_by(100, _ => net.connect("127.0.0.1", port))
-  var swarm = PacedSwarm.join(sockets, release)
-  for _ in 0..5 { swarm.fetch(sockets.size, release) }
-  if swarm.fetched.size != sockets.size { panic("{swarm.fetched.size} pieces were sent") }
+  var swarm = PacedSwarm.join(connect_many(100, port), release)
+  for _ in 0..5 { swarm.fetch(swarm.peers.size, release) }
+  if swarm.fetched.size != swarm.peers.size { panic("{swarm.fetched.size} pieces were sent") }
 }
 
 // Has hundreds of peers join with the longest list of pieces that leaves one to offer. Just one of
@@ -439,41 +417,39 @@ fn run_without_trades(port: net.Port, release: Release) {
 fn join_with_most_pieces(port: net.Port, release: Release) {
   last = release.piece_count() - 1
   line = "join " + List.filled_by(last, piece => "{piece}").join(" ")
-  sockets = List.filled_by(500, _ => net.connect("127.0.0.1", port))
-  var peers = sockets.map(socket => listener.wrap_outgoing(socket.id(), 60s))
-  tasks.each(edit peers, (_, peer) => expect_text(ask(edit peer, line), "joined"))
+  var peers = connect_many(500, port)
+  tasks.each(edit peers, (_, peer) => peer.expect_reply(line, "joined"))
 
   var offers = ""
   for edit peer in peers {
-    first = ask(edit peer, "info")
+    first = peer.ask("info")
     if first.starts_with("info ") { continue }
     offers.add(first)
-    _ = read_line(edit peer)
+    _ = peer.read_line()
   }
 
   expect_text(offers, "offer {last}")
-  expect_text(ask(edit peers[0], "counts"), "counts{" 500".repeat(last)} 0")
+  peers[0].expect_reply("counts", "counts{" 500".repeat(last)} 0")
 }
 
 // Times `find` among 500 peers. The sharers hold just the last half of the file, so that each of
 // the rarer pieces has to be passed over. Then they all become receivers.
 fn find_among_most_pieces(port: net.Port, release: Release) {
   half = release.piece_count() / 2
-  sockets = List.filled_by(500, _ => net.connect("127.0.0.1", port))
-  var peers = sockets.map(socket => listener.wrap_outgoing(socket.id(), 60s))
+  var peers = connect_many(500, port)
   everything = List.filled_by(2 * half, piece => " {piece}")
-  expect_text(ask(edit peers[0], "join{everything.join("")}"), "joined")
+  peers[0].expect_reply("join{everything.join("")}", "joined")
   for at in 1..400 {
-    expect_text(ask(edit peers[at], "join{everything[half..].join("")}"), "joined")
-    _ = ask(edit peers[at], "share {first_port + at}")
+    peers[at].expect_reply("join{everything[half..].join("")}", "joined")
+    _ = peers[at].ask("share {first_port + at}")
   }
 
-  for at in 400..500 { expect_text(ask(edit peers[at], "join"), "joined") }
+  for at in 400..500 { peers[at].expect_reply("join", "joined") }
 
   start = Clock.monotonic()
   for opened in 0..400 {
     expected = "source {half + opened} 127.0.0.1:{first_port + 1 + opened % 399}"
-    expect_text(ask(edit peers[400 + opened % 100], "find"), expected)
+    peers[400 + opened % 100].expect_reply("find", expected)
   }
 
   each = (Clock.monotonic() - start) / 400
@@ -481,61 +457,56 @@ fn find_among_most_pieces(port: net.Port, release: Release) {
   if each > 10ms { panic("that's too slow") }
 
   stopping_at = Clock.monotonic()
-  for at in 1..400 {
-    expect_text(ask(edit peers[at], "share none"), "sharing none")
-  }
+  for at in 1..400 { peers[at].expect_reply("share none", "sharing none") }
 
   Console.print("a share none took {(Clock.monotonic() - stopping_at) / 399}")
 
   // That closed every introduction, so an asker has room for another.
-  expect_text(ask(edit peers[400], "find"), "source none")
-  _ = ask(edit peers[0], "share {first_port}")
-  expect_text(ask(edit peers[400], "find"), "source 0 127.0.0.1:{first_port}")
+  peers[400].expect_reply("find", "source none")
+  _ = peers[0].ask("share {first_port}")
+  peers[400].expect_reply("find", "source 0 127.0.0.1:{first_port}")
 }
 
 // Has 200 peers all send the longest line at the same time, and ask for the longest reply.
 fn fill_a_small_server(port: net.Port, release: Release) {
   line = "counts".pad_end(64 + 6 * release.piece_count())
   everything = List.filled_by(release.piece_count(), piece => "{piece}").join(" ")
-  sockets = List.filled_by(200, _ => net.connect("127.0.0.1", port))
-  var peers = sockets.map(socket => listener.wrap_outgoing(socket.id(), 60s))
-  for edit peer in peers { expect_text(ask(edit peer, "join {everything}"), "joined") }
+  var peers = connect_many(200, port)
+  for edit peer in peers { peer.expect_reply("join {everything}", "joined") }
   for edit peer in peers { peer.send(line) }
   for edit peer in peers { peer.send("\n") }
 
   expected = "counts" + " 200".repeat(release.piece_count())
-  for edit peer in peers { expect_text(read_line(edit peer), expected) }
+  for edit peer in peers { peer.expect_line(expected) }
 }
 
 // Asks for a piece and reads none of it, so the server's system has it all and the peer's only
 // part.
-fn start_slow_download(edit slow: Connection, edit other: Connection, lines: Str) {
-  expect_text(ask(edit slow, "join"), "joined")
-  expect_text(read_line(edit slow), "offer 0")
+fn start_slow_download(edit slow: Client, edit other: Client, lines: Str) {
+  slow.expect_reply("join", "joined")
+  slow.expect_line("offer 0")
   slow.send(lines)
   slow.flush()
-  while ask(edit other, "stats").contains("bytes=0") { _ = tasks.sleep(10ms) }
+  while other.ask("stats").contains("bytes=0") { _ = tasks.sleep(10ms) }
 }
 
 // A piece that takes longer than the patience to arrive stays promised, and the peer then has the
 // whole patience. The simulated network has no bytes in flight, so this needs real sockets.
 fn run_slow_link(port: net.Port, release: Release) {
-  sockets = List.filled_by(2, _ => net.connect("127.0.0.1", port))
-  var slow = listener.wrap_outgoing(sockets[0].id(), 60s)
-  var other = listener.wrap_outgoing(sockets[1].id(), 60s)
+  var slow = connect(port), other = connect(port)
   start_slow_download(edit slow, edit other, "get 0\n")
 
-  expect_text(ask(edit other, "join"), "joined")
+  other.expect_reply("join", "joined")
   for _ in 0..2 {
-    expect_text(read_line(edit other), "offer 1")
-    expect_text(read_line(edit other), "withdrawn 1")
+    other.expect_line("offer 1")
+    other.expect_line("withdrawn 1")
     other.send("want\n")
   }
 
   began_reading = Clock.monotonic()
-  expect_text(read_line(edit slow), "piece 0 {release.piece_size}")
+  slow.expect_line("piece 0 {release.piece_size}")
   if slow.read_exact(release.piece_size) != release.piece(0) { panic("the wrong bytes") }
-  expect_text(read_line(edit slow), "withdrawn 0")
+  slow.expect_line("withdrawn 0")
   if Clock.monotonic() - began_reading < 1s { panic("the slow peer had less than the patience") }
 }
 
@@ -583,14 +554,12 @@ fn send_a_line_with_each_get(command: Str, port: net.Port, release: Release) {
 
 // The second `get` stops the server from reading, so only its wait for the piece can see the reset.
 fn hang_up_in_mid_flight(port: net.Port, _release: Release) {
-  sockets = List.filled_by(2, _ => net.connect("127.0.0.1", port))
-  var slow = listener.wrap_outgoing(sockets[0].id(), 60s)
-  var other = listener.wrap_outgoing(sockets[1].id(), 60s)
+  var slow = connect(port), other = connect(port)
   start_slow_download(edit slow, edit other, "get 0\nget 1\n")
 
-  Net.close(sockets[0])
+  Net.close(slow.socket)
   give_up_at = Clock.monotonic() + 20s
-  while ask(edit other, "stats").contains("peers=1") {
+  while other.ask("stats").contains("peers=1") {
     if Clock.monotonic() >= give_up_at { panic("a peer that hung up is still counted") }
     _ = tasks.sleep(10ms)
   }
@@ -598,24 +567,22 @@ fn hang_up_in_mid_flight(port: net.Port, _release: Release) {
 
 // A peer that asks for a changed piece gets none of it, and a bystander is told of the shutdown.
 fn change_the_file(port: net.Port, release: Release) {
-  sockets = List.filled_by(2, _ => net.connect("127.0.0.1", port))
-  var peer = listener.wrap_outgoing(sockets[0].id(), 60s)
-  var bystander = listener.wrap_outgoing(sockets[1].id(), 60s)
-  _ = ask(edit bystander, "info")
-  expect_text(ask(edit peer, "join"), "joined")
-  expect_text(read_line(edit peer), "offer 0")
+  var peer = connect(port), bystander = connect(port)
+  _ = bystander.ask("info")
+  peer.expect_reply("join", "joined")
+  peer.expect_line("offer 0")
 
   changed = release.contents.map(byte => ~byte)
   if Fs.write("release", changed) is not :done { panic("the file wasn't overwritten") }
   rest = {
-    expect_text(ask(edit peer, "get 0"), "piece 0 {release.piece_size}")
-    peer.read_some(1)
+    peer.expect_reply("get 0", "piece 0 {release.piece_size}")
+    peer.connection.read_some(1)
   } catch :aborted {
     []
   }
 
   if not rest.is_empty() { panic("a changed piece was sent") }
-  expect_text(read_line(edit bystander), "error shutting down")
+  bystander.expect_line("error shutting down")
 }
 
 // The server goes on reading the file that it opened, whatever becomes of its name.
