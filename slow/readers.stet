@@ -2,8 +2,8 @@
 // seven minutes, so the gate leaves it out. README.md says how to run it.
 import net
 import tasks
-import ../test/run { Release, with_server }
 import ../test/support/client { connect, expect_text }
+import ../test/support/seeder { Release, with_server }
 
 // A lone peer sends these lines, reads 500 bytes four times a second, and sends an empty line every
 // ten seconds. It then expects these replies, and its next offer.

@@ -1,25 +1,16 @@
-// Runs the built server on real sockets, with a swarm of hundreds and at its largest sizes. It
-// starts in an empty folder, with the program's path in PROGRAM and a free port in PORT.
+// Runs the built server on real sockets, with a swarm of hundreds and at its largest sizes.
 import codec
 import exec
 import io
 import net
 import random
-import settings
 import sha256
 import system { Fs }
 import tasks
 import ./support/client { Client, connect, connect_many, expect_text }
+import ./support/seeder { Release, expect_one_copy, with_server }
 
 const piece_appeared = tasks.Notify.new()
-
-pub data Release { contents: List<u8>, piece_size: Int }
-
-fn Release.piece_count(self) -> Int { @contents.size.ceil_div(@piece_size) }
-
-pub fn Release.piece(self, piece: Int) -> [u8] {
-  @contents[piece * @piece_size..].first_items(@piece_size)
-}
 
 // Stands in for the peers' links to each other: a piece that one has fetched, any can take.
 shared port Market = Fetched { add, pieces_after, size, bytes }
@@ -37,61 +28,6 @@ fn Fetched.pieces_after(self, seen: Int) -> List<Int> { copy @pieces[seen..] }
 fn Fetched.size(self) -> Int { @pieces.size }
 
 fn Fetched.bytes(self) -> Int { @total_bytes }
-
-fn expect_one_copy(bytes: Int, release: Release) {
-  size = release.contents.size
-  if bytes != size {
-    panic("the swarm cost {bytes} bytes, and the file has {size}")
-  }
-}
-
-// Seeds a file of random bytes while `scenario` runs, and prints what the server reports. By
-// default no deadline passes, since that would make the cost depend on this machine's speed.
-pub fn with_server<E>(
-  size: Int,
-  piece_size: Int,
-  scenario: fn(net.Port, Release) fails E,
-  patience: Duration = 1h,
-  variables: List<exec.EnvVar> = [],
-  stops_itself: Bool = false,
-  host: Str = "127.0.0.1",
-) {
-  var rng = random.new(1)
-  release = Release { contents: List.filled_by(size, _ => u8(rng.below(256))), piece_size }
-  io.save("release", release.contents, durable: false)
-
-  program = Env.get("PROGRAM") else panic("PROGRAM isn't set")
-  port = settings.port("PORT") else panic("PORT isn't set")
-  command = exec.any_program(program, [
-    "--listen",
-    "{host}:{port}",
-    "--file",
-    "release",
-    "--piece-size",
-    "{piece_size}",
-    "--patience",
-    "{patience}",
-  ])
-  :started(server) = exec.start(command, exec.Start {
-    output: :pipe,
-    error: :inherit,
-    settings: variables,
-  }) else panic("the server didn't start")
-
-  output = Exec.stream(server, :output) else panic("the server has no output")
-  if output.next() is none { panic("the server didn't start") }
-
-  scenario(port, release)
-  if stops_itself {
-    if tasks.limit_waits(10s, () => Exec.wait(server)) is not :exited(1) {
-      panic("the server didn't exit with 1")
-    }
-  } else if exec.stop(server, :term, 10s) is not :exited(0) {
-    panic("the server didn't stop cleanly")
-  }
-
-  Console.print((output.next() else panic("no report")).utf8_lossy().trim())
-}
 
 // Takes every offer, and every piece that another peer has, until it holds the whole file.
 fn download(edit peer: Client, release: Release) {
