@@ -3,11 +3,11 @@
 import net
 import tasks
 import ../test/support/client { connect, expect_text }
-import ../test/support/seeder { Release, with_server }
+import ../test/support/seeder { Release, Setup, with_server }
 
 // A lone peer sends these lines, reads 500 bytes four times a second, and sends an empty line every
 // ten seconds. It then expects these replies, and its next offer.
-fn read_slowly(lines: Str, replies: Str, port: net.Port, release: Release) {
+fn read_slowly(port: net.Port, release: Release, lines: Str, replies: Str) {
   socket = net.connect("127.0.0.1", port)
   socket.add("join\n{lines}")
   expected = concat(["joined\noffer 0\npiece 0 {release.piece_size}\n", release.piece(0), replies])
@@ -36,14 +36,22 @@ fn stop_reading(port: net.Port, _release: Release) {
 }
 
 fn main() {
-  with_server(10 << 20, 1 << 18, (port, release) => read_slowly("get 0\n", "", port, release))
-
-  // The server reads no line past the second `get` until it has answered that.
+  usual_pieces = Setup { file_size: 10 << 20, piece_size: 256 << 10 }
   with_server(
-    10 << 20,
-    1 << 18,
-    (port, release) => read_slowly("get 0\nget 0\n", "refused 0\n", port, release),
+    "a slow reader that sends empty lines gets its piece",
+    usual_pieces,
+    (port, release) => read_slowly(port, release, lines: "get 0\n", replies: ""),
   )
 
-  with_server(16 << 20, 16 << 20, stop_reading)
+  with_server(
+    "so does one whose empty lines wait unread behind a second `get`",
+    usual_pieces,
+    (port, release) => read_slowly(port, release, lines: "get 0\nget 0\n", replies: "refused 0\n"),
+  )
+
+  with_server(
+    "a peer that neither reads nor sends is dropped",
+    Setup { file_size: 16 << 20, piece_size: 16 << 20 },
+    stop_reading,
+  )
 }

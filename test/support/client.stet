@@ -2,6 +2,9 @@
 import net
 import server/listener { Connection }
 
+// A sharer's port is this plus its number. Nothing listens there, since the server never connects.
+pub const first_port = 7000
+
 pub data Client { connection: Connection, socket: net.Conn }
 
 pub fn connect(port: net.Port, host: net.Host = "127.0.0.1") -> Client {

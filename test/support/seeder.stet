@@ -22,19 +22,24 @@ pub fn expect_one_copy(bytes: Int, release: Release) {
   }
 }
 
-// Seeds a file of random bytes while `scenario` runs, and prints what the server reports. By
-// default no deadline passes, since that would make the cost depend on this machine's speed.
-pub fn with_server<E>(
-  size: Int,
+// How to run the server.
+pub data Setup {
+  file_size: Int,
   piece_size: Int,
-  scenario: fn(net.Port, Release) fails E,
+  // By default no deadline passes, since that would make the cost depend on this machine's speed.
   patience: Duration = 1h,
+  host: Text = "127.0.0.1",
   variables: List<exec.EnvVar> = [],
-  stops_itself: Bool = false,
-  host: Str = "127.0.0.1",
-) {
+  stops_itself: Bool = false,  // It should exit with 1 before it's told to stop.
+}
+
+// Seeds a file of random bytes while `scenario` runs. It prints the title, which says what the run
+// shows, and then what the server reports.
+pub fn with_server<E>(title: Str, setup: Setup, scenario: fn(net.Port, Release) fails E) {
+  Console.print("== {title}")
+  Setup { file_size, piece_size, patience, host, variables, stops_itself } = setup
   var rng = random.new(1)
-  release = Release { contents: List.filled_by(size, _ => u8(rng.below(256))), piece_size }
+  release = Release { contents: List.filled_by(file_size, _ => u8(rng.below(256))), piece_size }
   io.save("release", release.contents, durable: false)
 
   program = Env.get("PROGRAM") else panic("PROGRAM isn't set")
