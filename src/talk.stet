@@ -126,6 +126,9 @@ fn serve_peer(edit connection: listener.Connection, release: Release, take membe
     after deliver returned _ { Hub.note_arrival called }
   }
 
+  // It starts no other peer's time.
+  claim before Download.advance(_, _, peer) { peer == member.id }
+
   id = member.id
   var session = Session { release, member, pulse: Pulse.new() }
   connection.send(reply.joined)
@@ -269,6 +272,11 @@ fn Session.send_piece(edit self, edit connection: listener.Connection, piece: Si
 
 // Writes the piece's bytes in one task, and listens to the peer in another.
 fn Session.write_piece(edit self, edit connection: listener.Connection, piece: Size) {
+  claim if succeeds {
+    @backlog.items()
+      == (old @backlog).items() + next_request.calls.filter_map(call => call.result else none)
+  }
+
   id = @member.id
   release = @release
   socket = connection.socket
@@ -289,6 +297,10 @@ fn Session.write_piece(edit self, edit connection: listener.Connection, piece: S
 fn Session.wait_for_next_stage(edit self, edit connection: listener.Connection) {
   proved require @download is :in_flight(_) | :nearly_there(_)
   claim if succeeds { @download.follows(old @download) }
+  claim if succeeds {
+    @backlog.items()
+      == (old @backlog).items() + next_request.calls.filter_map(call => call.result else none)
+  }
 
   while not @download.advance(connection.socket, @member.id) {
     @listen(edit connection, () => false)
