@@ -64,6 +64,7 @@ pub fn download_alone(edit swarm: Swarm, id: PeerId, rounds: [Round]) {
   claim every piece in 0..swarm.availability.size { swarm.peers[id].holds(piece) }
 
   for done, round in rounds {
+    // Each round leaves the peer ready for the next, and lacking one piece fewer.
     invariant swarm.has_only(id) and swarm.peers[id].is_caught_up()
     invariant swarm.peers[id].lacking() == rounds.size - done
 
